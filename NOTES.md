@@ -1,0 +1,14 @@
+# Notes
+
+## Open questions about the spec
+- **What does it mean to retire a zone according to the shorter resource?** Blocks can't move, so a zone is retired when its last block is freed, and at no other time. The shortage decides which zones get there: new blocks pass over a zone whose granules have become too fine or too coarse, which lets it drain.
+- **Which refusal is given when several things have run out?** The first that applies of bytes, contiguous room and reference numbers.
+- **Have reference numbers run out if some are unused, but none of them leads to room for the block?** We say yes. A zone keeps its 64 numbers while it has even one block, so this can happen with far fewer than 65,472 blocks.
+
+## Rules that must always hold
+1. No two live blocks share a byte or a reference, and the allocator never changes what's in a block.
+2. A reference leads to the same bytes for as long as its block lives.
+3. Zero never names a block.
+4. A zone changes its granule size only when it's empty.
+5. A refusal names what really ran out, and changes nothing.
+6. Nothing leaks: once every block is freed, all the bytes and references can be used again.
