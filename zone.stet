@@ -1,0 +1,94 @@
+// One zone: 64 granules of one size, and the blocks that are made of them.
+//
+// A zone holds only the bytes from `start()` to `end`, which may be fewer than its 64 granules
+// would cover. If `end` falls inside a granule, that short granule is the last of a live block.
+
+import ./reference { Granule, zone_granules }
+import ./runs { Edge, Length }
+
+// Offsets are stored in four bytes.
+pub const max_capacity = (1 << 32) - 1
+
+pub type Offset = Int where 0 <= it <= max_capacity
+
+// A granule is `1 << shift` bytes.
+pub type Shift = Int where 0 <= it <= 32
+
+pub type Zone {
+  // The first granule of each block. A block goes on up to another block, a free granule or `end`.
+  pub readonly starts: u64 = 0,
+
+  // The whole granules that the zone holds and no block uses.
+  pub readonly free: u64 = 0,
+  pub readonly base: u32 = 0,
+  pub readonly end: u32 = 0,
+
+  // The open zones form a ring in the order of their addresses.
+  pub below: u16 = 0,
+  pub above: u16 = 0,
+  pub readonly first: u8 where it < 64 = 0,
+  pub readonly shift: u8 where it <= 32 = 0,
+}
+  claim every method {
+    if old @starts != 0 { @base == old @base and @shift == old @shift }
+  }
+
+// How many granules it takes to cover this many bytes.
+pub fn granules_for(size: Offset, shift: Shift) -> Int { (size + (1 << shift) - 1) >> shift }
+
+pub fn Zone.unopened() -> Zone { Zone {} }
+
+pub fn Zone.is_empty(self) -> Bool { @starts == 0 }
+
+pub fn Zone.has_block(self, granule: Granule) -> Bool { runs.has(@starts, granule) }
+
+pub fn Zone.address(self, granule: Edge) -> Int { Int(@base) + (granule << @shift) }
+
+pub fn Zone.start(self) -> Int { @address(@first) }
+
+// Gives an empty zone a place and a granule size. It holds no bytes until `hold` is called.
+pub fn Zone.open(edit self, base: Offset, shift: Shift) {
+  require @starts == 0
+
+  @free = 0
+  @base = u32(base)
+  @end = u32(base)
+  @first = 0
+  @shift = u8(shift)
+}
+
+// Moves the zone's edges, which have to stay clear of its blocks. If `end` is inside a granule that
+// no block has yet, the caller has to put one there next.
+pub fn Zone.hold(edit self, first: Granule, end: Offset) {
+  used = @used()
+  @first = u8(first)
+  @end = u32(end)
+  @free = runs.span(first, (end - @base) >> @shift) & ~used
+}
+
+// The granules that belong to blocks.
+pub fn Zone.used(self) -> u64 {
+  runs.span(@first, granules_for(@end - @base, @shift)) & ~@free
+}
+
+pub fn Zone.add_block(edit self, granule: Granule, length: Length) {
+  @starts |= u64(1) << granule
+  @free &= ~runs.span(granule, granule + length)
+}
+
+// The offset just past the block that starts at this granule.
+pub fn Zone.block_end(self, granule: Granule) -> Int {
+  later = (@starts | @free) & (~u64(1) <<% granule)
+  min(@address(later.trailing_zeros()), Int(@end))
+}
+
+// Frees a block. A short granule is too small to offer again, so the zone lets go of it.
+pub fn Zone.remove_block(edit self, granule: Granule) {
+  require @has_block(granule)
+
+  block_end = @block_end(granule)
+  whole_end = (block_end - @base) >> @shift
+  @starts &= ~(u64(1) << granule)
+  @free |= runs.span(granule, whole_end)
+  if @address(whole_end) != block_end { @end = u32(@address(whole_end)) }
+}
