@@ -1,0 +1,50 @@
+// Decides what granule size a block should get, by which resource is running shorter.
+//
+// The two are compared through a price: the free bytes for each free reference, as a power of two.
+// Granules of just that size use up both at the same pace. A high price means that references are
+// shorter and asks for coarse granules, and a low one means that bytes are and asks for fine ones.
+
+import ./reference { granule_bits, zone_granules }
+import ./zone { Offset, Shift, granules_for, max_capacity }
+
+pub type BlockSize = Int where 1 <= it <= max_capacity
+
+// A block that shares a zone has at most 16 granules, so that few are left over at the zone's end.
+const shared_length_bits = 4
+
+// Granules stay within eight times the price, so that one zone can't claim much of the heap.
+const max_extra_shift = 3
+
+// The smallest shift whose granule has at least this many bytes.
+fn shift_to_cover(size: BlockSize) -> Shift { u64(size - 1).bit_width() }
+
+pub fn price(free_bytes: Offset, free_references: Size) -> Shift {
+  shift_to_cover(max(free_bytes.ceil_div(max(free_references, 1)), 1))
+}
+
+// Whether a block is worth all of a zone's references. It then gets exactly the bytes it asked for.
+pub fn deserves_own_zone(size: BlockSize, price: Shift) -> Bool { size >= zone_granules << price }
+
+// The finest granules that one zone can make this block from.
+pub fn finest_shift(size: BlockSize) -> Shift {
+  claim granules_for(size, result) <= zone_granules
+
+  max(shift_to_cover(size) - granule_bits, 0)
+}
+
+// The best granules for a block that shares its zone.
+pub fn shared_shift(size: BlockSize, price: Shift) -> Shift {
+  claim 1 <= granules_for(size, result) <= 16
+
+  single = shift_to_cover(size)
+  shift = min(max(price, single - shared_length_bits), single)
+
+  // An even number of granules can be halved, which saves references and costs no bytes.
+  free_doublings = u64(granules_for(size, shift)).trailing_zeros()
+  min(shift + free_doublings, price + max_extra_shift).clamp(shift, single)
+}
+
+// What a block takes of both resources, in bytes.
+pub fn cost(size: BlockSize, shift: Shift, price: Shift) -> Int {
+  granules_for(size, shift) * ((1 << shift) + (1 << price))
+}
