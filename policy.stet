@@ -22,16 +22,6 @@ pub fn price(free_bytes: Offset, free_references: Size) -> Shift {
   shift_to_cover(max(free_bytes.ceil_div(max(free_references, 1)), 1))
 }
 
-// Whether a block is worth all of a zone's references. It then gets exactly the bytes it asked for.
-pub fn deserves_own_zone(size: BlockSize, price: Shift) -> Bool { size >= zone_granules << price }
-
-// The finest granules that one zone can make this block from.
-pub fn finest_shift(size: BlockSize) -> Shift {
-  claim granules_for(size, result) <= zone_granules
-
-  max(shift_to_cover(size) - granule_bits, 0)
-}
-
 // The best granules for a block that shares its zone.
 pub fn shared_shift(size: BlockSize, price: Shift) -> Shift {
   claim 1 <= granules_for(size, result) <= 16
@@ -42,6 +32,21 @@ pub fn shared_shift(size: BlockSize, price: Shift) -> Shift {
   // An even number of granules can be halved, which saves references and costs no bytes.
   free_doublings = u64(granules_for(size, shift)).trailing_zeros()
   min(shift + free_doublings, price + max_extra_shift).clamp(shift, single)
+}
+
+// The zone that would be best to open for a block.
+pub data Layout { shift: Shift, bytes: Size }
+
+pub fn layout(size: BlockSize, price: Shift) -> Layout {
+  claim size <= result.bytes <= zone_granules << result.shift
+
+  // A block that's worth all of a zone's references gets a zone of exactly its size.
+  if size >= zone_granules << price {
+    return Layout { shift: shift_to_cover(size) - granule_bits, bytes: size }
+  }
+
+  shift = shared_shift(size, price)
+  Layout { shift, bytes: zone_granules << shift }
 }
 
 // What a block takes of both resources, in bytes.

@@ -28,6 +28,9 @@ pub type Zone {
   pub above: u16 = 0,
   pub readonly first: u8 where it < 64 = 0,
   pub readonly shift: u8 where it <= 32 = 0,
+
+  // No run of free granules is longer than this.
+  pub run_limit: u8 where it <= 64 = 0,
 }
   claim every method {
     if old @starts != 0 { @base == old @base and @shift == old @shift }
@@ -37,6 +40,9 @@ pub type Zone {
 pub fn granules_for(size: Offset, shift: Shift) -> Int { (size + (1 << shift) - 1) >> shift }
 
 pub fn Zone.unopened() -> Zone { Zone {} }
+
+// Stands for both ends of the heap: the first zone is above it, and the last one is below it.
+pub fn Zone.ring_end(capacity: Offset) -> Zone { Zone { base: u32(capacity) } }
 
 pub fn Zone.is_empty(self) -> Bool { @starts == 0 }
 

@@ -1,0 +1,212 @@
+// Hands out references and offsets. It never sees the heap's bytes, so nothing that's written in a
+// block can damage it.
+//
+// A free byte is either in a hole, which is a run of free granules in a zone, or in a gap, which
+// lies between two zones.
+
+import ./bins { Bins }
+import ./policy { BlockSize }
+import ./reference { Granule, Ref, ZoneNumber, granule_of, max_zones, zone_granules, zone_of }
+import ./runs { Edge, Length }
+import ./zone { Offset, Shift, Zone, granules_for }
+
+pub type ZoneCount = Int where 1 <= it <= max_zones
+
+// What ran out. If several did, it's the first of them.
+pub type Refusal = bytes | contiguous_room | references
+
+Refusal is Shown {
+  fn text(self) -> Text {
+    match self {
+      :bytes => "the heap has too few free bytes"
+      :contiguous_room => "the heap has enough free bytes, but not in one piece"
+      :references => "the heap has room, but no free reference leads to it"
+    }
+  }
+}
+
+pub type Allocator {
+  // Zone 0 closes the ring of open zones. It ends at offset 0 and starts at the heap's capacity.
+  zones: List<Zone>,
+
+  // Zones by shift and `run_limit`. Allocating leaves the limit as it was, to save time, and a
+  // search lowers it on finding it too high.
+  holes: Bins,
+
+  // Zones by the size of the gap above them, with a bin for each power of two.
+  gaps: Bins,
+
+  // The zones that aren't open are linked by `above`, and 0 ends the list.
+  next_spare: ZoneNumber,
+  pub readonly spare_zones: Size,
+  pub readonly free_bytes: Offset,
+
+  // One for each free granule, and 64 for each spare zone.
+  pub readonly free_references: Size,
+  price: Shift,
+}
+
+pub fn Allocator.new(capacity: Offset, zone_count: ZoneCount) -> Allocator {
+  var zones = List.filled(zone_count + 1, Zone.unopened())
+  zones[0] = Zone.ring_end(capacity)
+  for number in 1..zone_count { zones[number].above = u16(number + 1) }
+
+  var allocator = Allocator {
+    zones,
+    holes: Bins.new(zone_count + 1, u64(capacity).bit_width() + 1),
+    gaps: Bins.new(zone_count + 1, 1),
+    next_spare: 1,
+    spare_zones: zone_count,
+    free_bytes: capacity,
+    free_references: zone_count * zone_granules,
+    price: 0,
+  }
+
+  allocator.file_gap(0)
+  allocator.update_price()
+  allocator
+}
+
+pub fn Allocator.has(self, ref: Ref) -> Bool {
+  zone_of(ref) < @zones.size and @zones[zone_of(ref)].has_block(granule_of(ref))
+}
+
+pub fn Allocator.offset(self, ref: Ref) -> Int { @zones[zone_of(ref)].address(granule_of(ref)) }
+
+pub fn Allocator.block_end(self, ref: Ref) -> Int {
+  @zones[zone_of(ref)].block_end(granule_of(ref))
+}
+
+pub fn Allocator.granule_size(self, ref: Ref) -> Int { 1 << @zones[zone_of(ref)].shift }
+
+pub fn Allocator.allocate(edit self, wanted: Size) -> Ref fails Refusal {
+  size = max(wanted, 1)
+  if size > @free_bytes { fail :bytes }
+
+  shift = policy.shared_shift(size, @price)
+  ref = @find_hole(shift, granules_for(size, shift)) else { @find_place(size) }
+  edit home = @zones[zone_of(ref)]
+  free_before = home.free
+  home.add_block(granule_of(ref), granules_for(size, home.shift))
+  @free_references -= (free_before ^ home.free).count_ones()
+  @free_bytes -= home.block_end(granule_of(ref)) - home.address(granule_of(ref))
+  ref
+}
+
+pub fn Allocator.free(edit self, ref: Ref) {
+  require @has(ref)
+
+  number = zone_of(ref)
+  granule = granule_of(ref)
+  edit home = @zones[number]
+  (free_before, end_before) = (home.free, home.end)
+  @free_bytes += home.block_end(granule) - home.address(granule)
+  home.remove_block(granule)
+  @free_references += (free_before ^ home.free).count_ones()
+
+  if home.is_empty() {
+    @retire(number)
+  } else if home.end != end_before {
+    @file_gap(number)
+    @file_holes(number, runs.longest(@zones[number].free))
+  } else {
+    run = runs.length_around(home.free, granule)
+    if run > home.run_limit { @file_holes(number, run) }
+  }
+}
+
+// Prefers the zones with the shortest runs, so that the emptier ones can drain.
+fn Allocator.find_hole(edit self, shift: Shift, length: Length) -> Ref? {
+  loop {
+    number = try @holes.first_from(shift, length - 1)
+    free = @zones[number].free
+    starts = runs.starts(free, length)
+    if starts != 0 { return reference.join(number, starts.trailing_zeros()) }
+    @file_holes(number, runs.longest(free))
+  }
+}
+
+// Finds or makes a place for a block that has no hole of its best granule size.
+fn Allocator.find_place(edit self, size: BlockSize) -> Ref fails Refusal {
+  @update_price()
+  layout = policy.layout(size, @price)
+  if @spare_zones == 0 { fail :references }
+  below = @find_gap(layout.bytes) else fail :contiguous_room
+  @open(below, @zones[below].end, layout.shift, layout.bytes)
+}
+
+// Returns a zone that has a gap of at least this size above it, and prefers a small gap.
+fn Allocator.find_gap(self, size: BlockSize) -> ZoneNumber? {
+  column = u64(size).bit_width() - 1
+  var number = try @gaps.first_from(0, column)
+  while @gap_above(number) < size {
+    number = @gaps.after(number) else return @gaps.first_from(0, column + 1)
+  }
+
+  number
+}
+
+// Opens a spare zone in the gap above `below`, and returns its first reference.
+fn Allocator.open(edit self, below: ZoneNumber, base: Offset, shift: Shift, bytes: Offset) -> Ref {
+  number = @next_spare
+  @next_spare = @zones[number].above
+  @spare_zones -= 1
+  @free_references -= zone_granules
+
+  @link(number, @zones[below].above)
+  @link(below, number)
+  @zones[number].open(base, shift)
+  @hold(number, 0, base + bytes)
+  reference.join(number, 0)
+}
+
+// Gives back an empty zone's bytes and references, for a zone of any granule size to use.
+fn Allocator.retire(edit self, number: ZoneNumber) {
+  Zone { below, above, free, .. } = @zones[number]
+  @holes.remove(number)
+  @gaps.remove(number)
+  @link(below, above)
+  @file_gap(below)
+
+  @zones[number].above = u16(@next_spare)
+  @next_spare = number
+  @spare_zones += 1
+  @free_references += zone_granules - free.count_ones()
+  @update_price()
+}
+
+// Moves a zone's edges, and files it and the gaps on both sides afresh.
+fn Allocator.hold(edit self, number: ZoneNumber, first: Granule, end: Offset) {
+  free_before = @zones[number].free
+  @zones[number].hold(first, end)
+  free = @zones[number].free
+  @free_references += free.count_ones() - free_before.count_ones()
+  @file_holes(number, runs.longest(free))
+  @file_gap(number)
+  @file_gap(@zones[number].below)
+}
+
+fn Allocator.link(edit self, below: ZoneNumber, above: ZoneNumber) {
+  @zones[below].above = u16(above)
+  @zones[above].below = u16(below)
+}
+
+fn Allocator.file_holes(edit self, number: ZoneNumber, run_limit: Edge) {
+  @zones[number].run_limit = u8(run_limit)
+  if run_limit == 0 {
+    @holes.remove(number)
+  } else {
+    @holes.put(number, @zones[number].shift, run_limit - 1)
+  }
+}
+
+fn Allocator.file_gap(edit self, number: ZoneNumber) {
+  gap = @gap_above(number)
+  if gap == 0 { @gaps.remove(number) } else { @gaps.put(number, 0, u64(gap).bit_width() - 1) }
+}
+
+fn Allocator.gap_above(self, number: ZoneNumber) -> Offset {
+  @zones[@zones[number].above].start() - @zones[number].end
+}
+
+fn Allocator.update_price(edit self) { @price = policy.price(@free_bytes, @free_references) }
