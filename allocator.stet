@@ -8,6 +8,7 @@ import ./bins { Bins }
 import ./policy { BlockSize }
 import ./reference { Granule, Ref, ZoneNumber, granule_of, max_zones, zone_granules, zone_of }
 import ./runs { Edge, Length }
+import ./seams { Plan }
 import ./zone { Offset, Shift, Zone, granules_for }
 
 pub type ZoneCount = Int where 1 <= it <= max_zones
@@ -24,6 +25,8 @@ Refusal is Shown {
     }
   }
 }
+
+data Offer { ref: Ref, cost: Int }
 
 pub type Allocator {
   // Zone 0 closes the ring of open zones. It ends at offset 0 and starts at the heap's capacity.
@@ -126,13 +129,75 @@ fn Allocator.find_hole(edit self, shift: Shift, length: Length) -> Ref? {
   }
 }
 
-// Finds or makes a place for a block that has no hole of its best granule size.
+// Finds or makes a place for a block that has no hole of its best granule size. It tries the quick
+// ways first, and settles for a dearer hole as it goes.
 fn Allocator.find_place(edit self, size: BlockSize) -> Ref fails Refusal {
   @update_price()
   layout = policy.layout(size, @price)
-  if @spare_zones == 0 { fail :references }
-  below = @find_gap(layout.bytes) else fail :contiguous_room
-  @open(below, @zones[below].end, layout.shift, layout.bytes)
+  fair_cost = layout.cost(size, @price)
+  hole = @cheapest_hole(size)
+  if hole is some(offer) and offer.cost <= fair_cost { return offer.ref }
+
+  if @spare_zones > 0 and @find_gap(layout.bytes) is some(below) {
+    return @open(below, @zones[below].end, layout.shift, layout.bytes)
+  }
+
+  if hole is some(offer) and offer.cost <= 2 * fair_cost { return offer.ref }
+
+  match seams.cheapest_plan(@zones, size, @price, @spare_zones > 0) {
+    :found(plan) => {
+      if hole is some(offer) and offer.cost <= plan.cost { offer.ref } else { @carry_out(plan) }
+    }
+    :unreachable => hole?.ref else fail :references
+    :too_short => hole?.ref else fail :contiguous_room
+  }
+}
+
+fn Allocator.cheapest_hole(edit self, size: BlockSize) -> Offer? {
+  var best: Offer? = none
+  for shift in policy.finest_shift(size)..@holes.rows() {
+    cost = policy.cost(size, shift, @price)
+    if best is some(offer) and offer.cost <= cost { continue }
+    if @find_hole(shift, granules_for(size, shift)) is some(ref) { best = Offer { ref, cost } }
+  }
+
+  best
+}
+
+fn Allocator.carry_out(edit self, plan: Plan) -> Ref {
+  below = plan.below
+  above = @zones[below].above
+  match plan.move {
+    :open(shift) => {
+      @trim_top(below, plan.from)
+      @trim_bottom(above, plan.to)
+      @open(below, plan.from, shift, plan.to - plan.from)
+    }
+    :grow_up(granule) => {
+      @trim_bottom(above, plan.to)
+      @hold(below, @zones[below].first, plan.to)
+      reference.join(below, granule)
+    }
+    :grow_down(granule) => {
+      @trim_top(below, plan.from)
+      @hold(above, @zones[above].granule_at(plan.from), @zones[above].end)
+      reference.join(above, granule)
+    }
+  }
+}
+
+// Takes away a zone's free granules that reach past the limit. Their references are out of use
+// until the zone grows again or is retired.
+fn Allocator.trim_top(edit self, number: ZoneNumber, limit: Offset) {
+  trimmed = @zones[number]
+  if trimmed.end > limit {
+    @hold(number, trimmed.first, trimmed.address(trimmed.granule_at(limit)))
+  }
+}
+
+fn Allocator.trim_bottom(edit self, number: ZoneNumber, limit: Offset) {
+  trimmed = @zones[number]
+  if trimmed.start() < limit { @hold(number, trimmed.granule_from(limit), trimmed.end) }
 }
 
 // Returns a zone that has a gap of at least this size above it, and prefers a small gap.

@@ -40,3 +40,53 @@ test "the largest heap can be one block" {
   expect allocator.allocate(zone.max_capacity + 1) fails :bytes
   expect allocator.block_end(allocator.allocate(zone.max_capacity)) == zone.max_capacity
 }
+
+test "a block can have free bytes from two zones and the gap between them" {
+  var allocator = Allocator.new(1000, max_zones)
+  low = List.filled_by(64, _ => allocator.allocate(1))
+  middle = allocator.allocate(100)
+  high = List.filled_by(64, _ => allocator.allocate(1))
+  _ = allocator.allocate(772)
+  for ref in low[1..] + [middle] + high[..63] { allocator.free(ref) }
+
+  expect allocator.allocate(227) fails :bytes
+  expect allocator.offset(allocator.allocate(226)) == 1
+}
+
+test "scattered free bytes are a want of contiguous room" {
+  var allocator = Allocator.new(3000, max_zones)
+  thirds = List.filled_by(3, _ => allocator.allocate(1000))
+  allocator.free(thirds[0])
+  allocator.free(thirds[2])
+  expect allocator.allocate(2001) fails :bytes
+  expect allocator.allocate(1001) fails :contiguous_room
+  expect allocator.allocate(1000) succeeds
+}
+
+test "references run out after 65,472 blocks, and one that's freed is enough" {
+  var allocator = Allocator.new(1 << 22, max_zones)
+  refs = List.filled_by(65_472, _ => allocator.allocate(6))
+  expect allocator.allocate(6) fails :references
+  allocator.free(refs[12_345])
+  expect allocator.allocate(1) == refs[12_345]
+}
+
+test "a zone that was trimmed grows back at both ends" {
+  var allocator = Allocator.new(64, 3)
+  refs = List.filled_by(64, _ => allocator.allocate(1))
+  for ref in refs[..30] + refs[31..] { allocator.free(ref) }
+  expect allocator.allocate(34) fails :contiguous_room
+
+  // No allocation trims both ends of so small a zone, so this does it by hand.
+  allocator.trim_bottom(1, 30)
+  allocator.trim_top(1, 31)
+  expect allocator.allocate(33) == refs[31]
+  expect allocator.allocate(30) == refs[0]
+}
+
+test "a small block doesn't take a huge granule while a zone is spare" {
+  var allocator = Allocator.new(1 << 16, 4)
+  _ = allocator.allocate(2048)
+  small = allocator.allocate(4)
+  expect allocator.granule_size(small) == 4
+}

@@ -25,6 +25,8 @@ pub fn Bins.new(zones: Size, rows: Size) -> Bins {
   }
 }
 
+pub fn Bins.rows(self) -> Size { @occupied.size }
+
 // Puts a zone at the front of a bin, and takes it out of any other.
 pub fn Bins.put(edit self, zone: ZoneNumber, row: Size, column: Column) {
   @remove(zone)

@@ -22,6 +22,14 @@ pub fn price(free_bytes: Offset, free_references: Size) -> Shift {
   shift_to_cover(max(free_bytes.ceil_div(max(free_references, 1)), 1))
 }
 
+// The finest granules that one zone can make this block from.
+pub fn finest_shift(size: BlockSize) -> Shift {
+  claim granules_for(size, result) <= zone_granules
+  claim result == 0 or granules_for(size, result - 1) > zone_granules
+
+  max(shift_to_cover(size) - granule_bits, 0)
+}
+
 // The best granules for a block that shares its zone.
 pub fn shared_shift(size: BlockSize, price: Shift) -> Shift {
   claim 1 <= granules_for(size, result) <= 16
@@ -41,12 +49,26 @@ pub fn layout(size: BlockSize, price: Shift) -> Layout {
   claim size <= result.bytes <= zone_granules << result.shift
 
   // A block that's worth all of a zone's references gets a zone of exactly its size.
-  if size >= zone_granules << price {
-    return Layout { shift: shift_to_cover(size) - granule_bits, bytes: size }
-  }
+  if size >= zone_granules << price { return Layout { shift: finest_shift(size), bytes: size } }
 
   shift = shared_shift(size, price)
   Layout { shift, bytes: zone_granules << shift }
+}
+
+// Fits a zone into the room that there is. It ends in a short granule only if its first block needs
+// that one.
+pub fn Layout.cut_to(self, room: Offset, size: BlockSize) -> Layout {
+  require size <= room, size <= @bytes
+  claim size <= result.bytes <= min(room, @bytes) and result.shift == @shift
+
+  if @bytes <= room { return self }
+  Layout { shift: @shift, bytes: max((room >> @shift) << @shift, size) }
+}
+
+// The cost of a block in a new zone, whose references are charged to as many such blocks as fit.
+pub fn Layout.cost(self, size: BlockSize, price: Shift) -> Int {
+  block_bytes = min(granules_for(size, @shift) << @shift, @bytes)
+  block_bytes + (zone_granules << price) / (@bytes / block_bytes)
 }
 
 // What a block takes of both resources, in bytes.

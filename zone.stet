@@ -52,6 +52,26 @@ pub fn Zone.address(self, granule: Edge) -> Int { Int(@base) + (granule << @shif
 
 pub fn Zone.start(self) -> Int { @address(@first) }
 
+// The granule that an offset is in, as if the zone went on for ever.
+pub fn Zone.granule_at(self, offset: Offset) -> Int { (offset - @base) >> @shift }
+
+// The first granule that starts at this offset or later.
+pub fn Zone.granule_from(self, offset: Offset) -> Int {
+  granules_for(max(offset - @base, 0), @shift)
+}
+
+pub fn Zone.has_short_granule(self) -> Bool { @address(@granule_at(@end)) != @end }
+
+// Where the first block starts.
+pub fn Zone.blocks_start(self) -> Int {
+  if @is_empty() { @start() } else { @address(@starts.trailing_zeros()) }
+}
+
+// Where the last block ends.
+pub fn Zone.blocks_end(self) -> Int {
+  if @is_empty() { Int(@end) } else { @block_end(@starts.bit_width() - 1) }
+}
+
 // Gives an empty zone a place and a granule size. It holds no bytes until `hold` is called.
 pub fn Zone.open(edit self, base: Offset, shift: Shift) {
   require @starts == 0
@@ -69,13 +89,11 @@ pub fn Zone.hold(edit self, first: Granule, end: Offset) {
   used = @used()
   @first = u8(first)
   @end = u32(end)
-  @free = runs.span(first, (end - @base) >> @shift) & ~used
+  @free = runs.span(first, @granule_at(end)) & ~used
 }
 
 // The granules that belong to blocks.
-pub fn Zone.used(self) -> u64 {
-  runs.span(@first, granules_for(@end - @base, @shift)) & ~@free
-}
+pub fn Zone.used(self) -> u64 { runs.span(@first, @granule_from(@end)) & ~@free }
 
 pub fn Zone.add_block(edit self, granule: Granule, length: Length) {
   @starts |= u64(1) << granule
@@ -93,7 +111,7 @@ pub fn Zone.remove_block(edit self, granule: Granule) {
   require @has_block(granule)
 
   block_end = @block_end(granule)
-  whole_end = (block_end - @base) >> @shift
+  whole_end = @granule_at(block_end)
   @starts &= ~(u64(1) << granule)
   @free |= runs.span(granule, whole_end)
   if @address(whole_end) != block_end { @end = u32(@address(whole_end)) }

@@ -1,0 +1,88 @@
+// The search of last resort, which looks between every two neighboring zones.
+//
+// A seam is all the free bytes from one zone's last block to the next zone's first: the gap, and
+// the free granules on both sides of it. Each free stretch of the heap is either a seam or a hole
+// between two blocks of one zone, so a block that fits in neither really has no room.
+
+import ./policy { BlockSize }
+import ./reference { Granule, ZoneNumber, zone_granules }
+import ./zone { Offset, Shift, Zone, granules_for }
+
+// A new zone, or one of the two neighbors with the granule that the block will start at.
+pub type Move = open(Shift) | grow_up(Granule) | grow_down(Granule)
+
+// The zone that's opened or grown takes the bytes `from..to`, and its neighbors make way.
+pub data Plan { below: ZoneNumber, move: Move, from: Offset, to: Offset, cost: Int }
+
+// `unreachable` means that a seam is long enough, but that no free reference leads to it.
+pub type Outcome = found(Plan) | unreachable | too_short
+
+data Seam { below: ZoneNumber, low: Offset, high: Offset }
+
+pub fn cheapest_plan(zones: [Zone], size: BlockSize, price: Shift, can_open: Bool) -> Outcome {
+  var best = Outcome.too_short
+  for number, below in zones {
+    if number != 0 and below.is_empty() { continue }
+    above = zones[below.above]
+    seam = Seam { below: number, low: below.blocks_end(), high: above.blocks_start() }
+    if seam.high - seam.low < size { continue }
+
+    if best is :too_short { best = :unreachable }
+    keep_cheaper(edit best, seam.grow_up(below, above, size, price))
+    keep_cheaper(edit best, seam.grow_down(below, above, size, price))
+    if can_open { keep_cheaper(edit best, seam.open(size, price)) }
+  }
+
+  best
+}
+
+fn keep_cheaper(edit best: Outcome, offer: Plan?) {
+  plan = offer else return
+  if best is :found(rival) and rival.cost <= plan.cost { return }
+  best = :found(plan)
+}
+
+// Puts the block just after the lower zone's last one. That zone takes what it can of the gap too,
+// so that the next blocks needn't search.
+fn Seam.grow_up(self, below: Zone, above: Zone, size: BlockSize, price: Shift) -> Plan? {
+  if below.is_empty() or below.has_short_granule() { return none }
+  granule = below.granule_at(@low)
+  block_end = granule + granules_for(size, below.shift)
+  if block_end > zone_granules { return none }
+
+  gap_end = min(below.granule_at(above.start()), zone_granules)
+  Plan {
+    below: @below,
+    move: :grow_up(granule),
+    from: @low,
+    to: min(below.address(max(block_end, gap_end)), @high),
+    cost: policy.cost(size, below.shift, price),
+  }
+}
+
+// Puts the block just before the upper zone's first one, and takes the gap in the same way.
+fn Seam.grow_down(self, below: Zone, above: Zone, size: BlockSize, price: Shift) -> Plan? {
+  if above.is_empty() { return none }
+  granule = above.granule_at(@high) - granules_for(size, above.shift)
+  if granule < 0 or above.address(granule) < @low { return none }
+
+  Plan {
+    below: @below,
+    move: :grow_down(granule),
+    from: above.address(min(granule, above.granule_from(below.end))),
+    to: @high,
+    cost: policy.cost(size, above.shift, price),
+  }
+}
+
+// The new zone goes at the top of the seam, since the lower zone fills upward.
+fn Seam.open(self, size: BlockSize, price: Shift) -> Plan {
+  layout = policy.layout(size, price).cut_to(@high - @low, size)
+  Plan {
+    below: @below,
+    move: :open(layout.shift),
+    from: @high - layout.bytes,
+    to: @high,
+    cost: layout.cost(size, price),
+  }
+}
