@@ -70,6 +70,8 @@ pub fn Allocator.new(capacity: Offset, zone_count: ZoneCount) -> Allocator {
   allocator
 }
 
+pub fn Allocator.open_zones(self) -> Size { @zones.size - 1 - @spare_zones }
+
 pub fn Allocator.has(self, ref: Ref) -> Bool {
   zone_of(ref) < @zones.size and @zones[zone_of(ref)].has_block(granule_of(ref))
 }

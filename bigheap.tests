@@ -1,0 +1,50 @@
+test "a block keeps what's written in it" {
+  var heap = BigHeap.new(1 << 20)
+  gull = heap.allocate(4)
+  tern = heap.allocate(4)
+  heap.block(gull).copy_from("gull")
+  heap.block(tern).copy_from("tern")
+  heap.free(gull)
+  expect heap.block(tern) == "tern".bytes and not heap.has(gull)
+}
+
+test "a link takes two bytes, and none is zero" {
+  var heap = BigHeap.new(1 << 20)
+  first = heap.allocate(4)
+  second = heap.allocate(4)
+  heap.block(first).fill(0xff)
+  heap.set_link(first, 1, second)
+  expect heap.link(first, 1) == second and heap.block(first) == [0xff, 65, 0, 0xff]
+  heap.set_link(first, 1, none)
+  expect heap.link(first, 1) is none and heap.block(first) == [0xff, 0, 0, 0xff]
+}
+
+test "only a block's first granule names it" {
+  var heap = BigHeap.new(1000, zones: 16)
+  ref = heap.allocate(7)
+  for bits in 1..=0xffff {
+    expect Ref.from_bits(u16(bits)) is some(other) and heap.has(other) == (other == ref)
+  }
+}
+
+test "an empty block still has its own reference" {
+  var heap = BigHeap.new(2)
+  expect heap.allocate(0) != heap.allocate(0)
+  expect heap.allocate(0) fails :bytes
+}
+
+test "a heap of no bytes refuses everything" (size: Size) {
+  var heap = BigHeap.new(0)
+  expect heap.allocate(size) fails :bytes
+}
+
+test "usage counts both resources" {
+  var heap = BigHeap.new(100, zones: 2)
+  _ = heap.allocate(3)
+  expect heap.usage()
+    == Usage { free_bytes: 97, free_references: 125, open_zones: 1, spare_zones: 1 }
+}
+
+test "a refusal can be printed" {
+  expect "{Refusal.references}" == "the heap has room, but no free reference leads to it"
+}
