@@ -203,7 +203,9 @@ fn Allocator.trim_bottom(edit self, number: ZoneNumber, limit: Offset) {
 }
 
 // Returns a zone that has a gap of at least this size above it, and prefers a small gap.
-fn Allocator.find_gap(self, size: BlockSize) -> ZoneNumber? {
+fn Allocator.find_gap(self, size: Size) -> ZoneNumber? {
+  require size > 0
+
   column = u64(size).bit_width() - 1
   var number = try @gaps.first_from(0, column)
   while @gap_above(number) < size {

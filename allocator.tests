@@ -1,3 +1,5 @@
+import random
+
 test "small blocks fill a zone before another is opened" {
   var allocator = Allocator.new(1 << 20, max_zones)
   for at in 0..130 {
@@ -89,4 +91,48 @@ test "a small block doesn't take a huge granule while a zone is spare" {
   _ = allocator.allocate(2048)
   small = allocator.allocate(4)
   expect allocator.granule_size(small) == 4
+}
+
+test "a zone whose granules would span more than 4 GiB is cut to the heap" {
+  var allocator = Allocator.new(1 << 31, 1)
+  expect allocator.granule_size(allocator.allocate(1 << 28)) == 1 << 28
+}
+
+// Works out afresh all that the allocator keeps up to date as it goes.
+fn Allocator.expect_sound(self) {
+  var number = 0, open = 0, free_granules = 0
+  loop {
+    here = @zones[number]
+    expect @zones[here.above].below == number and here.end <= @zones[here.above].start()
+    if @gap_above(number) > 0 { expect @find_gap(@gap_above(number)) is not none }
+    if number != 0 {
+      expect not here.is_empty() and (here.starts & ~here.used()) == 0
+      expect runs.longest(here.free) <= here.run_limit
+      open += 1
+      free_granules += here.free.count_ones()
+    }
+
+    number = here.above
+    if number == 0 { break }
+  }
+
+  expect open == @open_zones()
+  expect @free_references == free_granules + 64 * @spare_zones
+}
+
+// Capacities go up to 4 GiB here, which would be too slow with real bytes behind them.
+test "the books balance in a heap of any size" (capacity: Offset, zones: ZoneCount, seed: Int) {
+  var allocator = Allocator.new(capacity, zones), live = List<Ref>(), rng = random.new(seed)
+  for _ in 0..200 {
+    if not live.is_empty() and rng.below(5) < 2 {
+      allocator.free(live.swap_remove(rng.below(live.size)))
+    } else {
+      size = rng.below(1 << rng.below(u64(capacity).bit_width() + 1))
+      live.push(allocator.allocate(size) catch _ { continue })
+    }
+
+    allocator.expect_sound()
+    taken = live.sum(ref => allocator.block_end(ref) - allocator.offset(ref))
+    expect allocator.free_bytes == capacity - taken
+  }
 }

@@ -1,0 +1,190 @@
+// Checks the heap against a plain list of its live blocks. The list doesn't predict where a block
+// will go. It judges each answer by the spec's words, and sees only what a user can.
+import bigheap { BigHeap, Capacity, Ref, Refusal, ZoneCount }
+import random
+
+// What a block was like when it was allocated. Every byte of it was then set to `mark`.
+data Block { ref: Ref, offset: Int, size: Int, granule_size: Int, mark: u8 }
+
+fn Block.end(self) -> Int { @offset + @size }
+
+fn Block.zone(self) -> Int { Int(@ref.bits) / 64 }
+
+// Where the first of its zone's 64 references leads.
+fn Block.base(self) -> Int { @offset - Int(@ref.bits) % 64 * @granule_size }
+
+type Trial {
+  heap: BigHeap,
+  capacity: Int,
+  zones: Int,
+
+  // In the order of their offsets.
+  blocks: List<Block> = [],
+  refusals: Set<Refusal> = Set(),
+  next_mark: u8 = 0,
+}
+
+fn Trial.new(capacity: Capacity, zones: ZoneCount) -> Trial {
+  Trial { heap: BigHeap.new(capacity, zones), capacity, zones }
+}
+
+fn Trial.free_bytes(self) -> Int { @capacity - @blocks.sum(block => block.size) }
+
+fn Trial.open_zones(self) -> Int { Set.of(@blocks.map(block => block.zone())).size }
+
+// The free stretch before the block at this position, or after the last block.
+fn Trial.stretch(self, at: Int) -> (Int, Int) {
+  (if at == 0 { 0 } else { @blocks[at - 1].end() }, @blocks.get(at)?.offset else @capacity)
+}
+
+fn Trial.longest_stretch(self) -> Int {
+  var longest = 0
+  for at in 0..=@blocks.size {
+    (low, high) = @stretch(at)
+    longest = max(longest, high - low)
+  }
+
+  longest
+}
+
+// Tries all 64 references of the zones on both sides of each free stretch.
+fn Trial.can_name_room_for(self, size: Int) -> Bool {
+  for at in 0..=@blocks.size {
+    (low, high) = @stretch(at)
+    if high - low < size { continue }
+    if @open_zones() < @zones { return true }
+
+    for side in @blocks[max(at - 1, 0)..min(at + 1, @blocks.size)] {
+      // A zone ends with a block that stops partway through a granule.
+      if side.end() == low and side.size % side.granule_size != 0 { continue }
+      zone_end = side.base() + 64 * side.granule_size
+      for start in side.base()..zone_end by side.granule_size {
+        if low <= start and start + size <= min(high, zone_end) { return true }
+      }
+    }
+  }
+
+  false
+}
+
+fn Trial.true_refusal(self, size: Int) -> Refusal? {
+  if @free_bytes() < size { return :bytes }
+  if @longest_stretch() < size { return :contiguous_room }
+  if not @can_name_room_for(size) { return :references }
+  none
+}
+
+fn Trial.allocate(edit self, wanted: Size) {
+  usage_before = @heap.usage()
+  ref = @heap.allocate(wanted) catch refusal {
+    expect @true_refusal(max(wanted, 1)) == refusal
+    expect @heap.usage() == usage_before
+    @refusals.add(refusal)
+    return
+  }
+
+  block = Block {
+    ref,
+    offset: @heap.offset(ref),
+    size: @heap.block(ref).size,
+    granule_size: @heap.granule_size(ref),
+    mark: @next_mark,
+  }
+
+  at = @blocks.partition_point(other => other.offset < block.offset)
+  (low, high) = @stretch(at)
+  expect low <= block.offset and block.end() <= high
+  expect max(wanted, 1) <= block.size < max(wanted, 1) + block.granule_size
+  expect ref.bits != 0 and @blocks.all(other => other.ref != ref)
+  for other in @blocks {
+    if other.zone() == block.zone() {
+      expect other.granule_size == block.granule_size and other.base() == block.base()
+    }
+  }
+
+  @heap.block(ref).fill(block.mark)
+  @next_mark +%= 1
+  @blocks.insert(at, block)
+}
+
+fn Trial.free(edit self, pick: Size) {
+  if @blocks.is_empty() { return }
+  block = @blocks.remove(pick % @blocks.size)
+  expect @heap.block(block.ref).all(byte => byte == block.mark)
+  @heap.free(block.ref)
+  expect not @heap.has(block.ref)
+}
+
+fn Trial.expect_blocks_unchanged(self) {
+  for block in @blocks {
+    expect @heap.offset(block.ref) == block.offset and @heap.block(block.ref).size == block.size
+    expect @heap.granule_size(block.ref) == block.granule_size
+  }
+
+  expect @heap.usage().free_bytes == @free_bytes()
+  expect @heap.usage().open_zones == @open_zones()
+}
+
+fn Trial.expect_no_leak(edit self) {
+  while not @blocks.is_empty() { @free(@blocks.size / 2) }
+  expect @heap.usage() == BigHeap.new(@capacity, @zones).usage()
+  if @capacity > 0 { expect @heap.allocate(@capacity) succeeds }
+}
+
+// Fills and drains the heap in waves, with other sizes in each. Some requests are for just the
+// longest free stretch, or a byte more or less, since that's where a refusal would go wrong.
+fn Trial.churn(edit self, seed: Int, waves: Size, steps: Size) {
+  var rng = random.new(seed)
+  for _ in 0..waves {
+    largest = 1 << rng.below(u64(@capacity).bit_width() + 1)
+    percent_freed = rng.between(10, 70)
+    for _ in 0..steps {
+      if rng.below(100) < percent_freed {
+        @free(rng.below(1 << 20))
+      } else if rng.below(16) == 0 {
+        @allocate(max(@longest_stretch() + rng.below(3) - 1, 0))
+      } else {
+        @allocate(rng.below(largest) + 1)
+      }
+
+      @expect_blocks_unchanged()
+    }
+  }
+
+  @expect_no_leak()
+}
+
+type SmallCapacity = Int where 0 <= it <= 5000
+type FewZones = Int where 1 <= it <= 8
+type Step = allocate(u8) | allocate_large(SmallCapacity) | free(u8)
+
+test "any few steps keep the rules" (capacity: SmallCapacity, zones: FewZones, steps: List<Step>) {
+  var trial = Trial(capacity, zones)
+  for step in steps {
+    match step {
+      :allocate(size) => trial.allocate(size)
+      :allocate_large(size) => trial.allocate(size)
+      :free(pick) => trial.free(pick)
+    }
+
+    trial.expect_blocks_unchanged()
+  }
+
+  trial.expect_no_leak()
+}
+
+test "long runs keep the rules" (capacity: SmallCapacity, zones: FewZones, seed: Int) {
+  var trial = Trial(capacity, zones)
+  trial.churn(seed, waves: 8, steps: 60)
+}
+
+test "a run that meets all three refusals keeps the rules" {
+  var trial = Trial(20_000, each(3, 12))
+  trial.churn(each(1, 2, 3), waves: 30, steps: 100)
+  expect trial.refusals.size == 3
+}
+
+test "a heap of a megabyte keeps the rules" {
+  var trial = Trial(1 << 20, each(40, 1023))
+  trial.churn(7, waves: 12, steps: 250)
+}
