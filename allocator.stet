@@ -4,6 +4,7 @@
 // A free byte is either in a hole, which is a run of free granules in a zone, or in a gap, which
 // lies between two zones.
 
+import hint
 import ./bins { Bins }
 import ./policy { BlockSize }
 import ./reference { Granule, Ref, ZoneNumber, granule_of, max_zones, zone_granules, zone_of }
@@ -90,11 +91,12 @@ pub fn Allocator.allocate(edit self, wanted: Size) -> Ref fails Refusal {
 
   shift = policy.shared_shift(size, @price)
   ref = @find_hole(shift, granules_for(size, shift)) else { @find_place(size) }
-  edit home = @zones[zone_of(ref)]
-  free_before = home.free
-  home.add_block(granule_of(ref), granules_for(size, home.shift))
-  @free_references -= (free_before ^ home.free).count_ones()
-  @free_bytes -= home.block_end(granule_of(ref)) - home.address(granule_of(ref))
+  number = zone_of(ref)
+  edit home = @zones[number]
+  taken = home.add_block(granule_of(ref), size)
+  @free_bytes -= taken
+  @free_references -= taken >> home.shift
+  if home.free == 0 { @file_holes(number, 0) }
   ref
 }
 
@@ -104,10 +106,10 @@ pub fn Allocator.free(edit self, ref: Ref) {
   number = zone_of(ref)
   granule = granule_of(ref)
   edit home = @zones[number]
-  (free_before, end_before) = (home.free, home.end)
-  @free_bytes += home.block_end(granule) - home.address(granule)
-  home.remove_block(granule)
-  @free_references += (free_before ^ home.free).count_ones()
+  end_before = home.end
+  freed = home.remove_block(granule)
+  @free_bytes += freed
+  @free_references += freed >> home.shift
 
   if home.is_empty() {
     @retire(number)
@@ -121,7 +123,7 @@ pub fn Allocator.free(edit self, ref: Ref) {
 }
 
 // Prefers the zones with the shortest runs, so that the emptier ones can drain.
-fn Allocator.find_hole(edit self, shift: Shift, length: Length) -> Ref? {
+inline fn Allocator.find_hole(edit self, shift: Shift, length: Length) -> Ref? {
   loop {
     number = try @holes.first_from(shift, length - 1)
     free = @zones[number].free
@@ -134,6 +136,7 @@ fn Allocator.find_hole(edit self, shift: Shift, length: Length) -> Ref? {
 // Finds or makes a place for a block that has no hole of its best granule size. It tries the quick
 // ways first, and settles for a dearer hole as it goes.
 fn Allocator.find_place(edit self, size: BlockSize) -> Ref fails Refusal {
+  hint.no_inline()
   @update_price()
   layout = policy.layout(size, @price)
   fair_cost = layout.cost(size, @price)
@@ -158,6 +161,7 @@ fn Allocator.find_place(edit self, size: BlockSize) -> Ref fails Refusal {
 fn Allocator.cheapest_hole(edit self, size: BlockSize) -> Offer? {
   var best: Offer? = none
   for shift in policy.finest_shift(size)..@holes.rows() {
+    if @holes.is_row_empty(shift) { continue }
     cost = policy.cost(size, shift, @price)
     if best is some(offer) and offer.cost <= cost { continue }
     if @find_hole(shift, granules_for(size, shift)) is some(ref) { best = Offer { ref, cost } }
@@ -231,6 +235,7 @@ fn Allocator.open(edit self, below: ZoneNumber, base: Offset, shift: Shift, byte
 
 // Gives back an empty zone's bytes and references, for a zone of any granule size to use.
 fn Allocator.retire(edit self, number: ZoneNumber) {
+  hint.no_inline()
   Zone { below, above, free, .. } = @zones[number]
   @holes.remove(number)
   @gaps.remove(number)
@@ -260,7 +265,7 @@ fn Allocator.link(edit self, below: ZoneNumber, above: ZoneNumber) {
   @zones[above].below = u16(below)
 }
 
-fn Allocator.file_holes(edit self, number: ZoneNumber, run_limit: Edge) {
+inline fn Allocator.file_holes(edit self, number: ZoneNumber, run_limit: Edge) {
   @zones[number].run_limit = u8(run_limit)
   if run_limit == 0 {
     @holes.remove(number)

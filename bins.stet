@@ -27,6 +27,8 @@ pub fn Bins.new(zones: Size, rows: Size) -> Bins {
 
 pub fn Bins.rows(self) -> Size { @occupied.size }
 
+pub fn Bins.is_row_empty(self, row: Size) -> Bool { @occupied[row] == 0 }
+
 // Puts a zone at the front of a bin, and takes it out of any other.
 pub fn Bins.put(edit self, zone: ZoneNumber, row: Size, column: Column) {
   @remove(zone)

@@ -4,7 +4,7 @@
 // would cover. If `end` falls inside a granule, that short granule is the last of a live block.
 
 import ./reference { Granule, zone_granules }
-import ./runs { Edge, Length }
+import ./runs { Edge }
 
 // Offsets are stored in four bytes.
 pub const max_capacity = (1 << 32) - 1
@@ -95,9 +95,12 @@ pub fn Zone.hold(edit self, first: Granule, end: Offset) {
 // The granules that belong to blocks.
 pub fn Zone.used(self) -> u64 { runs.span(@first, @granule_from(@end)) & ~@free }
 
-pub fn Zone.add_block(edit self, granule: Granule, length: Length) {
+// Makes a block of at least this size, and returns the size that it has.
+pub inline fn Zone.add_block(edit self, granule: Granule, size: Offset) -> Offset {
+  length = granules_for(size, @shift)
   @starts |= u64(1) << granule
   @free &= ~runs.span(granule, granule + length)
+  min(length << @shift, @end - @address(granule))
 }
 
 // The offset just past the block that starts at this granule.
@@ -106,8 +109,9 @@ pub fn Zone.block_end(self, granule: Granule) -> Int {
   min(@address(later.trailing_zeros()), Int(@end))
 }
 
-// Frees a block. A short granule is too small to offer again, so the zone lets go of it.
-pub fn Zone.remove_block(edit self, granule: Granule) {
+// Frees a block, and returns its size. A short granule is too small to offer again, so the zone
+// lets go of it.
+pub inline fn Zone.remove_block(edit self, granule: Granule) -> Offset {
   require @has_block(granule)
 
   block_end = @block_end(granule)
@@ -115,4 +119,5 @@ pub fn Zone.remove_block(edit self, granule: Granule) {
   @starts &= ~(u64(1) << granule)
   @free |= runs.span(granule, whole_end)
   if @address(whole_end) != block_end { @end = u32(@address(whole_end)) }
+  block_end - @address(granule)
 }

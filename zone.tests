@@ -8,32 +8,32 @@ fn zone_up_to(end: Offset) -> Zone {
 
 test "a block ends at the next block, a free granule or the zone's end" {
   var zone = zone_up_to(100 + 64 * 8)
-  zone.add_block(0, 2)
-  zone.add_block(2, 3)
-  zone.add_block(60, 4)
+  _ = zone.add_block(0, 16)
+  _ = zone.add_block(2, 24)
+  _ = zone.add_block(60, 32)
   expect zone.block_end(0) == 116 and zone.block_end(2) == 140 and zone.block_end(60) == 612
   expect zone.has_block(2) and not zone.has_block(3) and not zone.has_block(5)
 }
 
 test "freeing a block leaves its neighbors as they were" {
   var zone = zone_up_to(148)
-  for granule in [0, 2, 4] { zone.add_block(granule, 2) }
-  zone.remove_block(2)
+  for granule in [0, 2, 4] { _ = zone.add_block(granule, 16) }
+  expect zone.remove_block(2) == 16
   expect zone.free == 0b001100 and zone.block_end(0) == 116 and zone.block_end(4) == 148
 }
 
 test "a short granule goes when its block does" {
   var zone = zone_up_to(127)
-  zone.add_block(0, 1)
-  zone.add_block(1, 3)
+  _ = zone.add_block(0, 8)
+  expect zone.add_block(1, 17) == 19
   expect zone.block_end(1) == 127
-  zone.remove_block(1)
+  expect zone.remove_block(1) == 19
   expect zone.end == 124 and zone.free == 0b110 and zone.block_end(0) == 108
 }
 
 test "moving the edges changes only which granules are free" {
   var zone = zone_up_to(164)
-  zone.add_block(3, 2)
+  _ = zone.add_block(3, 16)
   zone.hold(3, 140)
   expect zone.free == 0 and zone.start() == 124 and zone.block_end(3) == 140
   zone.hold(1, 156)
@@ -42,8 +42,8 @@ test "moving the edges changes only which granules are free" {
 
 test "a zone can be opened again once it's empty" {
   var zone = zone_up_to(164)
-  zone.add_block(0, 1)
-  zone.remove_block(0)
+  _ = zone.add_block(0, 8)
+  _ = zone.remove_block(0)
   zone.open(0, 5)
   zone.hold(0, 64)
   expect zone.free == 0b11 and zone.address(1) == 32
