@@ -47,6 +47,8 @@ pub type Allocator {
 
   // One for each free granule, and 64 for each spare zone.
   pub readonly free_references: Size,
+
+  // This takes a division, so it's only worked out when the best holes run out or a zone retires.
   price: Shift,
 }
 
@@ -90,14 +92,23 @@ pub fn Allocator.allocate(edit self, wanted: Size) -> Ref fails Refusal {
   if size > @free_bytes { fail :bytes }
 
   shift = policy.shared_shift(size, @price)
-  ref = @find_hole(shift, granules_for(size, shift)) else { @find_place(size) }
-  number = zone_of(ref)
-  edit home = @zones[number]
+  if @find_hole(shift, granules_for(size, shift)) is some(hole) {
+    @add_block(hole, size)
+    return hole
+  }
+
+  ref = @find_place(size)
+  @add_block(ref, size)
+  @update_price()  // The block may have taken much of the heap.
+  ref
+}
+
+inline fn Allocator.add_block(edit self, ref: Ref, size: BlockSize) {
+  edit home = @zones[zone_of(ref)]
   taken = home.add_block(granule_of(ref), size)
   @free_bytes -= taken
   @free_references -= taken >> home.shift
-  if home.free == 0 { @file_holes(number, 0) }
-  ref
+  if home.free == 0 { @file_holes(zone_of(ref), 0) }
 }
 
 pub fn Allocator.free(edit self, ref: Ref) {

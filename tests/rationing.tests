@@ -1,0 +1,78 @@
+// Checks that choosing granules by the shorter resource pays off.
+import bigheap { BigHeap }
+import random
+
+const all_references = 65_472
+
+// The plain design has one granule size for the whole heap, and packs its blocks perfectly.
+fn blocks_with_one_granule_size(capacity: Int, sizes: [Int], granule_size: Int) -> Int {
+  var granules_left = min(capacity / granule_size, all_references)
+  for count, size in sizes {
+    granules_left -= size.ceil_div(granule_size)
+    if granules_left < 0 { return count }
+  }
+
+  sizes.size
+}
+
+fn blocks_with_best_granule_size(capacity: Int, sizes: [Int]) -> Int {
+  var best = 0
+  for shift in 0..16 {
+    best = max(best, blocks_with_one_granule_size(capacity, sizes, 1 << shift))
+  }
+
+  best
+}
+
+fn blocks_with_zones(capacity: Int, sizes: [Int]) -> Int {
+  var heap = BigHeap.new(capacity)
+  for count, size in sizes {
+    _ = heap.allocate(size) catch _ { return count }
+  }
+
+  sizes.size
+}
+
+test "zones hold a tenth more records than the best single granule size" {
+  sizes = List.filled(all_references, 24)
+  expect blocks_with_best_granule_size(1 << 20, sizes) == 32_768
+  expect blocks_with_zones(1 << 20, sizes) > 36_000
+}
+
+test "zones hold a third more when a few blocks are large" {
+  var rng = random.new(1)
+  sizes =
+    List.filled_by(all_references, at => if at % 1000 == 0 { 30_000 } else { rng.between(4, 40) })
+  expect 3 * blocks_with_zones(4 << 20, sizes) > 4 * blocks_with_best_granule_size(4 << 20, sizes)
+}
+
+test "a request saves bytes in a small heap, and references in a large one" {
+  var small = BigHeap.new(60_000), large = BigHeap.new(4 << 20)
+  expect small.block(small.allocate(13)).size == 13
+  expect large.granule_size(large.allocate(13)) == 16
+}
+
+test "granules get finer when bytes run short, and coarser again when they're freed" {
+  var heap = BigHeap.new(4 << 20)
+  expect heap.granule_size(heap.allocate(44)) == 64
+  hog = heap.allocate((4 << 20) - 50_000)
+  expect heap.granule_size(heap.allocate(13)) == 1
+  heap.free(hog)
+  expect heap.granule_size(heap.allocate(13)) == 16
+}
+
+test "granules get coarser when references run short" {
+  var heap = BigHeap.new(1 << 20)
+  expect heap.granule_size(heap.allocate(80)) <= 32
+  for _ in 0..60_000 { _ = heap.allocate(2) }
+  expect heap.granule_size(heap.allocate(80)) == 128
+}
+
+test "a zone with the wrong granules is passed over, and so can drain" {
+  var heap = BigHeap.new(4 << 20)
+  coarse = heap.allocate(33)
+  _ = heap.allocate((4 << 20) - 50_000)
+  expect heap.block(heap.allocate(33)).size == 36
+  heap.free(coarse)
+  expect heap.usage().open_zones == 2
+}
