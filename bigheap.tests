@@ -1,3 +1,6 @@
+import sim
+import tasks
+
 test "a block keeps what's written in it" {
   var heap = BigHeap.new(1 << 20)
   gull = heap.allocate(4)
@@ -47,4 +50,24 @@ test "usage counts both resources" {
 
 test "a refusal can be printed" {
   expect "{Refusal.references}" == "the heap has room, but no free reference leads to it"
+}
+
+type Misuse = free_twice | read_freed | free_middle | link_past_end
+
+fn try_misuse(misuse: Misuse) {
+  var heap = BigHeap.new(1000)
+  (freed, live, _) = (heap.allocate(3), heap.allocate(3), heap.allocate(3))
+  heap.free(freed)
+  match misuse {
+    :free_twice => heap.free(freed)
+    :read_freed => _ = heap.block(freed).size
+    :free_middle => if Ref.from_bits(live.bits + 1) is some(middle) { heap.free(middle) }
+    :link_past_end => heap.set_link(live, 2, live)
+  }
+}
+
+test "a misuse panics, where it could have damaged another block" {
+  sim.allow_panics(1)
+  misuse = each(Misuse.all)
+  expect tasks.isolated(() => try_misuse(misuse)) fails tasks.StopReport { .. }
 }
