@@ -51,6 +51,7 @@ pub type Allocator {
   // This takes a division, so it's only worked out when the best holes run out or a zone retires.
   price: Shift,
 }
+  claim every method except [allocate, add_block, free] { keeps_blocks(old @zones, @zones) }
 
 pub fn Allocator.new(capacity: Offset, zone_count: ZoneCount) -> Allocator {
   var zones = List.filled(zone_count + 1, Zone.unopened())
@@ -295,3 +296,11 @@ fn Allocator.gap_above(self, number: ZoneNumber) -> Offset {
 }
 
 fn Allocator.update_price(edit self) { @price = policy.price(@free_bytes, @free_references) }
+
+// Each zone has the same blocks, and one that has any still has its base and its granule size.
+spec fn keeps_blocks(before: [Zone], after: [Zone]) -> Bool {
+  after.size == before.size and every number, was in before {
+    after[number].starts == was.starts
+      and (was.starts == 0 or (after[number].base == was.base and after[number].shift == was.shift))
+  }
+}

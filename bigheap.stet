@@ -40,6 +40,11 @@ pub fn BigHeap.new(capacity: Capacity, zones: ZoneCount = reference.max_zones) -
 pub fn BigHeap.allocate(edit self, size: Size) -> Ref fails Refusal {
   claim never allocates
   claim @memory == old @memory
+  claim every live: Ref {
+    if (old self).has(live) { @has(live) and @stays_put(old self, live) }
+  }
+
+  claim if succeeds { @has(result) and not (old self).has(result) }
 
   @allocator.allocate(size)
 }
@@ -49,6 +54,10 @@ pub fn BigHeap.free(edit self, ref: Ref) {
   require @has(ref)
   claim never allocates
   claim @memory == old @memory
+  claim not @has(ref)
+  claim every live: Ref {
+    if live != ref and (old self).has(live) { @has(live) and @stays_put(old self, live) }
+  }
 
   @allocator.free(ref)
 }
@@ -92,4 +101,9 @@ pub fn BigHeap.link(self, ref: Ref, at: Size) -> Ref? { Ref.from_bits(@block(ref
 // Stores a reference in two bytes of a block, with the low byte first.
 pub fn BigHeap.set_link(edit self, ref: Ref, at: Size, target: Ref?) {
   @block(ref).store_le16(at, target?.bits else 0)
+}
+
+// Whether a reference decodes as it did before.
+pub spec fn BigHeap.stays_put(self, before: BigHeap, ref: Ref) -> Bool {
+  @offset(ref) == before.offset(ref) and @granule_size(ref) == before.granule_size(ref)
 }

@@ -97,6 +97,8 @@ pub fn Zone.used(self) -> u64 { runs.span(@first, @granule_from(@end)) & ~@free 
 
 // Makes a block of at least this size, and returns the size that it has.
 pub inline fn Zone.add_block(edit self, granule: Granule, size: Offset) -> Offset {
+  require not @has_block(granule)
+
   length = granules_for(size, @shift)
   @starts |= u64(1) << granule
   @free &= ~runs.span(granule, granule + length)
