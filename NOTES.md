@@ -12,3 +12,10 @@
 4. A zone changes its granule size only when it's empty.
 5. A refusal names what really ran out, and changes nothing.
 6. Nothing leaks: once every block is freed, all the bytes and references can be used again.
+
+## Other rules
+- A request for 0 bytes is treated as one for 1 byte.
+- Blocks have no alignment, and a link may be at any offset in one. Its low byte comes first.
+- A block is rounded up to whole granules, and the extra bytes count as its own, not as free. Its last granule may be cut short by its zone's end, and that zone can't grow upward while the block lives.
+- Any free place is better than a refusal, so in a nearly full heap a small block may get a very large granule.
+- `free_references` leaves out those that a zone has given up along with their bytes. They come back if it grows again or is retired.
