@@ -98,6 +98,16 @@ test "a zone whose granules would span more than 4 GiB is cut to the heap" {
   expect allocator.granule_size(allocator.allocate(1 << 28)) == 1 << 28
 }
 
+test "freeing a block with a short granule leaves a hole and a gap that can be found" {
+  var allocator = Allocator.new(101, 1)
+  _ = allocator.allocate(2)
+  short = allocator.allocate(99)
+  expect allocator.granule_size(short) == 2
+  allocator.free(short)
+  expect allocator.find_hole(1, 49) == short and allocator.find_gap(1) == 1
+  expect allocator.allocate(99) == short
+}
+
 // Works out afresh all that the allocator keeps up to date as it goes.
 fn Allocator.expect_sound(self) {
   var number = 0, open = 0, free_granules = 0

@@ -75,14 +75,17 @@ fn Seam.grow_down(self, below: Zone, above: Zone, size: BlockSize, price: Shift)
   }
 }
 
-// The new zone goes at the top of the seam, since the lower zone fills upward.
+// A zone that fits whole goes at the top of the seam, since the lower zone fills upward. One that's
+// cut to fit goes at the bottom, so that its first block doesn't strand a few bytes beneath it.
 fn Seam.open(self, size: BlockSize, price: Shift) -> Plan {
-  layout = policy.layout(size, price).cut_to(@high - @low, size)
+  whole = policy.layout(size, price)
+  layout = whole.cut_to(@high - @low, size)
+  from = if layout == whole { @high - layout.bytes } else { @low }
   Plan {
     below: @below,
     move: :open(layout.shift),
-    from: @high - layout.bytes,
-    to: @high,
+    from,
+    to: from + layout.bytes,
     cost: layout.cost(size, price),
   }
 }

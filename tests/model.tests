@@ -180,8 +180,8 @@ test "long runs keep the rules" (capacity: SmallCapacity, zones: FewZones, seed:
 
 test "a run that meets all three refusals keeps the rules" {
   var trial = Trial(20_000, each(3, 12))
-  trial.churn(each(1, 2, 3), waves: 30, steps: 100)
-  expect trial.refusals.size == 3
+  trial.churn(each(1, 2, 3), waves: 90, steps: 100)
+  for refusal in Refusal.all { expect trial.refusals.has(refusal) }
 }
 
 test "a heap of a megabyte keeps the rules" {
