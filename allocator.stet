@@ -4,7 +4,6 @@
 // A free byte is either in a hole, which is a run of free granules in a zone, or in a gap, which
 // lies between two zones.
 
-import hint
 import ./bins { Bins }
 import ./policy { BlockSize }
 import ./reference { Granule, Ref, ZoneNumber, granule_of, max_zones, zone_granules, zone_of }
@@ -148,7 +147,6 @@ inline fn Allocator.find_hole(edit self, shift: Shift, length: Length) -> Ref? {
 // Finds or makes a place for a block that has no hole of its best granule size. It tries the quick
 // ways first, and settles for a dearer hole as it goes.
 fn Allocator.find_place(edit self, size: BlockSize) -> Ref fails Refusal {
-  hint.no_inline()
   @update_price()
   layout = policy.layout(size, @price)
   fair_cost = layout.cost(size, @price)
@@ -247,7 +245,6 @@ fn Allocator.open(edit self, below: ZoneNumber, base: Offset, shift: Shift, byte
 
 // Gives back an empty zone's bytes and references, for a zone of any granule size to use.
 fn Allocator.retire(edit self, number: ZoneNumber) {
-  hint.no_inline()
   Zone { below, above, free, .. } = @zones[number]
   @holes.remove(number)
   @gaps.remove(number)
