@@ -7,8 +7,8 @@
 import ./bins { Bins }
 import ./policy { BlockSize }
 import ./reference { Granule, Ref, ZoneNumber, granule_of, max_zones, zone_granules, zone_of }
-import ./runs { Edge, Length }
-import ./seams { Plan }
+import ./runs { Edge }
+import ./seams { Move, Plan }
 import ./zone { Offset, Shift, Zone, granules_for }
 
 pub type ZoneCount = Int where 1 <= it <= max_zones
@@ -28,12 +28,15 @@ Refusal is Shown {
 
 data Offer { ref: Ref, cost: Int }
 
+// Where a block will go. Finding one changes nothing, so nor does a refusal.
+type Place = hole(Ref) | seam(Plan)
+
 pub type Allocator {
   // Zone 0 closes the ring of open zones. It ends at offset 0 and starts at the heap's capacity.
   zones: List<Zone>,
 
-  // Zones by shift and `run_limit`. Allocating leaves the limit as it was, to save time, and a
-  // search lowers it on finding it too high.
+  // Zones by shift and `run_limit`. Allocating leaves the limit as it was, to save time. A zone
+  // whose limit is too high is stale, and is filed again once a search that passed it succeeds.
   holes: Bins,
 
   // Zones by the size of the gap above them, with a bin for each power of two.
@@ -91,13 +94,20 @@ pub fn Allocator.allocate(edit self, wanted: Size) -> Ref fails Refusal {
   size = max(wanted, 1)
   if size > @free_bytes { fail :bytes }
 
-  shift = policy.shared_shift(size, @price)
-  if @find_hole(shift, granules_for(size, shift)) is some(hole) {
+  var stale_rows = u64(0)
+  if @find_hole(policy.shared_shift(size, @price), size, edit stale_rows) is some(hole) {
+    if stale_rows != 0 { @refile(stale_rows, size) }
     @add_block(hole, size)
     return hole
   }
 
-  ref = @find_place(size)
+  place = @find_place(size, edit stale_rows)
+  @refile(stale_rows, size)
+  ref = match place {
+    :hole(hole) => hole
+    :seam(plan) => @carry_out(plan)
+  }
+
   @add_block(ref, size)
   @update_price()  // The block may have taken much of the heap.
   ref
@@ -133,48 +143,68 @@ pub fn Allocator.free(edit self, ref: Ref) {
   }
 }
 
-// Prefers the zones with the shortest runs, so that the emptier ones can drain.
-inline fn Allocator.find_hole(edit self, shift: Shift, length: Length) -> Ref? {
+// Prefers the zones with the shortest runs, so that the emptier ones can drain. If it passes a
+// stale zone, it adds this shift to the set `stale_rows`.
+inline fn Allocator.find_hole(self, shift: Shift, size: BlockSize, edit stale_rows: u64) -> Ref? {
+  length = granules_for(size, shift)
+  var number = try @holes.first_from(shift, length - 1)
   loop {
-    number = try @holes.first_from(shift, length - 1)
-    free = @zones[number].free
-    starts = runs.starts(free, length)
+    starts = runs.starts(@zones[number].free, length)
     if starts != 0 { return reference.join(number, starts.trailing_zeros()) }
-    @file_holes(number, runs.longest(free))
+    stale_rows |= u64(1) << shift
+    number = try @holes.after(number)
   }
 }
 
-// Finds or makes a place for a block that has no hole of its best granule size. It tries the quick
-// ways first, and settles for a dearer hole as it goes.
-fn Allocator.find_place(edit self, size: BlockSize) -> Ref fails Refusal {
-  @update_price()
-  layout = policy.layout(size, @price)
-  fair_cost = layout.cost(size, @price)
-  hole = @cheapest_hole(size)
-  if hole is some(offer) and offer.cost <= fair_cost { return offer.ref }
+// Lowers the limits of the stale zones that a search for this size would pass.
+fn Allocator.refile(edit self, stale_rows: u64, size: BlockSize) {
+  var rows = stale_rows
+  while rows != 0 {
+    shift = rows.trailing_zeros()
+    length = granules_for(size, shift)
+    while @holes.first_from(shift, length - 1) is some(number) {
+      free = @zones[number].free
+      if runs.starts(free, length) != 0 { break }
+      @file_holes(number, runs.longest(free))
+    }
+
+    rows &= rows - 1
+  }
+}
+
+// Finds a place for a block that has no hole of its best granule size. It tries the quick ways
+// first, and settles for a dearer hole as it goes.
+fn Allocator.find_place(self, size: BlockSize, edit stale_rows: u64) -> Place fails Refusal {
+  price = policy.price(@free_bytes, @free_references)
+  layout = policy.layout(size, price)
+  fair_cost = layout.cost(size, price)
+  hole = @cheapest_hole(size, price, edit stale_rows)
+  if hole is some(offer) and offer.cost <= fair_cost { return :hole(offer.ref) }
 
   if @spare_zones > 0 and @find_gap(layout.bytes) is some(below) {
-    return @open(below, @zones[below].end, layout.shift, layout.bytes)
+    from = Int(@zones[below].end)
+    move = Move.open(layout.shift)
+    return :seam(Plan { below, move, from, to: from + layout.bytes, cost: fair_cost })
   }
 
-  if hole is some(offer) and offer.cost <= 2 * fair_cost { return offer.ref }
+  if hole is some(offer) and offer.cost <= 2 * fair_cost { return :hole(offer.ref) }
 
-  match seams.cheapest_plan(@zones, size, @price, @spare_zones > 0) {
+  match seams.cheapest_plan(@zones, size, price, @spare_zones > 0) {
     :found(plan) => {
-      if hole is some(offer) and offer.cost <= plan.cost { offer.ref } else { @carry_out(plan) }
+      if hole is some(offer) and offer.cost <= plan.cost { :hole(offer.ref) } else { :seam(plan) }
     }
-    :unreachable => hole?.ref else fail :references
-    :too_short => hole?.ref else fail :contiguous_room
+    :unreachable => :hole(hole?.ref else fail :references)
+    :too_short => :hole(hole?.ref else fail :contiguous_room)
   }
 }
 
-fn Allocator.cheapest_hole(edit self, size: BlockSize) -> Offer? {
+fn Allocator.cheapest_hole(self, size: BlockSize, price: Shift, edit stale_rows: u64) -> Offer? {
   var best: Offer? = none
   for shift in policy.finest_shift(size)..@holes.rows() {
     if @holes.is_row_empty(shift) { continue }
-    cost = policy.cost(size, shift, @price)
+    cost = policy.cost(size, shift, price)
     if best is some(offer) and offer.cost <= cost { continue }
-    if @find_hole(shift, granules_for(size, shift)) is some(ref) { best = Offer { ref, cost } }
+    if @find_hole(shift, size, edit stale_rows) is some(ref) { best = Offer { ref, cost } }
   }
 
   best
@@ -220,12 +250,8 @@ fn Allocator.trim_bottom(edit self, number: ZoneNumber, limit: Offset) {
 fn Allocator.find_gap(self, size: Size) -> ZoneNumber? {
   require size > 0
 
-  column = u64(size).bit_width() - 1
-  var number = try @gaps.first_from(0, column)
-  while @gap_above(number) < size {
-    number = @gaps.after(number) else return @gaps.first_from(0, column + 1)
-  }
-
+  var number = try @gaps.first_from(0, u64(size).bit_width() - 1)
+  while @gap_above(number) < size { number = try @gaps.after(number) }
   number
 }
 

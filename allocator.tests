@@ -104,8 +104,20 @@ test "freeing a block with a short granule leaves a hole and a gap that can be f
   short = allocator.allocate(99)
   expect allocator.granule_size(short) == 2
   allocator.free(short)
-  expect allocator.find_hole(1, 49) == short and allocator.find_gap(1) == 1
+  var stale_rows = u64(0)
+  expect allocator.find_hole(1, 98, edit stale_rows) == short and allocator.find_gap(1) == 1
   expect allocator.allocate(99) == short
+}
+
+test "a stale zone is filed again by a search that passes it, unless that ends in a refusal" {
+  var allocator = Allocator.new(128, 2)
+  refs = List.filled_by(128, _ => allocator.allocate(1))
+  for ref in refs[10..15] + refs[20..23] { allocator.free(ref) }
+  for _ in 0..4 { _ = allocator.allocate(1) }
+  for ref in refs[70..72] { allocator.free(ref) }
+  expect allocator.allocate(5) fails :contiguous_room and allocator.zones[1].run_limit == 5
+  for ref in refs[72..79] { allocator.free(ref) }
+  expect allocator.allocate(5) == refs[70] and allocator.zones[1].run_limit == 3
 }
 
 // Works out afresh all that the allocator keeps up to date as it goes.

@@ -44,7 +44,11 @@ pub fn BigHeap.allocate(edit self, size: Size) -> Ref fails Refusal {
     if (old self).has(live) { @has(live) and @stays_put(old self, live) }
   }
 
-  claim if succeeds { @has(result) and not (old self).has(result) }
+  claim if succeeds {
+    @has(result) and not (old self).has(result)
+  } else {
+    identical(self, old self)
+  }
 
   @allocator.allocate(size)
 }

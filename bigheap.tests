@@ -48,6 +48,13 @@ test "usage counts both resources" {
     == Usage { free_bytes: 97, free_references: 125, open_zones: 1, spare_zones: 1 }
 }
 
+test "a refusal doesn't change where the next block goes" {
+  var heap = BigHeap.new(4237, zones: 3)
+  for size in [332, 553, 837, 343, 828, 594] { _ = heap.allocate(size) }
+  if each(false, true) { expect heap.allocate(592) fails :contiguous_room }
+  expect heap.offset(heap.allocate(111)) == 1792
+}
+
 test "a refusal can be printed" {
   expect "{Refusal.references}" == "the heap has room, but no free reference leads to it"
 }

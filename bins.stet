@@ -59,10 +59,13 @@ pub fn Bins.first_from(self, row: Size, column: Column) -> ZoneNumber? {
   Int(@links[@head(row, bins.trailing_zeros())].next)
 }
 
-// The zone that's behind this one in its bin.
+// The zone that's behind this one in its bin, or else the front one of a later bin in its row.
 pub fn Bins.after(self, zone: ZoneNumber) -> ZoneNumber? {
   next = @links[zone].next
-  if next == zone or next >= @first_head { none } else { Int(next) }
+  if next == zone { return none }
+  if next < @first_head { return Int(next) }
+  bin = Int(next) - @first_head
+  if (bin & 63) == 63 { none } else { @first_from(bin >> 6, (bin & 63) + 1) }
 }
 
 fn Bins.head(self, row: Size, column: Column) -> Int { Int(@first_head) + row * 64 + column }

@@ -26,7 +26,8 @@ test "bins agree with a list of where each zone was put" (steps: List<Step>, fro
     for at, entry in newest_first {
       older = newest_first[at + 1..]
       behind = older.first_where(other => other.row == entry.row and other.column == entry.column)
-      expect bins.after(entry.zone) == behind?.zone
+      later = newest_first.filter(other => other.row == entry.row and other.column > entry.column)
+      expect bins.after(entry.zone) == (behind?.zone else later.min_by(other => other.column)?.zone)
     }
   }
 }

@@ -15,6 +15,9 @@ fn Block.base(self) -> Int { @offset - Int(@ref.bits) % 64 * @granule_size }
 
 type Trial {
   heap: BigHeap,
+
+  // Makes the same calls, apart from those that are refused, and has to get the same answers.
+  twin: BigHeap,
   capacity: Int,
   zones: Int,
 
@@ -25,7 +28,7 @@ type Trial {
 }
 
 fn Trial.new(capacity: Capacity, zones: ZoneCount) -> Trial {
-  Trial { heap: BigHeap.new(capacity, zones), capacity, zones }
+  Trial { heap: BigHeap.new(capacity, zones), twin: BigHeap.new(capacity, zones), capacity, zones }
 }
 
 fn Trial.free_bytes(self) -> Int { @capacity - @blocks.sum(block => block.size) }
@@ -91,6 +94,8 @@ fn Trial.allocate(edit self, wanted: Size) {
     mark: @next_mark,
   }
 
+  expect @twin.allocate(wanted) == ref and @twin.offset(ref) == block.offset
+  expect @twin.block(ref).size == block.size
   at = @blocks.partition_point(other => other.offset < block.offset)
   (low, high) = @stretch(at)
   expect low <= block.offset and block.end() <= high
@@ -112,6 +117,7 @@ fn Trial.free(edit self, pick: Size) {
   block = @blocks.remove(pick % @blocks.size)
   expect @heap.block(block.ref).all(byte => byte == block.mark)
   @heap.free(block.ref)
+  @twin.free(block.ref)
   expect not @heap.has(block.ref)
 }
 
