@@ -23,6 +23,9 @@ type Trial {
 
   // In the order of their offsets.
   blocks: List<Block> = [],
+
+  // The same blocks by zone, so that a step needn't look at tens of thousands of them.
+  by_zone: Map<Int, List<Block>> = Map(),
   refusals: Set<Refusal> = Set(),
   next_mark: u8 = 0,
 }
@@ -33,7 +36,7 @@ fn Trial.new(capacity: Capacity, zones: ZoneCount) -> Trial {
 
 fn Trial.free_bytes(self) -> Int { @capacity - @blocks.sum(block => block.size) }
 
-fn Trial.open_zones(self) -> Int { Set.of(@blocks.map(block => block.zone())).size }
+fn Trial.open_zones(self) -> Int { @by_zone.size }
 
 // The free stretch before the block at this position, or after the last block.
 fn Trial.stretch(self, at: Int) -> (Int, Int) {
@@ -100,13 +103,14 @@ fn Trial.allocate(edit self, wanted: Size) {
   (low, high) = @stretch(at)
   expect low <= block.offset and block.end() <= high
   expect max(wanted, 1) <= block.size < max(wanted, 1) + block.granule_size
-  expect ref.bits != 0 and @blocks.all(other => other.ref != ref)
-  for other in @blocks {
-    if other.zone() == block.zone() {
-      expect other.granule_size == block.granule_size and other.base() == block.base()
-    }
+  expect ref.bits != 0
+  edit in_zone = @by_zone.get_or_insert(block.zone(), [])
+  for other in in_zone {
+    expect other.ref != ref
+    expect other.granule_size == block.granule_size and other.base() == block.base()
   }
 
+  in_zone.push(block)
   @heap.block(ref).fill(block.mark)
   @next_mark +%= 1
   @blocks.insert(at, block)
@@ -119,6 +123,8 @@ fn Trial.free(edit self, pick: Size) {
   @heap.free(block.ref)
   @twin.free(block.ref)
   expect not @heap.has(block.ref)
+  @by_zone[block.zone()].retain(other => other.ref != block.ref)
+  if @by_zone[block.zone()].is_empty() { _ = @by_zone.swap_remove(block.zone()) }
 }
 
 fn Trial.expect_blocks_unchanged(self) {
@@ -132,7 +138,7 @@ fn Trial.expect_blocks_unchanged(self) {
 }
 
 fn Trial.expect_no_leak(edit self) {
-  while not @blocks.is_empty() { @free(@blocks.size / 2) }
+  while not @blocks.is_empty() { @free(max(@blocks.size / 2, @blocks.size - 1000)) }
   expect @heap.usage() == BigHeap.new(@capacity, @zones).usage()
   if @capacity > 0 { expect @heap.allocate(@capacity) succeeds }
 }
@@ -193,4 +199,34 @@ test "a run that meets all three refusals keeps the rules" {
 test "a heap of a megabyte keeps the rules" {
   var trial = Trial(1 << 20, each(40, 1023))
   trial.churn(7, waves: 12, steps: 250)
+}
+
+// Fills the heap until it refuses, and then replaces blocks at random while it's nearly full. Each
+// answer is judged as it comes, but all the blocks are only looked over now and then.
+fn Trial.crowd(edit self, seed: Int, largest: Size, steps: Size) {
+  var rng = random.new(seed)
+  while @refusals.is_empty() { @allocate(rng.below(largest) + 1) }
+  expect @blocks.size > 30_000
+  for _ in 0..1000 { @free(rng.below(1 << 20)) }
+
+  for step in 0..steps {
+    @free(rng.below(1 << 20))
+    @allocate(rng.below(largest) + 1)
+    if step % 500 == 0 {
+      @allocate(@longest_stretch() + rng.below(2))
+      @expect_blocks_unchanged()
+    }
+  }
+
+  @expect_no_leak()
+}
+
+test "tens of thousands of live blocks keep the rules" {
+  set_time_limit(120s)
+
+  // References run out in the first heap, and room in the second.
+  (capacity, largest) = each((8 << 20, 40), (1 << 20, 44))
+  var trial = Trial(capacity, 1023)
+  trial.crowd(11, largest, steps: 8000)
+  expect trial.refusals.has(if capacity == 8 << 20 { :references } else { :contiguous_room })
 }
