@@ -1,13 +1,14 @@
 import random
+import ./reference { max_zones }
 
 test "small blocks fill a zone before another is opened" {
   var allocator = Allocator.new(1 << 20, max_zones)
   for at in 0..130 {
     ref = allocator.allocate(8)
-    expect ref.bits == 64 + at and allocator.offset(ref) == 8 * at
+    expect ref.bits == 64 + at and allocator.ring.offset(ref) == 8 * at
   }
 
-  expect allocator.spare_zones == max_zones - 3
+  expect allocator.ring.spare_zones == max_zones - 3
 }
 
 test "a freed block's place is used again" {
@@ -15,32 +16,32 @@ test "a freed block's place is used again" {
   first = allocator.allocate(30)
   _ = allocator.allocate(30)
   allocator.free(first)
-  expect not allocator.has(first)
+  expect not allocator.ring.has(first)
   expect allocator.allocate(30) == first
 }
 
 test "an empty zone is retired, and can come back with other granules" {
   var allocator = Allocator.new(1 << 16, 1)
   small = allocator.allocate(2)
-  expect allocator.granule_size(small) == 2
+  expect allocator.ring.granule_size(small) == 2
   allocator.free(small)
-  expect allocator.spare_zones == 1 and allocator.free_bytes == 1 << 16
+  expect allocator.ring.spare_zones == 1 and allocator.ring.free_bytes == 1 << 16
   large = allocator.allocate(500)
-  expect large == small and allocator.granule_size(large) == 512
+  expect large == small and allocator.ring.granule_size(large) == 512
 }
 
 test "a large block gets exactly the bytes that it asks for" {
   var allocator = Allocator.new(1_000_000, max_zones)
   first = allocator.allocate(530_001)
   second = allocator.allocate(469_999)
-  expect allocator.block_end(first) == 530_001 and allocator.offset(second) == 530_001
+  expect allocator.ring.block_end(first) == 530_001 and allocator.ring.offset(second) == 530_001
   expect allocator.allocate(1) fails :bytes
 }
 
 test "the largest heap can be one block" {
   var allocator = Allocator.new(zone.max_capacity, max_zones)
   expect allocator.allocate(zone.max_capacity + 1) fails :bytes
-  expect allocator.block_end(allocator.allocate(zone.max_capacity)) == zone.max_capacity
+  expect allocator.ring.block_end(allocator.allocate(zone.max_capacity)) == zone.max_capacity
 }
 
 test "a block can have free bytes from two zones and the gap between them" {
@@ -52,7 +53,7 @@ test "a block can have free bytes from two zones and the gap between them" {
   for ref in low[1..] + [middle] + high[..63] { allocator.free(ref) }
 
   expect allocator.allocate(227) fails :bytes
-  expect allocator.offset(allocator.allocate(226)) == 1
+  expect allocator.ring.offset(allocator.allocate(226)) == 1
 }
 
 test "scattered free bytes are a want of contiguous room" {
@@ -90,19 +91,19 @@ test "a small block doesn't take a huge granule while a zone is spare" {
   var allocator = Allocator.new(1 << 16, 4)
   _ = allocator.allocate(2048)
   small = allocator.allocate(4)
-  expect allocator.granule_size(small) == 4
+  expect allocator.ring.granule_size(small) == 4
 }
 
 test "a zone whose granules would span more than 4 GiB is cut to the heap" {
   var allocator = Allocator.new(1 << 31, 1)
-  expect allocator.granule_size(allocator.allocate(1 << 28)) == 1 << 28
+  expect allocator.ring.granule_size(allocator.allocate(1 << 28)) == 1 << 28
 }
 
 test "freeing a block with a short granule leaves a hole and a gap that can be found" {
   var allocator = Allocator.new(101, 1)
   _ = allocator.allocate(2)
   short = allocator.allocate(99)
-  expect allocator.granule_size(short) == 2
+  expect allocator.ring.granule_size(short) == 2
   allocator.free(short)
   var stale_rows = u64(0)
   expect allocator.find_hole(1, 98, edit stale_rows) == short and allocator.find_gap(1) == 1
@@ -115,18 +116,18 @@ test "a stale zone is filed again by a search that passes it, unless that ends i
   for ref in refs[10..15] + refs[20..23] { allocator.free(ref) }
   for _ in 0..4 { _ = allocator.allocate(1) }
   for ref in refs[70..72] { allocator.free(ref) }
-  expect allocator.allocate(5) fails :contiguous_room and allocator.zones[1].run_limit == 5
+  expect allocator.allocate(5) fails :contiguous_room and allocator.ring.zones[1].run_limit == 5
   for ref in refs[72..79] { allocator.free(ref) }
-  expect allocator.allocate(5) == refs[70] and allocator.zones[1].run_limit == 3
+  expect allocator.allocate(5) == refs[70] and allocator.ring.zones[1].run_limit == 3
 }
 
 // Works out afresh all that the allocator keeps up to date as it goes.
 fn Allocator.expect_sound(self) {
   var number = 0, open = 0, free_granules = 0
   loop {
-    here = @zones[number]
-    expect @zones[here.above].below == number and here.end <= @zones[here.above].start()
-    if @gap_above(number) > 0 { expect @find_gap(@gap_above(number)) is not none }
+    here = @ring.zones[number]
+    expect @ring.zones[here.above].below == number and here.end <= @ring.zones[here.above].start()
+    if @ring.gap_above(number) > 0 { expect @find_gap(@ring.gap_above(number)) is not none }
     if number != 0 {
       expect not here.is_empty() and (here.starts & ~here.used()) == 0
       expect runs.longest(here.free) <= here.run_limit
@@ -138,8 +139,8 @@ fn Allocator.expect_sound(self) {
     if number == 0 { break }
   }
 
-  expect open == @open_zones()
-  expect @free_references == free_granules + 64 * @spare_zones
+  expect open == @ring.open_zones()
+  expect @ring.free_references == free_granules + 64 * @ring.spare_zones
 }
 
 // Capacities go up to 4 GiB here, which would be too slow with real bytes behind them.
@@ -154,7 +155,7 @@ test "the books balance in a heap of any size" (capacity: Offset, zones: ZoneCou
     }
 
     allocator.expect_sound()
-    taken = live.sum(ref => allocator.block_end(ref) - allocator.offset(ref))
-    expect allocator.free_bytes == capacity - taken
+    taken = live.sum(ref => allocator.ring.block_end(ref) - allocator.ring.offset(ref))
+    expect allocator.ring.free_bytes == capacity - taken
   }
 }

@@ -7,6 +7,7 @@ pub module
 
 import ./allocator { Allocator }
 import ./reference
+import ./ring
 import ./zone
 
 pub type Ref = reference.Ref
@@ -16,7 +17,7 @@ pub type Refusal = allocator.Refusal
 pub type Capacity = zone.Offset
 
 // From 1 to 1,023. A zone brings 64 references, and takes 40 bytes outside the heap's capacity.
-pub type ZoneCount = allocator.ZoneCount
+pub type ZoneCount = ring.ZoneCount
 
 pub data Usage {
   // The bytes that are in no block.
@@ -67,35 +68,35 @@ pub fn BigHeap.free(edit self, ref: Ref) {
 }
 
 // Whether a live block has this reference.
-pub fn BigHeap.has(self, ref: Ref) -> Bool { @allocator.has(ref) }
+pub fn BigHeap.has(self, ref: Ref) -> Bool { @allocator.ring.has(ref) }
 
 // A block's bytes, to read or to change in place. There may be more than were asked for.
 pub fn BigHeap.block(self, ref: Ref) -> edit [u8] {
   require @has(ref)
 
-  @memory[@allocator.offset(ref)..@allocator.block_end(ref)]
+  @memory[@allocator.ring.offset(ref)..@allocator.ring.block_end(ref)]
 }
 
 // Where a block starts in the heap. This is the whole of decoding: one lookup and a shift.
 pub fn BigHeap.offset(self, ref: Ref) -> Size {
   require @has(ref)
 
-  @allocator.offset(ref)
+  @allocator.ring.offset(ref)
 }
 
 // The size of the granules in a block's zone.
 pub fn BigHeap.granule_size(self, ref: Ref) -> Size {
   require @has(ref)
 
-  @allocator.granule_size(ref)
+  @allocator.ring.granule_size(ref)
 }
 
 pub fn BigHeap.usage(self) -> Usage {
   Usage {
-    free_bytes: @allocator.free_bytes,
-    free_references: @allocator.free_references,
-    open_zones: @allocator.open_zones(),
-    spare_zones: @allocator.spare_zones,
+    free_bytes: @allocator.ring.free_bytes,
+    free_references: @allocator.ring.free_references,
+    open_zones: @allocator.ring.open_zones(),
+    spare_zones: @allocator.ring.spare_zones,
   }
 }
 

@@ -5,9 +5,7 @@
 // shorter and asks for coarse granules, and a low one means that bytes are and asks for fine ones.
 
 import ./reference { granule_bits, zone_granules }
-import ./zone { Offset, Shift, granules_for, max_capacity }
-
-pub type BlockSize = Int where 1 <= it <= max_capacity
+import ./zone { BlockSize, Offset, Shift, granules_for }
 
 // A block that shares a zone has at most 16 granules, so that few are left over at the zone's end.
 const shared_length_bits = 4

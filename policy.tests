@@ -1,10 +1,10 @@
 test price {
-  60_000, 65_472   => 0
-  1 << 20, 1 << 16 => 4
-  1 << 20, 1 << 10 => 10
-  1 << 12, 1 << 10 => 2
-  0, 0             => 0
-  max_capacity, 0  => 32
+  60_000, 65_472       => 0
+  1 << 20, 1 << 16     => 4
+  1 << 20, 1 << 10     => 10
+  1 << 12, 1 << 10     => 2
+  0, 0                 => 0
+  zone.max_capacity, 0 => 32
 }
 
 // The size, the price and the shift.

@@ -4,9 +4,9 @@
 // the free granules on both sides of it. Each free stretch of the heap is either a seam or a hole
 // between two blocks of one zone, so a block that fits in neither really has no room.
 
-import ./policy { BlockSize }
+import ./policy
 import ./reference { Granule, ZoneNumber, zone_granules }
-import ./zone { Offset, Shift, Zone, granules_for }
+import ./zone { BlockSize, Offset, Shift, Zone, granules_for }
 
 // A new zone, or one of the two neighbors with the granule that the block will start at.
 pub type Move = open(Shift) | grow_up(Granule) | grow_down(Granule)

@@ -11,6 +11,8 @@ pub const max_capacity = (1 << 32) - 1
 
 pub type Offset = Int where 0 <= it <= max_capacity
 
+pub type BlockSize = Int where 1 <= it <= max_capacity
+
 // A granule is `1 << shift` bytes.
 pub type Shift = Int where 0 <= it <= 32
 
@@ -29,8 +31,8 @@ pub type Zone {
   pub readonly first: u8 where it < 64 = 0,
   pub readonly shift: u8 where it <= 32 = 0,
 
-  // No run of free granules is longer than this.
-  pub run_limit: u8 where it <= 64 = 0,
+  // No run of free granules is longer than this. Adding a block leaves it too high, to save time.
+  pub readonly run_limit: u8 where it <= 64 = 0,
 }
   claim every method {
     if old @starts != 0 { @base == old @base and @shift == old @shift }
@@ -72,37 +74,51 @@ pub fn Zone.blocks_end(self) -> Int {
   if @is_empty() { Int(@end) } else { @block_end(@starts.bit_width() - 1) }
 }
 
-// Gives an empty zone a place and a granule size. It holds no bytes until `hold` is called.
-pub fn Zone.open(edit self, base: Offset, shift: Shift) {
+// Gives an empty zone a place, a granule size and a block at its base. Returns the block's size.
+pub fn Zone.open(edit self, base: Offset, end: Offset, shift: Shift, size: BlockSize) -> Offset {
   require @starts == 0
 
-  @free = 0
   @base = u32(base)
-  @end = u32(base)
   @first = 0
   @shift = u8(shift)
+  @grow_up(0, size, end)
 }
 
-// Moves the zone's edges, which have to stay clear of its blocks. If `end` is inside a granule that
-// no block has yet, the caller has to put one there next.
+// Makes a block just after the last one, and moves the zone's end, which may cut the block's last
+// granule short. Returns the block's size.
+pub fn Zone.grow_up(edit self, granule: Granule, size: BlockSize, end: Offset) -> Offset {
+  length = granules_for(size, @shift)
+  above = runs.span(granule + length, @granule_at(end))
+  taken = min(length << @shift, end - @address(granule))
+  @starts |= u64(1) << granule
+  @free = (@free & runs.span(0, granule)) | above
+  @end = u32(end)
+  @run_limit = u8(runs.longest(@free))
+  taken
+}
+
+// Moves the zone's edges, which have to stay clear of its blocks.
 pub fn Zone.hold(edit self, first: Granule, end: Offset) {
-  used = @used()
+  @free = runs.span(first, @granule_at(end)) & ~@used()
   @first = u8(first)
   @end = u32(end)
-  @free = runs.span(first, @granule_at(end)) & ~used
+  @run_limit = u8(runs.longest(@free))
 }
+
+pub fn Zone.lower_run_limit(edit self) { @run_limit = u8(runs.longest(@free)) }
 
 // The granules that belong to blocks.
 pub fn Zone.used(self) -> u64 { runs.span(@first, @granule_from(@end)) & ~@free }
 
-// Makes a block of at least this size, and returns the size that it has.
-pub inline fn Zone.add_block(edit self, granule: Granule, size: Offset) -> Offset {
+// Makes a block of at least this size from free granules, and returns the size that it has.
+pub inline fn Zone.add_block(edit self, granule: Granule, size: BlockSize) -> Offset {
   require not @has_block(granule)
 
   length = granules_for(size, @shift)
   @starts |= u64(1) << granule
   @free &= ~runs.span(granule, granule + length)
-  min(length << @shift, @end - @address(granule))
+  if @free == 0 { @run_limit = 0 }
+  length << @shift
 }
 
 // The offset just past the block that starts at this granule.
@@ -118,8 +134,16 @@ pub inline fn Zone.remove_block(edit self, granule: Granule) -> Offset {
 
   block_end = @block_end(granule)
   whole_end = @granule_at(block_end)
+  size = block_end - @address(granule)
+  new_end = @address(whole_end)
   @starts &= ~(u64(1) << granule)
   @free |= runs.span(granule, whole_end)
-  if @address(whole_end) != block_end { @end = u32(@address(whole_end)) }
-  block_end - @address(granule)
+  if new_end != block_end {
+    @end = u32(new_end)
+    @run_limit = u8(runs.longest(@free))
+  } else {
+    @run_limit = max(@run_limit, u8(runs.length_around(@free, granule)))
+  }
+
+  size
 }
