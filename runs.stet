@@ -150,3 +150,21 @@ pub proof fn count_with_run(fewer: u64, more: u64, from: Int, to: Int) {
     count_with_run(next, more, from + 1, to)
   }
 }
+
+pub proof fn bit_by_bit(a: u64, b: u64) {
+  claim every at in 0..64 { has_bit(a | b, at) == (has_bit(a, at) or has_bit(b, at)) }
+  claim every at in 0..64 { has_bit(a & b, at) == (has_bit(a, at) and has_bit(b, at)) }
+  claim every at in 0..64 {
+    has_bit(a & ~b, at) == (has_bit(a, at) and not has_bit(b, at))
+  }
+}
+
+pub proof fn with_granule(set: u64, granule: Granule) {
+  claim every at in 0..64 {
+    has_bit(set | (u64(1) << granule), at) == (has_bit(set, at) or at == granule)
+  }
+
+  claim every at in 0..64 {
+    has_bit(set & ~(u64(1) << granule), at) == (has_bit(set, at) and at != granule)
+  }
+}

@@ -3,8 +3,10 @@
 // A zone holds only the bytes from `start()` to `end`, which may be fewer than its 64 granules
 // would cover. If `end` falls inside a granule, that short granule is the last of a live block.
 
+part proofs/zone
+
 import ./reference { Granule, zone_granules }
-import ./runs { Edge }
+import ./runs { Edge, has_no_run_over, has_run }
 
 // Offsets are stored in four bytes.
 pub const max_capacity = (1 << 32) - 1
@@ -34,12 +36,18 @@ pub type Zone {
   // No run of free granules is longer than this. Adding a block leaves it too high, to save time.
   pub readonly run_limit: u8 where it <= 64 = 0,
 }
+  claim @starts == 0 or are_blocks(@starts, @free, @first, Int(@end) - @base, @shift)
+  claim has_no_run_over(@free, @run_limit)
   claim every method {
     if old @starts != 0 { @base == old @base and @shift == old @shift }
   }
 
 // How many granules it takes to cover this many bytes.
-pub fn granules_for(size: Offset, shift: Shift) -> Int { (size + (1 << shift) - 1) >> shift }
+pub fn granules_for(size: Offset, shift: Shift) -> Int {
+  claim size <= result << shift < size + (1 << shift)
+
+  (size + (1 << shift) - 1) >> shift
+}
 
 pub fn Zone.unopened() -> Zone { Zone {} }
 
@@ -76,74 +84,183 @@ pub fn Zone.blocks_end(self) -> Int {
 
 // Gives an empty zone a place, a granule size and a block at its base. Returns the block's size.
 pub fn Zone.open(edit self, base: Offset, end: Offset, shift: Shift, size: BlockSize) -> Offset {
-  require @starts == 0
+  proved require @starts == 0 and is_fit(base, shift, 0, size, end)
+  claim never panics
+  claim @base == base and @end == end and @shift == shift and @first == 0
+  claim @adds_block(old self, 0, size) and result == @size_of(0)
 
   @base = u32(base)
   @first = 0
   @shift = u8(shift)
-  @grow_up(0, size, end)
+  length = granules_for(size, shift)
+  taken = min(length << shift, end - base)
+  whole = (end - base) >> shift
+  @starts = 1
+  @free = runs.span(length, whole)
+  @end = u32(end)
+  @run_limit = u8(runs.longest(@free))
+  proof only_first_granule()
+  proof stop_is(self, 0, length)
+  taken
 }
 
 // Makes a block just after the last one, and moves the zone's end, which may cut the block's last
 // granule short. Returns the block's size.
 pub fn Zone.grow_up(edit self, granule: Granule, size: BlockSize, end: Offset) -> Offset {
+  proved require @starts != 0 and @address(granule) == @blocks_end()
+  proved require is_fit(@base, @shift, granule, size, end)
+  claim never panics
+  claim @end == end and @first == old @first
+  claim @adds_block(old self, granule, size) and result == @size_of(granule)
+
+  spec before = self
+  proof outer_blocks(self)
+  prove granule == @stop(@last_block())
   length = granules_for(size, @shift)
   above = runs.span(granule + length, @granule_at(end))
   taken = min(length << @shift, end - @address(granule))
+  proof runs.with_granule(@starts, granule)
+  proof runs.bit_by_bit(@free, runs.span(0, granule))
+  proof runs.bit_by_bit(@free & runs.span(0, granule), above)
   @starts |= u64(1) << granule
   @free = (@free & runs.span(0, granule)) | above
   @end = u32(end)
   @run_limit = u8(runs.longest(@free))
+  proof stop_is(self, granule, granule + length)
+  proof keeps_other_blocks(before, self, granule)
   taken
 }
 
-// Moves the zone's edges, which have to stay clear of its blocks.
+// Moves the zone's edges. The end has to be between two granules, unless it stays where it is.
 pub fn Zone.hold(edit self, first: Granule, end: Offset) {
+  proved require @can_hold(first, end)
+  claim never panics
+  claim @first == first and @end == end and @keeps_blocks(old self)
+  claim every granule in 0..64 {
+    has_bit(@free, granule)
+      == (first <= granule < @granule_at(end) and not has_bit((old self).used(), granule))
+  }
+
+  spec before = self
+  proof outer_blocks(self)
+  proof runs.bit_by_bit(runs.span(first, @granule_at(end)), @used())
+  prove every granule in 0..64 {
+    if has_bit(@used(), granule) { @first_block() <= granule < @stop(@last_block()) }
+  }
+
+  prove first <= @first_block() and @stop(@last_block()) <= @granule_from(end)
+  spec whole = @granule_at(end)
+  prove end == @end
+    or (whole == @granule_from(end)
+      and @granule_at(@end) == @top()
+      and @place(whole) == end
+      and @place(@top()) == @end)
   @free = runs.span(first, @granule_at(end)) & ~@used()
   @first = u8(first)
   @end = u32(end)
   @run_limit = u8(runs.longest(@free))
+  prove end == before.end or @top() == whole
+  proof keeps_other_blocks(before, self, -1)
 }
 
-pub fn Zone.lower_run_limit(edit self) { @run_limit = u8(runs.longest(@free)) }
+pub fn Zone.lower_run_limit(edit self) {
+  claim never panics
+  claim @has_same_granules(old self) and @run_limit == runs.longest(@free)
+
+  @run_limit = u8(runs.longest(@free))
+}
 
 // The granules that belong to blocks.
-pub fn Zone.used(self) -> u64 { runs.span(@first, @granule_from(@end)) & ~@free }
+pub fn Zone.used(self) -> u64 {
+  proved require @starts != 0
+  claim every granule in 0..64 {
+    has_bit(result, granule) == (@first <= granule < @top() and not has_bit(@free, granule))
+  }
+
+  proof runs.bit_by_bit(runs.span(@first, @granule_from(@end)), @free)
+  runs.span(@first, @granule_from(@end)) & ~@free
+}
 
 // Makes a block of at least this size from free granules, and returns the size that it has.
 pub inline fn Zone.add_block(edit self, granule: Granule, size: BlockSize) -> Offset {
-  require not @has_block(granule)
+  proved require @has_hole(granule, size)
+  claim never panics
+  claim @first == old @first and @end == old @end
+  claim @run_limit == old @run_limit or @run_limit == 0
+  claim @adds_block(old self, granule, size) and result == @size_of(granule)
+  claim @free.count_ones() == old @free.count_ones() - (result >> @shift)
 
+  spec before = self
   length = granules_for(size, @shift)
+  prove has_bit(@free, granule) and has_bit(@free, granule + length - 1)
+  proof runs.with_granule(@starts, granule)
+  proof runs.bit_by_bit(@free, runs.span(granule, granule + length))
+  proof zero_has_no_bits()
   @starts |= u64(1) << granule
   @free &= ~runs.span(granule, granule + length)
   if @free == 0 { @run_limit = 0 }
+  proof runs.count_with_run(@free, before.free, granule, granule + length)
+  proof stop_is(self, granule, granule + length)
+  proof keeps_other_blocks(before, self, granule)
   length << @shift
 }
 
 // The offset just past the block that starts at this granule.
 pub fn Zone.block_end(self, granule: Granule) -> Int {
+  claim never panics
+  claim if @has_block(granule) { result == @end_of(granule) }
+
   later = (@starts | @free) & (~u64(1) <<% granule)
+  prove every at in 0..64 {
+    has_bit(later, at) == (at > granule and (has_bit(@starts, at) or has_bit(@free, at)))
+  }
+
+  proof runs.lowest_and_highest(later)
+  proof if @has_block(granule) { stop_is(self, granule, min(later.trailing_zeros(), @top())) }
   min(@address(later.trailing_zeros()), Int(@end))
 }
 
 // Frees a block, and returns its size. A short granule is too small to offer again, so the zone
 // lets go of it.
 pub inline fn Zone.remove_block(edit self, granule: Granule) -> Offset {
-  require @has_block(granule)
+  proved require @has_block(granule)
+  claim never panics
+  claim @first == old @first and @end <= old @end
+  claim @removes_block(old self, granule) and result == (old self).size_of(granule)
+  claim @free.count_ones() == old @free.count_ones() + (result >> @shift)
 
+  spec before = self
   block_end = @block_end(granule)
   whole_end = @granule_at(block_end)
   size = block_end - @address(granule)
   new_end = @address(whole_end)
+  prove if new_end == block_end {
+    whole_end == @stop(granule)
+  } else {
+    whole_end == @stop(granule) - 1 and block_end == @end and whole_end == @top() - 1
+  }
+
+  prove size >> @shift == whole_end - granule
+  prove whole_end <= @granule_at(@end)
+  proof runs.with_granule(@starts, granule)
+  proof runs.bit_by_bit(@free, runs.span(granule, whole_end))
   @starts &= ~(u64(1) << granule)
   @free |= runs.span(granule, whole_end)
   if new_end != block_end {
     @end = u32(new_end)
+    prove (Int(@end) - @base) >> @shift == whole_end
+      and (Int(@end) - @base + (1 << @shift) - 1) >> @shift == whole_end
     @run_limit = u8(runs.longest(@free))
   } else {
     @run_limit = max(@run_limit, u8(runs.length_around(@free, granule)))
+    prove every from in 0..64, to in from..=64 {
+      if has_run(@free, from, to) { to - from <= @run_limit }
+    } by {
+      prove from <= granule < to or has_run(before.free, from, to)
+    }
   }
 
+  proof runs.count_with_run(before.free, @free, granule, whole_end)
+  proof keeps_other_blocks(before, self, granule)
   size
 }

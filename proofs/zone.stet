@@ -1,0 +1,186 @@
+// What a zone's two words mean, and what follows for its blocks.
+
+part of zone
+
+// The zone holds `bytes` from its base, less the granules below `first`. Only granules that it
+// holds are free or start a block, and each of the others goes on a block from the granule below.
+spec fn are_blocks(starts: u64, free: u64, first: Int, bytes: Int, shift: Shift) -> Bool {
+  whole = bytes >> shift
+  top = (bytes + (1 << shift) - 1) >> shift
+  0 <= first < top <= 64 and every granule in 0..64 {
+    if has_bit(free, granule) {
+      first <= granule < whole and not has_bit(starts, granule)
+    } else if has_bit(starts, granule) {
+      first <= granule < top
+    } else {
+      not first <= granule < top or (granule > first and not has_bit(free, granule - 1))
+    }
+  }
+}
+
+// The granule just past the zone's last, which may be a short one.
+pub spec fn Zone.top(self) -> Int { (Int(@end) - @base + (1 << @shift) - 1) >> @shift }
+
+// The number of whole granules below the zone's end.
+pub spec fn Zone.whole(self) -> Int { (Int(@end) - @base) >> @shift }
+
+pub spec fn Zone.place(self, granule: Int) -> Int { @base + (granule << @shift) }
+
+// The granule just past a block.
+pub spec fn Zone.stop(self, granule: Int) -> Int { next_stop(@starts, @free, @top(), granule) }
+
+spec fn next_stop(starts: u64, free: u64, top: Int, granule: Int) -> Int {
+  opaque
+
+  claim if granule < top { is_next_stop(starts, free, top, granule, result) }
+  decreases top - granule
+
+  next = granule + 1
+  is_stop = next >= top or has_bit(starts, next) or has_bit(free, next)
+  if is_stop { next } else { next_stop(starts, free, top, next) }
+}
+
+spec fn is_next_stop(starts: u64, free: u64, top: Int, granule: Int, stop: Int) -> Bool {
+  granule < stop <= top
+    and (stop == top or has_bit(starts, stop) or has_bit(free, stop))
+    and every inside in granule + 1..stop {
+      not has_bit(starts, inside) and not has_bit(free, inside)
+    }
+}
+
+spec fn Zone.stops_at(self, granule: Int, stop: Int) -> Bool {
+  is_next_stop(@starts, @free, @top(), granule, stop)
+}
+
+pub spec fn Zone.end_of(self, granule: Int) -> Int { min(@place(@stop(granule)), Int(@end)) }
+
+pub spec fn Zone.size_of(self, granule: Int) -> Int { @end_of(granule) - @place(granule) }
+
+pub spec fn Zone.first_block(self) -> Int { @starts.trailing_zeros() }
+
+pub spec fn Zone.last_block(self) -> Int { @starts.bit_width() - 1 }
+
+// Both have no block at this granule, or they have one with the same bytes and granule size.
+pub spec fn Zone.has_same_block(self, before: Zone, granule: Int) -> Bool {
+  has_bit(@starts, granule) == has_bit(before.starts, granule)
+    and if has_bit(@starts, granule) {
+      @base == before.base and @shift == before.shift and @end_of(granule) == before.end_of(granule)
+    }
+}
+
+pub spec fn Zone.keeps_blocks(self, before: Zone) -> Bool {
+  @starts == before.starts and every granule in 0..64 { @has_same_block(before, granule) }
+}
+
+// The only change to the blocks is a new one, with less than a granule to spare.
+pub spec fn Zone.adds_block(self, before: Zone, granule: Int, size: Int) -> Bool {
+  @starts != 0
+    and before.removes_block(self, granule)
+    and size <= @size_of(granule) < size + (1 << @shift)
+}
+
+pub spec fn Zone.removes_block(self, before: Zone, granule: Int) -> Bool {
+  has_bit(before.starts, granule)
+    and not has_bit(@starts, granule)
+    and every other in 0..64 { other == granule or @has_same_block(before, other) }
+}
+
+pub spec fn Zone.has_same_granules(self, before: Zone) -> Bool {
+  @starts == before.starts
+    and @free == before.free
+    and @base == before.base
+    and @end == before.end
+    and @first == before.first
+    and @shift == before.shift
+}
+
+// Whether enough free granules for a block begin here.
+pub spec fn Zone.has_hole(self, granule: Int, size: BlockSize) -> Bool {
+  @starts != 0 and has_run(@free, granule, granule + granules_for(size, @shift))
+}
+
+// Whether a zone can end here, and have this block as its last. Only that may have a short granule.
+pub spec fn is_fit(base: Int, shift: Shift, granule: Int, size: BlockSize, end: Int) -> Bool {
+  base + (granule << shift) + size <= end <= base + (64 << shift)
+    and (is_whole(end - base, shift)
+      or end <= base + ((granule + granules_for(size, shift)) << shift))
+}
+
+pub spec fn is_whole(bytes: Int, shift: Shift) -> Bool { (bytes >> shift) << shift == bytes }
+
+pub spec fn Zone.can_hold(self, first: Int, end: Int) -> Bool {
+  @starts != 0
+    and 0 <= first <= @first_block()
+    and @end_of(@last_block()) <= end <= @place(64)
+    and (end == @end or (is_whole(end - @base, @shift) and is_whole(Int(@end) - @base, @shift)))
+}
+
+proof fn only_first_granule() {
+  claim every granule in 0..64 {
+    has_bit(1, granule) == (granule == 0) and not has_bit(0, granule)
+  }
+}
+
+proof fn stop_is(zone: Zone, granule: Int, stop: Int) {
+  require zone.stops_at(granule, stop)
+  claim zone.stop(granule) == stop
+}
+
+// The granules below the first block and above the last are free.
+pub proof fn outer_blocks(zone: Zone) {
+  require zone.starts != 0
+  claim has_bit(zone.starts, zone.first_block()) and has_bit(zone.starts, zone.last_block())
+  claim every granule in 0..64 {
+    if has_bit(zone.starts, granule) {
+      zone.first_block() <= granule <= zone.last_block()
+        and zone.stop(granule) <= zone.stop(zone.last_block())
+    }
+  }
+
+  claim every granule in Int(zone.first)..zone.first_block() { has_bit(zone.free, granule) }
+  claim every granule in zone.stop(zone.last_block())..zone.top() { has_bit(zone.free, granule) }
+
+  runs.lowest_and_highest(zone.starts)
+}
+
+// A block keeps its bytes if it stops at the same granule, and the zone's end doesn't cut it anew.
+proof fn keeps_other_blocks(before: Zone, after: Zone, changed: Int) {
+  require after.base == before.base and after.shift == before.shift
+  require every granule in 0..64 {
+    if granule != changed and has_bit(before.starts, granule) {
+      has_bit(after.starts, granule) and after.stops_at(granule, before.stop(granule))
+    }
+  }
+
+  require every granule in 0..64 {
+    if granule != changed and has_bit(before.starts, granule) {
+      after.end == before.end or (before.stop(granule) <= min(before.whole(), after.whole()))
+    }
+  }
+
+  claim every granule in 0..64 {
+    if granule != changed and has_bit(before.starts, granule) {
+      after.has_same_block(before, granule)
+    }
+  } by {
+    stop_is(after, granule, before.stop(granule))
+  }
+}
+
+// A zone's blocks lie inside it, in the order of their granules.
+pub proof fn blocks_are_in_order(zone: Zone) {
+  claim if zone.starts != 0 { zone.start() < zone.end <= zone.place(64) }
+  claim every granule in 0..64 {
+    if has_bit(zone.starts, granule) {
+      zone.starts != 0 and zone.start() <= zone.place(granule) < zone.end_of(granule) <= zone.end
+    }
+  }
+
+  claim every low in 0..64, high in low + 1..64 {
+    if has_bit(zone.starts, low) and has_bit(zone.starts, high) {
+      zone.end_of(low) <= zone.place(high)
+    }
+  }
+
+  zero_has_no_bits()
+}
