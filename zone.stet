@@ -107,8 +107,7 @@ pub fn Zone.open(edit self, base: Offset, end: Offset, shift: Shift, size: Block
 // Makes a block just after the last one, and moves the zone's end, which may cut the block's last
 // granule short. Returns the block's size.
 pub fn Zone.grow_up(edit self, granule: Granule, size: BlockSize, end: Offset) -> Offset {
-  proved require @starts != 0 and @address(granule) == @blocks_end()
-  proved require is_fit(@base, @shift, granule, size, end)
+  proved require @can_grow_up(granule, size, end)
   claim never panics
   claim @end == end and @first == old @first
   claim @adds_block(old self, granule, size) and result == @size_of(granule)
@@ -135,11 +134,7 @@ pub fn Zone.grow_up(edit self, granule: Granule, size: BlockSize, end: Offset) -
 pub fn Zone.hold(edit self, first: Granule, end: Offset) {
   proved require @can_hold(first, end)
   claim never panics
-  claim @first == first and @end == end and @keeps_blocks(old self)
-  claim every granule in 0..64 {
-    has_bit(@free, granule)
-      == (first <= granule < @granule_at(end) and not has_bit((old self).used(), granule))
-  }
+  claim @holds(old self, first, end)
 
   spec before = self
   proof outer_blocks(self)

@@ -94,6 +94,25 @@ pub spec fn Zone.has_same_granules(self, before: Zone) -> Bool {
     and @shift == before.shift
 }
 
+pub spec fn Zone.is_same_but_for_links(self, before: Zone) -> Bool {
+  @has_same_granules(before) and @run_limit == before.run_limit
+}
+
+pub spec fn Zone.can_grow_up(self, granule: Int, size: BlockSize, end: Int) -> Bool {
+  @starts != 0
+    and @place(granule) == @end_of(@last_block())
+    and is_fit(@base, @shift, granule, size, end)
+}
+
+// The zone has these edges and the same blocks.
+pub spec fn Zone.holds(self, before: Zone, first: Int, end: Int) -> Bool {
+  @first == first
+    and @end == end
+    and @base == before.base
+    and @shift == before.shift
+    and @keeps_blocks(before)
+}
+
 // Whether enough free granules for a block begin here.
 pub spec fn Zone.has_hole(self, granule: Int, size: BlockSize) -> Bool {
   @starts != 0 and has_run(@free, granule, granule + granules_for(size, @shift))
