@@ -5,7 +5,7 @@
 // shorter and asks for coarse granules, and a low one means that bytes are and asks for fine ones.
 
 import ./reference { granule_bits, zone_granules }
-import ./zone { BlockSize, Offset, Shift, granules_for }
+import ./zone { BlockSize, Offset, Shift, granules_for, is_fit }
 
 // A block that shares a zone has at most 16 granules, so that few are left over at the zone's end.
 const shared_length_bits = 4
@@ -24,6 +24,9 @@ pub fn price(free_bytes: Offset, free_references: Size) -> Shift {
 pub fn finest_shift(size: BlockSize) -> Shift {
   claim granules_for(size, result) <= zone_granules
   claim result == 0 or granules_for(size, result - 1) > zone_granules
+  claim every shift in 0..=32 {
+    (granules_for(size, shift) <= zone_granules) == (shift >= result)
+  }
 
   max(shift_to_cover(size) - granule_bits, 0)
 }
@@ -31,6 +34,7 @@ pub fn finest_shift(size: BlockSize) -> Shift {
 // The best granules for a block that shares its zone.
 pub fn shared_shift(size: BlockSize, price: Shift) -> Shift {
   claim 1 <= granules_for(size, result) <= 16
+  claim result <= u64(size).bit_width()
 
   single = shift_to_cover(size)
   shift = min(max(price, single - shared_length_bits), single)
@@ -45,6 +49,7 @@ pub data Layout { shift: Shift, bytes: Size }
 
 pub fn layout(size: BlockSize, price: Shift) -> Layout {
   claim size <= result.bytes <= zone_granules << result.shift
+  claim result.suits(size) and result.shift <= u64(size).bit_width()
 
   // A block that's worth all of a zone's references gets a zone of exactly its size.
   if size >= zone_granules << price { return Layout { shift: finest_shift(size), bytes: size } }
@@ -58,6 +63,7 @@ pub fn layout(size: BlockSize, price: Shift) -> Layout {
 pub fn Layout.cut_to(self, room: Offset, size: BlockSize) -> Layout {
   require size <= room, size <= @bytes
   claim size <= result.bytes <= min(room, @bytes) and result.shift == @shift
+  claim if @suits(size) { result.suits(size) }
 
   if @bytes <= room { return self }
   Layout { shift: @shift, bytes: max((room >> @shift) << @shift, size) }
@@ -65,11 +71,20 @@ pub fn Layout.cut_to(self, room: Offset, size: BlockSize) -> Layout {
 
 // The cost of a block in a new zone, whose references are charged to as many such blocks as fit.
 pub fn Layout.cost(self, size: BlockSize, price: Shift) -> Int {
+  require size <= @bytes
+  claim never panics
+
   block_bytes = min(granules_for(size, @shift) << @shift, @bytes)
   block_bytes + (zone_granules << price) / (@bytes / block_bytes)
 }
 
 // What a block takes of both resources, in bytes.
 pub fn cost(size: BlockSize, shift: Shift, price: Shift) -> Int {
+  proved require granules_for(size, shift) <= zone_granules
+  claim never panics
+
   granules_for(size, shift) * ((1 << shift) + (1 << price))
 }
+
+// Whether a zone with this layout can open with this block in it.
+pub spec fn Layout.suits(self, size: BlockSize) -> Bool { is_fit(0, @shift, 0, size, @bytes) }

@@ -4,9 +4,15 @@
 // the free granules on both sides of it. Each free stretch of the heap is either a seam or a hole
 // between two blocks of one zone, so a block that fits in neither really has no room.
 
+part proofs/seams
+
 import ./policy
 import ./reference { Granule, ZoneNumber, zone_granules }
-import ./zone { BlockSize, Offset, Shift, Zone, granules_for }
+import ./ring { is_free, is_open, is_ring }
+import ./zone {
+  BlockSize, Offset, Shift, Zone, blocks_are_in_order, blocks_are_inside, granules_for, is_fit,
+  is_whole, outer_blocks, stretch_is_hole,
+}
 
 // A new zone, or one of the two neighbors with the granule that the block will start at.
 pub type Move = open(Shift) | grow_up(Granule) | grow_down(Granule)
@@ -20,10 +26,17 @@ pub type Outcome = found(Plan) | unreachable | too_short
 data Seam { below: ZoneNumber, low: Offset, high: Offset }
 
 pub fn cheapest_plan(zones: [Zone], size: BlockSize, price: Shift, can_open: Bool) -> Outcome {
+  proved require is_ring(zones)
+  claim never panics
+  claim is_outcome(zones, zones.size, size, can_open, result)
+
   var best = Outcome.too_short
   for number, below in zones {
+    invariant is_outcome(zones, number, size, can_open, best)
+
     if number != 0 and below.is_empty() { continue }
     above = zones[below.above]
+    proof seam_is_free(zones, number)
     seam = Seam { below: number, low: below.blocks_end(), high: above.blocks_start() }
     if seam.high - seam.low < size { continue }
 
@@ -45,6 +58,15 @@ fn keep_cheaper(edit best: Outcome, offer: Plan?) {
 // Puts the block just after the lower zone's last one. That zone takes what it can of the gap too,
 // so that the next blocks needn't search.
 fn Seam.grow_up(self, below: Zone, above: Zone, size: BlockSize, price: Shift) -> Plan? {
+  proved require @lies_between(below, above) and size <= @high - @low
+  claim never panics
+  claim if result is some(plan) {
+    plan.below == @below and plan.move is :grow_up(_) and plan.fits(below, above, size)
+  } else {
+    not can_grow_up(below, above, size)
+  }
+
+  proof if below.starts != 0 { blocks_are_inside(below) }
   if below.is_empty() or below.has_short_granule() { return none }
   granule = below.granule_at(@low)
   block_end = granule + granules_for(size, below.shift)
@@ -62,7 +84,17 @@ fn Seam.grow_up(self, below: Zone, above: Zone, size: BlockSize, price: Shift) -
 
 // Puts the block just before the upper zone's first one, and takes the gap in the same way.
 fn Seam.grow_down(self, below: Zone, above: Zone, size: BlockSize, price: Shift) -> Plan? {
+  proved require @lies_between(below, above)
+  claim never panics
+  claim if result is some(plan) {
+    plan.below == @below and plan.move is :grow_down(_) and plan.fits(below, above, size)
+  } else {
+    not can_grow_down(below, above, size)
+  }
+
   if above.is_empty() { return none }
+  proof blocks_are_inside(above)
+  prove above.granule_at(@high) == above.first_block()
   granule = above.granule_at(@high) - granules_for(size, above.shift)
   if granule < 0 or above.address(granule) < @low { return none }
 
@@ -78,6 +110,10 @@ fn Seam.grow_down(self, below: Zone, above: Zone, size: BlockSize, price: Shift)
 // A zone that fits whole goes at the top of the seam, since the lower zone fills upward. One that's
 // cut to fit goes at the bottom, so that its first block doesn't strand a few bytes beneath it.
 fn Seam.open(self, size: BlockSize, price: Shift) -> Plan {
+  proved require size <= @high - @low
+  claim never panics
+  claim result.below == @below and result.opens_within(@low, @high, size)
+
   whole = policy.layout(size, price)
   layout = whole.cut_to(@high - @low, size)
   from = if layout == whole { @high - layout.bytes } else { @low }

@@ -203,3 +203,84 @@ pub proof fn blocks_are_in_order(zone: Zone) {
 
   zero_has_no_bits()
 }
+
+// Where the zone's blocks begin and end. Zone 0 has none, and stands for the heap's two ends.
+pub spec fn Zone.bottom_of_blocks(self) -> Int {
+  if @starts == 0 { @base } else { @place(@first_block()) }
+}
+
+pub spec fn Zone.top_of_blocks(self) -> Int {
+  if @starts == 0 { 0 } else { @end_of(@last_block()) }
+}
+
+pub proof fn blocks_are_inside(zone: Zone) {
+  require zone.starts != 0
+  claim has_bit(zone.starts, zone.first_block()) and has_bit(zone.starts, zone.last_block())
+  claim zone.blocks_start() == zone.bottom_of_blocks() and zone.blocks_end() == zone.top_of_blocks()
+  claim zone.start() <= zone.bottom_of_blocks() < zone.top_of_blocks() <= zone.end <= zone.place(64)
+  claim every granule in 0..64 {
+    if has_bit(zone.starts, granule) {
+      zone.bottom_of_blocks() <= zone.place(granule)
+        and zone.end_of(granule) <= zone.top_of_blocks()
+    }
+  }
+
+  // A short granule belongs to the last block.
+  claim if is_whole(Int(zone.end) - zone.base, zone.shift) {
+    zone.top_of_blocks() == zone.place(zone.stop(zone.last_block()))
+  } else {
+    zone.top_of_blocks() == zone.end and not is_whole(zone.size_of(zone.last_block()), zone.shift)
+  }
+
+  outer_blocks(zone)
+  blocks_are_in_order(zone)
+  prove zone.whole() == zone.top() or not has_bit(zone.free, zone.top() - 1)
+  prove is_whole(Int(zone.end) - zone.base, zone.shift) == (zone.whole() == zone.top())
+  whole_from_any_granule(Int(zone.end) - zone.base, zone.last_block(), zone.shift)
+}
+
+proof fn whole_from_any_granule(bytes: Int, granule: Int, shift: Shift) {
+  require 0 <= granule < 64, granule << shift <= bytes <= max_capacity
+  claim is_whole(bytes - (granule << shift), shift) == is_whole(bytes, shift)
+
+  prove (bytes - (granule << shift)) >> shift == (bytes >> shift) - granule
+}
+
+// The first granule of the block that a used granule is in.
+spec fn Zone.owner(self, granule: Int) -> Int {
+  opaque
+
+  claim if @starts != 0 and @first <= granule < @top() and not has_bit(@free, granule) {
+    has_bit(@starts, result) and result <= granule < @stop(result)
+  }
+
+  decreases max(granule, 0)
+
+  if granule <= 0 or has_bit(@starts, granule) { granule } else { @owner(granule - 1) }
+}
+
+// A free stretch between two of a zone's blocks is a hole.
+pub proof fn stretch_is_hole(zone: Zone, from: Int, size: BlockSize) {
+  require zone.starts != 0, zone.bottom_of_blocks() <= from, from + size <= zone.top_of_blocks()
+  require every granule in 0..64 {
+    if has_bit(zone.starts, granule) {
+      zone.end_of(granule) <= from or from + size <= zone.place(granule)
+    }
+  }
+
+  claim any granule in 0..64 { zone.has_hole(granule, size) }
+
+  blocks_are_inside(zone)
+  outer_blocks(zone)
+  start = (from - zone.base) >> zone.shift
+  length = granules_for(size, zone.shift)
+  prove zone.first <= start and start + length <= zone.last_block()
+  prove every granule in start..start + length { has_bit(zone.free, granule) } by {
+    prove zone.place(granule) < from + size and from < zone.place(granule + 1)
+    owner = zone.owner(granule)
+    prove zone.place(owner) <= zone.place(granule)
+      and zone.place(granule + 1) <= zone.place(zone.stop(owner))
+  }
+
+  prove zone.has_hole(start, size)
+}

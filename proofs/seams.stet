@@ -1,0 +1,255 @@
+// Why the search's plans can be carried out, and why it misses no room.
+
+part of seams
+
+// Whether some free stretch of the heap has this many bytes.
+pub spec fn has_room(zones: [Zone], size: Int) -> Bool {
+  zones.size > 0 and any from in 0..=zones[0].base - size { is_free(zones, from, from + size) }
+}
+
+pub spec fn has_no_hole(zones: [Zone], size: BlockSize) -> Bool {
+  every zone in zones, granule in 0..64 { not zone.has_hole(granule, size) }
+}
+
+// Whether a block could start at this granule, with only free bytes between it and its neighbor.
+pub spec fn fits_beside(
+  zones: [Zone],
+  number: Int,
+  neighbor: Int,
+  granule: Int,
+  size: Int,
+) -> Bool {
+  require 0 <= number < zones.size
+
+  zone = zones[number]
+  from = zone.place(granule)
+  has_bit(zone.starts, neighbor)
+    and 0 <= granule < 64
+    and from + size <= min(zone.place(64), Int(zones[0].base))
+    and if granule < neighbor {
+      from + size <= zone.place(neighbor) and is_free(zones, from, zone.place(neighbor))
+    } else {
+      is_whole(zone.size_of(neighbor), zone.shift)
+        and zone.end_of(neighbor) <= from
+        and is_free(zones, zone.end_of(neighbor), from + size)
+    }
+}
+
+// Whether a plan keeps clear of its neighbors' blocks, and makes room for one of this size.
+pub spec fn Plan.fits(self, below: Zone, above: Zone, size: BlockSize) -> Bool {
+  match @move {
+    :open(_) => @opens_within(below.top_of_blocks(), above.bottom_of_blocks(), size)
+    :grow_up(granule) => below.can_grow_up(granule, size, @to) and @to <= above.bottom_of_blocks()
+    :grow_down(granule) => {
+      above.starts != 0
+        and granule + granules_for(size, above.shift) == above.first_block()
+        and max(below.top_of_blocks(), Int(above.base)) <= @from <= above.place(granule)
+        and is_whole(@from - above.base, above.shift)
+    }
+  }
+}
+
+pub spec fn Plan.opens_within(self, low: Int, high: Int, size: BlockSize) -> Bool {
+  @move is :open(shift)
+    and shift <= u64(size).bit_width()
+    and low <= @from
+    and @to <= high
+    and is_fit(@from, shift, 0, size, @to)
+}
+
+pub spec fn Plan.is_sound(self, zones: [Zone], size: BlockSize, can_open: Bool) -> Bool {
+  is_open(zones, @below)
+    and zones[@below].above < zones.size
+    and @fits(zones[@below], zones[zones[@below].above], size)
+    and (can_open or @move is not :open(_))
+}
+
+spec fn can_grow_up(below: Zone, above: Zone, size: Int) -> Bool {
+  below.starts != 0
+    and is_whole(below.size_of(below.last_block()), below.shift)
+    and below.top_of_blocks() + size <= min(above.bottom_of_blocks(), below.place(64))
+}
+
+spec fn can_grow_down(below: Zone, above: Zone, size: Int) -> Bool {
+  above.starts != 0 and any granule in 0..64 {
+    below.top_of_blocks() <= above.place(granule)
+      and above.place(granule) + size <= above.bottom_of_blocks()
+  }
+}
+
+spec fn Seam.lies_between(self, below: Zone, above: Zone) -> Bool {
+  @low == below.top_of_blocks()
+    and @high == above.bottom_of_blocks()
+    and @low <= below.end <= above.start() <= @high
+}
+
+// The length of the seam above a zone, or 0 if the zone isn't open.
+spec fn seam_size(zones: [Zone], number: Int) -> Int {
+  if is_open(zones, number) and zones[number].above < zones.size {
+    zones[zones[number].above].bottom_of_blocks() - zones[number].top_of_blocks()
+  } else {
+    0
+  }
+}
+
+spec fn can_grow_into(zones: [Zone], number: Int, size: Int) -> Bool {
+  is_open(zones, number)
+    and zones[number].above < zones.size
+    and (can_grow_up(zones[number], zones[zones[number].above], size)
+      or can_grow_down(zones[number], zones[zones[number].above], size))
+}
+
+// What a search of the first zones' seams has to report.
+pub spec fn is_outcome(
+  zones: [Zone],
+  searched: Int,
+  size: BlockSize,
+  can_open: Bool,
+  outcome: Outcome,
+) -> Bool {
+  match outcome {
+    :found(plan) => plan.is_sound(zones, size, can_open)
+    :unreachable => {
+      not can_open
+        and has_room(zones, size)
+        and every number in 0..searched { not can_grow_into(zones, number, size) }
+    }
+    :too_short => every number in 0..searched {
+      seam_size(zones, number) < size and not can_grow_into(zones, number, size)
+    }
+  }
+}
+
+pub proof fn seam_is_free(zones: [Zone], number: Int) {
+  require is_ring(zones), is_open(zones, number)
+
+  spec below = zones[number]
+  spec above = zones[below.above]
+  claim below.blocks_end() == below.top_of_blocks()
+    and above.blocks_start() == above.bottom_of_blocks()
+  claim 0
+    <= below.top_of_blocks()
+    <= below.end
+    <= above.start()
+    <= above.bottom_of_blocks()
+    <= zones[0].base
+  claim is_free(zones, below.top_of_blocks(), above.bottom_of_blocks())
+  claim every size in 1..=seam_size(zones, number) { has_room(zones, size) } by {
+    prove is_free(zones, below.top_of_blocks(), below.top_of_blocks() + size)
+  }
+
+  if below.starts != 0 { blocks_are_inside(below) }
+  if above.starts != 0 { blocks_are_inside(above) }
+  prove every other in 0..zones.size, granule in 0..64 {
+    zone = zones[other]
+    if has_bit(zone.starts, granule) {
+      zone.end_of(granule) <= below.top_of_blocks()
+        or above.bottom_of_blocks() <= zone.place(granule)
+    }
+  } by {
+    zero_has_no_bits()
+    blocks_are_inside(zones[other])
+  }
+}
+
+// If no hole has room, then a free stretch is in a seam. This walks up the ring to find it.
+proof fn stretch_is_in_seam(zones: [Zone], number: Int, from: Int, size: BlockSize) {
+  require is_ring(zones), has_no_hole(zones, size), is_open(zones, number)
+  require zones[number].top_of_blocks() <= from,
+    from + size <= zones[0].base,
+    is_free(zones, from, from + size)
+  claim any below in 0..zones.size { seam_size(zones, below) >= size }
+  decreases from - zones[number].top_of_blocks()
+
+  seam_is_free(zones, number)
+  next = Int(zones[number].above)
+  above = zones[next]
+  if from + size <= above.bottom_of_blocks() {
+    prove seam_size(zones, number) >= size
+  } else {
+    blocks_are_inside(above)
+    blocks_are_in_order(above)
+    if above.top_of_blocks() <= from {
+      stretch_is_in_seam(zones, next, from, size)
+    } else {
+      stretch_is_hole(above, from, size)
+    }
+  }
+}
+
+pub proof fn no_room(zones: [Zone], size: BlockSize, can_open: Bool) {
+  require is_ring(zones),
+    has_no_hole(zones, size),
+    is_outcome(zones, zones.size, size, can_open, :too_short)
+  claim not has_room(zones, size)
+
+  prove every from in 0..=zones[0].base - size { not is_free(zones, from, from + size) } by {
+    stretch_is_in_seam(zones, 0, from, size)
+  }
+}
+
+// If no hole has room, then a place beside a block is in the seam above or below its zone.
+proof fn beside_is_in_seam(
+  zones: [Zone],
+  number: Int,
+  neighbor: Int,
+  granule: Int,
+  size: BlockSize,
+) {
+  require is_ring(zones), has_no_hole(zones, size), 0 <= number < zones.size
+  require fits_beside(zones, number, neighbor, granule, size)
+  claim can_grow_into(zones, number, size) or can_grow_into(zones, zones[number].below, size)
+
+  zone = zones[number]
+  from = zone.place(granule)
+  blocks_are_in_order(zone)
+  blocks_are_inside(zone)
+  if granule < neighbor {
+    if neighbor == zone.first_block() {
+      below = zones[zone.below]
+      seam_is_free(zones, zone.below)
+      if below.starts != 0 {
+        blocks_are_inside(below)
+        blocks_are_in_order(below)
+      }
+
+      prove below.top_of_blocks() <= from
+      prove can_grow_down(below, zone, size)
+    } else {
+      outer_blocks(zone)
+      stretch_is_hole(zone, from, size)
+    }
+  } else if neighbor == zone.last_block() {
+    above = zones[zone.above]
+    seam_is_free(zones, number)
+    if above.starts != 0 {
+      blocks_are_inside(above)
+      blocks_are_in_order(above)
+    }
+
+    prove from + size <= above.bottom_of_blocks()
+    prove can_grow_up(zone, above, size)
+  } else {
+    outer_blocks(zone)
+    stretch_is_hole(zone, from, size)
+  }
+}
+
+pub spec fn fits_beside_nothing(zones: [Zone], size: Int) -> Bool {
+  every number in 0..zones.size, neighbor in 0..64, granule in 0..64 {
+    not fits_beside(zones, number, neighbor, granule, size)
+  }
+}
+
+pub proof fn no_reference(zones: [Zone], size: BlockSize, can_open: Bool) {
+  require is_ring(zones),
+    has_no_hole(zones, size),
+    is_outcome(zones, zones.size, size, can_open, :unreachable)
+  claim fits_beside_nothing(zones, size)
+
+  prove every number in 0..zones.size, neighbor in 0..64, granule in 0..64 {
+    not fits_beside(zones, number, neighbor, granule, size)
+  } by {
+    beside_is_in_seam(zones, number, neighbor, granule, size)
+  }
+}
