@@ -4,13 +4,15 @@
 // A free byte is either in a hole, which is a run of free granules in a zone, or in a gap, which
 // lies between two zones.
 
+part proofs/allocator
+
 import ./bins { Bins }
 import ./policy
 import ./reference { Granule, Ref, ZoneNumber, zone_of }
-import ./ring { Ring, ZoneCount }
-import ./runs
-import ./seams { Move, Plan }
-import ./zone { BlockSize, Offset, Shift, Zone, granules_for }
+import ./ring { Ring, ZoneCount, is_open, keeps_blocks }
+import ./runs { Length }
+import ./seams { Move, Plan, fits_beside_nothing, has_no_hole, has_room }
+import ./zone { BlockSize, Offset, Shift, Zone, blocks_are_inside, granules_for, outer_blocks }
 
 // What ran out. If several did, it's the first of them.
 pub type Refusal = bytes | contiguous_room | references
@@ -43,8 +45,20 @@ pub type Allocator {
   // This takes a division, so it's only worked out when the best holes run out or a zone retires.
   price: Shift,
 }
+  claim @holes.zones() == @ring.zones.size and @gaps.zones() == @ring.zones.size
+  claim @holes.rows() == u64(@ring.zones[0].base).bit_width() + 1 and @gaps.rows() == 1
+  claim every number, zone in @ring.zones {
+    (zone.starts == 0 or zone.shift < @holes.rows()) and @holes.bin(number) == hole_bin(zone)
+  }
+  claim every number in 0..@ring.zones.size {
+    if @gaps.has(number) { is_open(@ring.zones, number) }
+  }
 
 pub fn Allocator.new(capacity: Offset, zone_count: ZoneCount) -> Allocator {
+  claim never panics
+  claim result.ring.capacity() == capacity and result.ring.zones.size == zone_count + 1
+  claim every zone in result.ring.zones { zone.starts == 0 }
+
   var allocator = Allocator {
     ring: Ring.new(capacity, zone_count),
     holes: Bins.new(zone_count + 1, u64(capacity).bit_width() + 1),
@@ -58,18 +72,38 @@ pub fn Allocator.new(capacity: Offset, zone_count: ZoneCount) -> Allocator {
 }
 
 pub fn Allocator.allocate(edit self, wanted: Size) -> Ref fails Refusal {
+  claim never panics
+  claim terminates
+  claim if succeeds {
+    @ring.adds_block(old @ring, result, max(wanted, 1))
+  } else {
+    identical(self, old self)
+  }
+
+  claim (fails :bytes) == (max(wanted, 1) > old @ring.free_bytes)
+  claim if fails :contiguous_room { not has_room(@ring.zones, max(wanted, 1)) }
+  claim if fails :references { lacks_references(@ring, max(wanted, 1)) }
+
   size = max(wanted, 1)
   if size > @ring.free_bytes { fail :bytes }
 
+  spec before = @ring
+  proof zero_has_no_bits()
   var stale_rows = u64(0)
   if @find_hole(policy.shared_shift(size, @price), size, edit stale_rows) is some(hole) {
     if stale_rows != 0 { @refile(stale_rows, size) }
+    spec refiled = @ring
     @add_block(hole, size)
+    proof kept_then_added(before, refiled, @ring, hole, size)
     return hole
   }
 
   place = @find_place(size, edit stale_rows)
   @refile(stale_rows, size)
+  spec refiled = @ring
+  prove keeps_seams(before, @ring)
+  proof if place is :seam(plan) { plan_stays_sound(before, @ring, plan, size) }
+  prove place.is_sound(@ring, size)
   ref = match place {
     :hole(hole) => {
       @add_block(hole, size)
@@ -78,17 +112,25 @@ pub fn Allocator.allocate(edit self, wanted: Size) -> Ref fails Refusal {
     :seam(plan) => @carry_out(plan, size)
   }
 
+  proof kept_then_added(before, refiled, @ring, ref, size)
   @update_price()  // The block may have taken much of the heap.
   ref
 }
 
 inline fn Allocator.add_block(edit self, ref: Ref, size: BlockSize) {
+  proved require is_hole(@ring, ref, size)
+  claim never panics
+  claim @ring.adds_block(old @ring, ref, size)
+
   @ring.add_block(ref, size)
   if @ring.zones[zone_of(ref)].run_limit == 0 { @holes.remove(zone_of(ref)) }
 }
 
 pub fn Allocator.free(edit self, ref: Ref) {
-  require @ring.has(ref)
+  proved require @ring.has(ref)
+  claim never panics
+  claim terminates
+  claim @ring.removes_block(old @ring, ref)
 
   number = zone_of(ref)
   Zone { below, end, run_limit, .. } = @ring.zones[number]
@@ -101,21 +143,43 @@ pub fn Allocator.free(edit self, ref: Ref) {
     @file_gap(below)
     @update_price()
   } else if home.end != end {
+    file_holes(edit @holes, number, @ring.zones[number])
     @file_gap(number)
-    @file_holes(number)
   } else if home.run_limit != run_limit {
-    @file_holes(number)
+    file_holes(edit @holes, number, @ring.zones[number])
   }
 }
 
 // Prefers the zones with the shortest runs, so that the emptier ones can drain. If it passes a
 // stale zone, it adds this shift to the set `stale_rows`.
 inline fn Allocator.find_hole(self, shift: Shift, size: BlockSize, edit stale_rows: u64) -> Ref? {
+  proved require is_row_for(@holes, shift, size) and are_rows_for(@holes, stale_rows, size)
+  claim never panics
+  claim terminates
+  claim are_rows_for(@holes, stale_rows, size)
+  claim if result is some(ref) {
+    is_hole(@ring, ref, size)
+  } else {
+    has_no_hole_in_rows(@ring.zones, shift, shift + 1, size)
+  }
+
   length = granules_for(size, shift)
+  proof holes_are_filed(self, shift, size)
   var number = try @holes.first_from(shift, length - 1)
   loop {
+    invariant @holes.is_from(number, shift, length - 1) and are_rows_for(@holes, stale_rows, size)
+    invariant every other, zone in @ring.zones, granule in 0..64 {
+      if zone.shift == shift and zone.has_hole(granule, size) {
+        other == number or @holes.is_before(number, other)
+      }
+    }
+
+    decreases (64 * @holes.rows() - @holes.bin(number), @holes.time(number))
+
     starts = runs.starts(@ring.zones[number].free, length)
+    proof runs.lowest_and_highest(starts)
     if starts != 0 { return reference.join(number, starts.trailing_zeros()) }
+    proof runs.with_granule(stale_rows, shift)
     stale_rows |= u64(1) << shift
     number = try @holes.after(number)
   }
@@ -123,23 +187,59 @@ inline fn Allocator.find_hole(self, shift: Shift, size: BlockSize, edit stale_ro
 
 // Lowers the limits of the stale zones that a search for this size would pass.
 fn Allocator.refile(edit self, stale_rows: u64, size: BlockSize) {
+  proved require are_rows_for(@holes, stale_rows, size)
+  claim never panics
+  claim terminates
+  claim changes_only_limits(old @ring, @ring)
+
   var rows = stale_rows
   while rows != 0 {
-    shift = rows.trailing_zeros()
-    length = granules_for(size, shift)
-    while @holes.first_from(shift, length - 1) is some(number) {
-      if runs.starts(@ring.zones[number].free, length) != 0 { break }
-      @ring.lower_run_limit(number)
-      @file_holes(number)
-    }
+    invariant are_rows_for(@holes, rows, size) and changes_only_limits(old @ring, @ring)
+    decreases rows
 
+    shift = rows.trailing_zeros()
+    proof runs.lowest_and_highest(rows)
+    @refile_row(shift, granules_for(size, shift))
+    proof runs.bit_by_bit(rows, rows - 1)
     rows &= rows - 1
+  }
+}
+
+fn Allocator.refile_row(edit self, shift: Shift, length: Length) {
+  proved require shift < @holes.rows()
+  claim never panics
+  claim terminates
+  claim changes_only_limits(old @ring, @ring)
+
+  while @holes.first_from(shift, length - 1) is some(number) {
+    invariant changes_only_limits(old @ring, @ring)
+    decreases @ring.zones.sum(zone => Int(zone.run_limit))
+
+    starts = runs.starts(@ring.zones[number].free, length)
+    if starts != 0 { break }
+    proof zero_has_no_bits()
+    prove runs.longest(@ring.zones[number].free) < length
+    spec before = @ring.zones
+    @ring.lower_run_limit(number)
+    prove @ring.zones == before.with_item_at(number, @ring.zones[number])
+    file_holes(edit @holes, number, @ring.zones[number])
   }
 }
 
 // Finds a place for a block that has no hole of its best granule size. It tries the quick ways
 // first, and settles for a dearer hole as it goes.
 fn Allocator.find_place(self, size: BlockSize, edit stale_rows: u64) -> Place fails Refusal {
+  proved require size <= @ring.capacity() and are_rows_for(@holes, stale_rows, size)
+  claim never panics
+  claim terminates
+  claim if succeeds {
+    result.is_sound(@ring, size) and are_rows_for(@holes, stale_rows, size)
+  }
+
+  claim never fails :bytes
+  claim if fails :contiguous_room { not has_room(@ring.zones, size) }
+  claim if fails :references { lacks_references(@ring, size) }
+
   price = policy.price(@ring.free_bytes, @ring.free_references)
   layout = policy.layout(size, price)
   fair_cost = layout.cost(size, price)
@@ -147,6 +247,7 @@ fn Allocator.find_place(self, size: BlockSize, edit stale_rows: u64) -> Place fa
   if hole is some(offer) and offer.cost <= fair_cost { return :hole(offer.ref) }
 
   if @ring.spare_zones > 0 and @find_gap(layout.bytes) is some(below) {
+    proof seams.seam_is_free(@ring.zones, below)
     from = Int(@ring.zones[below].end)
     move = Move.open(layout.shift)
     return :seam(Plan { below, move, from, to: from + layout.bytes, cost: fair_cost })
@@ -158,14 +259,38 @@ fn Allocator.find_place(self, size: BlockSize, edit stale_rows: u64) -> Place fa
     :found(plan) => {
       if hole is some(offer) and offer.cost <= plan.cost { :hole(offer.ref) } else { :seam(plan) }
     }
-    :unreachable => :hole(hole?.ref else fail :references)
-    :too_short => :hole(hole?.ref else fail :contiguous_room)
+    :unreachable => {
+      proof if hole is none { seams.no_reference(@ring.zones, size, @ring.spare_zones > 0) }
+      :hole(hole?.ref else fail :references)
+    }
+    :too_short => {
+      proof if hole is none { seams.no_room(@ring.zones, size, @ring.spare_zones > 0) }
+      :hole(hole?.ref else fail :contiguous_room)
+    }
   }
 }
 
 fn Allocator.cheapest_hole(self, size: BlockSize, price: Shift, edit stale_rows: u64) -> Offer? {
+  proved require size <= @ring.capacity() and are_rows_for(@holes, stale_rows, size)
+  claim never panics
+  claim terminates
+  claim are_rows_for(@holes, stale_rows, size)
+  claim if result is some(offer) {
+    is_hole(@ring, offer.ref, size)
+  } else {
+    has_no_hole(@ring.zones, size)
+  }
+
   var best: Offer? = none
   for shift in policy.finest_shift(size)..@holes.rows() {
+    invariant are_rows_for(@holes, stale_rows, size)
+    invariant if best is some(offer) {
+      is_hole(@ring, offer.ref, size)
+    } else {
+      has_no_hole_in_rows(@ring.zones, 0, shift, size)
+    }
+
+    proof holes_are_filed(self, shift, size)
     if @holes.is_row_empty(shift) { continue }
     cost = policy.cost(size, shift, price)
     if best is some(offer) and offer.cost <= cost { continue }
@@ -176,73 +301,159 @@ fn Allocator.cheapest_hole(self, size: BlockSize, price: Shift, edit stale_rows:
 }
 
 fn Allocator.carry_out(edit self, plan: Plan, size: BlockSize) -> Ref {
-  below = plan.below
-  above = @ring.zones[below].above
+  proved require size <= @ring.capacity()
+    and plan.is_sound(@ring.zones, size, @ring.spare_zones > 0)
+  claim never panics
+  claim @ring.adds_block(old @ring, result, size)
+
   match plan.move {
-    :open(shift) => {
-      @trim_top(below, plan.from)
-      @trim_bottom(above, plan.to)
-      ref = @ring.open(below, plan.from, plan.to, shift, size)
-      @file(zone_of(ref))
-      ref
-    }
-    :grow_up(granule) => {
-      @trim_bottom(above, plan.to)
-      ref = reference.join(below, granule)
-      @ring.grow_up(ref, size, plan.to)
-      @file(below)
-      ref
-    }
-    :grow_down(granule) => {
-      @trim_top(below, plan.from)
-      @hold(above, @ring.zones[above].granule_at(plan.from), @ring.zones[above].end)
-      ref = reference.join(above, granule)
-      @add_block(ref, size)
-      ref
-    }
+    :open(shift) => @open(plan, shift, size)
+    :grow_up(granule) => @grow_up(plan, granule, size)
+    :grow_down(granule) => @grow_down(plan, granule, size)
   }
+}
+
+fn Allocator.open(edit self, plan: Plan, shift: Shift, size: BlockSize) -> Ref {
+  proved require plan.is_sound(@ring.zones, size, @ring.spare_zones > 0)
+    and plan.move == :open(shift)
+  proved require size <= @ring.capacity()
+  claim never panics
+  claim @ring.adds_block(old @ring, result, size)
+
+  above = @ring.zones[plan.below].above
+  @trim_top(plan.below, plan.from)
+  proof plan_stays_sound(old @ring, @ring, plan, size)
+  @trim_bottom(above, plan.to)
+
+  spec trimmed = @ring
+  prove u64(size).bit_width() <= u64(@ring.zones[0].base).bit_width()
+  ref = @ring.open(plan.below, plan.from, plan.to, shift, size)
+  file_holes(edit @holes, zone_of(ref), @ring.zones[zone_of(ref)])
+  @file_gaps(zone_of(ref))
+  proof kept_then_added(old @ring, trimmed, @ring, ref, size)
+  ref
+}
+
+fn Allocator.grow_up(edit self, plan: Plan, granule: Granule, size: BlockSize) -> Ref {
+  proved require plan.is_sound(@ring.zones, size, false) and plan.move == :grow_up(granule)
+  claim never panics
+  claim @ring.adds_block(old @ring, result, size)
+
+  @trim_bottom(@ring.zones[plan.below].above, plan.to)
+  proof plan_stays_sound(old @ring, @ring, plan, size)
+
+  spec trimmed = @ring
+  ref = reference.join(plan.below, granule)
+  @ring.grow_up(ref, size, plan.to)
+  file_holes(edit @holes, plan.below, @ring.zones[plan.below])
+  @file_gaps(plan.below)
+  proof kept_then_added(old @ring, trimmed, @ring, ref, size)
+  ref
+}
+
+fn Allocator.grow_down(edit self, plan: Plan, granule: Granule, size: BlockSize) -> Ref {
+  proved require plan.is_sound(@ring.zones, size, false) and plan.move == :grow_down(granule)
+  claim never panics
+  claim @ring.adds_block(old @ring, result, size)
+
+  above = @ring.zones[plan.below].above
+  @trim_top(plan.below, plan.from)
+  proof plan_stays_sound(old @ring, @ring, plan, size)
+  proof blocks_are_inside(@ring.zones[above])
+  prove 0 <= @ring.zones[above].granule_at(plan.from) <= granule
+  @hold(above, @ring.zones[above].granule_at(plan.from), @ring.zones[above].end)
+  proof outer_blocks(@ring.zones[above])
+
+  spec grown = @ring
+  ref = reference.join(above, granule)
+  @add_block(ref, size)
+  proof kept_then_added(old @ring, grown, @ring, ref, size)
+  ref
 }
 
 // Takes away a zone's free granules that reach past the limit.
 fn Allocator.trim_top(edit self, number: ZoneNumber, limit: Offset) {
+  proved require is_open(@ring.zones, number) and @ring.zones[number].top_of_blocks() <= limit
+  claim never panics
+  claim keeps_seams(old @ring, @ring) and @ring.zones[number].end <= limit
+
   trimmed = @ring.zones[number]
   if trimmed.end > limit {
+    proof blocks_are_inside(trimmed)
     @hold(number, trimmed.first, trimmed.address(trimmed.granule_at(limit)))
   }
 }
 
 fn Allocator.trim_bottom(edit self, number: ZoneNumber, limit: Offset) {
+  proved require is_open(@ring.zones, number) and limit <= @ring.zones[number].bottom_of_blocks()
+  claim never panics
+  claim keeps_seams(old @ring, @ring) and limit <= @ring.zones[number].start()
+  claim every other, zone in @ring.zones { zone.end == old @ring.zones[other].end }
+
   trimmed = @ring.zones[number]
-  if trimmed.start() < limit { @hold(number, trimmed.granule_from(limit), trimmed.end) }
+  if trimmed.start() < limit {
+    proof blocks_are_inside(trimmed)
+    @hold(number, trimmed.granule_from(limit), trimmed.end)
+  }
 }
 
 // Returns a zone that has a gap of at least this size above it, and prefers a small gap.
 fn Allocator.find_gap(self, size: Size) -> ZoneNumber? {
   require size > 0
+  claim never panics
+  claim terminates
+  claim if result is some(below) {
+    is_open(@ring.zones, below) and @ring.gap_above(below) >= size
+  }
 
   var number = try @gaps.first_from(0, u64(size).bit_width() - 1)
-  while @ring.gap_above(number) < size { number = try @gaps.after(number) }
+  while @ring.gap_above(number) < size {
+    invariant 0 <= @gaps.bin(number) < 64
+    decreases (64 - @gaps.bin(number), @gaps.time(number))
+
+    number = try @gaps.after(number)
+  }
+
   number
 }
 
 fn Allocator.hold(edit self, number: ZoneNumber, first: Granule, end: Offset) {
+  proved require ring.can_hold(@ring.zones, number, first, end)
+  claim never panics
+  claim keeps_seams(old @ring, @ring) and ring.changes_one(old @ring.zones, @ring.zones, number)
+  claim @ring.zones[number].holds(old @ring.zones[number], first, end)
+
   @ring.hold(number, first, end)
-  @file(number)
+  file_holes(edit @holes, number, @ring.zones[number])
+  @file_gaps(number)
 }
 
-// Files a zone whose edges have moved, and the gaps on both sides of it.
-fn Allocator.file(edit self, number: ZoneNumber) {
-  @file_holes(number)
+// This isn't a method, since the allocator's claims don't hold until it has been called.
+inline fn file_holes(edit holes: Bins, number: ZoneNumber, zone: Zone) {
+  proved require number < holes.zones() and zone.starts != 0 and zone.shift < holes.rows()
+  claim never panics
+  claim holes.bin(number) == hole_bin(zone) and holes.keeps_others(old holes, number)
+
+  if zone.run_limit == 0 {
+    holes.remove(number)
+  } else {
+    holes.put(number, zone.shift, zone.run_limit - 1)
+  }
+}
+
+// Files the gaps on both sides of a zone whose edges have moved.
+fn Allocator.file_gaps(edit self, number: ZoneNumber) {
+  proved require is_open(@ring.zones, number)
+  claim never panics
+
   @file_gap(number)
   @file_gap(@ring.zones[number].below)
 }
 
-inline fn Allocator.file_holes(edit self, number: ZoneNumber) {
-  Zone { shift, run_limit, .. } = @ring.zones[number]
-  if run_limit == 0 { @holes.remove(number) } else { @holes.put(number, shift, run_limit - 1) }
-}
-
 fn Allocator.file_gap(edit self, number: ZoneNumber) {
+  proved require is_open(@ring.zones, number)
+  claim never panics
+
   gap = @ring.gap_above(number)
   if gap == 0 { @gaps.remove(number) } else { @gaps.put(number, 0, u64(gap).bit_width() - 1) }
 }

@@ -169,6 +169,8 @@ pub spec fn Bins.zones(self) -> Int { @first_head }
 
 // Where a zone is, as `64 * row + column`, or -1 if it's in no bin.
 pub spec fn Bins.bin(self, zone: Int) -> Int {
+  claim -1 <= result < 64 * @rows()
+
   if 0 <= zone < @first_head { @filing.bins[zone] } else { -1 }
 }
 

@@ -284,3 +284,15 @@ pub proof fn stretch_is_hole(zone: Zone, from: Int, size: BlockSize) {
 
   prove zone.has_hole(start, size)
 }
+
+pub proof fn same_blocks(before: Zone, after: Zone) {
+  require after.keeps_blocks(before), before.starts != 0 or after.base == before.base
+  claim after.base == before.base and (before.starts == 0 or after.shift == before.shift)
+  claim after.top_of_blocks() == before.top_of_blocks()
+    and after.bottom_of_blocks() == before.bottom_of_blocks()
+
+  if before.starts != 0 {
+    outer_blocks(before)
+    prove after.has_same_block(before, before.last_block())
+  }
+}

@@ -1,0 +1,87 @@
+// The terms of the allocator's claims, and why its bins lead to every hole.
+
+part of allocator
+
+// The bin that a zone belongs in, or -1 if it has no holes.
+spec fn hole_bin(zone: Zone) -> Int {
+  if zone.starts == 0 or zone.run_limit == 0 {
+    -1
+  } else {
+    64 * Int(zone.shift) + zone.run_limit - 1
+  }
+}
+
+spec fn is_hole(ring: Ring, ref: Ref, size: BlockSize) -> Bool {
+  zone_of(ref) < ring.zones.size
+    and ring.zones[zone_of(ref)].has_hole(reference.granule_of(ref), size)
+}
+
+spec fn Place.is_sound(self, ring: Ring, size: BlockSize) -> Bool {
+  match self {
+    :hole(ref) => is_hole(ring, ref, size)
+    :seam(plan) => plan.is_sound(ring.zones, size, ring.spare_zones > 0)
+  }
+}
+
+// There's room for the block, but no zone is spare, and no open one can reach that room.
+pub spec fn lacks_references(ring: Ring, size: Int) -> Bool {
+  has_room(ring.zones, size) and ring.spare_zones == 0 and fits_beside_nothing(ring.zones, size)
+}
+
+spec fn has_no_hole_in_rows(zones: [Zone], from: Int, to: Int, size: BlockSize) -> Bool {
+  every zone in zones, granule in 0..64 {
+    if from <= zone.shift < to { not zone.has_hole(granule, size) }
+  }
+}
+
+// Whether a zone of this row could have a block of this size.
+spec fn is_row_for(holes: Bins, row: Int, size: BlockSize) -> Bool {
+  0 <= row < holes.rows() and row <= 32 and granules_for(size, row) <= 64
+}
+
+spec fn are_rows_for(holes: Bins, rows: u64, size: BlockSize) -> Bool {
+  every row in 0..64 {
+    if has_bit(rows, row) { is_row_for(holes, row, size) }
+  }
+}
+
+spec fn keeps_links(before: Ring, after: Ring) -> Bool {
+  after.zones.size == before.zones.size
+    and after.spare_zones == before.spare_zones
+    and every number, zone in after.zones {
+      zone.below == before.zones[number].below and zone.above == before.zones[number].above
+    }
+}
+
+spec fn keeps_seams(before: Ring, after: Ring) -> Bool {
+  keeps_links(before, after) and keeps_blocks(before.zones, after.zones)
+}
+
+spec fn changes_only_limits(before: Ring, after: Ring) -> Bool {
+  keeps_links(before, after)
+    and every number, zone in after.zones { zone.has_same_granules(before.zones[number]) }
+}
+
+// A zone that has a hole for a block is where a search for that block looks.
+proof fn holes_are_filed(allocator: Allocator, shift: Shift, size: BlockSize) {
+  claim every number, zone in allocator.ring.zones, granule in 0..64 {
+    if zone.shift == shift and zone.has_hole(granule, size) {
+      allocator.holes.is_from(number, shift, granules_for(size, shift) - 1)
+    }
+  }
+}
+
+proof fn kept_then_added(first: Ring, second: Ring, third: Ring, ref: Ref, size: Int) {
+  require keeps_blocks(first.zones, second.zones), third.adds_block(second, ref, size)
+  claim third.adds_block(first, ref, size)
+}
+
+// A plan only depends on where the blocks are, and not on the zones' edges.
+proof fn plan_stays_sound(before: Ring, after: Ring, plan: Plan, size: BlockSize) {
+  require keeps_seams(before, after), plan.is_sound(before.zones, size, before.spare_zones > 0)
+  claim plan.is_sound(after.zones, size, after.spare_zones > 0)
+
+  above = before.zones[plan.below].above
+  zone.same_blocks(before.zones[plan.below], after.zones[plan.below])
+  zone.same_blocks(before.zones[above], after.zones[above])
+}
