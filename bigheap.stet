@@ -5,9 +5,15 @@
 
 pub module
 
+// No guard is left to fail, so a call only panics if its own `require` isn't met.
+must not panic
+
+part proofs/bigheap
+
 import ./allocator { Allocator }
-import ./reference
+import ./reference { granule_of, zone_of }
 import ./ring
+import ./seams
 import ./zone
 
 pub type Ref = reference.Ref
@@ -30,41 +36,57 @@ pub data Usage {
 }
 
 pub type BigHeap { allocator: Allocator, memory: List<u8> }
+  claim @memory.size == @allocator.ring.capacity()
 
 // Takes all the memory that the heap will ever use.
 pub fn BigHeap.new(capacity: Capacity, zones: ZoneCount = reference.max_zones) -> BigHeap {
+  claim result.capacity() == capacity and result.zone_count() == zones and result.is_empty()
+
+  proof zero_has_no_bits()
   BigHeap { allocator: Allocator.new(capacity, zones), memory: List.filled(capacity, u8(0)) }
 }
 
 // Returns a block of at least `size` bytes, and at least one. It isn't cleared, so it may have what
 // an earlier block left there.
 pub fn BigHeap.allocate(edit self, size: Size) -> Ref fails Refusal {
+  spec needed = max(size, 1)
   claim never allocates
-  claim @memory == old @memory
-  claim every live: Ref {
-    if (old self).has(live) { @has(live) and @stays_put(old self, live) }
-  }
+  claim terminates
+  claim @memory == old @memory and @zone_count() == (old self).zone_count()
 
+  // The new block has a reference that wasn't in use, and less than a granule to spare.
   claim if succeeds {
-    @has(result) and not (old self).has(result)
-  } else {
-    identical(self, old self)
+    @has(result)
+      and not (old self).has(result)
+      and needed <= @block(result).size < needed + @granule_size(result)
   }
 
-  @allocator.allocate(size)
+  claim if succeeds { @keeps_other_blocks(old self, result) } else { identical(self, old self) }
+
+  // Each refusal names the first thing that has really run out.
+  claim (fails :bytes) == ((old self).count_free_bytes() < needed)
+  claim if fails :contiguous_room { not @has_room(needed) }
+  claim if fails :references { @has_room(needed) and not @can_name_room(needed) }
+
+  proof counts_agree(self)
+  proof refusals_agree(self, needed)
+  spec before = self
+  ref = @allocator.allocate(size)
+  proof one_more_block(before, self, ref)
+  ref
 }
 
 // Frees a block. Its reference may be given to a later one, so don't use it again.
 pub fn BigHeap.free(edit self, ref: Ref) {
   require @has(ref)
   claim never allocates
-  claim @memory == old @memory
-  claim not @has(ref)
-  claim every live: Ref {
-    if live != ref and (old self).has(live) { @has(live) and @stays_put(old self, live) }
-  }
+  claim terminates
+  claim @memory == old @memory and @zone_count() == (old self).zone_count()
+  claim not @has(ref) and @keeps_other_blocks(old self, ref)
 
+  spec before = self
   @allocator.free(ref)
+  proof one_more_block(self, before, ref)
 }
 
 // Whether a live block has this reference.
@@ -74,7 +96,23 @@ pub fn BigHeap.has(self, ref: Ref) -> Bool { @allocator.ring.has(ref) }
 pub fn BigHeap.block(self, ref: Ref) -> edit [u8] {
   require @has(ref)
 
-  @memory[@allocator.ring.offset(ref)..@allocator.ring.block_end(ref)]
+  (from, to) = @bounds(ref)
+  @memory[from..to]
+}
+
+fn BigHeap.bounds(self, ref: Ref) -> (Size, Size) {
+  proved require @has(ref)
+  claim never panics
+  claim result.0 <= result.1 <= @memory.size
+
+  proof lies_inside(self, ref)
+  from = @allocator.ring.offset(ref)
+  to = @allocator.ring.block_end(ref)
+
+  // `block` is compiled into its callers, where only a claim that's quick to prove can show that
+  // its range is safe. This test makes it quick, and is itself proved never to fail.
+  if not 0 <= from <= to <= @memory.size { never }
+  (from, to)
 }
 
 // Where a block starts in the heap. This is the whole of decoding: one lookup and a shift.
@@ -92,6 +130,12 @@ pub fn BigHeap.granule_size(self, ref: Ref) -> Size {
 }
 
 pub fn BigHeap.usage(self) -> Usage {
+  claim result.free_bytes == @count_free_bytes()
+  claim result.open_zones == @count_open_zones()
+  claim result.spare_zones == @zone_count() - @count_open_zones()
+  claim result.free_references == 64 * result.spare_zones + @count_free_granules()
+
+  proof counts_agree(self)
   Usage {
     free_bytes: @allocator.ring.free_bytes,
     free_references: @allocator.ring.free_references,
@@ -101,14 +145,117 @@ pub fn BigHeap.usage(self) -> Usage {
 }
 
 // Reads the reference that's stored in two bytes of a block. Zero is none.
-pub fn BigHeap.link(self, ref: Ref, at: Size) -> Ref? { Ref.from_bits(@block(ref).load_le16(at)) }
+pub fn BigHeap.link(self, ref: Ref, at: Size) -> Ref? {
+  require @has_bytes(ref, at + 2)
+  claim bits_of(result) == @block(ref)[at] + 256 * Int(@block(ref)[at + 1])
+
+  Ref.from_bits(@block(ref).load_le16(at))
+}
 
 // Stores a reference in two bytes of a block, with the low byte first.
 pub fn BigHeap.set_link(edit self, ref: Ref, at: Size, target: Ref?) {
+  require @has_bytes(ref, at + 2)
+  claim @has(ref) and @link(ref, at) == target
+
+  // Nothing else changes.
+  claim identical(@allocator, old @allocator) and @memory.size == old @memory.size
+  claim every offset, byte in @memory {
+    0 <= offset - @offset(ref) - at < 2 or byte == (old @memory)[offset]
+  }
+
   @block(ref).store_le16(at, target?.bits else 0)
+}
+
+// Whether a live block has this reference, and at least this many bytes.
+fn BigHeap.has_bytes(self, ref: Ref, size: Int) -> Bool {
+  @has(ref) and size <= @allocator.ring.block_end(ref) - @allocator.ring.offset(ref)
+}
+
+// The claims are written in these terms, which are never compiled.
+
+pub spec fn BigHeap.capacity(self) -> Int { @memory.size }
+
+pub spec fn BigHeap.zone_count(self) -> Int { @allocator.ring.zones.size - 1 }
+
+pub spec fn BigHeap.is_empty(self) -> Bool {
+  every ref: Ref { not @has(ref) }
+}
+
+// The offset just past a block.
+pub spec fn BigHeap.end(self, ref: Ref) -> Int {
+  require @has(ref)
+
+  @offset(ref) + @block(ref).size
 }
 
 // Whether a reference decodes as it did before.
 pub spec fn BigHeap.stays_put(self, before: BigHeap, ref: Ref) -> Bool {
-  @offset(ref) == before.offset(ref) and @granule_size(ref) == before.granule_size(ref)
+  require @has(ref), before.has(ref)
+
+  @offset(ref) == before.offset(ref)
+    and @end(ref) == before.end(ref)
+    and @granule_size(ref) == before.granule_size(ref)
+}
+
+// Apart from this one, the same references are live, and lead to the same bytes.
+pub spec fn BigHeap.keeps_other_blocks(self, before: BigHeap, changed: Ref) -> Bool {
+  every ref: Ref {
+    if ref != changed {
+      @has(ref) == before.has(ref) and if @has(ref) { @stays_put(before, ref) }
+    }
+  }
+}
+
+// Whether the bytes in `from..to` are in the heap, and in no live block.
+pub spec fn BigHeap.is_free(self, from: Int, to: Int) -> Bool {
+  0 <= from and to <= @capacity() and every ref: Ref {
+    if @has(ref) { @end(ref) <= from or to <= @offset(ref) }
+  }
+}
+
+pub spec fn BigHeap.count_free_bytes(self) -> Int {
+  range_list(0, @capacity()).count(at => @is_free(at, at + 1))
+}
+
+pub spec fn BigHeap.has_room(self, size: Int) -> Bool {
+  any from in 0..@capacity() { @is_free(from, from + size) }
+}
+
+pub spec fn BigHeap.count_open_zones(self) -> Int {
+  range_list(1, @zone_count() + 1)
+    .count(number => any ref: Ref { @has(ref) and zone_of(ref) == number })
+}
+
+// The granules that open zones hold, and that no block uses.
+pub spec fn BigHeap.count_free_granules(self) -> Int {
+  ring.count_free_granules(@allocator.ring.zones)
+}
+
+// Whether a zone is spare, or an open one has a reference that leads to room for a block.
+pub spec fn BigHeap.can_name_room(self, size: Int) -> Bool {
+  @count_open_zones() < @zone_count() or any neighbor: Ref {
+    @has(neighbor) and any granule in 0..64 { @fits_beside(neighbor, granule, size) }
+  }
+}
+
+// Whether a block could start at this granule of its neighbor's zone, with only free bytes between
+// the two. Nothing can follow a neighbor whose last granule was cut short.
+pub spec fn BigHeap.fits_beside(self, neighbor: Ref, granule: Int, size: Int) -> Bool {
+  require @has(neighbor)
+
+  step = @granule_size(neighbor)
+  from = @offset(neighbor) + (granule - granule_of(neighbor)) * step
+  granule * step + size <= 64 * step
+    and if from < @offset(neighbor) {
+      from + size <= @offset(neighbor) and @is_free(from, @offset(neighbor))
+    } else {
+      @block(neighbor).size % step == 0
+        and @end(neighbor) <= from
+        and @is_free(@end(neighbor), from + size)
+    }
+}
+
+// How a link is stored.
+pub spec fn bits_of(target: Ref?) -> Int {
+  if target is some(ref) { ref.bits } else { 0 }
 }

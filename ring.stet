@@ -64,11 +64,27 @@ pub fn Ring.has(self, ref: Ref) -> Bool {
   zone_of(ref) < @zones.size and @zones[zone_of(ref)].has_block(granule_of(ref))
 }
 
-pub fn Ring.offset(self, ref: Ref) -> Int { @zones[zone_of(ref)].address(granule_of(ref)) }
+pub fn Ring.offset(self, ref: Ref) -> Int {
+  proved require @has(ref)
 
-pub fn Ring.block_end(self, ref: Ref) -> Int { @zones[zone_of(ref)].block_end(granule_of(ref)) }
+  @zones[zone_of(ref)].address(granule_of(ref))
+}
 
-pub fn Ring.granule_size(self, ref: Ref) -> Int { 1 << @zones[zone_of(ref)].shift }
+pub fn Ring.block_end(self, ref: Ref) -> Int {
+  proved require @has(ref)
+  claim never panics
+  claim result == @zones[zone_of(ref)].end_of(granule_of(ref))
+  claim 0 <= @offset(ref) < result <= @capacity()
+
+  proof stands_apart(@zones, zone_of(ref), granule_of(ref))
+  @zones[zone_of(ref)].block_end(granule_of(ref))
+}
+
+pub fn Ring.granule_size(self, ref: Ref) -> Int {
+  proved require @has(ref)
+
+  1 << @zones[zone_of(ref)].shift
+}
 
 pub fn Ring.gap_above(self, number: ZoneNumber) -> Offset {
   proved require is_open(@zones, number)

@@ -70,7 +70,12 @@ pub fn Zone.granule_from(self, offset: Offset) -> Int {
   granules_for(max(offset - @base, 0), @shift)
 }
 
-pub fn Zone.has_short_granule(self) -> Bool { @address(@granule_at(@end)) != @end }
+pub fn Zone.has_short_granule(self) -> Bool {
+  proved require @starts != 0
+  claim never panics
+
+  @address(@granule_at(@end)) != @end
+}
 
 // Where the first block starts.
 pub fn Zone.blocks_start(self) -> Int {

@@ -318,3 +318,24 @@ pub proof fn kept_blocks(before: [Zone], after: [Zone]) {
 
   count_differs(before, after, 0, 0, after[0].base)
 }
+
+pub spec fn count_free_granules(zones: [Zone]) -> Int {
+  opaque
+
+  range_list(1, zones.size).sum(number => free_granules_of(zones, number))
+}
+
+spec fn free_granules_of(zones: [Zone], number: Int) -> Int {
+  if zones.get(number) is some(zone) and zone.starts != 0 { zone.free.count_ones() } else { 0 }
+}
+
+pub proof fn references_add_up(zones: [Zone]) {
+  claim count_references(zones) == 64 * count_spare(zones) + count_free_granules(zones)
+
+  prove every size in 1..=max(zones.size, 1) {
+    range_list(1, size).sum(number => references_of(zones, number))
+      == 64 * range_list(1, size)
+          .count(number => zones.get(number) is some(zone) and zone.starts == 0)
+        + range_list(1, size).sum(number => free_granules_of(zones, number))
+  }
+}

@@ -296,3 +296,8 @@ pub proof fn same_blocks(before: Zone, after: Zone) {
     prove after.has_same_block(before, before.last_block())
   }
 }
+
+pub proof fn whole_is_multiple(bytes: Int, shift: Shift) {
+  require 0 <= bytes <= max_capacity
+  claim is_whole(bytes, shift) == (bytes % (1 << shift) == 0) by { cases shift }
+}

@@ -1,0 +1,152 @@
+// Turns what's proved of zones and granules into what a user sees: references and their blocks.
+
+part of bigheap
+
+proof fn lies_inside(heap: BigHeap, ref: Ref) {
+  require heap.has(ref)
+
+  spec zone = heap.allocator.ring.zones[zone_of(ref)]
+  claim heap.allocator.ring.block_end(ref) == zone.end_of(granule_of(ref))
+  claim 0 <= zone.place(granule_of(ref)) < zone.end_of(granule_of(ref)) <= heap.capacity()
+
+  ring.stands_apart(heap.allocator.ring.zones, zone_of(ref), granule_of(ref))
+}
+
+proof fn decodes(heap: BigHeap, ref: Ref) {
+  require heap.has(ref)
+
+  spec zone = heap.allocator.ring.zones[zone_of(ref)]
+  claim heap.offset(ref) == zone.place(granule_of(ref))
+    and heap.end(ref) == zone.end_of(granule_of(ref))
+  claim heap.granule_size(ref) == 1 << zone.shift
+
+  lies_inside(heap, ref)
+}
+
+proof fn one_more_block(before: BigHeap, after: BigHeap, changed: Ref) {
+  require before.allocator.ring.removes_block(after.allocator.ring, changed)
+  claim after.has(changed) and not before.has(changed)
+  claim after.keeps_other_blocks(before, changed) and before.keeps_other_blocks(after, changed)
+  claim after.block(changed).size
+    == after.allocator.ring.zones[zone_of(changed)].size_of(granule_of(changed))
+
+  decodes(after, changed)
+  prove every ref: Ref {
+    if ref != changed { after.has(ref) == before.has(ref) }
+  }
+
+  prove every ref: Ref {
+    if ref != changed and after.has(ref) { after.stays_put(before, ref) }
+  } by {
+    decodes(before, ref)
+    decodes(after, ref)
+  }
+}
+
+proof fn stretches_agree(heap: BigHeap, from: Int, to: Int) {
+  spec zones = heap.allocator.ring.zones
+  claim heap.is_free(from, to)
+    == (0 <= from and to <= heap.capacity() and ring.is_free(zones, from, to))
+
+  zero_has_no_bits()
+  if heap.is_free(from, to) {
+    prove every number in 1..zones.size, granule in 0..64 {
+      if has_bit(zones[number].starts, granule) {
+        zones[number].end_of(granule) <= from or to <= zones[number].place(granule)
+      }
+    } by {
+      decodes(heap, reference.join(number, granule))
+    }
+  } else if ring.is_free(zones, from, to) {
+    prove every ref: Ref {
+      if heap.has(ref) { heap.end(ref) <= from or to <= heap.offset(ref) }
+    } by {
+      decodes(heap, ref)
+    }
+  }
+}
+
+proof fn counts_agree(heap: BigHeap) {
+  spec zones = heap.allocator.ring.zones
+  claim heap.count_free_bytes() == heap.allocator.ring.free_bytes
+  claim heap.count_open_zones() == heap.zone_count() - heap.allocator.ring.spare_zones
+  claim heap.allocator.ring.free_references
+    == 64 * heap.allocator.ring.spare_zones + heap.count_free_granules()
+
+  free_bytes_agree(heap, heap.capacity())
+  ring.references_add_up(zones)
+  zero_has_no_bits()
+  prove every number in 1..zones.size {
+    (zones[number].starts != 0) == any ref: Ref { heap.has(ref) and zone_of(ref) == number }
+  } by {
+    if zones[number].starts != 0 {
+      zone.outer_blocks(zones[number])
+      prove heap.has(reference.join(number, zones[number].first_block()))
+    }
+  }
+
+  unfold ring.count_spare(zones)
+}
+
+proof fn free_bytes_agree(heap: BigHeap, bytes: Int) {
+  require 0 <= bytes <= heap.capacity()
+  claim range_list(0, bytes).count(at => heap.is_free(at, at + 1))
+    == ring.count_free(heap.allocator.ring.zones, bytes)
+  decreases bytes
+
+  unfold ring.count_free(heap.allocator.ring.zones, bytes)
+  if bytes > 0 {
+    free_bytes_agree(heap, bytes - 1)
+    stretches_agree(heap, bytes - 1, bytes)
+  }
+}
+
+proof fn refusals_agree(heap: BigHeap, size: Int) {
+  require size >= 1
+
+  spec zones = heap.allocator.ring.zones
+  claim heap.has_room(size) == seams.has_room(zones, size)
+  claim if allocator.lacks_references(heap.allocator.ring, size) { not heap.can_name_room(size) }
+
+  counts_agree(heap)
+  prove every from in 0..heap.capacity() {
+    heap.is_free(from, from + size)
+      == (from + size <= heap.capacity() and ring.is_free(zones, from, from + size))
+  } by {
+    stretches_agree(heap, from, from + size)
+  }
+
+  prove every neighbor: Ref {
+    every granule in 0..64 {
+      if heap.has(neighbor) and heap.fits_beside(neighbor, granule, size) {
+        seams.fits_beside(zones, zone_of(neighbor), granule_of(neighbor), granule, size)
+      }
+    }
+  } by {
+    places_agree(heap, neighbor, granule, size)
+  }
+}
+
+proof fn places_agree(heap: BigHeap, neighbor: Ref, granule: Int, size: Int) {
+  require heap.has(neighbor),
+    0 <= granule < 64,
+    size >= 1,
+    heap.fits_beside(neighbor, granule, size)
+  claim seams.fits_beside(
+    heap.allocator.ring.zones,
+    zone_of(neighbor),
+    granule_of(neighbor),
+    granule,
+    size,
+  )
+
+  decodes(heap, neighbor)
+  lies_inside(heap, neighbor)
+  home = heap.allocator.ring.zones[zone_of(neighbor)]
+  from = home.place(granule)
+  prove from
+    == heap.offset(neighbor) + (granule - granule_of(neighbor)) * heap.granule_size(neighbor)
+  zone.whole_is_multiple(home.size_of(granule_of(neighbor)), home.shift)
+  stretches_agree(heap, from, heap.offset(neighbor))
+  stretches_agree(heap, heap.end(neighbor), from + size)
+}
