@@ -150,3 +150,41 @@ proof fn places_agree(heap: BigHeap, neighbor: Ref, granule: Int, size: Int) {
   stretches_agree(heap, from, heap.offset(neighbor))
   stretches_agree(heap, heap.end(neighbor), from + size)
 }
+
+internal proof fn stands_apart(heap: BigHeap, ref: Ref, other: Ref) {
+  require heap.has(ref), heap.has(other)
+  claim 0 <= heap.offset(ref) < heap.end(ref) <= heap.capacity()
+  claim ref == other or heap.end(ref) <= heap.offset(other) or heap.end(other) <= heap.offset(ref)
+
+  decodes(heap, ref)
+  decodes(heap, other)
+  ring.stands_apart(heap.allocator.ring.zones, zone_of(ref), granule_of(ref))
+}
+
+internal proof fn empty_heap_is_free(heap: BigHeap) {
+  require heap.is_empty()
+  claim heap.count_free_bytes() == heap.capacity()
+  claim heap.count_open_zones() == 0 and heap.count_free_granules() == 0
+
+  zones = heap.allocator.ring.zones
+  prove every number in 1..zones.size { zones[number].starts == 0 } by {
+    zone.outer_blocks(zones[number])
+    prove heap.has(reference.join(number, zones[number].first_block()))
+  }
+
+  ring.all_is_free(zones, heap.capacity())
+  counts_agree(heap)
+}
+
+internal proof fn room_is_counted(heap: BigHeap, size: Int) {
+  require size >= 1
+  claim if heap.has_room(size) { size <= heap.count_free_bytes() }
+
+  counts_agree(heap)
+  prove every from in 0..heap.capacity() {
+    if heap.is_free(from, from + size) { size <= heap.count_free_bytes() }
+  } by {
+    stretches_agree(heap, from, from + size)
+    ring.counts_stretch(heap.allocator.ring.zones, from, from + size, heap.capacity())
+  }
+}
