@@ -55,7 +55,7 @@ pub fn Bins.new(zones: Size, rows: Size) -> Bins {
 pub fn Bins.rows(self) -> Size { @occupied.size }
 
 pub fn Bins.is_row_empty(self, row: Size) -> Bool {
-  require row < @rows()
+  proved require row < @rows()
   claim never panics
   claim if result {
     every zone in 0..@zones() { not @is_from(zone, row, 0) }
@@ -73,7 +73,7 @@ pub fn Bins.is_row_empty(self, row: Size) -> Bool {
 
 // Puts a zone at the front of a bin, and takes it out of any other.
 pub fn Bins.put(edit self, zone: ZoneNumber, row: Size, column: Column) {
-  require zone < @first_head, row < @rows()
+  proved require zone < @zones(), row < @rows()
   claim never panics
   claim @bin(zone) == row * 64 + column and @keeps_others(old self, zone)
 
@@ -99,7 +99,7 @@ pub fn Bins.put(edit self, zone: ZoneNumber, row: Size, column: Column) {
 }
 
 pub fn Bins.remove(edit self, zone: ZoneNumber) {
-  require zone < @first_head
+  proved require zone < @zones()
   claim never panics
   claim not @has(zone) and @keeps_others(old self, zone)
 
@@ -124,7 +124,7 @@ pub fn Bins.remove(edit self, zone: ZoneNumber) {
 
 // The front zone of the first bin that has one, from this column on.
 pub fn Bins.first_from(self, row: Size, column: Column) -> ZoneNumber? {
-  require row < @rows()
+  proved require row < @rows()
   claim never panics
   claim if result is some(first) { @is_from(first, row, column) }
   claim every zone in 0..@zones() {
@@ -148,7 +148,7 @@ pub fn Bins.first_from(self, row: Size, column: Column) -> ZoneNumber? {
 
 // The zone that's behind this one in its bin, or else the front one of a later bin in its row.
 pub fn Bins.after(self, zone: ZoneNumber) -> ZoneNumber? {
-  require zone < @first_head
+  proved require zone < @zones()
   claim never panics
   claim if result is some(next) { @is_before(zone, next) }
   claim every other in 0..@zones() {
