@@ -126,7 +126,7 @@ inline fn Allocator.add_block(edit self, ref: Ref, size: BlockSize) {
   if @ring.zones[zone_of(ref)].run_limit == 0 { @holes.remove(zone_of(ref)) }
 }
 
-pub fn Allocator.free(edit self, ref: Ref) {
+internal fn Allocator.free(edit self, ref: Ref) {
   proved require @ring.has(ref)
   claim never panics
   claim terminates

@@ -54,7 +54,7 @@ pub fn Bins.new(zones: Size, rows: Size) -> Bins {
 
 pub fn Bins.rows(self) -> Size { @occupied.size }
 
-pub fn Bins.is_row_empty(self, row: Size) -> Bool {
+internal fn Bins.is_row_empty(self, row: Size) -> Bool {
   proved require row < @rows()
   claim never panics
   claim if result {
@@ -72,7 +72,7 @@ pub fn Bins.is_row_empty(self, row: Size) -> Bool {
 }
 
 // Puts a zone at the front of a bin, and takes it out of any other.
-pub fn Bins.put(edit self, zone: ZoneNumber, row: Size, column: Column) {
+internal fn Bins.put(edit self, zone: ZoneNumber, row: Size, column: Column) {
   proved require zone < @zones(), row < @rows()
   claim never panics
   claim @bin(zone) == row * 64 + column and @keeps_others(old self, zone)
@@ -98,7 +98,7 @@ pub fn Bins.put(edit self, zone: ZoneNumber, row: Size, column: Column) {
   )
 }
 
-pub fn Bins.remove(edit self, zone: ZoneNumber) {
+internal fn Bins.remove(edit self, zone: ZoneNumber) {
   proved require zone < @zones()
   claim never panics
   claim not @has(zone) and @keeps_others(old self, zone)
@@ -123,7 +123,7 @@ pub fn Bins.remove(edit self, zone: ZoneNumber) {
 }
 
 // The front zone of the first bin that has one, from this column on.
-pub fn Bins.first_from(self, row: Size, column: Column) -> ZoneNumber? {
+internal fn Bins.first_from(self, row: Size, column: Column) -> ZoneNumber? {
   proved require row < @rows()
   claim never panics
   claim if result is some(first) { @is_from(first, row, column) }
@@ -147,7 +147,7 @@ pub fn Bins.first_from(self, row: Size, column: Column) -> ZoneNumber? {
 }
 
 // The zone that's behind this one in its bin, or else the front one of a later bin in its row.
-pub fn Bins.after(self, zone: ZoneNumber) -> ZoneNumber? {
+internal fn Bins.after(self, zone: ZoneNumber) -> ZoneNumber? {
   proved require zone < @zones()
   claim never panics
   claim if result is some(next) { @is_before(zone, next) }

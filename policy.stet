@@ -79,7 +79,7 @@ pub fn Layout.cost(self, size: BlockSize, price: Shift) -> Int {
 }
 
 // What a block takes of both resources, in bytes.
-pub fn cost(size: BlockSize, shift: Shift, price: Shift) -> Int {
+internal fn cost(size: BlockSize, shift: Shift, price: Shift) -> Int {
   proved require granules_for(size, shift) <= zone_granules
   claim never panics
 

@@ -64,13 +64,13 @@ pub fn Ring.has(self, ref: Ref) -> Bool {
   zone_of(ref) < @zones.size and @zones[zone_of(ref)].has_block(granule_of(ref))
 }
 
-pub fn Ring.offset(self, ref: Ref) -> Int {
+internal fn Ring.offset(self, ref: Ref) -> Int {
   proved require @has(ref)
 
   @zones[zone_of(ref)].address(granule_of(ref))
 }
 
-pub fn Ring.block_end(self, ref: Ref) -> Int {
+internal fn Ring.block_end(self, ref: Ref) -> Int {
   proved require @has(ref)
   claim never panics
   claim result == @zones[zone_of(ref)].end_of(granule_of(ref))
@@ -80,13 +80,13 @@ pub fn Ring.block_end(self, ref: Ref) -> Int {
   @zones[zone_of(ref)].block_end(granule_of(ref))
 }
 
-pub fn Ring.granule_size(self, ref: Ref) -> Int {
+internal fn Ring.granule_size(self, ref: Ref) -> Int {
   proved require @has(ref)
 
   1 << @zones[zone_of(ref)].shift
 }
 
-pub fn Ring.gap_above(self, number: ZoneNumber) -> Offset {
+internal fn Ring.gap_above(self, number: ZoneNumber) -> Offset {
   proved require is_open(@zones, number)
   claim never panics
 
@@ -94,7 +94,7 @@ pub fn Ring.gap_above(self, number: ZoneNumber) -> Offset {
 }
 
 // Puts a block in a hole.
-pub inline fn Ring.add_block(edit self, ref: Ref, size: BlockSize) {
+internal inline fn Ring.add_block(edit self, ref: Ref, size: BlockSize) {
   spec number = zone_of(ref)
   proved require number < @zones.size and @zones[number].has_hole(granule_of(ref), size)
   claim never panics
@@ -111,7 +111,7 @@ pub inline fn Ring.add_block(edit self, ref: Ref, size: BlockSize) {
 }
 
 // Puts a block just after a zone's last one, and moves the zone's end.
-pub fn Ring.grow_up(edit self, ref: Ref, size: BlockSize, end: Offset) {
+internal fn Ring.grow_up(edit self, ref: Ref, size: BlockSize, end: Offset) {
   spec number = zone_of(ref)
   proved require number < @zones.size and @zones[number].can_grow_up(granule_of(ref), size, end)
   proved require end <= @zones[@zones[number].above].start()
@@ -129,7 +129,7 @@ pub fn Ring.grow_up(edit self, ref: Ref, size: BlockSize, end: Offset) {
 }
 
 // Opens a spare zone in the gap above `below`, with a block at its base.
-pub fn Ring.open(
+internal fn Ring.open(
   edit self,
   below: ZoneNumber,
   base: Offset,
@@ -163,7 +163,7 @@ pub fn Ring.open(
 
 // Moves a zone's edges. The references of any granules that it lets go of are out of use until it
 // grows again or is retired.
-pub fn Ring.hold(edit self, number: ZoneNumber, first: Granule, end: Offset) {
+internal fn Ring.hold(edit self, number: ZoneNumber, first: Granule, end: Offset) {
   proved require can_hold(@zones, number, first, end)
   claim never panics
   claim keeps_blocks(old @zones, @zones) and changes_one(old @zones, @zones, number)
@@ -178,7 +178,7 @@ pub fn Ring.hold(edit self, number: ZoneNumber, first: Granule, end: Offset) {
   @free_references += held.free.count_ones() - free_before.count_ones()
 }
 
-pub fn Ring.lower_run_limit(edit self, number: ZoneNumber) {
+internal fn Ring.lower_run_limit(edit self, number: ZoneNumber) {
   proved require number < @zones.size and @zones[number].starts != 0
   claim never panics
   claim changes_one(old @zones, @zones, number)
@@ -193,7 +193,7 @@ pub fn Ring.lower_run_limit(edit self, number: ZoneNumber) {
 
 // Frees a block. If that empties its zone, the zone is retired, and gives back its bytes and
 // references for a zone of any granule size to use.
-pub inline fn Ring.remove_block(edit self, ref: Ref) {
+internal inline fn Ring.remove_block(edit self, ref: Ref) {
   proved require @has(ref)
   claim never panics
   claim @removes_block(old self, ref) and keeps_other_zones(old @zones, @zones, zone_of(ref))

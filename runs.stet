@@ -75,7 +75,7 @@ pub fn longest(set: u64) -> Edge {
     }
 
     invariant 0 <= best_at < 64 and has_run(set, best_at, best_at + best)
-    decreases 64 - done
+    decreases rest
 
     spec skipped = rest.trailing_zeros()
     proof lowest_and_highest(rest)

@@ -25,7 +25,7 @@ pub type Outcome = found(Plan) | unreachable | too_short
 
 data Seam { below: ZoneNumber, low: Offset, high: Offset }
 
-pub fn cheapest_plan(zones: [Zone], size: BlockSize, price: Shift, can_open: Bool) -> Outcome {
+internal fn cheapest_plan(zones: [Zone], size: BlockSize, price: Shift, can_open: Bool) -> Outcome {
   proved require is_ring(zones)
   claim never panics
   claim is_outcome(zones, zones.size, size, can_open, result)

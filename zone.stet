@@ -70,7 +70,7 @@ pub fn Zone.granule_from(self, offset: Offset) -> Int {
   granules_for(max(offset - @base, 0), @shift)
 }
 
-pub fn Zone.has_short_granule(self) -> Bool {
+internal fn Zone.has_short_granule(self) -> Bool {
   proved require @starts != 0
   claim never panics
 
@@ -88,7 +88,13 @@ pub fn Zone.blocks_end(self) -> Int {
 }
 
 // Gives an empty zone a place, a granule size and a block at its base. Returns the block's size.
-pub fn Zone.open(edit self, base: Offset, end: Offset, shift: Shift, size: BlockSize) -> Offset {
+internal fn Zone.open(
+  edit self,
+  base: Offset,
+  end: Offset,
+  shift: Shift,
+  size: BlockSize,
+) -> Offset {
   proved require @starts == 0 and is_fit(base, shift, 0, size, end)
   claim never panics
   claim @base == base and @end == end and @shift == shift and @first == 0
@@ -111,7 +117,7 @@ pub fn Zone.open(edit self, base: Offset, end: Offset, shift: Shift, size: Block
 
 // Makes a block just after the last one, and moves the zone's end, which may cut the block's last
 // granule short. Returns the block's size.
-pub fn Zone.grow_up(edit self, granule: Granule, size: BlockSize, end: Offset) -> Offset {
+internal fn Zone.grow_up(edit self, granule: Granule, size: BlockSize, end: Offset) -> Offset {
   proved require @can_grow_up(granule, size, end)
   claim never panics
   claim @end == end and @first == old @first
@@ -136,7 +142,7 @@ pub fn Zone.grow_up(edit self, granule: Granule, size: BlockSize, end: Offset) -
 }
 
 // Moves the zone's edges. The end has to be between two granules, unless it stays where it is.
-pub fn Zone.hold(edit self, first: Granule, end: Offset) {
+internal fn Zone.hold(edit self, first: Granule, end: Offset) {
   proved require @can_hold(first, end)
   claim never panics
   claim @holds(old self, first, end)
@@ -171,7 +177,7 @@ pub fn Zone.lower_run_limit(edit self) {
 }
 
 // The granules that belong to blocks.
-pub fn Zone.used(self) -> u64 {
+internal fn Zone.used(self) -> u64 {
   proved require @starts != 0
   claim every granule in 0..64 {
     has_bit(result, granule) == (@first <= granule < @top() and not has_bit(@free, granule))
@@ -182,7 +188,7 @@ pub fn Zone.used(self) -> u64 {
 }
 
 // Makes a block of at least this size from free granules, and returns the size that it has.
-pub inline fn Zone.add_block(edit self, granule: Granule, size: BlockSize) -> Offset {
+internal inline fn Zone.add_block(edit self, granule: Granule, size: BlockSize) -> Offset {
   proved require @has_hole(granule, size)
   claim never panics
   claim @first == old @first and @end == old @end
@@ -222,7 +228,7 @@ pub fn Zone.block_end(self, granule: Granule) -> Int {
 
 // Frees a block, and returns its size. A short granule is too small to offer again, so the zone
 // lets go of it.
-pub inline fn Zone.remove_block(edit self, granule: Granule) -> Offset {
+internal inline fn Zone.remove_block(edit self, granule: Granule) -> Offset {
   proved require @has_block(granule)
   claim never panics
   claim @first == old @first and @end <= old @end
