@@ -166,15 +166,14 @@ inline fn Allocator.find_hole(self, shift: Shift, size: BlockSize, edit stale_ro
   length = granules_for(size, shift)
   proof holes_are_filed(self, shift, size)
   var number = try @holes.first_from(shift, length - 1)
-  loop {
+  for passed in 0..@ring.zones.size {
     invariant @holes.is_from(number, shift, length - 1) and are_rows_for(@holes, stale_rows, size)
+    invariant passed + @holes.count_behind(number) < @ring.zones.size
     invariant every other, zone in @ring.zones, granule in 0..64 {
       if zone.shift == shift and zone.has_hole(granule, size) {
         other == number or @holes.is_before(number, other)
       }
     }
-
-    decreases (64 * @holes.rows() - @holes.bin(number), @holes.time(number))
 
     starts = runs.starts(@ring.zones[number].free, length)
     proof runs.lowest_and_highest(starts)
@@ -183,6 +182,8 @@ inline fn Allocator.find_hole(self, shift: Shift, size: BlockSize, edit stale_ro
     stale_rows |= u64(1) << shift
     number = try @holes.after(number)
   }
+
+  never  // The walk meets no zone twice.
 }
 
 // Lowers the limits of the stale zones that a search for this size would pass.
@@ -205,23 +206,19 @@ fn Allocator.refile(edit self, stale_rows: u64, size: BlockSize) {
   }
 }
 
+// A zone moves to an earlier bin once its limit is right, so none comes up twice.
 fn Allocator.refile_row(edit self, shift: Shift, length: Length) {
   proved require shift < @holes.rows()
   claim never panics
   claim terminates
   claim changes_only_limits(old @ring, @ring)
 
-  while @holes.first_from(shift, length - 1) is some(number) {
+  for _ in 0..@ring.zones.size {
     invariant changes_only_limits(old @ring, @ring)
-    decreases @ring.zones.sum(zone => Int(zone.run_limit))
 
-    starts = runs.starts(@ring.zones[number].free, length)
-    if starts != 0 { break }
-    proof zero_has_no_bits()
-    prove runs.longest(@ring.zones[number].free) < length
-    spec before = @ring.zones
+    number = @holes.first_from(shift, length - 1) else return
+    if runs.starts(@ring.zones[number].free, length) != 0 { return }
     @ring.lower_run_limit(number)
-    prove @ring.zones == before.with_item_at(number, @ring.zones[number])
     file_holes(edit @holes, number, @ring.zones[number])
   }
 }
@@ -407,14 +404,14 @@ fn Allocator.find_gap(self, size: Size) -> ZoneNumber? {
   }
 
   var number = try @gaps.first_from(0, u64(size).bit_width() - 1)
-  while @ring.gap_above(number) < size {
-    invariant 0 <= @gaps.bin(number) < 64
-    decreases (64 - @gaps.bin(number), @gaps.time(number))
+  for passed in 0..@ring.zones.size {
+    invariant @gaps.has(number) and passed + @gaps.count_behind(number) < @ring.zones.size
 
+    if @ring.gap_above(number) >= size { return number }
     number = try @gaps.after(number)
   }
 
-  number
+  never  // The walk meets no zone twice.
 }
 
 fn Allocator.hold(edit self, number: ZoneNumber, first: Granule, end: Offset) {

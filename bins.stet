@@ -151,6 +151,10 @@ internal fn Bins.after(self, zone: ZoneNumber) -> ZoneNumber? {
   proved require zone < @zones()
   claim never panics
   claim if result is some(next) { @is_before(zone, next) }
+  claim if result is some(next) { @count_behind(next) < @count_behind(zone) } by {
+    if result is some(next) { fewer_behind(self, zone, next) }
+  }
+
   claim every other in 0..@zones() {
     if @is_before(zone, other) { result is some(next) and not @is_before(other, next) }
   }
@@ -175,9 +179,7 @@ pub spec fn Bins.bin(self, zone: Int) -> Int {
 }
 
 // When a zone was put in its bin.
-pub spec fn Bins.time(self, zone: Int) -> Int {
-  claim result >= 0
-
+spec fn Bins.time(self, zone: Int) -> Int {
   if 0 <= zone < @first_head { @filing.times[zone] } else { 0 }
 }
 
@@ -194,6 +196,34 @@ pub spec fn Bins.is_before(self, zone: Int, other: Int) -> Bool {
     and @has(other)
     and @bin(zone) / 64 == @bin(other) / 64
     and (@bin(zone) < @bin(other) or (@bin(zone) == @bin(other) and (@time(zone) > @time(other))))
+}
+
+// How many zones a walk still has to meet after this one.
+pub spec fn Bins.count_behind(self, zone: Int) -> Int {
+  opaque
+
+  claim 0 <= result and (not @has(zone) or result < @zones()) by {
+    if @has(zone) {
+      count_differs_at(
+        range_list(0, @zones()),
+        zone,
+        other => @is_before(zone, other),
+        other => other == zone or @is_before(zone, other),
+      )
+    }
+  }
+
+  range_list(0, @zones()).count(other => @is_before(zone, other))
+}
+
+proof fn fewer_behind(bins: Bins, zone: Int, next: Int) {
+  require bins.is_before(zone, next)
+  claim bins.count_behind(next) < bins.count_behind(zone)
+
+  prove every size in 0..=bins.zones() {
+    range_list(0, size).count(other => bins.is_before(next, other)) + Int(next < size)
+      <= range_list(0, size).count(other => bins.is_before(zone, other))
+  }
 }
 
 pub spec fn Bins.keeps_others(self, before: Bins, zone: Int) -> Bool {
