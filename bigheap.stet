@@ -13,6 +13,7 @@ part proofs/bigheap
 import ./allocator { Allocator }
 import ./reference { granule_of, zone_of }
 import ./ring
+import ./runs
 import ./seams
 import ./zone
 

@@ -45,6 +45,19 @@ pub fn allocate_with_room(edit heap: BigHeap, size: Size) -> Ref {
   heap.allocate(size)
 }
 
+// What has just been freed can always be had again, however full the heap is.
+pub fn replace_block(edit heap: BigHeap, ref: Ref) -> Ref {
+  require heap.has(ref)
+  claim succeeds
+
+  spec before = heap
+  size = heap.block(ref).size
+  heap.free(ref)
+  proof bigheap.freed_room_has_a_name(before, heap, ref)
+  proof bigheap.room_is_counted(heap, size)
+  heap.allocate(size)
+}
+
 pub type Change = allocate(Size) | free(Ref) | write(Ref, Size, u8) | set_link(Ref, Size, Ref?)
 
 // Nothing that's done to other blocks, in any order, moves a block or changes what's in it.

@@ -188,3 +188,80 @@ internal proof fn room_is_counted(heap: BigHeap, size: Int) {
     ring.counts_stretch(heap.allocator.ring.zones, from, from + size, heap.capacity())
   }
 }
+
+internal proof fn freed_room_has_a_name(before: BigHeap, after: BigHeap, ref: Ref) {
+  require before.has(ref), not after.has(ref), after.keeps_other_blocks(before, ref)
+  require after.capacity() == before.capacity(), after.zone_count() == before.zone_count()
+  claim after.has_room(before.block(ref).size) and after.can_name_room(before.block(ref).size)
+
+  stands_apart(before, ref, ref)
+  prove every other: Ref {
+    if after.has(other) {
+      after.end(other) <= before.offset(ref) or before.end(ref) <= after.offset(other)
+    }
+  } by {
+    stands_apart(before, ref, other)
+  }
+
+  prove after.is_free(before.offset(ref), before.end(ref))
+
+  number = zone_of(ref)
+  home = after.allocator.ring.zones[number]
+  if home.starts == 0 {
+    counts_agree(after)
+    ring.counts_spare(after.allocator.ring.zones, number)
+  } else {
+    // The neighbor is the zone's next block, or else its last one.
+    later = home.starts & runs.span(granule_of(ref), 64)
+    runs.bit_by_bit(home.starts, runs.span(granule_of(ref), 64))
+    runs.lowest_and_highest(later)
+    zone.outer_blocks(home)
+    zero_has_no_bits()
+    granule = if later != 0 { later.trailing_zeros() } else { home.last_block() }
+    fits_beside_nearest(before, after, ref, reference.join(number, granule))
+  }
+}
+
+proof fn fits_beside_nearest(before: BigHeap, after: BigHeap, ref: Ref, neighbor: Ref) {
+  require before.has(ref), not after.has(ref), after.keeps_other_blocks(before, ref)
+  require after.capacity() == before.capacity(),
+    after.has(neighbor),
+    zone_of(neighbor) == zone_of(ref)
+  require every other: Ref {
+    if after.has(other) and zone_of(other) == zone_of(ref) {
+      not (granule_of(ref) < granule_of(other) < granule_of(neighbor)
+        or granule_of(neighbor) < granule_of(other) < granule_of(ref))
+    }
+  }
+
+  claim after.fits_beside(neighbor, granule_of(ref), before.block(ref).size)
+
+  zones = before.allocator.ring.zones
+  home = zones[zone_of(ref)]
+  decodes(before, ref)
+  decodes(before, neighbor)
+  stands_apart(before, ref, neighbor)
+  stands_apart(before, neighbor, ref)
+  zone.blocks_are_in_order(home)
+  prove after.stays_put(before, neighbor)
+  from = min(before.offset(ref), before.end(neighbor))
+  to = max(before.end(ref), before.offset(neighbor))
+  prove every other: Ref {
+    if after.has(other) { after.end(other) <= from or to <= after.offset(other) }
+  } by {
+    decodes(before, other)
+    zone.blocks_are_in_order(zones[zone_of(other)])
+  }
+
+  prove after.is_free(from, to)
+  if granule_of(neighbor) < granule_of(ref) {
+    size = home.size_of(granule_of(neighbor))
+    prove size == (home.stop(granule_of(neighbor)) - granule_of(neighbor)) << home.shift
+    prove zone.is_whole(size, home.shift)
+    zone.whole_is_multiple(size, home.shift)
+  }
+
+  prove before.offset(ref)
+    == after.offset(neighbor)
+      + (granule_of(ref) - granule_of(neighbor)) * after.granule_size(neighbor)
+}

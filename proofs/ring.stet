@@ -149,6 +149,13 @@ pub proof fn all_is_free(zones: [Zone], capacity: Int) {
   sum_bounds(range_list(1, zones.size), number => references_of(zones, number), 64, 64)
 }
 
+pub proof fn counts_spare(zones: [Zone], number: Int) {
+  require 0 < number < zones.size, zones[number].starts == 0
+  claim count_spare(zones) > 0
+
+  prove range_list(1, zones.size)[number - 1] == number
+}
+
 // The count of free bytes includes any free stretch.
 pub proof fn counts_stretch(zones: [Zone], from: Int, to: Int, bytes: Int) {
   require 0 <= from <= to, is_free(zones, from, to)
