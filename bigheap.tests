@@ -59,7 +59,13 @@ test "a refusal can be printed" {
   expect "{Refusal.references}" == "the heap has room, but no free reference leads to it"
 }
 
-type Misuse = free_twice | read_freed | free_middle | link_past_end
+type Misuse =
+  | free_twice
+  | read_freed
+  | free_middle
+  | link_past_end
+  | read_link_past_end
+  | link_in_freed
 
 fn try_misuse(misuse: Misuse) {
   var heap = BigHeap.new(1000)
@@ -70,6 +76,8 @@ fn try_misuse(misuse: Misuse) {
     :read_freed => _ = heap.block(freed).size
     :free_middle => if Ref.from_bits(live.bits + 1) is some(middle) { heap.free(middle) }
     :link_past_end => heap.set_link(live, 2, live)
+    :read_link_past_end => _ = heap.link(live, 2)
+    :link_in_freed => heap.set_link(freed, 0, live)
   }
 }
 
