@@ -88,7 +88,6 @@ pub fn Allocator.allocate(edit self, wanted: Size) -> Ref fails Refusal {
   if size > @ring.free_bytes { fail :bytes }
 
   spec before = @ring
-  proof zero_has_no_bits()
   var stale_rows = u64(0)
   if @find_hole(policy.shared_shift(size, @price), size, edit stale_rows) is some(hole) {
     if stale_rows != 0 { @refile(stale_rows, size) }
@@ -100,10 +99,8 @@ pub fn Allocator.allocate(edit self, wanted: Size) -> Ref fails Refusal {
 
   place = @find_place(size, edit stale_rows)
   @refile(stale_rows, size)
-  spec refiled = @ring
   prove keeps_seams(before, @ring)
   proof if place is :seam(plan) { plan_stays_sound(before, @ring, plan, size) }
-  prove place.is_sound(@ring, size)
   ref = match place {
     :hole(hole) => {
       @add_block(hole, size)
@@ -112,7 +109,6 @@ pub fn Allocator.allocate(edit self, wanted: Size) -> Ref fails Refusal {
     :seam(plan) => @carry_out(plan, size)
   }
 
-  proof kept_then_added(before, refiled, @ring, ref, size)
   @update_price()  // The block may have taken much of the heap.
   ref
 }
@@ -195,13 +191,10 @@ fn Allocator.refile(edit self, stale_rows: u64, size: BlockSize) {
 
   var rows = stale_rows
   while rows != 0 {
-    invariant are_rows_for(@holes, rows, size) and changes_only_limits(old @ring, @ring)
     decreases rows
 
     shift = rows.trailing_zeros()
-    proof runs.lowest_and_highest(rows)
     @refile_row(shift, granules_for(size, shift))
-    proof runs.bit_by_bit(rows, rows - 1)
     rows &= rows - 1
   }
 }
@@ -280,14 +273,12 @@ fn Allocator.cheapest_hole(self, size: BlockSize, price: Shift, edit stale_rows:
 
   var best: Offer? = none
   for shift in policy.finest_shift(size)..@holes.rows() {
-    invariant are_rows_for(@holes, stale_rows, size)
     invariant if best is some(offer) {
       is_hole(@ring, offer.ref, size)
     } else {
       has_no_hole_in_rows(@ring.zones, 0, shift, size)
     }
 
-    proof holes_are_filed(self, shift, size)
     if @holes.is_row_empty(shift) { continue }
     cost = policy.cost(size, shift, price)
     if best is some(offer) and offer.cost <= cost { continue }

@@ -43,7 +43,6 @@ pub type BigHeap { allocator: Allocator, memory: List<u8> }
 pub fn BigHeap.new(capacity: Capacity, zones: ZoneCount = reference.max_zones) -> BigHeap {
   claim result.capacity() == capacity and result.zone_count() == zones and result.is_empty()
 
-  proof zero_has_no_bits()
   BigHeap { allocator: Allocator.new(capacity, zones), memory: List.filled(capacity, u8(0)) }
 }
 
@@ -106,7 +105,6 @@ fn BigHeap.bounds(self, ref: Ref) -> (Size, Size) {
   claim never panics
   claim result.0 <= result.1 <= @memory.size
 
-  proof lies_inside(self, ref)
   from = @allocator.ring.offset(ref)
   to = @allocator.ring.block_end(ref)
 

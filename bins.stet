@@ -37,7 +37,6 @@ pub fn Bins.new(zones: Size, rows: Size) -> Bins {
   claim every zone in 0..zones { not result.has(zone) }
 
   size = zones + rows * 64
-  proof zero_has_no_bits()
   Bins {
     links: List.filled_by(size, at => Link { previous: u16(at), next: u16(at) }),
     first_head: u16(zones),
@@ -61,11 +60,8 @@ internal fn Bins.is_row_empty(self, row: Size) -> Bool {
     every zone in 0..@zones() { not @is_from(zone, row, 0) }
   }
 
-  proof zero_has_no_bits()
   prove every zone in 0..@zones() {
     if @is_from(zone, row, 0) { has_bit(@occupied[row], @bin(zone) % 64) }
-  } by {
-    prove @links[@first_head + @bin(zone)].next < @first_head
   }
 
   @occupied[row] == 0
@@ -132,12 +128,6 @@ internal fn Bins.first_from(self, row: Size, column: Column) -> ZoneNumber? {
   }
 
   bins = @occupied[row] & (u64.max_value() <<% column)
-  prove every at in 0..64 {
-    has_bit(bins, at) == (at >= column and has_bit(@occupied[row], at))
-  }
-
-  proof runs.lowest_and_highest(bins)
-  proof zero_has_no_bits()
   prove every zone in 0..@zones() {
     if @is_from(zone, row, column) { has_bit(bins, @bin(zone) - row * 64) }
   }

@@ -66,12 +66,7 @@ pub fn change_other_blocks(edit heap: BigHeap, kept: Ref, changes: [Change]) {
   claim heap.has(kept) and heap.stays_put(old heap, kept)
   claim heap.block(kept) == (old heap).block(kept)
 
-  for change in changes {
-    invariant heap.has(kept) and heap.stays_put(old heap, kept)
-    invariant heap.block(kept) == (old heap).block(kept)
-
-    change_other_block(edit heap, kept, change)
-  }
+  for change in changes { change_other_block(edit heap, kept, change) }
 }
 
 fn change_other_block(edit heap: BigHeap, kept: Ref, change: Change) {

@@ -26,14 +26,11 @@ pub fn starts(set: u64, length: Length) -> u64 {
 
   var found = set, covered = 1
   while covered < length {
+    // Each pass up to doubles the length of the runs that have been found.
     invariant 1 <= covered <= length
     invariant every at in 0..64 { has_bit(found, at) == has_run(set, at, at + covered) }
 
     step = min(covered, length - covered)
-    prove every at in 0..64 {
-      has_bit(found & (found >> step), at) == (has_bit(found, at) and has_bit(found, at + step))
-    }
-
     found &= found >> step
     covered += step
   }
@@ -62,6 +59,8 @@ pub fn longest(set: u64) -> Edge {
   claim any at in 0..64 { has_run(set, at, at + result) }
 
   var rest = set, best = 0
+
+  // `rest` is the set, moved down by `shifted`, without the granules below `done`.
   spec var shifted = 0, done = 0, best_at = 0
   while rest != 0 {
     invariant 0 <= shifted <= done <= 64 and 0 <= best <= 64
@@ -80,9 +79,7 @@ pub fn longest(set: u64) -> Edge {
     spec skipped = rest.trailing_zeros()
     proof lowest_and_highest(rest)
     prove every at in 0..64 { has_bit(rest >> skipped, at) == has_bit(rest, at + skipped) }
-    prove every at in done..shifted + skipped { not has_bit(set, at) } by {
-      prove not has_bit(rest, at - shifted)
-    }
+    prove every at in done..shifted + skipped { not has_bit(set, at) }
 
     rest >>= rest.trailing_zeros()
     spec shifted += skipped
@@ -92,10 +89,6 @@ pub fn longest(set: u64) -> Edge {
     prove not has_bit(rest, length)
     prove every at in 0..64 {
       has_bit(rest & (rest +% 1), at) == (at >= length and has_bit(rest, at))
-    }
-
-    prove every at in shifted..shifted + length { has_bit(set, at) } by {
-      prove has_bit(rest, at - shifted)
     }
 
     prove length >= 1 and has_bit(rest, length - 1)

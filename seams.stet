@@ -93,7 +93,6 @@ fn Seam.grow_down(self, below: Zone, above: Zone, size: BlockSize, price: Shift)
   }
 
   if above.is_empty() { return none }
-  proof blocks_are_inside(above)
   prove above.granule_at(@high) == above.first_block()
   granule = above.granule_at(@high) - granules_for(size, above.shift)
   if granule < 0 or above.address(granule) < @low { return none }

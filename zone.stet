@@ -110,7 +110,6 @@ internal fn Zone.open(
   @free = runs.span(length, whole)
   @end = u32(end)
   @run_limit = u8(runs.longest(@free))
-  proof only_first_granule()
   proof stop_is(self, 0, length)
   taken
 }
@@ -183,7 +182,6 @@ internal fn Zone.used(self) -> u64 {
     has_bit(result, granule) == (@first <= granule < @top() and not has_bit(@free, granule))
   }
 
-  proof runs.bit_by_bit(runs.span(@first, @granule_from(@end)), @free)
   runs.span(@first, @granule_from(@end)) & ~@free
 }
 
@@ -200,8 +198,6 @@ internal inline fn Zone.add_block(edit self, granule: Granule, size: BlockSize) 
   length = granules_for(size, @shift)
   prove has_bit(@free, granule) and has_bit(@free, granule + length - 1)
   proof runs.with_granule(@starts, granule)
-  proof runs.bit_by_bit(@free, runs.span(granule, granule + length))
-  proof zero_has_no_bits()
   @starts |= u64(1) << granule
   @free &= ~runs.span(granule, granule + length)
   if @free == 0 { @run_limit = 0 }
@@ -217,10 +213,6 @@ pub fn Zone.block_end(self, granule: Granule) -> Int {
   claim if @has_block(granule) { result == @end_of(granule) }
 
   later = (@starts | @free) & (~u64(1) <<% granule)
-  prove every at in 0..64 {
-    has_bit(later, at) == (at > granule and (has_bit(@starts, at) or has_bit(@free, at)))
-  }
-
   proof runs.lowest_and_highest(later)
   proof if @has_block(granule) { stop_is(self, granule, min(later.trailing_zeros(), @top())) }
   min(@address(later.trailing_zeros()), Int(@end))
@@ -246,10 +238,7 @@ internal inline fn Zone.remove_block(edit self, granule: Granule) -> Offset {
     whole_end == @stop(granule) - 1 and block_end == @end and whole_end == @top() - 1
   }
 
-  prove size >> @shift == whole_end - granule
   prove whole_end <= @granule_at(@end)
-  proof runs.with_granule(@starts, granule)
-  proof runs.bit_by_bit(@free, runs.span(granule, whole_end))
   @starts &= ~(u64(1) << granule)
   @free |= runs.span(granule, whole_end)
   if new_end != block_end {

@@ -2,16 +2,6 @@
 
 part of bigheap
 
-proof fn lies_inside(heap: BigHeap, ref: Ref) {
-  require heap.has(ref)
-
-  spec zone = heap.allocator.ring.zones[zone_of(ref)]
-  claim heap.allocator.ring.block_end(ref) == zone.end_of(granule_of(ref))
-  claim 0 <= zone.place(granule_of(ref)) < zone.end_of(granule_of(ref)) <= heap.capacity()
-
-  ring.stands_apart(heap.allocator.ring.zones, zone_of(ref), granule_of(ref))
-}
-
 proof fn decodes(heap: BigHeap, ref: Ref) {
   require heap.has(ref)
 
@@ -19,8 +9,6 @@ proof fn decodes(heap: BigHeap, ref: Ref) {
   claim heap.offset(ref) == zone.place(granule_of(ref))
     and heap.end(ref) == zone.end_of(granule_of(ref))
   claim heap.granule_size(ref) == 1 << zone.shift
-
-  lies_inside(heap, ref)
 }
 
 proof fn one_more_block(before: BigHeap, after: BigHeap, changed: Ref) {
@@ -48,7 +36,6 @@ proof fn stretches_agree(heap: BigHeap, from: Int, to: Int) {
   claim heap.is_free(from, to)
     == (0 <= from and to <= heap.capacity() and ring.is_free(zones, from, to))
 
-  zero_has_no_bits()
   if heap.is_free(from, to) {
     prove every number in 1..zones.size, granule in 0..64 {
       if has_bit(zones[number].starts, granule) {
@@ -56,12 +43,6 @@ proof fn stretches_agree(heap: BigHeap, from: Int, to: Int) {
       }
     } by {
       decodes(heap, reference.join(number, granule))
-    }
-  } else if ring.is_free(zones, from, to) {
-    prove every ref: Ref {
-      if heap.has(ref) { heap.end(ref) <= from or to <= heap.offset(ref) }
-    } by {
-      decodes(heap, ref)
     }
   }
 }
@@ -75,12 +56,10 @@ proof fn counts_agree(heap: BigHeap) {
 
   free_bytes_agree(heap, heap.capacity())
   ring.references_add_up(zones)
-  zero_has_no_bits()
   prove every number in 1..zones.size {
     (zones[number].starts != 0) == any ref: Ref { heap.has(ref) and zone_of(ref) == number }
   } by {
     if zones[number].starts != 0 {
-      zone.outer_blocks(zones[number])
       prove heap.has(reference.join(number, zones[number].first_block()))
     }
   }
@@ -94,7 +73,6 @@ proof fn free_bytes_agree(heap: BigHeap, bytes: Int) {
     == ring.count_free(heap.allocator.ring.zones, bytes)
   decreases bytes
 
-  unfold ring.count_free(heap.allocator.ring.zones, bytes)
   if bytes > 0 {
     free_bytes_agree(heap, bytes - 1)
     stretches_agree(heap, bytes - 1, bytes)
@@ -141,11 +119,8 @@ proof fn places_agree(heap: BigHeap, neighbor: Ref, granule: Int, size: Int) {
   )
 
   decodes(heap, neighbor)
-  lies_inside(heap, neighbor)
   home = heap.allocator.ring.zones[zone_of(neighbor)]
   from = home.place(granule)
-  prove from
-    == heap.offset(neighbor) + (granule - granule_of(neighbor)) * heap.granule_size(neighbor)
   zone.whole_is_multiple(home.size_of(granule_of(neighbor)), home.shift)
   stretches_agree(heap, from, heap.offset(neighbor))
   stretches_agree(heap, heap.end(neighbor), from + size)
@@ -156,7 +131,6 @@ internal proof fn stands_apart(heap: BigHeap, ref: Ref, other: Ref) {
   claim 0 <= heap.offset(ref) < heap.end(ref) <= heap.capacity()
   claim ref == other or heap.end(ref) <= heap.offset(other) or heap.end(other) <= heap.offset(ref)
 
-  decodes(heap, ref)
   decodes(heap, other)
   ring.stands_apart(heap.allocator.ring.zones, zone_of(ref), granule_of(ref))
 }
@@ -168,7 +142,6 @@ internal proof fn empty_heap_is_free(heap: BigHeap) {
 
   zones = heap.allocator.ring.zones
   prove every number in 1..zones.size { zones[number].starts == 0 } by {
-    zone.outer_blocks(zones[number])
     prove heap.has(reference.join(number, zones[number].first_block()))
   }
 
@@ -216,7 +189,6 @@ internal proof fn freed_room_has_a_name(before: BigHeap, after: BigHeap, ref: Re
     runs.bit_by_bit(home.starts, runs.span(granule_of(ref), 64))
     runs.lowest_and_highest(later)
     zone.outer_blocks(home)
-    zero_has_no_bits()
     granule = if later != 0 { later.trailing_zeros() } else { home.last_block() }
     fits_beside_nearest(before, after, ref, reference.join(number, granule))
   }

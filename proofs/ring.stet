@@ -143,10 +143,6 @@ pub proof fn all_is_free(zones: [Zone], capacity: Int) {
   require zones.size > 0, capacity >= 0, every zone in zones { zone.starts == 0 }
   claim count_free(zones, capacity) == capacity
   claim count_spare(zones) == zones.size - 1 and count_references(zones) == 64 * (zones.size - 1)
-
-  zero_has_no_bits()
-  counts_stretch(zones, 0, capacity, capacity)
-  sum_bounds(range_list(1, zones.size), number => references_of(zones, number), 64, 64)
 }
 
 pub proof fn counts_spare(zones: [Zone], number: Int) {
@@ -162,11 +158,7 @@ pub proof fn counts_stretch(zones: [Zone], from: Int, to: Int, bytes: Int) {
   claim count_free(zones, bytes) >= min(to, bytes) - from
   decreases max(bytes, 0)
 
-  if bytes > 0 {
-    counts_stretch(zones, from, to, bytes - 1)
-    prove if from < bytes <= to { is_free(zones, bytes - 1, bytes) }
-    unfold count_free(zones, bytes)
-  }
+  if bytes > 0 { counts_stretch(zones, from, to, bytes - 1) }
 }
 
 // Two counts of free bytes differ by the stretch that's only free in one.
@@ -183,8 +175,6 @@ proof fn count_differs(before: [Zone], after: [Zone], from: Int, to: Int, bytes:
   claim count_free(before, bytes) == count_free(after, bytes) + max(min(to, bytes) - from, 0)
   decreases max(bytes, 0)
 
-  unfold count_free(before, bytes)
-  unfold count_free(after, bytes)
   if bytes > 0 { count_differs(before, after, from, to, bytes - 1) }
 }
 
@@ -322,8 +312,6 @@ pub proof fn kept_blocks(before: [Zone], after: [Zone]) {
   prove every at in 0..Int(after[0].base) {
     if is_free(before, at, at + 1) { is_free(after, at, at + 1) }
   }
-
-  count_differs(before, after, 0, 0, after[0].base)
 }
 
 pub spec fn count_free_granules(zones: [Zone]) -> Int {
@@ -338,11 +326,4 @@ spec fn free_granules_of(zones: [Zone], number: Int) -> Int {
 
 pub proof fn references_add_up(zones: [Zone]) {
   claim count_references(zones) == 64 * count_spare(zones) + count_free_granules(zones)
-
-  prove every size in 1..=max(zones.size, 1) {
-    range_list(1, size).sum(number => references_of(zones, number))
-      == 64 * range_list(1, size)
-          .count(number => zones.get(number) is some(zone) and zone.starts == 0)
-        + range_list(1, size).sum(number => free_granules_of(zones, number))
-  }
 }

@@ -134,9 +134,7 @@ pub proof fn seam_is_free(zones: [Zone], number: Int) {
     <= above.bottom_of_blocks()
     <= zones[0].base
   claim is_free(zones, below.top_of_blocks(), above.bottom_of_blocks())
-  claim every size in 1..=seam_size(zones, number) { has_room(zones, size) } by {
-    prove is_free(zones, below.top_of_blocks(), below.top_of_blocks() + size)
-  }
+  claim every size in 1..=seam_size(zones, number) { has_room(zones, size) }
 
   if below.starts != 0 { blocks_are_inside(below) }
   if above.starts != 0 { blocks_are_inside(above) }
@@ -147,7 +145,6 @@ pub proof fn seam_is_free(zones: [Zone], number: Int) {
         or above.bottom_of_blocks() <= zone.place(granule)
     }
   } by {
-    zero_has_no_bits()
     blocks_are_inside(zones[other])
   }
 }
@@ -161,12 +158,9 @@ proof fn stretch_is_in_seam(zones: [Zone], number: Int, from: Int, size: BlockSi
   claim any below in 0..zones.size { seam_size(zones, below) >= size }
   decreases from - zones[number].top_of_blocks()
 
-  seam_is_free(zones, number)
   next = Int(zones[number].above)
   above = zones[next]
-  if from + size <= above.bottom_of_blocks() {
-    prove seam_size(zones, number) >= size
-  } else {
+  if from + size > above.bottom_of_blocks() {
     blocks_are_inside(above)
     blocks_are_in_order(above)
     if above.top_of_blocks() <= from {
@@ -207,30 +201,17 @@ proof fn beside_is_in_seam(
   if granule < neighbor {
     if neighbor == zone.first_block() {
       below = zones[zone.below]
-      seam_is_free(zones, zone.below)
       if below.starts != 0 {
         blocks_are_inside(below)
         blocks_are_in_order(below)
       }
-
-      prove below.top_of_blocks() <= from
-      prove can_grow_down(below, zone, size)
     } else {
-      outer_blocks(zone)
       stretch_is_hole(zone, from, size)
     }
   } else if neighbor == zone.last_block() {
     above = zones[zone.above]
-    seam_is_free(zones, number)
-    if above.starts != 0 {
-      blocks_are_inside(above)
-      blocks_are_in_order(above)
-    }
-
-    prove from + size <= above.bottom_of_blocks()
-    prove can_grow_up(zone, above, size)
+    if above.starts != 0 { blocks_are_in_order(above) }
   } else {
-    outer_blocks(zone)
     stretch_is_hole(zone, from, size)
   }
 }

@@ -134,12 +134,6 @@ pub spec fn Zone.can_hold(self, first: Int, end: Int) -> Bool {
     and (end == @end or (is_whole(end - @base, @shift) and is_whole(Int(@end) - @base, @shift)))
 }
 
-proof fn only_first_granule() {
-  claim every granule in 0..64 {
-    has_bit(1, granule) == (granule == 0) and not has_bit(0, granule)
-  }
-}
-
 proof fn stop_is(zone: Zone, granule: Int, stop: Int) {
   require zone.stops_at(granule, stop)
   claim zone.stop(granule) == stop
@@ -181,8 +175,6 @@ proof fn keeps_other_blocks(before: Zone, after: Zone, changed: Int) {
     if granule != changed and has_bit(before.starts, granule) {
       after.has_same_block(before, granule)
     }
-  } by {
-    stop_is(after, granule, before.stop(granule))
   }
 }
 
@@ -200,8 +192,6 @@ pub proof fn blocks_are_in_order(zone: Zone) {
       zone.end_of(low) <= zone.place(high)
     }
   }
-
-  zero_has_no_bits()
 }
 
 // Where the zone's blocks begin and end. Zone 0 has none, and stands for the heap's two ends.
@@ -242,8 +232,6 @@ pub proof fn blocks_are_inside(zone: Zone) {
 proof fn whole_from_any_granule(bytes: Int, granule: Int, shift: Shift) {
   require 0 <= granule < 64, granule << shift <= bytes <= max_capacity
   claim is_whole(bytes - (granule << shift), shift) == is_whole(bytes, shift)
-
-  prove (bytes - (granule << shift)) >> shift == (bytes >> shift) - granule
 }
 
 // The first granule of the block that a used granule is in.
@@ -291,13 +279,10 @@ pub proof fn same_blocks(before: Zone, after: Zone) {
   claim after.top_of_blocks() == before.top_of_blocks()
     and after.bottom_of_blocks() == before.bottom_of_blocks()
 
-  if before.starts != 0 {
-    outer_blocks(before)
-    prove after.has_same_block(before, before.last_block())
-  }
+  if before.starts != 0 { outer_blocks(before) }
 }
 
 pub proof fn whole_is_multiple(bytes: Int, shift: Shift) {
   require 0 <= bytes <= max_capacity
-  claim is_whole(bytes, shift) == (bytes % (1 << shift) == 0) by { cases shift }
+  claim is_whole(bytes, shift) == (bytes % (1 << shift) == 0)
 }
