@@ -6,11 +6,11 @@
 - **Have reference numbers run out if some are unused, but none of them leads to room for the block?** We say yes. A zone keeps its 64 numbers while it has even one block, so this can happen with far fewer than 65,472 blocks.
 
 ## Rules that must always hold
-1. No two live blocks share a byte or a reference, and the allocator never changes what's in a block.
+1. Each live block lies inside the heap and is as large as was asked. No two share a byte or a reference, and the allocator never changes what's in a block.
 2. A reference leads to the same bytes for as long as its block lives.
 3. Zero never names a block.
 4. A zone changes its granule size only when it's empty.
-5. A refusal names what really ran out, and changes nothing.
+5. A refusal names what really ran out, and changes nothing, so it makes no difference to any later answer.
 6. Nothing leaks: once every block is freed, all the bytes and references can be used again.
 
 ## Other rules

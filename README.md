@@ -41,7 +41,7 @@ demo/main.stet is a longer program, which fills a linked list until it's refused
 | `usage()` | Counts the free bytes, the free references and the zones. |
 | `ref.bits`, `Ref.from_bits(bits)` | Converts to and from a u16. Zero is none. |
 
-Apart from `has`, a call panics if its `ref` names no live block. Sixteen bits leave no room for a generation, so a stale reference isn't noticed once a new block has it.
+Apart from `has`, a call panics if its `ref` names no live block, or if a link doesn't fit in the block. Sixteen bits leave no room for a generation, so a stale reference isn't noticed once a new block has it.
 
 | Refusal | What it means |
 |-|-|
@@ -67,14 +67,23 @@ bench/main.stet fills heaps up to their first refusal:
 | 4 MiB | small, with 2% up to 8 KB | 35,245 | 90% | contiguous room |
 | 4 MiB | 2 bytes to 64 KB | 1,000 | 99% | bytes |
 
-The best single granule size would hold 32,768 of the 24-byte records. On a server's processor, allocating or freeing a small block takes 15 to 30 ns, and decoding about 1 ns. When no zone or gap suits a block, the allocator looks at every zone, which takes 2 to 4 µs. So does any refusal but `:bytes`.
+The best single granule size would hold 32,768 of the 24-byte records. On a server's processor, allocating or freeing a small block takes 15 to 30 ns, and decoding about 1 ns. When no zone or gap suits a block, the allocator looks at every zone, which takes 2 to 4 µs. So does any refusal but `:bytes`. A refusal can't tidy the allocator's index, since it changes nothing, so in the worst case that we could build it took 13 µs.
 
 ## What's proved
-These are proved of every call that returns:
-- Allocating or freeing leaves each other live block live, at the same offset and with the same granule size. So a zone changes its granule size only when it's empty.
-- Neither call changes any of the heap's bytes, and the compiler checks that neither uses the system's heap.
-- A freed block's reference no longer names a block.
+These are proved for every capacity, number of zones and sequence of calls. The claims are in bigheap.stet and proved.stet, and the lemmas are in proofs/.
 
-These are checked at run time: no reference is zero, a new block's reference wasn't in use, and an access stays inside its block.
+- **Blocks.** Live blocks lie inside the heap and never overlap. A new one is at least as large as was asked, with less than a granule to spare. Its reference wasn't in use, and no reference is zero.
+- **A reference keeps its meaning.** Allocating, freeing or writing other blocks leaves a block live, with the same start, end, granule size and contents. So a zone changes its granule size only when it's empty. A freed block's reference no longer names a block.
+- **Refusals.** Each one means what the table above says, and leaves the heap exactly as it was. A request is granted if a zone is spare and a free stretch is long enough, and a block that has just been freed can always be had again.
+- **Counts.** `usage()` gives the number of bytes that are in no live block, and of zones that have a block and that don't. Once every block is freed, all the bytes and references count as free, and any request up to the capacity is granted.
+- **Links.** `link` reads back what `set_link` stored, low byte first, and `set_link` changes only those two bytes.
+- **No surprises.** Correct use never panics, and `allocate` and `free` always end. The compiler checks that neither uses the system's heap. `new` can still run out of memory.
 
-These are only tested, against a plain list of live blocks (tests/model.tests): blocks don't overlap, each is as large as was asked and keeps its size, every refusal is needed and gives the right reason, and nothing leaks. The choice of granule sizes is only tested too, as is that correct use never panics.
+Where the proofs stop:
+- `:references` is proved only against the zones on both sides of each free stretch. A zone never reaches past another zone's blocks, or past a block of its own whose last granule was cut short.
+- `free_references` is proved to be 64 for each spare zone, and one for each free granule that an open zone holds. How many granules a zone holds is the allocator's choice.
+- Nothing is proved about a stale reference, or one from another heap, if it happens to name a live block.
+
+These are checked at run time: that a `ref` names a live block, and that a link or an index stays inside its block.
+
+These are only tested: which granule size and which place a block gets, and so how full a heap gets (tests/rationing.tests). Speed is only measured. tests/model.tests also checks the rules for blocks, refusals and leaks against a plain list of live blocks, in heaps of up to 8 MiB and with over 30,000 blocks live.
