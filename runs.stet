@@ -62,8 +62,8 @@ pub fn longest(set: u64) -> Edge {
 
   // `rest` is the set, moved down by `shifted`, without the granules below `done`.
   spec var shifted = 0, done = 0, best_at = 0
-  while rest != 0 {
-    invariant 0 <= shifted <= done <= 64 and 0 <= best <= 64
+  for runs_seen in 0..zone_granules {
+    invariant runs_seen <= done and 0 <= shifted <= done <= 64 and 0 <= best <= 64
     invariant every at in 0..64 {
       has_bit(rest, at) == (at + shifted >= done and has_bit(set, at + shifted))
     }
@@ -74,8 +74,8 @@ pub fn longest(set: u64) -> Edge {
     }
 
     invariant 0 <= best_at < 64 and has_run(set, best_at, best_at + best)
-    decreases rest
 
+    if rest == 0 { break }
     spec skipped = rest.trailing_zeros()
     proof lowest_and_highest(rest)
     prove every at in 0..64 { has_bit(rest >> skipped, at) == has_bit(rest, at + skipped) }
