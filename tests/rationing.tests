@@ -76,3 +76,23 @@ test "a zone with the wrong granules is passed over, and so can drain" {
   heap.free(coarse)
   expect heap.usage().open_zones == 2
 }
+
+// Allocates up to the first refusal, and returns how many blocks that made.
+fn fill(edit heap: BigHeap, size: Size) -> Int {
+  var count = 0
+  loop {
+    _ = heap.allocate(size) catch _ { return count }
+    count += 1
+  }
+}
+
+test "freeing small records doesn't leave room for fewer buffers" {
+  var heap = BigHeap.new(4 << 20)
+  (record_count, buffers) = each((60_000, 453), (65_000, 448))
+  records = List.filled_by(record_count, _ => heap.allocate(6))
+  if each(false, true) {
+    for at in 0..record_count by 2 { heap.free(records[at]) }
+  }
+
+  expect fill(edit heap, 8192) == buffers
+}
