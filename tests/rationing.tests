@@ -1,5 +1,5 @@
 // Checks that choosing granules by the shorter resource pays off.
-import bigheap { BigHeap }
+import bigheap { BigHeap, Ref }
 import random
 
 const all_references = 65_472
@@ -95,4 +95,59 @@ test "freeing small records doesn't leave room for fewer buffers" {
   }
 
   expect fill(edit heap, 8192) == buffers
+}
+
+// Each power of two up to the limit is as likely as the next.
+fn draw_size(edit rng: random.Rng, limit: Size) -> Size {
+  rng.between(1, 2 << rng.below(u64(limit).bit_width()))
+}
+
+// Takes up much of a heap with blocks of a few sizes, frees some, and returns the rest.
+fn age(edit heap: BigHeap, edit rng: random.Rng, largest: Size) -> List<Ref> {
+  var refs = List<Ref>()
+  for _ in 0..rng.between(1, 3) {
+    size = draw_size(edit rng, largest)
+    var probe = copy heap
+    count = fill(edit probe, size) * rng.between(30, 99) / 100
+    for _ in 0..count { refs.push(heap.allocate(size)) }
+  }
+
+  percent_freed = rng.below(100)
+  for ref in refs {
+    if rng.below(100) < percent_freed { heap.free(ref) }
+  }
+
+  refs.filter(ref => heap.has(ref))
+}
+
+// The longest free stretch that a new zone could open in, which isn't inside another zone's blocks.
+fn room_for_zones(heap: BigHeap, capacity: Size, live: [Ref]) -> Int {
+  var longest = 0, end = 0, zone_below = 0
+  for ref in live.sorted_by(ref => heap.offset(ref)) {
+    zone = Int(ref.bits) / 64
+    if zone != zone_below { longest = max(longest, heap.offset(ref) - end) }
+    end = heap.offset(ref) + heap.block(ref).size
+    zone_below = zone
+  }
+
+  max(longest, capacity - end)
+}
+
+type SomeZones = Int where 2 <= it <= 32
+
+// Whatever a heap has been through, it mustn't refuse with most of both resources still unspent.
+test "a used heap spends half its room or half its spare references" (zones: SomeZones, seed: Int) {
+  var rng = random.new(seed)
+  for _ in 0..30 {
+    bytes_per_zone = 64 * draw_size(edit rng, 128)
+    var heap = BigHeap.new(zones * bytes_per_zone, zones)
+    live = age(edit heap, edit rng, largest: 4 * bytes_per_zone)
+    room = room_for_zones(heap, zones * bytes_per_zone, live)
+    before = heap.usage()
+
+    size = draw_size(edit rng, 8 * bytes_per_zone)
+    blocks = fill(edit heap, size)
+    spent_bytes = before.free_bytes - heap.usage().free_bytes
+    expect 2 * (spent_bytes + size) > room or 2 * blocks >= 64 * before.spare_zones
+  }
 }
