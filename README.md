@@ -52,7 +52,7 @@ Apart from `has`, a call panics if its `ref` names no live block, or if a link d
 ## How it works
 A reference has ten bits for a zone and six for a granule, and its block is at `zone.base + (granule << zone.shift)`. Zone 0 is never used, so there can be 65,472 blocks. A block is a run of granules in one zone, with no header, and each granule takes a reference.
 
-The allocator divides the free bytes by the free references, and aims for granules of that size, which use up both at the same pace. So 13 bytes get thirteen granules of one byte in a 60 KB heap, and one of 16 in a 4 MiB heap. A block that's worth 64 references gets a zone of exactly its size. A zone is retired with its last block, and can then open anywhere, with any granule size. Before a refusal, the allocator tries granules of other sizes, and moves the edges of zones. Blocks never move.
+The allocator divides the free bytes by the free references, and aims for granules of that size, which use up both at the same pace. So 13 bytes get thirteen granules of one byte in a 60 KB heap, and one of 16 in a 4 MiB heap. When it opens a zone, it counts only the spare zones' references, since the others may all be in holes too short to use. A block that's worth 64 references gets a zone of exactly its size. A zone is retired with its last block, and can then open anywhere, with any granule size. Before a refusal, the allocator tries granules of other sizes, and moves the edges of zones. Blocks never move.
 
 The bookkeeping is outside the capacity: 40 bytes a zone, and up to 9 KB more. That's 49 KB for a heap of a megabyte, so give a small heap fewer zones.
 
@@ -62,9 +62,9 @@ bench/main.stet fills heaps up to their first refusal:
 | Heap | Requests | Blocks | Bytes asked for | Refusal |
 |-|-|-:|-:|-|
 | 64 KiB | 6 bytes | 10,752 | 98% | contiguous room |
-| 1 MiB | 24 bytes | 36,168 | 83% | contiguous room |
+| 1 MiB | 24 bytes | 36,088 | 83% | contiguous room |
 | 4 MiB | 6 bytes | 65,472 | 9% | references |
-| 4 MiB | small, with 2% up to 8 KB | 35,245 | 90% | contiguous room |
+| 4 MiB | small, with 2% up to 8 KB | 35,192 | 90% | contiguous room |
 | 4 MiB | 2 bytes to 64 KB | 1,000 | 99% | bytes |
 
 The best single granule size would hold 32,768 of the 24-byte records. On a server's processor, allocating or freeing a small block takes 15 to 30 ns, and decoding about 1 ns. When no zone or gap suits a block, the allocator looks at every zone, which takes 2 to 4 µs. So does any refusal but `:bytes`. A refusal can't tidy the allocator's index, since it changes nothing, so in the worst case that we could build it took 13 µs.

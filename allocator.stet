@@ -8,7 +8,7 @@ part proofs/allocator
 
 import ./bins { Bins }
 import ./policy
-import ./reference { Granule, Ref, ZoneNumber, zone_of }
+import ./reference { Granule, Ref, ZoneNumber, zone_granules, zone_of }
 import ./ring { Ring, ZoneCount, is_open, keeps_blocks }
 import ./runs { Length }
 import ./seams { Move, Plan, fits_beside_nothing, has_no_hole, has_room }
@@ -231,7 +231,8 @@ fn Allocator.find_place(self, size: BlockSize, edit stale_rows: u64) -> Place fa
   claim if fails :references { lacks_references(@ring, size) }
 
   price = policy.price(@ring.free_bytes, @ring.free_references)
-  layout = policy.layout(size, price)
+  zone_price = @zone_price() else price
+  layout = policy.layout(size, zone_price)
   fair_cost = layout.cost(size, price)
   hole = @cheapest_hole(size, price, edit stale_rows)
   if hole is some(offer) and offer.cost <= fair_cost { return :hole(offer.ref) }
@@ -245,7 +246,7 @@ fn Allocator.find_place(self, size: BlockSize, edit stale_rows: u64) -> Place fa
 
   if hole is some(offer) and offer.cost <= 2 * fair_cost { return :hole(offer.ref) }
 
-  match seams.cheapest_plan(@ring.zones, size, price, @ring.spare_zones > 0) {
+  match seams.cheapest_plan(@ring.zones, size, price, zone_price, @ring.spare_zones > 0) {
     :found(plan) => {
       if hole is some(offer) and offer.cost <= plan.cost { :hole(offer.ref) } else { :seam(plan) }
     }
@@ -258,6 +259,16 @@ fn Allocator.find_place(self, size: BlockSize, edit stale_rows: u64) -> Place fa
       :hole(hole?.ref else fail :contiguous_room)
     }
   }
+}
+
+// The price that a new zone is laid out by, if one is spare. It leaves out the open zones' free
+// references, whose holes may all be too short for the blocks to come. Were they counted, the last
+// zones would look cheap, and be spent on a few bytes each.
+fn Allocator.zone_price(self) -> Shift? {
+  claim never panics
+
+  if @ring.spare_zones == 0 { return none }
+  policy.price(@ring.free_bytes, zone_granules * @ring.spare_zones)
 }
 
 fn Allocator.cheapest_hole(self, size: BlockSize, price: Shift, edit stale_rows: u64) -> Offer? {

@@ -25,7 +25,14 @@ pub type Outcome = found(Plan) | unreachable | too_short
 
 data Seam { below: ZoneNumber, low: Offset, high: Offset }
 
-internal fn cheapest_plan(zones: [Zone], size: BlockSize, price: Shift, can_open: Bool) -> Outcome {
+// An open zone's references cost `price`, and a new zone's cost `zone_price`.
+internal fn cheapest_plan(
+  zones: [Zone],
+  size: BlockSize,
+  price: Shift,
+  zone_price: Shift,
+  can_open: Bool,
+) -> Outcome {
   proved require is_ring(zones)
   claim never panics
   claim is_outcome(zones, zones.size, size, can_open, result)
@@ -43,7 +50,7 @@ internal fn cheapest_plan(zones: [Zone], size: BlockSize, price: Shift, can_open
     if best is :too_short { best = :unreachable }
     keep_cheaper(edit best, seam.grow_up(below, above, size, price))
     keep_cheaper(edit best, seam.grow_down(below, above, size, price))
-    if can_open { keep_cheaper(edit best, seam.open(size, price)) }
+    if can_open { keep_cheaper(edit best, seam.open(size, zone_price)) }
   }
 
   best
