@@ -39,7 +39,7 @@ demo/main.stet is a longer program, which fills a linked list until it's refused
 | `link(ref, at)`, `set_link(ref, at, target)` | Reads or writes a reference, or none, in two bytes of a block. |
 | `has(ref)`, `offset(ref)`, `granule_size(ref)` | Whether a block is live, where it starts, and its zone's granule size. |
 | `usage()` | Counts the free bytes, the free references and the zones. |
-| `ref.bits`, `Ref.from_bits(bits)` | Converts to and from a u16. Zero is none. |
+| `ref.bits`, `Ref.from_bits(bits)` | Converts to and from a u16. Zero is none. In your own records, a `Ref` takes two bytes but a `Ref?` takes more, so store its bits. |
 
 Apart from `has`, a call panics if its `ref` names no live block, or if a link doesn't fit in the block. Sixteen bits leave no room for a generation, so a stale reference isn't noticed once a new block has it.
 
@@ -67,23 +67,26 @@ bench/main.stet fills heaps up to their first refusal:
 | 4 MiB | small, with 2% up to 8 KB | 35,192 | 90% | contiguous room |
 | 4 MiB | 2 bytes to 64 KB | 1,000 | 99% | bytes |
 
-The best single granule size would hold 32,768 of the 24-byte records. On a server's processor, allocating or freeing a small block takes 15 to 30 ns, and decoding about 1 ns. When no zone or gap suits a block, the allocator looks at every zone, which takes 2 to 4 µs. So does any refusal but `:bytes`. A refusal can't tidy the allocator's index, since it changes nothing, so in the worst case that we could build it took 13 µs.
+The best single granule size would hold 32,768 of the 24-byte records. It wins where records divide a zone badly: 64 KiB holds 1,024 records of 49 bytes, and not 1,336.
+
+On a server's processor, allocating or freeing a small block takes 15 to 30 ns, and decoding about 1 ns. When no zone or gap suits a block, the allocator looks at every zone, which takes 2 to 4 µs. So does any refusal but `:bytes`. A refusal can't tidy the allocator's index, since it changes nothing, so in the worst case that we could build it took 13 µs.
 
 ## What's proved
 These are proved for every capacity, number of zones and sequence of calls. The claims are in bigheap.stet and proved.stet, and the lemmas are in proofs/.
 
-- **Blocks.** Live blocks lie inside the heap and never overlap. A new one is at least as large as was asked, with less than a granule to spare. Its reference wasn't in use, and no reference is zero.
+- **Blocks.** Live blocks lie inside the heap and never overlap. A new one is at least as large as was asked, and is rounded up by less than one granule. Its reference wasn't in use, and no reference is zero.
 - **A reference keeps its meaning.** Allocating, freeing or writing other blocks leaves a block live, with the same start, end, granule size and contents. So a zone changes its granule size only when it's empty. A freed block's reference no longer names a block.
-- **Refusals.** Each one means what the table above says, and leaves the heap exactly as it was. A request is granted if a zone is spare and a free stretch is long enough, and a block that has just been freed can always be had again.
+- **Refusals.** Each one means what the table above says, and leaves the heap exactly as it was. A request is granted if a zone is spare and a free stretch is long enough. Straight after a block is freed, a request for its size is granted, though maybe in another place.
 - **Counts.** `usage()` gives the number of bytes that are in no live block, and of zones that have a block and that don't. Once every block is freed, all the bytes and references count as free, and any request up to the capacity is granted.
 - **Links.** `link` reads back what `set_link` stored, low byte first, and `set_link` changes only those two bytes.
 - **No surprises.** Correct use never panics, and `allocate` and `free` always end. The compiler checks that neither uses the system's heap. `new` can still run out of memory.
 
 Where the proofs stop:
-- `:references` is proved only against the zones on both sides of each free stretch. A zone never reaches past another zone's blocks, or past a block of its own whose last granule was cut short.
+- No proof limits how large a granule is. Once no zone is spare, a tiny block can take much of the heap. Those bytes count as used, so the next refusal may be `:bytes`.
+- `:references` doesn't mean that every reference is in use. A zone can't use its references beyond another zone's blocks, or beyond a block of its own that ends partway through a granule.
 - `free_references` is proved to be 64 for each spare zone, and one for each free granule that an open zone holds. How many granules a zone holds is the allocator's choice.
 - Nothing is proved about a stale reference, or one from another heap, if it happens to name a live block.
 
 These are checked at run time: that a `ref` names a live block, and that a link or an index stays inside its block.
 
-These are only tested: which granule size and which place a block gets, and so how full a heap gets (tests/rationing.tests). Speed is only measured. tests/model.tests also checks the rules for blocks, refusals and leaks against a plain list of live blocks, in heaps of up to 8 MiB and with over 30,000 blocks live.
+These are only tested: which granule size and which place a block gets, and so how full a heap gets, whether it's new or has been used (tests/rationing.tests). Speed is only measured. tests/model.tests also checks the rules for blocks, refusals and leaks against a plain list of live blocks, in heaps of up to 8 MiB and with over 30,000 blocks live.
