@@ -63,6 +63,11 @@ pub fn BigHeap.allocate(edit self, size: Size) -> Ref fails Refusal {
 
   claim if succeeds { @keeps_other_blocks(old self, result) } else { identical(self, old self) }
 
+  // Its zone isn't too coarse for it, unless a zone was spare and there was no other room.
+  claim if succeeds and @is_too_coarse(result, needed) {
+    (old self).has_spare_zone() and (old self).has_only_coarse_room(needed)
+  }
+
   // Each refusal names the first thing that has really run out.
   claim (fails :bytes) == ((old self).count_free_bytes() < needed)
   claim if fails :contiguous_room { not @has_room(needed) }
@@ -230,10 +235,43 @@ pub spec fn BigHeap.count_free_granules(self) -> Int {
   ring.count_free_granules(@allocator.ring.zones)
 }
 
-// Whether a zone is spare, or an open one has a reference that leads to room for a block.
+pub spec fn BigHeap.has_spare_zone(self) -> Bool { @count_open_zones() < @zone_count() }
+
+// Whether this block's zone is too coarse for a request.
+pub spec fn BigHeap.is_too_coarse(self, ref: Ref, size: Int) -> Bool {
+  require @has(ref)
+
+  step = @granule_size(ref)
+  step > 2 * size and step > @capacity() / (8 * @zone_count()) and step > 256
+}
+
+// Whether every free stretch that's long enough is between two blocks of a zone that's too coarse.
+pub spec fn BigHeap.has_only_coarse_room(self, size: Int) -> Bool {
+  every from in 0..@capacity() {
+    if @is_free(from, from + size) {
+      any low: Ref, high: Ref {
+        @encloses(low, high, from, size) and @is_too_coarse(low, size)
+      }
+    }
+  }
+}
+
+// Whether these are two blocks of one zone, with `size` bytes at `from` somewhere between them.
+pub spec fn BigHeap.encloses(self, low: Ref, high: Ref, from: Int, size: Int) -> Bool {
+  @has(low)
+    and @has(high)
+    and zone_of(low) == zone_of(high)
+    and @end(low) <= from
+    and from + size <= @offset(high)
+}
+
+// Whether a zone is spare, or an open one that isn't too coarse has a reference that leads to room
+// for a block.
 pub spec fn BigHeap.can_name_room(self, size: Int) -> Bool {
-  @count_open_zones() < @zone_count() or any neighbor: Ref {
-    @has(neighbor) and any granule in 0..64 { @fits_beside(neighbor, granule, size) }
+  @has_spare_zone() or any neighbor: Ref {
+    @has(neighbor)
+      and not @is_too_coarse(neighbor, size)
+      and any granule in 0..64 { @fits_beside(neighbor, granule, size) }
   }
 }
 

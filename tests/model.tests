@@ -27,6 +27,9 @@ type Trial {
   // The same blocks by zone, so that a step needn't look at tens of thousands of them.
   by_zone: Map<Int, List<Block>> = Map(),
   refusals: Set<Refusal> = Set(),
+
+  // How many blocks went in a zone that's too coarse for them.
+  exceptions: Int = 0,
   next_mark: u8 = 0,
 }
 
@@ -53,6 +56,23 @@ fn Trial.longest_stretch(self) -> Int {
   longest
 }
 
+fn Trial.is_too_coarse(self, block: Block, size: Int) -> Bool {
+  [2 * size, @capacity / (8 * @zones), 256].all(limit => block.granule_size > limit)
+}
+
+// Whether every stretch that's long enough is between two blocks of one zone that's too coarse.
+fn Trial.has_only_coarse_room(self, size: Int) -> Bool {
+  for at in 0..=@blocks.size {
+    (low, high) = @stretch(at)
+    if high - low < size { continue }
+    if at == 0 or at == @blocks.size { return false }
+    if @blocks[at - 1].zone() != @blocks[at].zone() { return false }
+    if not @is_too_coarse(@blocks[at], size) { return false }
+  }
+
+  true
+}
+
 // Tries all 64 references of the zones on both sides of each free stretch.
 fn Trial.can_name_room_for(self, size: Int) -> Bool {
   for at in 0..=@blocks.size {
@@ -61,6 +81,8 @@ fn Trial.can_name_room_for(self, size: Int) -> Bool {
     if @open_zones() < @zones { return true }
 
     for side in @blocks[max(at - 1, 0)..min(at + 1, @blocks.size)] {
+      if @is_too_coarse(side, size) { continue }
+
       // A zone ends with a block that stops partway through a granule.
       if side.end() == low and side.size % side.granule_size != 0 { continue }
       zone_end = side.base() + 64 * side.granule_size
@@ -103,6 +125,11 @@ fn Trial.allocate(edit self, wanted: Size) {
   (low, high) = @stretch(at)
   expect low <= block.offset and block.end() <= high
   expect max(wanted, 1) <= block.size < max(wanted, 1) + block.granule_size
+  if @is_too_coarse(block, max(wanted, 1)) {
+    expect @open_zones() < @zones and @has_only_coarse_room(max(wanted, 1))
+    @exceptions += 1
+  }
+
   expect ref.bits != 0
   edit in_zone = @by_zone.get_or_insert(block.zone(), [])
   for other in in_zone {
@@ -194,6 +221,37 @@ test "a run that meets all three refusals keeps the rules" {
   var trial = Trial(20_000, each(3, 12))
   trial.churn(each(1, 2, 3), waves: 90, steps: 100)
   for refusal in Refusal.all { expect trial.refusals.has(refusal) }
+}
+
+// Fills the heap with buffers, frees some, and asks for blocks of any size up to theirs.
+fn Trial.follow_buffers(edit self, seed: Int) {
+  var rng = random.new(seed)
+  buffer = rng.between(@capacity / 40, @capacity / 4)
+  while @refusals.is_empty() { @allocate(buffer) }
+  @allocate(@longest_stretch())
+  for _ in 0..60 {
+    if rng.below(3) == 0 {
+      @free(rng.below(1 << 20))
+    } else {
+      @allocate(rng.below((buffer >> rng.below(8)) + 1))
+    }
+
+    @expect_blocks_unchanged()
+  }
+
+  @expect_no_leak()
+}
+
+test "small blocks among large buffers keep the rules" {
+  var rng = random.new(1), exceptions = 0, refusals = Set<Refusal>()
+  for seed in 0..400 {
+    var trial = Trial(rng.between(1000, 100_000), rng.between(1, 8))
+    trial.follow_buffers(seed)
+    exceptions += trial.exceptions
+    refusals.add_all(trial.refusals)
+  }
+
+  expect exceptions > 0 and refusals.has(:references)
 }
 
 test "a heap of a megabyte keeps the rules" {
