@@ -47,7 +47,14 @@ Apart from `has`, a call panics if its `ref` names no live block, or if a link d
 |-|-|
 | `:bytes` | Fewer bytes than you asked for are outside live blocks. |
 | `:contiguous_room` | Enough bytes are free, but no free stretch is long enough. |
-| `:references` | A stretch is long enough, but every zone is open, and the zones beside it have no free references that cover it. |
+| `:references` | A stretch is long enough, but every zone is open, and the zones beside it are too coarse for the request, or have no free references that cover it. |
+
+A block is rounded up to whole granules, and there's a limit on that. A zone is *too coarse* for a request if its granule is larger than all three of these:
+- twice the request, where 0 counts as 1
+- the heap's capacity divided by eight times its number of zones, rounded down (512 bytes for 4 MiB and 1,023 zones)
+- 256 bytes
+
+A block never goes in a zone that's too coarse for it, with one exception: a zone is spare, and every free stretch that's long enough lies between two blocks of one zone that's too coarse. References aren't short then, so the request is granted, with a whole granule.
 
 ## How it works
 A reference has ten bits for a zone and six for a granule, and its block is at `zone.base + (granule << zone.shift)`. Zone 0 is never used, so there can be 65,472 blocks. A block is a run of granules in one zone, with no header, and each granule takes a reference.
@@ -75,18 +82,19 @@ On a server's processor, allocating or freeing a small block takes 15 to 30 ns, 
 These are proved for every capacity, number of zones and sequence of calls. The claims are in bigheap.stet and proved.stet, and the lemmas are in proofs/.
 
 - **Blocks.** Live blocks lie inside the heap and never overlap. A new one is at least as large as was asked, and is rounded up by less than one granule. Its reference wasn't in use, and no reference is zero.
+- **Rounding.** Apart from the one exception, no block goes in a zone that's too coarse for the request.
 - **A reference keeps its meaning.** Allocating, freeing or writing other blocks leaves a block live, with the same start, end, granule size and contents. So a zone changes its granule size only when it's empty. A freed block's reference no longer names a block.
-- **Refusals.** Each one means what the table above says, and leaves the heap exactly as it was. A request is granted if a zone is spare and a free stretch is long enough. Straight after a block is freed, a request for its size is granted, though maybe in another place.
+- **Refusals.** Each one means what the table above says, and leaves the heap exactly as it was. A request is granted if a zone is spare and a free stretch is long enough. Straight after a block is freed, a request for its size (`block(ref).size`) is granted, though maybe in another place.
 - **Counts.** `usage()` gives the number of bytes that are in no live block, and of zones that have a block and that don't. Once every block is freed, all the bytes and references count as free, and any request up to the capacity is granted.
 - **Links.** `link` reads back what `set_link` stored, low byte first, and `set_link` changes only those two bytes.
 - **No surprises.** Correct use never panics, and `allocate` and `free` always end. The compiler checks that neither uses the system's heap. `new` can still run out of memory.
 
 Where the proofs stop:
-- No proof limits how large a granule is. Once no zone is spare, a tiny block can take much of the heap. Those bytes count as used, so the next refusal may be `:bytes`.
-- `:references` doesn't mean that every reference is in use. A zone can't use its references beyond another zone's blocks, or beyond a block of its own that ends partway through a granule.
+- Nothing limits the granule that a block gets by the exception. Bytes that rounding adds count as used, so they can still lead to a refusal for `:bytes`.
+- `:references` doesn't mean that every reference is in use. A zone can't use its references beyond another zone's blocks, or beyond a block of its own that ends partway through a granule. Nor can a request use those of a zone that's too coarse for it.
 - `free_references` is proved to be 64 for each spare zone, and one for each free granule that an open zone holds. How many granules a zone holds is the allocator's choice.
 - Nothing is proved about a stale reference, or one from another heap, if it happens to name a live block.
 
 These are checked at run time: that a `ref` names a live block, and that a link or an index stays inside its block.
 
-These are only tested: which granule size and which place a block gets, and so how full a heap gets, whether it's new or has been used (tests/rationing.tests). Speed is only measured. tests/model.tests also checks the rules for blocks, refusals and leaks against a plain list of live blocks, in heaps of up to 8 MiB and with over 30,000 blocks live.
+These are only tested: which granule size and which place a block gets, and so how full a heap gets, whether it's new or has been used (tests/rationing.tests). Speed is only measured. tests/model.tests also checks the rules for blocks, rounding, refusals and leaks against a plain list of live blocks, in heaps of up to 8 MiB and with over 30,000 blocks live.

@@ -11,7 +11,7 @@ import ./policy
 import ./reference { Granule, Ref, ZoneNumber, zone_granules, zone_of }
 import ./ring { Ring, ZoneCount, is_open, keeps_blocks }
 import ./runs { Length }
-import ./seams { Move, Plan, fits_beside_nothing, has_no_hole, has_room }
+import ./seams { Move, Plan, fits_beside_nothing, has_no_hole_in_rows, has_room }
 import ./zone { BlockSize, Offset, Shift, Zone, blocks_are_inside, granules_for, outer_blocks }
 
 // What ran out. If several did, it's the first of them.
@@ -80,6 +80,8 @@ pub fn Allocator.allocate(edit self, wanted: Size) -> Ref fails Refusal {
     identical(self, old self)
   }
 
+  claim if succeeds { limits_rounding(old @ring, @ring, result, max(wanted, 1)) }
+
   claim (fails :bytes) == (max(wanted, 1) > old @ring.free_bytes)
   claim if fails :contiguous_room { not has_room(@ring.zones, max(wanted, 1)) }
   claim if fails :references { lacks_references(@ring, max(wanted, 1)) }
@@ -116,7 +118,8 @@ pub fn Allocator.allocate(edit self, wanted: Size) -> Ref fails Refusal {
 inline fn Allocator.add_block(edit self, ref: Ref, size: BlockSize) {
   proved require is_hole(@ring, ref, size)
   claim never panics
-  claim @ring.adds_block(old @ring, ref, size)
+  claim @ring.adds_block(old @ring, ref, size) and fills_a_granule(@ring, ref)
+  claim shift_of(@ring, ref) == shift_of(old @ring, ref)
 
   @ring.add_block(ref, size)
   if @ring.zones[zone_of(ref)].run_limit == 0 { @holes.remove(zone_of(ref)) }
@@ -154,7 +157,7 @@ inline fn Allocator.find_hole(self, shift: Shift, size: BlockSize, edit stale_ro
   claim terminates
   claim are_rows_for(@holes, stale_rows, size)
   claim if result is some(ref) {
-    is_hole(@ring, ref, size)
+    is_hole(@ring, ref, size) and shift_of(@ring, ref) == shift
   } else {
     has_no_hole_in_rows(@ring.zones, shift, shift + 1, size)
   }
@@ -226,15 +229,20 @@ fn Allocator.find_place(self, size: BlockSize, edit stale_rows: u64) -> Place fa
     result.is_sound(@ring, size) and are_rows_for(@holes, stale_rows, size)
   }
 
+  claim if succeeds and result.shift(@ring) > coarsest_for(@ring, size) {
+    result is :hole(_) and is_last_resort(@ring, size)
+  }
+
   claim never fails :bytes
   claim if fails :contiguous_room { not has_room(@ring.zones, size) }
   claim if fails :references { lacks_references(@ring, size) }
 
+  coarsest = policy.coarsest_shift(size, small_share(@ring))
   price = policy.price(@ring.free_bytes, @ring.free_references)
   zone_price = @zone_price() else price
   layout = policy.layout(size, zone_price)
   fair_cost = layout.cost(size, price)
-  hole = @cheapest_hole(size, price, edit stale_rows)
+  hole = @cheapest_hole(size, 0, coarsest + 1, price, edit stale_rows)
   if hole is some(offer) and offer.cost <= fair_cost { return :hole(offer.ref) }
 
   if @ring.spare_zones > 0 and @find_gap(layout.bytes) is some(below) {
@@ -246,19 +254,39 @@ fn Allocator.find_place(self, size: BlockSize, edit stale_rows: u64) -> Place fa
 
   if hole is some(offer) and offer.cost <= 2 * fair_cost { return :hole(offer.ref) }
 
-  match seams.cheapest_plan(@ring.zones, size, price, zone_price, @ring.spare_zones > 0) {
+  can_open = @ring.spare_zones > 0
+  match seams.cheapest_plan(@ring.zones, size, coarsest, price, zone_price, can_open) {
     :found(plan) => {
       if hole is some(offer) and offer.cost <= plan.cost { :hole(offer.ref) } else { :seam(plan) }
     }
     :unreachable => {
-      proof if hole is none { seams.no_reference(@ring.zones, size, @ring.spare_zones > 0) }
+      proof if hole is none {
+        seams.no_reference(@ring.zones, size, coarsest, can_open, :unreachable)
+      }
+
       :hole(hole?.ref else fail :references)
     }
     :too_short => {
-      proof if hole is none { seams.no_room(@ring.zones, size, @ring.spare_zones > 0) }
-      :hole(hole?.ref else fail :contiguous_room)
+      if hole is some(offer) { return :hole(offer.ref) }
+
+      // Any room that's left is between two blocks of a zone that's too coarse. With a zone spare,
+      // references aren't short, so no refusal would be true.
+      proof seams.no_seam(@ring.zones, size, coarsest, can_open)
+      proof seams.no_reference(@ring.zones, size, coarsest, can_open, :too_short)
+      coarse = @cheapest_hole(size, coarsest + 1, @holes.rows(), price, edit stale_rows)
+      proof if coarse is none { seams.no_room(@ring.zones, size, coarsest, can_open) }
+      ref = coarse?.ref else fail :contiguous_room
+      proof seams.hole_is_room(@ring.zones, zone_of(ref), reference.granule_of(ref), size)
+      if not can_open { fail :references }
+      :hole(ref)
     }
   }
+}
+
+fn small_share(ring: Ring) -> Offset {
+  claim never panics
+
+  policy.small_share(ring.zones[0].base, ring.zones.size - 1)
 }
 
 // The price that a new zone is laid out by, if one is spare. It leaves out the open zones' free
@@ -271,23 +299,31 @@ fn Allocator.zone_price(self) -> Shift? {
   policy.price(@ring.free_bytes, zone_granules * @ring.spare_zones)
 }
 
-fn Allocator.cheapest_hole(self, size: BlockSize, price: Shift, edit stale_rows: u64) -> Offer? {
+// Looks in the zones whose shifts are in `from..to`.
+fn Allocator.cheapest_hole(
+  self,
+  size: BlockSize,
+  from: Size,
+  to: Size,
+  price: Shift,
+  edit stale_rows: u64,
+) -> Offer? {
   proved require size <= @ring.capacity() and are_rows_for(@holes, stale_rows, size)
   claim never panics
   claim terminates
   claim are_rows_for(@holes, stale_rows, size)
   claim if result is some(offer) {
-    is_hole(@ring, offer.ref, size)
+    is_hole(@ring, offer.ref, size) and from <= shift_of(@ring, offer.ref) < to
   } else {
-    has_no_hole(@ring.zones, size)
+    has_no_hole_in_rows(@ring.zones, from, to, size)
   }
 
   var best: Offer? = none
-  for shift in policy.finest_shift(size)..@holes.rows() {
+  for shift in max(from, policy.finest_shift(size))..min(to, @holes.rows()) {
     invariant if best is some(offer) {
-      is_hole(@ring, offer.ref, size)
+      is_hole(@ring, offer.ref, size) and from <= shift_of(@ring, offer.ref) < to
     } else {
-      has_no_hole_in_rows(@ring.zones, 0, shift, size)
+      has_no_hole_in_rows(@ring.zones, from, shift, size)
     }
 
     if @holes.is_row_empty(shift) { continue }
@@ -304,6 +340,7 @@ fn Allocator.carry_out(edit self, plan: Plan, size: BlockSize) -> Ref {
     and plan.is_sound(@ring.zones, size, @ring.spare_zones > 0)
   claim never panics
   claim @ring.adds_block(old @ring, result, size)
+  claim shift_of(@ring, result) == plan.shift(old @ring.zones)
 
   match plan.move {
     :open(shift) => @open(plan, shift, size)
@@ -318,6 +355,7 @@ fn Allocator.open(edit self, plan: Plan, shift: Shift, size: BlockSize) -> Ref {
   proved require size <= @ring.capacity()
   claim never panics
   claim @ring.adds_block(old @ring, result, size)
+  claim shift_of(@ring, result) == plan.shift(old @ring.zones)
 
   above = @ring.zones[plan.below].above
   @trim_top(plan.below, plan.from)
@@ -337,6 +375,7 @@ fn Allocator.grow_up(edit self, plan: Plan, granule: Granule, size: BlockSize) -
   proved require plan.is_sound(@ring.zones, size, false) and plan.move == :grow_up(granule)
   claim never panics
   claim @ring.adds_block(old @ring, result, size)
+  claim shift_of(@ring, result) == plan.shift(old @ring.zones)
 
   @trim_bottom(@ring.zones[plan.below].above, plan.to)
   proof plan_stays_sound(old @ring, @ring, plan, size)
@@ -354,6 +393,7 @@ fn Allocator.grow_down(edit self, plan: Plan, granule: Granule, size: BlockSize)
   proved require plan.is_sound(@ring.zones, size, false) and plan.move == :grow_down(granule)
   claim never panics
   claim @ring.adds_block(old @ring, result, size)
+  claim shift_of(@ring, result) == plan.shift(old @ring.zones)
 
   above = @ring.zones[plan.below].above
   @trim_top(plan.below, plan.from)

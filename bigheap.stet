@@ -38,6 +38,8 @@ pub data Usage {
 
 pub type BigHeap { allocator: Allocator, memory: List<u8> }
   claim @memory.size == @allocator.ring.capacity()
+  // No zone is too coarse for a request of its own blocks' sizes, so a freed one can be had again.
+  claim allocator.zones_suit_blocks(@allocator.ring)
 
 // Takes all the memory that the heap will ever use.
 pub fn BigHeap.new(capacity: Capacity, zones: ZoneCount = reference.max_zones) -> BigHeap {
@@ -47,7 +49,7 @@ pub fn BigHeap.new(capacity: Capacity, zones: ZoneCount = reference.max_zones) -
 }
 
 // Returns a block of at least `size` bytes, and at least one. It isn't cleared, so it may have what
-// an earlier block left there.
+// an earlier block left there. `is_too_coarse` gives the limit on how far it's rounded up.
 pub fn BigHeap.allocate(edit self, size: Size) -> Ref fails Refusal {
   spec needed = max(size, 1)
   claim never allocates
@@ -75,9 +77,12 @@ pub fn BigHeap.allocate(edit self, size: Size) -> Ref fails Refusal {
 
   proof counts_agree(self)
   proof refusals_agree(self, needed)
+  proof last_resorts_agree(self, needed)
   spec before = self
   ref = @allocator.allocate(size)
+  proof allocator.new_block_suits(before.allocator.ring, @allocator.ring, ref, needed)
   proof one_more_block(before, self, ref)
+  proof limits_agree(self, ref, needed)
   ref
 }
 
@@ -91,6 +96,7 @@ pub fn BigHeap.free(edit self, ref: Ref) {
 
   spec before = self
   @allocator.free(ref)
+  proof allocator.other_blocks_suit(before.allocator.ring, @allocator.ring, ref)
   proof one_more_block(self, before, ref)
 }
 

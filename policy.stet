@@ -5,6 +5,7 @@
 // shorter and asks for coarse granules, and a low one means that bytes are and asks for fine ones.
 
 import ./reference { granule_bits, zone_granules }
+import ./ring { ZoneCount }
 import ./zone { BlockSize, Offset, Shift, granules_for, is_fit }
 
 // A block that shares a zone has at most 16 granules, so that few are left over at the zone's end.
@@ -12,6 +13,9 @@ const shared_length_bits = 4
 
 // Granules stay within eight times the price, so that one zone can't claim much of the heap.
 const max_extra_shift = 3
+
+// A granule of this many bytes is never too coarse, however small the heap and the block are.
+const small_granule = 256
 
 // The smallest shift whose granule has at least this many bytes.
 fn shift_to_cover(size: BlockSize) -> Shift { u64(size - 1).bit_width() }
@@ -29,6 +33,19 @@ pub fn finest_shift(size: BlockSize) -> Shift {
   }
 
   max(shift_to_cover(size) - granule_bits, 0)
+}
+
+// An eighth of the heap's bytes for each zone.
+pub fn small_share(capacity: Offset, zones: ZoneCount) -> Offset { capacity / (8 * zones) }
+
+// The coarsest granules that a block may be rounded up to.
+pub fn coarsest_shift(size: BlockSize, small_share: Offset) -> Shift {
+  claim result >= u64(size).bit_width()
+  claim every shift in 0..=32 {
+    (shift > result) == ((1 << shift) > max(2 * size, max(small_share, small_granule)))
+  }
+
+  u64(max(2 * size, max(small_share, small_granule))).bit_width() - 1
 }
 
 // The best granules for a block that shares its zone.

@@ -99,6 +99,7 @@ internal inline fn Ring.add_block(edit self, ref: Ref, size: BlockSize) {
   proved require number < @zones.size and @zones[number].has_hole(granule_of(ref), size)
   claim never panics
   claim @adds_block(old self, ref, size) and changes_one(old @zones, @zones, number)
+  claim @zones[number].size_of(granule_of(ref)) >= 1 << @zones[number].shift
   claim @zones[number].run_limit == old @zones[number].run_limit or @zones[number].run_limit == 0
 
   spec before = @zones

@@ -10,8 +10,8 @@ import ./policy
 import ./reference { Granule, ZoneNumber, zone_granules }
 import ./ring { is_free, is_open, is_ring }
 import ./zone {
-  BlockSize, Offset, Shift, Zone, blocks_are_in_order, blocks_are_inside, granules_for, is_fit,
-  is_whole, outer_blocks, stretch_is_hole,
+  BlockSize, Offset, Shift, Zone, blocks_are_in_order, blocks_are_inside, granules_for,
+  hole_is_clear, is_fit, is_whole, outer_blocks, stretch_is_hole,
 }
 
 // A new zone, or one of the two neighbors with the granule that the block will start at.
@@ -20,26 +20,29 @@ pub type Move = open(Shift) | grow_up(Granule) | grow_down(Granule)
 // The zone that's opened or grown takes the bytes `from..to`, and its neighbors make way.
 pub data Plan { below: ZoneNumber, move: Move, from: Offset, to: Offset, cost: Int }
 
-// `unreachable` means that a seam is long enough, but that no free reference leads to it.
+// `unreachable` means that a seam is long enough, but that the block may use no free reference that
+// leads to it.
 pub type Outcome = found(Plan) | unreachable | too_short
 
 data Seam { below: ZoneNumber, low: Offset, high: Offset }
 
-// An open zone's references cost `price`, and a new zone's cost `zone_price`.
+// An open zone's references cost `price`, and a new zone's cost `zone_price`. No zone whose
+// shift is over `coarsest` is grown.
 internal fn cheapest_plan(
   zones: [Zone],
   size: BlockSize,
+  coarsest: Shift,
   price: Shift,
   zone_price: Shift,
   can_open: Bool,
 ) -> Outcome {
-  proved require is_ring(zones)
+  proved require is_ring(zones) and coarsest >= u64(size).bit_width()
   claim never panics
-  claim is_outcome(zones, zones.size, size, can_open, result)
+  claim is_outcome(zones, zones.size, size, coarsest, can_open, result)
 
   var best = Outcome.too_short
   for number, below in zones {
-    invariant is_outcome(zones, number, size, can_open, best)
+    invariant is_outcome(zones, number, size, coarsest, can_open, best)
 
     if number != 0 and below.is_empty() { continue }
     above = zones[below.above]
@@ -48,8 +51,14 @@ internal fn cheapest_plan(
     if seam.high - seam.low < size { continue }
 
     if best is :too_short { best = :unreachable }
-    keep_cheaper(edit best, seam.grow_up(below, above, size, price))
-    keep_cheaper(edit best, seam.grow_down(below, above, size, price))
+    if below.shift <= coarsest {
+      keep_cheaper(edit best, seam.grow_up(below, above, size, price))
+    }
+
+    if above.shift <= coarsest {
+      keep_cheaper(edit best, seam.grow_down(below, above, size, price))
+    }
+
     if can_open { keep_cheaper(edit best, seam.open(size, zone_price)) }
   }
 

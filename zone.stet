@@ -192,6 +192,7 @@ internal inline fn Zone.add_block(edit self, granule: Granule, size: BlockSize) 
   claim @first == old @first and @end == old @end
   claim @run_limit == old @run_limit or @run_limit == 0
   claim @adds_block(old self, granule, size) and result == @size_of(granule)
+  claim result >= 1 << @shift
   claim @free.count_ones() == old @free.count_ones() - (result >> @shift)
 
   spec before = self

@@ -23,14 +23,75 @@ spec fn Place.is_sound(self, ring: Ring, size: BlockSize) -> Bool {
   }
 }
 
-// There's room for the block, but no zone is spare, and no open one can reach that room.
-pub spec fn lacks_references(ring: Ring, size: Int) -> Bool {
-  has_room(ring.zones, size) and ring.spare_zones == 0 and fits_beside_nothing(ring.zones, size)
+spec fn Place.shift(self, ring: Ring) -> Int {
+  match self {
+    :hole(ref) => shift_of(ring, ref)
+    :seam(plan) => plan.shift(ring.zones)
+  }
 }
 
-spec fn has_no_hole_in_rows(zones: [Zone], from: Int, to: Int, size: BlockSize) -> Bool {
-  every zone in zones, granule in 0..64 {
-    if from <= zone.shift < to { not zone.has_hole(granule, size) }
+spec fn shift_of(ring: Ring, ref: Ref) -> Int { seams.shift_at(ring.zones, zone_of(ref)) }
+
+// The largest shift that isn't too coarse for a block.
+pub spec fn coarsest_for(ring: Ring, size: Int) -> Int {
+  if 1 <= size <= zone.max_capacity { policy.coarsest_shift(size, small_share(ring)) } else { 32 }
+}
+
+// There's room for the block, but no zone is spare, and no open one that it may use can reach that
+// room.
+pub spec fn lacks_references(ring: Ring, size: Int) -> Bool {
+  has_room(ring.zones, size)
+    and ring.spare_zones == 0
+    and fits_beside_nothing(ring.zones, size, coarsest_for(ring, size))
+}
+
+// Whether a block may go in a zone that's too coarse for it.
+pub spec fn is_last_resort(ring: Ring, size: Int) -> Bool {
+  ring.spare_zones > 0 and seams.has_only_coarse_room(ring.zones, size, coarsest_for(ring, size))
+}
+
+// A new block's zone isn't too coarse for the request, unless it was the last resort.
+pub spec fn limits_rounding(before: Ring, after: Ring, ref: Ref, size: Int) -> Bool {
+  shift_of(after, ref) <= coarsest_for(before, size)
+    or (is_last_resort(before, size) and fills_a_granule(after, ref))
+}
+
+spec fn fills_a_granule(ring: Ring, ref: Ref) -> Bool {
+  ring.zones.get(zone_of(ref)) is some(home)
+    and home.size_of(reference.granule_of(ref)) >= 1 << home.shift
+}
+
+// No zone is too coarse for a request of the size that one of its blocks has.
+pub spec fn zones_suit_blocks(ring: Ring) -> Bool {
+  every home in ring.zones, granule in 0..64 {
+    if has_bit(home.starts, granule) { home.shift <= coarsest_for(ring, home.size_of(granule)) }
+  }
+}
+
+pub proof fn new_block_suits(before: Ring, after: Ring, ref: Ref, size: Int) {
+  require zones_suit_blocks(before), size >= 1
+  require after.adds_block(before, ref, size), limits_rounding(before, after, ref, size)
+  claim zones_suit_blocks(after)
+
+  prove small_share(after) == small_share(before)
+  prove every number in 0..after.zones.size, granule in 0..64 {
+    (number == zone_of(ref) and granule == reference.granule_of(ref))
+      or after.zones[number].has_same_block(before.zones[number], granule)
+  }
+
+  home = after.zones[zone_of(ref)]
+  prove home.shift <= coarsest_for(after, home.size_of(reference.granule_of(ref)))
+}
+
+pub proof fn other_blocks_suit(before: Ring, after: Ring, ref: Ref) {
+  require zones_suit_blocks(before), after.removes_block(before, ref)
+  claim zones_suit_blocks(after)
+
+  prove small_share(after) == small_share(before)
+  prove every number in 0..after.zones.size, granule in 0..64 {
+    if has_bit(after.zones[number].starts, granule) {
+      after.zones[number].has_same_block(before.zones[number], granule)
+    }
   }
 }
 

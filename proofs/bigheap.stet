@@ -103,6 +103,70 @@ proof fn refusals_agree(heap: BigHeap, size: Int) {
   } by {
     places_agree(heap, neighbor, granule, size)
   }
+
+  prove every neighbor: Ref {
+    if heap.has(neighbor) and not heap.is_too_coarse(neighbor, size) {
+      zones[zone_of(neighbor)].shift <= allocator.coarsest_for(heap.allocator.ring, size)
+    }
+  } by {
+    limits_agree(heap, neighbor, size)
+  }
+}
+
+proof fn limits_agree(heap: BigHeap, ref: Ref, size: Int) {
+  require heap.has(ref), size >= 1
+
+  spec shift = heap.allocator.ring.zones[zone_of(ref)].shift
+  claim heap.is_too_coarse(ref, size) == (shift > allocator.coarsest_for(heap.allocator.ring, size))
+
+  decodes(heap, ref)
+}
+
+proof fn last_resorts_agree(heap: BigHeap, size: Int) {
+  require size >= 1
+  claim if allocator.is_last_resort(heap.allocator.ring, size) {
+    heap.has_spare_zone() and heap.has_only_coarse_room(size)
+  }
+
+  counts_agree(heap)
+  if allocator.is_last_resort(heap.allocator.ring, size) {
+    prove every from in 0..heap.capacity() {
+      if heap.is_free(from, from + size) {
+        any low: Ref, high: Ref {
+          heap.encloses(low, high, from, size) and heap.is_too_coarse(low, size)
+        }
+      }
+    } by {
+      stretch_is_enclosed(heap, from, size)
+    }
+  }
+}
+
+// The two blocks are the zone's first and its last.
+proof fn stretch_is_enclosed(heap: BigHeap, from: Int, size: Int) {
+  require size >= 1, allocator.is_last_resort(heap.allocator.ring, size)
+  require heap.is_free(from, from + size)
+  claim any low: Ref, high: Ref {
+    heap.encloses(low, high, from, size) and heap.is_too_coarse(low, size)
+  }
+
+  zones = heap.allocator.ring.zones
+  coarsest = allocator.coarsest_for(heap.allocator.ring, size)
+  stretches_agree(heap, from, from + size)
+  prove any home in zones {
+    seams.is_enclosed(home, from, size) and home.shift > coarsest
+  }
+
+  number =
+    zones.find_where(home => seams.is_enclosed(home, from, size) and home.shift > coarsest) else 0
+  prove seams.is_enclosed(zones[number], from, size) and zones[number].shift > coarsest
+  zone.outer_blocks(zones[number])
+  first = reference.join(number, zones[number].first_block())
+  last = reference.join(number, zones[number].last_block())
+  decodes(heap, first)
+  decodes(heap, last)
+  limits_agree(heap, first, size)
+  prove heap.encloses(first, last, from, size) and heap.is_too_coarse(first, size)
 }
 
 proof fn places_agree(heap: BigHeap, neighbor: Ref, granule: Int, size: Int) {
@@ -190,8 +254,24 @@ internal proof fn freed_room_has_a_name(before: BigHeap, after: BigHeap, ref: Re
     runs.lowest_and_highest(later)
     zone.outer_blocks(home)
     granule = if later != 0 { later.trailing_zeros() } else { home.last_block() }
-    fits_beside_nearest(before, after, ref, reference.join(number, granule))
+    neighbor = reference.join(number, granule)
+    fits_beside_nearest(before, after, ref, neighbor)
+    zone_still_suits(before, after, ref, neighbor)
   }
+}
+
+proof fn zone_still_suits(before: BigHeap, after: BigHeap, ref: Ref, neighbor: Ref) {
+  require before.has(ref), not after.has(ref), after.keeps_other_blocks(before, ref)
+  require after.capacity() == before.capacity(), after.zone_count() == before.zone_count()
+  require after.has(neighbor), zone_of(neighbor) == zone_of(ref)
+  claim not after.is_too_coarse(neighbor, before.block(ref).size)
+
+  decodes(before, ref)
+  limits_agree(before, ref, before.block(ref).size)
+  prove not before.is_too_coarse(ref, before.block(ref).size)
+  prove after.stays_put(before, neighbor)
+  prove after.granule_size(neighbor) == before.granule_size(ref)
+  prove after.capacity() / (8 * after.zone_count()) == before.capacity() / (8 * before.zone_count())
 }
 
 proof fn fits_beside_nearest(before: BigHeap, after: BigHeap, ref: Ref, neighbor: Ref) {

@@ -7,8 +7,38 @@ pub spec fn has_room(zones: [Zone], size: Int) -> Bool {
   zones.size > 0 and any from in 0..=zones[0].base - size { is_free(zones, from, from + size) }
 }
 
-pub spec fn has_no_hole(zones: [Zone], size: BlockSize) -> Bool {
-  every zone in zones, granule in 0..64 { not zone.has_hole(granule, size) }
+// No zone whose shift is in `from..to` has a hole for the block.
+pub spec fn has_no_hole_in_rows(zones: [Zone], from: Int, to: Int, size: BlockSize) -> Bool {
+  every zone in zones, granule in 0..64 {
+    if from <= zone.shift < to { not zone.has_hole(granule, size) }
+  }
+}
+
+// Whether these bytes are somewhere between a zone's first block and its last.
+pub spec fn is_enclosed(zone: Zone, from: Int, size: Int) -> Bool {
+  zone.starts != 0 and zone.bottom_of_blocks() <= from and from + size <= zone.top_of_blocks()
+}
+
+// Every free stretch that's long enough is inside a zone whose shift is over `coarsest`.
+pub spec fn has_only_coarse_room(zones: [Zone], size: Int, coarsest: Int) -> Bool {
+  zones.size > 0 and every from in 0..=zones[0].base - size {
+    if is_free(zones, from, from + size) {
+      any zone in zones { is_enclosed(zone, from, size) and zone.shift > coarsest }
+    }
+  }
+}
+
+pub spec fn shift_at(zones: [Zone], number: Int) -> Int {
+  if 0 <= number < zones.size { zones[number].shift } else { 0 }
+}
+
+// The shift of the zone that a plan puts its block in.
+pub spec fn Plan.shift(self, zones: [Zone]) -> Int {
+  match @move {
+    :open(shift) => shift
+    :grow_up(_) => shift_at(zones, @below)
+    :grow_down(_) => if @below < zones.size { shift_at(zones, zones[@below].above) } else { 0 }
+  }
 }
 
 // Whether a block could start at this granule, with only free bytes between it and its neighbor.
@@ -92,11 +122,13 @@ spec fn seam_size(zones: [Zone], number: Int) -> Int {
   }
 }
 
-spec fn can_grow_into(zones: [Zone], number: Int, size: Int) -> Bool {
-  is_open(zones, number)
-    and zones[number].above < zones.size
-    and (can_grow_up(zones[number], zones[zones[number].above], size)
-      or can_grow_down(zones[number], zones[zones[number].above], size))
+spec fn can_grow_into(zones: [Zone], number: Int, size: Int, coarsest: Int) -> Bool {
+  is_open(zones, number) and zones[number].above < zones.size and {
+    below = zones[number]
+    above = zones[below.above]
+    (below.shift <= coarsest and can_grow_up(below, above, size))
+      or (above.shift <= coarsest and can_grow_down(below, above, size))
+  }
 }
 
 // What a search of the first zones' seams has to report.
@@ -104,18 +136,19 @@ pub spec fn is_outcome(
   zones: [Zone],
   searched: Int,
   size: BlockSize,
+  coarsest: Int,
   can_open: Bool,
   outcome: Outcome,
 ) -> Bool {
   match outcome {
-    :found(plan) => plan.is_sound(zones, size, can_open)
+    :found(plan) => plan.is_sound(zones, size, can_open) and plan.shift(zones) <= coarsest
     :unreachable => {
       not can_open
         and has_room(zones, size)
-        and every number in 0..searched { not can_grow_into(zones, number, size) }
+        and every number in 0..searched { not can_grow_into(zones, number, size, coarsest) }
     }
     :too_short => every number in 0..searched {
-      seam_size(zones, number) < size and not can_grow_into(zones, number, size)
+      seam_size(zones, number) < size and not can_grow_into(zones, number, size, coarsest)
     }
   }
 }
@@ -149,13 +182,16 @@ pub proof fn seam_is_free(zones: [Zone], number: Int) {
   }
 }
 
-// If no hole has room, then a free stretch is in a seam. This walks up the ring to find it.
-proof fn stretch_is_in_seam(zones: [Zone], number: Int, from: Int, size: BlockSize) {
-  require is_ring(zones), has_no_hole(zones, size), is_open(zones, number)
+// A free stretch is in a seam or inside a zone. This walks up the ring to find it.
+proof fn stretch_is_found(zones: [Zone], number: Int, from: Int, size: BlockSize) {
+  require is_ring(zones), is_open(zones, number)
   require zones[number].top_of_blocks() <= from,
     from + size <= zones[0].base,
     is_free(zones, from, from + size)
-  claim any below in 0..zones.size { seam_size(zones, below) >= size }
+  claim (any below in 0..zones.size { seam_size(zones, below) >= size }) or any zone in zones {
+    is_enclosed(zone, from, size) and any granule in 0..64 { zone.has_hole(granule, size) }
+  }
+
   decreases from - zones[number].top_of_blocks()
 
   next = Int(zones[number].above)
@@ -164,21 +200,53 @@ proof fn stretch_is_in_seam(zones: [Zone], number: Int, from: Int, size: BlockSi
     blocks_are_inside(above)
     blocks_are_in_order(above)
     if above.top_of_blocks() <= from {
-      stretch_is_in_seam(zones, next, from, size)
+      stretch_is_found(zones, next, from, size)
     } else {
       stretch_is_hole(above, from, size)
     }
   }
 }
 
-pub proof fn no_room(zones: [Zone], size: BlockSize, can_open: Bool) {
+pub proof fn no_seam(zones: [Zone], size: BlockSize, coarsest: Int, can_open: Bool) {
   require is_ring(zones),
-    has_no_hole(zones, size),
-    is_outcome(zones, zones.size, size, can_open, :too_short)
+    has_no_hole_in_rows(zones, 0, coarsest + 1, size),
+    is_outcome(zones, zones.size, size, coarsest, can_open, :too_short)
+  claim has_only_coarse_room(zones, size, coarsest)
+
+  prove every from in 0..=zones[0].base - size {
+    if is_free(zones, from, from + size) {
+      any zone in zones { is_enclosed(zone, from, size) and zone.shift > coarsest }
+    }
+  } by {
+    stretch_is_found(zones, 0, from, size)
+  }
+}
+
+pub proof fn no_room(zones: [Zone], size: BlockSize, coarsest: Int, can_open: Bool) {
+  require is_ring(zones),
+    has_no_hole_in_rows(zones, 0, 33, size),
+    is_outcome(zones, zones.size, size, coarsest, can_open, :too_short)
   claim not has_room(zones, size)
 
   prove every from in 0..=zones[0].base - size { not is_free(zones, from, from + size) } by {
-    stretch_is_in_seam(zones, 0, from, size)
+    stretch_is_found(zones, 0, from, size)
+  }
+}
+
+pub proof fn hole_is_room(zones: [Zone], number: Int, granule: Int, size: BlockSize) {
+  require is_ring(zones), 0 <= number < zones.size, zones[number].has_hole(granule, size)
+  claim has_room(zones, size)
+
+  home = zones[number]
+  from = home.place(granule)
+  hole_is_clear(home, granule, size)
+  prove is_free(zones, from, from + size) by {
+    prove every other in 0..zones.size, at in 0..64 {
+      zone = zones[other]
+      if has_bit(zone.starts, at) { zone.end_of(at) <= from or from + size <= zone.place(at) }
+    } by {
+      blocks_are_in_order(zones[other])
+    }
   }
 }
 
@@ -189,10 +257,13 @@ proof fn beside_is_in_seam(
   neighbor: Int,
   granule: Int,
   size: BlockSize,
+  coarsest: Int,
 ) {
-  require is_ring(zones), has_no_hole(zones, size), 0 <= number < zones.size
+  require is_ring(zones), has_no_hole_in_rows(zones, 0, coarsest + 1, size)
+  require 0 <= number < zones.size, zones[number].shift <= coarsest
   require fits_beside(zones, number, neighbor, granule, size)
-  claim can_grow_into(zones, number, size) or can_grow_into(zones, zones[number].below, size)
+  claim can_grow_into(zones, number, size, coarsest)
+    or can_grow_into(zones, zones[number].below, size, coarsest)
 
   zone = zones[number]
   from = zone.place(granule)
@@ -216,21 +287,31 @@ proof fn beside_is_in_seam(
   }
 }
 
-pub spec fn fits_beside_nothing(zones: [Zone], size: Int) -> Bool {
+// No zone whose shift is at most `coarsest` has a reference that leads to room for the block.
+pub spec fn fits_beside_nothing(zones: [Zone], size: Int, coarsest: Int) -> Bool {
   every number in 0..zones.size, neighbor in 0..64, granule in 0..64 {
-    not fits_beside(zones, number, neighbor, granule, size)
+    if zones[number].shift <= coarsest { not fits_beside(zones, number, neighbor, granule, size) }
   }
 }
 
-pub proof fn no_reference(zones: [Zone], size: BlockSize, can_open: Bool) {
+pub proof fn no_reference(
+  zones: [Zone],
+  size: BlockSize,
+  coarsest: Int,
+  can_open: Bool,
+  outcome: Outcome,
+) {
   require is_ring(zones),
-    has_no_hole(zones, size),
-    is_outcome(zones, zones.size, size, can_open, :unreachable)
-  claim fits_beside_nothing(zones, size)
+    has_no_hole_in_rows(zones, 0, coarsest + 1, size),
+    outcome is not :found(_),
+    is_outcome(zones, zones.size, size, coarsest, can_open, outcome)
+  claim fits_beside_nothing(zones, size, coarsest)
 
   prove every number in 0..zones.size, neighbor in 0..64, granule in 0..64 {
-    not fits_beside(zones, number, neighbor, granule, size)
+    if zones[number].shift <= coarsest { not fits_beside(zones, number, neighbor, granule, size) }
   } by {
-    beside_is_in_seam(zones, number, neighbor, granule, size)
+    if fits_beside(zones, number, neighbor, granule, size) {
+      beside_is_in_seam(zones, number, neighbor, granule, size, coarsest)
+    }
   }
 }

@@ -273,6 +273,24 @@ pub proof fn stretch_is_hole(zone: Zone, from: Int, size: BlockSize) {
   prove zone.has_hole(start, size)
 }
 
+// A hole is inside its zone, and clear of that zone's blocks.
+pub proof fn hole_is_clear(zone: Zone, granule: Int, size: BlockSize) {
+  require zone.has_hole(granule, size)
+
+  spec from = zone.place(granule)
+  claim zone.start() <= from and from + size <= zone.end
+  claim every at in 0..64 {
+    if has_bit(zone.starts, at) { zone.end_of(at) <= from or from + size <= zone.place(at) }
+  }
+
+  length = granules_for(size, zone.shift)
+  prove has_bit(zone.free, granule) and has_bit(zone.free, granule + length - 1)
+  prove from + size <= zone.place(granule + length)
+  prove every at in 0..64 {
+    if has_bit(zone.starts, at) { zone.stop(at) <= granule or granule + length <= at }
+  }
+}
+
 pub proof fn same_blocks(before: Zone, after: Zone) {
   require after.keeps_blocks(before), before.starts != 0 or after.base == before.base
   claim after.base == before.base and (before.starts == 0 or after.shift == before.shift)

@@ -51,3 +51,13 @@ test "a spare zone is opened rather than use a hole that's too coarse" {
   expect heap.usage().spare_zones == 0
   expect heap.block(record).size <= 12 and heap.offset(record) >= 57_344
 }
+
+test "a freed block can be had again by its own size, which may be more than was asked for" {
+  var heap = BigHeap.new(65_537, zones: 2)
+  heap.free(allocate_many(edit heap, 8, 8192)[3])
+  record = heap.allocate(6)
+  _ = heap.allocate(1)  // This opens the last zone.
+  heap.free(record)
+  expect heap.allocate(6) fails :references
+  expect heap.allocate(8192) == record
+}
