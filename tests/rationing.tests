@@ -1,5 +1,5 @@
 // Checks that choosing granules by the shorter resource pays off.
-import bigheap { BigHeap, Ref }
+import bigheap { BigHeap, Capacity, Ref, ZoneCount }
 import random
 
 const all_references = 65_472
@@ -150,4 +150,20 @@ test "a used heap spends half its room or half its spare references" (zones: Som
     spent_bytes = before.free_bytes - heap.usage().free_bytes
     expect 2 * (spent_bytes + size) > room or 2 * blocks >= 64 * before.spare_zones
   }
+}
+
+// Adds records while one block leaves only `left` bytes, and then frees it and adds more. Returns
+// how many there were before it was freed, and how many in the end.
+fn fill_around_buffer(capacity: Capacity, zones: ZoneCount, left: Size, size: Size) -> (Int, Int) {
+  var heap = BigHeap.new(capacity, zones)
+  buffer = heap.allocate(capacity - left)
+  early = fill(edit heap, size)
+  heap.free(buffer)
+  (early, early + fill(edit heap, size))
+}
+
+test "a spell with a big buffer doesn't ruin the heap for records of 64 or 65 bytes" {
+  (size, least_early, least_in_all) = each((64, 711, 32_736), (65, 700, 18_044))
+  (early, in_all) = fill_around_buffer(4 << 20, 1023, 65_000, size)
+  expect early >= least_early and in_all >= least_in_all
 }
