@@ -167,3 +167,37 @@ test "a spell with a big buffer doesn't ruin the heap for records of 64 or 65 by
   (early, in_all) = fill_around_buffer(4 << 20, 1023, 65_000, size)
   expect early >= least_early and in_all >= least_in_all
 }
+
+fn new_heap_holds(capacity: Capacity, zones: ZoneCount, size: Size) -> Int {
+  var heap = BigHeap.new(capacity, zones)
+  fill(edit heap, size)
+}
+
+test "records of 24 to 256 bytes use 70% of a spell's bytes, and half of the heap after it" {
+  set_time_limit(120s)
+
+  for size in 24..=256 {
+    (early, in_all) = fill_around_buffer(4 << 20, 1023, 65_000, size)
+    expect early * size >= 45_500 and 2 * in_all >= new_heap_holds(4 << 20, 1023, size)
+  }
+}
+
+type ManyZones = Int where 64 <= it <= 256
+
+// The spell leaves up to 63 bytes for each zone, as the one above does, or else just so many that
+// a zone for each record would take most of the zones.
+test "records survive spells of other sizes, in other heaps" (zones: ManyZones, seed: Int) {
+  var rng = random.new(seed)
+  capacity = zones * rng.between(4100, 8200)
+  size = rng.between(24, 256)
+  left = zones
+    * if size >= 64 and rng.below(2) == 0 {
+      rng.between(size / 2, size)
+    } else {
+      rng.between(32, 63)
+    }
+
+  (early, in_all) = fill_around_buffer(capacity, zones, left, size)
+  expect 10 * (early + 1) * size >= 7 * left
+  expect 2 * in_all >= new_heap_holds(capacity, zones, size)
+}
