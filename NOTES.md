@@ -1,7 +1,7 @@
 # Notes
 
 ## Open questions about the spec
-- **Should references be kept back while bytes are short, in case bytes are freed later?** We say no: only what's free now counts. While one block leaves just 65,000 bytes of 4 MiB, each 64-byte record takes a whole zone. Once 1,015 of them have, freeing that block makes room for only 512 more. Coarser granules would keep references back, but waste bytes in a heap that stays full.
+None.
 
 ## Rules that must always hold
 1. Each live block lies inside the heap and is as large as was asked. No two share a byte or a reference, and the allocator never changes what's in a block.
@@ -19,6 +19,7 @@
 - References have run out if none leads to room that the block may use. That includes a zone held by one survivor, and references beyond a short granule. So it can happen with most bytes and references free.
 - A refusal is better than a place in a zone that's too coarse, apart from rule 7's exception.
 - In rule 8, a block's size is what it was given. If it was placed by the exception, the smaller request that made it may be refused once no zone is spare.
+- A record of up to 256 bytes that's smaller than the heap's capacity divided by eight times its zones only gets a zone to itself if it's worth 128 references, and not 64. Otherwise it shares one, which can cost a quarter of the bytes. Beyond that, no references are kept back for later.
 - A request for 0 bytes is treated as one for 1 byte.
 - Blocks have no alignment, and a link may be at any offset in one. Its low byte comes first.
 - A block is rounded up to whole granules, and the extra bytes count as its own, not as free. Its last granule may be cut short by its zone's end, and that zone can't grow upward while the block lives.

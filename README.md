@@ -59,7 +59,7 @@ A block never goes in a zone that's too coarse for it, with one exception: a zon
 ## How it works
 A reference has ten bits for a zone and six for a granule, and its block is at `zone.base + (granule << zone.shift)`. Zone 0 is never used, so there can be 65,472 blocks. A block is a run of granules in one zone, with no header, and each granule takes a reference.
 
-The allocator divides the free bytes by the free references, and aims for granules of that size, which use up both at the same pace. So 13 bytes get thirteen granules of one byte in a 60 KB heap, and one of 16 in a 4 MiB heap. When it opens a zone, it counts only the spare zones' references, since the others may all be in holes too short to use. A block that's worth 64 references gets a zone of exactly its size. A zone is retired with its last block, and can then open anywhere, with any granule size. Before a refusal, the allocator tries granules of other sizes, and moves the edges of zones. Blocks never move.
+The allocator divides the free bytes by the free references, and aims for granules of that size, which use up both at the same pace. So 13 bytes get thirteen granules of one byte in a 60 KB heap, and one of 16 in a 4 MiB heap. When it opens a zone, it counts only the spare zones' references, since the others may all be in holes too short to use. A block that's worth 64 references gets a zone of exactly its size. A small record has to be worth twice that, so that a spell with few free bytes doesn't spend a zone on each one. A zone is retired with its last block, and can then open anywhere, with any granule size. Before a refusal, the allocator tries granules of other sizes, and moves the edges of zones. Blocks never move.
 
 The bookkeeping is outside the capacity: 40 bytes a zone, and up to 9 KB more. That's 49 KB for a heap of a megabyte, so give a small heap fewer zones.
 
@@ -75,6 +75,8 @@ bench/main.stet fills heaps up to their first refusal:
 | 4 MiB | 2 bytes to 64 KB | 1,000 | 99% | bytes |
 
 The best single granule size would hold 32,768 of the 24-byte records. It wins where records divide a zone badly: 64 KiB holds 1,024 records of 49 bytes, and not 1,336.
+
+Say that one block leaves just 65,000 bytes of 4 MiB, and records of one size from 24 to 256 bytes fill them. They get at least 70% of those bytes, and once the block is freed, the heap reaches at least half as many records as a new one. Smaller records can spend most of the references in such a spell, since that's what saves their bytes. So can other sizes in a spell that leaves more: with 130,000 bytes left, 29-byte records end at 13% of a new heap's count.
 
 On a server's processor, allocating or freeing a small block takes 15 to 30 ns, and decoding about 1 ns. When no zone or gap suits a block, the allocator looks at every zone, which takes 2 to 4 µs. So does any refusal but `:bytes`. A refusal can't tidy the allocator's index, since it changes nothing, so in the worst case that we could build it took 13 µs.
 
@@ -97,4 +99,4 @@ Where the proofs stop:
 
 These are checked at run time: that a `ref` names a live block, and that a link or an index stays inside its block.
 
-These are only tested: which granule size and which place a block gets, and so how full a heap gets, whether it's new or has been used (tests/rationing.tests). Speed is only measured. tests/model.tests also checks the rules for blocks, rounding, refusals and leaks against a plain list of live blocks, in heaps of up to 8 MiB and with over 30,000 blocks live.
+These are only tested: which granule size and which place a block gets within the limit, and so how full a heap gets, whether it's new, has been used or has had a spell with a big buffer (tests/rationing.tests). Speed is only measured. tests/model.tests also checks the rules for blocks, rounding, refusals and leaks against a plain list of live blocks, in heaps of up to 8 MiB and with over 30,000 blocks live.

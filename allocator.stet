@@ -237,10 +237,11 @@ fn Allocator.find_place(self, size: BlockSize, edit stale_rows: u64) -> Place fa
   claim if fails :contiguous_room { not has_room(@ring.zones, size) }
   claim if fails :references { lacks_references(@ring, size) }
 
-  coarsest = policy.coarsest_shift(size, small_share(@ring))
+  share = small_share(@ring)
+  coarsest = policy.coarsest_shift(size, share)
   price = policy.price(@ring.free_bytes, @ring.free_references)
   zone_price = @zone_price() else price
-  layout = policy.layout(size, zone_price)
+  layout = policy.layout(size, zone_price, share)
   fair_cost = layout.cost(size, price)
   hole = @cheapest_hole(size, 0, coarsest + 1, price, edit stale_rows)
   if hole is some(offer) and offer.cost <= fair_cost { return :hole(offer.ref) }
@@ -255,7 +256,7 @@ fn Allocator.find_place(self, size: BlockSize, edit stale_rows: u64) -> Place fa
   if hole is some(offer) and offer.cost <= 2 * fair_cost { return :hole(offer.ref) }
 
   can_open = @ring.spare_zones > 0
-  match seams.cheapest_plan(@ring.zones, size, coarsest, price, zone_price, can_open) {
+  match seams.cheapest_plan(@ring.zones, size, coarsest, price, layout, zone_price, can_open) {
     :found(plan) => {
       if hole is some(offer) and offer.cost <= plan.cost { :hole(offer.ref) } else { :seam(plan) }
     }

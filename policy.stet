@@ -17,6 +17,9 @@ const max_extra_shift = 3
 // A granule of this many bytes is never too coarse, however small the heap and the block are.
 const small_granule = 256
 
+// No references are kept back from a block that's larger than this.
+const max_record_size = 256
+
 // The smallest shift whose granule has at least this many bytes.
 fn shift_to_cover(size: BlockSize) -> Shift { u64(size - 1).bit_width() }
 
@@ -64,12 +67,22 @@ pub fn shared_shift(size: BlockSize, price: Shift) -> Shift {
 // The zone that would be best to open for a block.
 pub data Layout { shift: Shift, bytes: Size }
 
-pub fn layout(size: BlockSize, price: Shift) -> Layout {
-  claim size <= result.bytes <= zone_granules << result.shift
-  claim result.suits(size) and result.shift <= u64(size).bit_width()
+// Whether a block is worth all of a zone's references, and so gets a zone of exactly its size.
+//
+// A small record is only worth that while most of the heap's bytes are taken, and they may come
+// back. So it has to be worth twice as much, and then such records can only take half of the zones.
+fn deserves_zone(size: BlockSize, price: Shift, small_share: Offset) -> Bool {
+  is_small_record = size <= max_record_size and size < small_share
+  size >= zone_granules << (price + Int(is_small_record))
+}
 
-  // A block that's worth all of a zone's references gets a zone of exactly its size.
-  if size >= zone_granules << price { return Layout { shift: finest_shift(size), bytes: size } }
+pub fn layout(size: BlockSize, price: Shift, small_share: Offset) -> Layout {
+  claim size <= result.bytes <= zone_granules << result.shift
+  claim result.suits(size)
+
+  if deserves_zone(size, price, small_share) {
+    return Layout { shift: finest_shift(size), bytes: size }
+  }
 
   shift = shared_shift(size, price)
   Layout { shift, bytes: zone_granules << shift }
@@ -104,4 +117,6 @@ internal fn cost(size: BlockSize, shift: Shift, price: Shift) -> Int {
 }
 
 // Whether a zone with this layout can open with this block in it.
-pub spec fn Layout.suits(self, size: BlockSize) -> Bool { is_fit(0, @shift, 0, size, @bytes) }
+pub spec fn Layout.suits(self, size: BlockSize) -> Bool {
+  is_fit(0, @shift, 0, size, @bytes) and @shift <= u64(size).bit_width()
+}

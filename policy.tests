@@ -32,3 +32,14 @@ test "when references are cheap, rounding adds less than an eighth" (size: Block
   shift = shared_shift(size, 0)
   expect 8 * ((granules_for(size, shift) << shift) - size) < size
 }
+
+// The size, the price and an eighth of the heap's bytes for each zone.
+test deserves_zone {
+  63, 0, 0    => false
+  64, 0, 64   => true
+  64, 0, 65   => false
+  127, 0, 512 => false
+  128, 0, 512 => true
+  256, 2, 512 => false
+  257, 2, 512 => true
+}

@@ -6,7 +6,7 @@
 
 part proofs/seams
 
-import ./policy
+import ./policy { Layout }
 import ./reference { Granule, ZoneNumber, zone_granules }
 import ./ring { is_free, is_open, is_ring }
 import ./zone {
@@ -26,17 +26,18 @@ pub type Outcome = found(Plan) | unreachable | too_short
 
 data Seam { below: ZoneNumber, low: Offset, high: Offset }
 
-// An open zone's references cost `price`, and a new zone's cost `zone_price`. No zone whose
-// shift is over `coarsest` is grown.
+// An open zone's references cost `price`, and none whose shift is over `coarsest` is grown. A new
+// zone gets as much of `layout` as fits, and its references cost `zone_price`.
 internal fn cheapest_plan(
   zones: [Zone],
   size: BlockSize,
   coarsest: Shift,
   price: Shift,
+  layout: Layout,
   zone_price: Shift,
   can_open: Bool,
 ) -> Outcome {
-  proved require is_ring(zones) and coarsest >= u64(size).bit_width()
+  proved require is_ring(zones) and coarsest >= u64(size).bit_width() and layout.suits(size)
   claim never panics
   claim is_outcome(zones, zones.size, size, coarsest, can_open, result)
 
@@ -59,7 +60,7 @@ internal fn cheapest_plan(
       keep_cheaper(edit best, seam.grow_down(below, above, size, price))
     }
 
-    if can_open { keep_cheaper(edit best, seam.open(size, zone_price)) }
+    if can_open { keep_cheaper(edit best, seam.open(layout, size, zone_price)) }
   }
 
   best
@@ -124,12 +125,11 @@ fn Seam.grow_down(self, below: Zone, above: Zone, size: BlockSize, price: Shift)
 
 // A zone that fits whole goes at the top of the seam, since the lower zone fills upward. One that's
 // cut to fit goes at the bottom, so that its first block doesn't strand a few bytes beneath it.
-fn Seam.open(self, size: BlockSize, price: Shift) -> Plan {
-  proved require size <= @high - @low
+fn Seam.open(self, whole: Layout, size: BlockSize, price: Shift) -> Plan {
+  proved require size <= @high - @low and whole.suits(size)
   claim never panics
   claim result.below == @below and result.opens_within(@low, @high, size)
 
-  whole = policy.layout(size, price)
   layout = whole.cut_to(@high - @low, size)
   from = if layout == whole { @high - layout.bytes } else { @low }
   Plan {
