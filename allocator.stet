@@ -270,14 +270,17 @@ fn Allocator.find_place(self, size: BlockSize, edit stale_rows: u64) -> Place fa
     :too_short => {
       if hole is some(offer) { return :hole(offer.ref) }
 
-      // Any room that's left is between two blocks of a zone that's too coarse. With a zone spare,
-      // references aren't short, so no refusal would be true.
+      // Any room that's left is between two blocks of a zone that's too coarse.
       proof seams.no_seam(@ring.zones, size, coarsest, can_open)
-      proof seams.no_reference(@ring.zones, size, coarsest, can_open, :too_short)
       coarse = @cheapest_hole(size, coarsest + 1, @holes.rows(), price, edit stale_rows)
       proof if coarse is none { seams.no_room(@ring.zones, size, coarsest, can_open) }
       ref = coarse?.ref else fail :contiguous_room
       proof seams.hole_is_room(@ring.zones, zone_of(ref), reference.granule_of(ref), size)
+
+      // No reference that the block may use leads to that room.
+      proof seams.no_reference(@ring.zones, size, coarsest, can_open, :too_short)
+
+      // With a zone spare, references aren't short, so no refusal would be true.
       if not can_open { fail :references }
       :hole(ref)
     }

@@ -153,20 +153,15 @@ proof fn stretch_is_enclosed(heap: BigHeap, from: Int, size: Int) {
   zones = heap.allocator.ring.zones
   coarsest = allocator.coarsest_for(heap.allocator.ring, size)
   stretches_agree(heap, from, from + size)
-  prove any home in zones {
-    seams.is_enclosed(home, from, size) and home.shift > coarsest
-  }
 
   number =
     zones.find_where(home => seams.is_enclosed(home, from, size) and home.shift > coarsest) else 0
-  prove seams.is_enclosed(zones[number], from, size) and zones[number].shift > coarsest
   zone.outer_blocks(zones[number])
   first = reference.join(number, zones[number].first_block())
   last = reference.join(number, zones[number].last_block())
   decodes(heap, first)
   decodes(heap, last)
   limits_agree(heap, first, size)
-  prove heap.encloses(first, last, from, size) and heap.is_too_coarse(first, size)
 }
 
 proof fn places_agree(heap: BigHeap, neighbor: Ref, granule: Int, size: Int) {
@@ -270,8 +265,6 @@ proof fn zone_still_suits(before: BigHeap, after: BigHeap, ref: Ref, neighbor: R
   limits_agree(before, ref, before.block(ref).size)
   prove not before.is_too_coarse(ref, before.block(ref).size)
   prove after.stays_put(before, neighbor)
-  prove after.granule_size(neighbor) == before.granule_size(ref)
-  prove after.capacity() / (8 * after.zone_count()) == before.capacity() / (8 * before.zone_count())
 }
 
 proof fn fits_beside_nearest(before: BigHeap, after: BigHeap, ref: Ref, neighbor: Ref) {

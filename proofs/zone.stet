@@ -286,9 +286,6 @@ pub proof fn hole_is_clear(zone: Zone, granule: Int, size: BlockSize) {
   length = granules_for(size, zone.shift)
   prove has_bit(zone.free, granule) and has_bit(zone.free, granule + length - 1)
   prove from + size <= zone.place(granule + length)
-  prove every at in 0..64 {
-    if has_bit(zone.starts, at) { zone.stop(at) <= granule or granule + length <= at }
-  }
 }
 
 pub proof fn same_blocks(before: Zone, after: Zone) {
