@@ -5,13 +5,15 @@ None.
 
 ## Rules that must always hold
 1. Each live block lies inside the heap and is as large as was asked. No two share a byte or a reference, and the allocator never changes what's in a block.
-2. A reference leads to the same bytes for as long as its block lives.
+2. A reference leads to the same block, with the same size, granule size and contents, for as long as that block lives. Only a moving request can change its offset.
 3. Zero never names a block.
 4. A zone changes its granule size only when it's empty.
 5. A refusal names what really ran out, and changes nothing, so it makes no difference to any later answer. No request is refused while a free reference leads to room that it may use.
 6. Nothing leaks: once every block is freed, all the bytes and references can be used again.
 7. No block is put in a zone that's too coarse for it, unless a zone is spare and there's no other room. README.md gives the limit.
 8. A request is granted whenever a zone is spare and a stretch is long enough, and so is one for the size of a block that has just been freed.
+9. A pinned block never moves.
+10. A moving request never moves more than its limit, is refused only if no moves within the limit would do, and changes nothing when it's refused. Of the ways that would do, it takes one with the fewest bytes moved.
 
 ## Other rules
 - A zone retires with its last block, and at no other time. New blocks pass over a zone whose granules have become too fine or too large, which lets it drain.
@@ -25,3 +27,5 @@ None.
 - A block is rounded up to whole granules, and the extra bytes count as its own, not as free. Its last granule may be cut short by its zone's end, and that zone can't grow upward while the block lives.
 - Freeing blocks changes which granules later ones get, so it can leave room for fewer of them. That's usually slight, but in a heap of a few zones it can be more than half.
 - `free_references` leaves out those that a zone has given up along with their bytes. They come back if it grows again or is retired.
+- A moving request pushes the spans that it moves right up against their neighbors, so it may gather more room than it needs. It then places the block as an ordinary request would.
+- A zone that moves gives up all its free granules outside its span. If its span moves down, its first references may lead to before the heap's start, and can't be used until it moves up again or is retired.
