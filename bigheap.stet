@@ -15,7 +15,7 @@ import ./reference { granule_of, zone_of }
 import ./ring
 import ./runs
 import ./seams
-import ./zone
+import ./zone { Zone }
 
 pub type Ref = reference.Ref
 pub type Refusal = allocator.Refusal
@@ -23,7 +23,7 @@ pub type Refusal = allocator.Refusal
 // From 0 bytes to one less than 4 GiB.
 pub type Capacity = zone.Offset
 
-// From 1 to 1,023. A zone brings 64 references, and takes 40 bytes outside the heap's capacity.
+// From 1 to 1,023. A zone brings 64 references, and takes 48 bytes outside the heap's capacity.
 pub type ZoneCount = ring.ZoneCount
 
 pub data Usage {
@@ -36,8 +36,16 @@ pub data Usage {
   spare_zones: Size,
 }
 
-pub type BigHeap { allocator: Allocator, memory: List<u8> }
+pub type BigHeap {
+  allocator: Allocator,
+  memory: List<u8>,
+
+  // For each zone, the first granules of its pinned blocks. They're kept out of the allocator, so
+  // that they can make no difference to an ordinary request.
+  pins: List<u64>,
+}
   claim @memory.size == @allocator.ring.capacity()
+  claim are_pins_of(@pins, @allocator.ring.zones)
   // No zone is too coarse for a request of its own blocks' sizes, so a freed one can be had again.
   claim allocator.zones_suit_blocks(@allocator.ring)
 
@@ -45,7 +53,11 @@ pub type BigHeap { allocator: Allocator, memory: List<u8> }
 pub fn BigHeap.new(capacity: Capacity, zones: ZoneCount = reference.max_zones) -> BigHeap {
   claim result.capacity() == capacity and result.zone_count() == zones and result.is_empty()
 
-  BigHeap { allocator: Allocator.new(capacity, zones), memory: List.filled(capacity, u8(0)) }
+  BigHeap {
+    allocator: Allocator.new(capacity, zones),
+    memory: List.filled(capacity, u8(0)),
+    pins: List.filled(zones + 1, u64(0)),
+  }
 }
 
 // Returns a block of at least `size` bytes, and at least one. It isn't cleared, so it may have what
@@ -64,6 +76,9 @@ pub fn BigHeap.allocate(edit self, size: Size) -> Ref fails Refusal {
   }
 
   claim if succeeds { @keeps_other_blocks(old self, result) } else { identical(self, old self) }
+  claim if succeeds {
+    not @is_pinned(result) and @keeps_other_pins(old self, result)
+  }
 
   // Its zone isn't too coarse for it, unless a zone was spare and there was no other room.
   claim if succeeds and @is_too_coarse(result, needed) {
@@ -86,18 +101,49 @@ pub fn BigHeap.allocate(edit self, size: Size) -> Ref fails Refusal {
   ref
 }
 
-// Frees a block. Its reference may be given to a later one, so don't use it again.
+// Frees a block, even a pinned one. Its reference may be given to a later block, so don't use it
+// again.
 pub fn BigHeap.free(edit self, ref: Ref) {
   require @has(ref)
   claim never allocates
   claim terminates
   claim @memory == old @memory and @zone_count() == (old self).zone_count()
-  claim not @has(ref) and @keeps_other_blocks(old self, ref)
+  claim not @has(ref) and @keeps_other_blocks(old self, ref) and @keeps_other_pins(old self, ref)
 
+  @unpin(ref)
   spec before = self
   @allocator.free(ref)
   proof allocator.other_blocks_suit(before.allocator.ring, @allocator.ring, ref)
   proof one_more_block(self, before, ref)
+}
+
+// Keeps a block where it is, along with the rest of its zone. Pins aren't counted.
+pub fn BigHeap.pin(edit self, ref: Ref) {
+  require @has(ref)
+  claim never allocates
+  claim terminates
+  claim identical(@allocator, old @allocator) and @memory == old @memory
+  claim @is_pinned(ref) and @keeps_other_pins(old self, ref)
+
+  @pins[zone_of(ref)] |= u64(1) << granule_of(ref)
+}
+
+pub fn BigHeap.unpin(edit self, ref: Ref) {
+  require @has(ref)
+  claim never allocates
+  claim terminates
+  claim identical(@allocator, old @allocator) and @memory == old @memory
+  claim not @is_pinned(ref) and @keeps_other_pins(old self, ref)
+
+  @pins[zone_of(ref)] &= ~(u64(1) << granule_of(ref))
+}
+
+pub fn BigHeap.is_pinned(self, ref: Ref) -> Bool {
+  require @has(ref)
+  claim never allocates
+  claim terminates
+
+  runs.has(@pins[zone_of(ref)], granule_of(ref))
 }
 
 // Whether a live block has this reference.
@@ -169,6 +215,7 @@ pub fn BigHeap.set_link(edit self, ref: Ref, at: Size, target: Ref?) {
 
   // Nothing else changes.
   claim identical(@allocator, old @allocator) and @memory.size == old @memory.size
+  claim @pins == old @pins
   claim every offset, byte in @memory {
     0 <= offset - @offset(ref) - at < 2 or byte == (old @memory)[offset]
   }
@@ -213,6 +260,13 @@ pub spec fn BigHeap.keeps_other_blocks(self, before: BigHeap, changed: Ref) -> B
     if ref != changed {
       @has(ref) == before.has(ref) and if @has(ref) { @stays_put(before, ref) }
     }
+  }
+}
+
+// Apart from this one, the blocks that are still live have kept their pins, and gained none.
+pub spec fn BigHeap.keeps_other_pins(self, before: BigHeap, changed: Ref) -> Bool {
+  every ref: Ref {
+    if ref != changed and @has(ref) and before.has(ref) { @is_pinned(ref) == before.is_pinned(ref) }
   }
 }
 

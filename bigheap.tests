@@ -59,6 +59,26 @@ test "a refusal can be printed" {
   expect "{Refusal.references}" == "the heap has room, but no free reference leads to it"
 }
 
+test "pins aren't counted, and each block has its own" {
+  var heap = BigHeap.new(1000)
+  (buffer, neighbor) = (heap.allocate(3), heap.allocate(3))
+  heap.unpin(buffer)
+  heap.pin(buffer)
+  heap.pin(buffer)
+  expect heap.is_pinned(buffer) and not heap.is_pinned(neighbor)
+  heap.unpin(buffer)
+  expect not heap.is_pinned(buffer)
+}
+
+test "a pin goes with its block" {
+  var heap = BigHeap.new(1000)
+  if each(false, true) { _ = heap.allocate(3) }
+  buffer = heap.allocate(3)
+  heap.pin(buffer)
+  heap.free(buffer)
+  expect heap.allocate(3) == buffer and not heap.is_pinned(buffer)
+}
+
 type Misuse =
   | free_twice
   | read_freed
@@ -66,6 +86,9 @@ type Misuse =
   | link_past_end
   | read_link_past_end
   | link_in_freed
+  | pin_freed
+  | unpin_freed
+  | ask_pin_of_freed
 
 fn try_misuse(misuse: Misuse) {
   var heap = BigHeap.new(1000)
@@ -78,6 +101,9 @@ fn try_misuse(misuse: Misuse) {
     :link_past_end => heap.set_link(live, 2, live)
     :read_link_past_end => _ = heap.link(live, 2)
     :link_in_freed => heap.set_link(freed, 0, live)
+    :pin_freed => heap.pin(freed)
+    :unpin_freed => heap.unpin(freed)
+    :ask_pin_of_freed => _ = heap.is_pinned(freed)
   }
 }
 

@@ -2,6 +2,13 @@
 
 part of bigheap
 
+// Only live blocks are pinned, so a new one starts without a pin.
+spec fn are_pins_of(pins: [u64], zones: [Zone]) -> Bool {
+  pins.size == zones.size and every number in 0..zones.size, granule in 0..64 {
+    if has_bit(pins[number], granule) { has_bit(zones[number].starts, granule) }
+  }
+}
+
 proof fn decodes(heap: BigHeap, ref: Ref) {
   require heap.has(ref)
 

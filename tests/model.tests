@@ -4,7 +4,14 @@ import bigheap { BigHeap, Capacity, Ref, Refusal, ZoneCount }
 import random
 
 // What a block was like when it was allocated. Every byte of it was then set to `mark`.
-data Block { ref: Ref, offset: Int, size: Int, granule_size: Int, mark: u8 }
+data Block {
+  ref: Ref,
+  offset: Int,
+  size: Int,
+  granule_size: Int,
+  mark: u8,
+  is_pinned: Bool = false,
+}
 
 fn Block.end(self) -> Int { @offset + @size }
 
@@ -16,7 +23,7 @@ fn Block.base(self) -> Int { @offset - Int(@ref.bits) % 64 * @granule_size }
 type Trial {
   heap: BigHeap,
 
-  // Makes the same calls, apart from those that are refused, and has to get the same answers.
+  // Makes the same calls, apart from pins and refused requests, and has to get the same answers.
   twin: BigHeap,
   capacity: Int,
   zones: Int,
@@ -130,7 +137,7 @@ fn Trial.allocate(edit self, wanted: Size) {
     @exceptions += 1
   }
 
-  expect ref.bits != 0
+  expect ref.bits != 0 and not @heap.is_pinned(ref)
   edit in_zone = @by_zone.get_or_insert(block.zone(), [])
   for other in in_zone {
     expect other.ref != ref
@@ -154,10 +161,18 @@ fn Trial.free(edit self, pick: Size) {
   if @by_zone[block.zone()].is_empty() { _ = @by_zone.swap_remove(block.zone()) }
 }
 
+fn Trial.set_pin(edit self, pick: Size, is_pinned: Bool) {
+  if @blocks.is_empty() { return }
+  edit block = @blocks[pick % @blocks.size]
+  block.is_pinned = is_pinned
+  if is_pinned { @heap.pin(block.ref) } else { @heap.unpin(block.ref) }
+}
+
 fn Trial.expect_blocks_unchanged(self) {
   for block in @blocks {
     expect @heap.offset(block.ref) == block.offset and @heap.block(block.ref).size == block.size
     expect @heap.granule_size(block.ref) == block.granule_size
+    expect @heap.is_pinned(block.ref) == block.is_pinned
   }
 
   expect @heap.usage().free_bytes == @free_bytes()
@@ -195,7 +210,7 @@ fn Trial.churn(edit self, seed: Int, waves: Size, steps: Size) {
 
 type SmallCapacity = Int where 0 <= it <= 5000
 type FewZones = Int where 1 <= it <= 8
-type Step = allocate(u8) | allocate_large(SmallCapacity) | free(u8)
+type Step = allocate(u8) | allocate_large(SmallCapacity) | free(u8) | set_pin(u8, Bool)
 
 test "any few steps keep the rules" (capacity: SmallCapacity, zones: FewZones, steps: List<Step>) {
   var trial = Trial(capacity, zones)
@@ -204,6 +219,7 @@ test "any few steps keep the rules" (capacity: SmallCapacity, zones: FewZones, s
       :allocate(size) => trial.allocate(size)
       :allocate_large(size) => trial.allocate(size)
       :free(pick) => trial.free(pick)
+      :set_pin(pick, is_pinned) => trial.set_pin(pick, is_pinned)
     }
 
     trial.expect_blocks_unchanged()
