@@ -149,6 +149,22 @@ internal fn Allocator.free(edit self, ref: Ref) {
   }
 }
 
+// Moves a zone's span so that it starts at `to`, which has to keep it clear of its neighbors'
+// spans. The caller copies the bytes.
+internal fn Allocator.move_span(edit self, number: ZoneNumber, to: Offset) {
+  claim never panics
+  claim terminates
+
+  moving = @ring.zones[number]
+  from = moving.blocks_start()
+  @trim_top(moving.below, to)
+  @trim_bottom(moving.above, to + moving.span_size())
+  @trim_bottom(number, from)
+  @trim_top(number, moving.blocks_end())
+  @ring.move_by(number, to - from)
+  @file_gaps(number)
+}
+
 // Prefers the zones with the shortest runs, so that the emptier ones can drain. If it passes a
 // stale zone, it adds this shift to the set `stale_rows`.
 inline fn Allocator.find_hole(self, shift: Shift, size: BlockSize, edit stale_rows: u64) -> Ref? {

@@ -143,6 +143,28 @@ fn Allocator.expect_sound(self) {
   expect @ring.free_references == free_granules + 64 * @ring.spare_zones
 }
 
+test "a span that moves takes its neighbors' free granules, and leaves the room to be found" {
+  var allocator = Allocator.new(192, 3)
+  refs = List.filled_by(192, _ => allocator.allocate(1))
+  for ref in refs[10..70] + refs[73..180] { allocator.free(ref) }
+  (to, next) = each((10, 13), (177, 10))
+  allocator.move_span(2, to)
+  allocator.expect_sound()
+  expect allocator.ring.offset(refs[70]) == to and allocator.ring.block_end(refs[72]) == to + 3
+  expect allocator.ring.offset(allocator.allocate(54)) == next
+}
+
+test "a span can move from one end of the largest heap to the other, and back" {
+  var allocator = Allocator.new(zone.max_capacity, 1)
+  refs = List.filled_by(15, _ => allocator.allocate(1 << 28))
+  for ref in refs[..14] { allocator.free(ref) }
+  allocator.move_span(1, 0)
+  expect allocator.ring.offset(refs[14]) == 0
+  allocator.move_span(1, zone.max_capacity - (1 << 28))
+  expect allocator.ring.block_end(refs[14]) == zone.max_capacity
+  expect allocator.allocate(14 << 28) == refs[0]
+}
+
 // Capacities go up to 4 GiB here, which would be too slow with real bytes behind them.
 test "the books balance in a heap of any size" (capacity: Offset, zones: ZoneCount, seed: Int) {
   var allocator = Allocator.new(capacity, zones), live = List<Ref>(), rng = random.new(seed)

@@ -23,7 +23,7 @@ pub type Refusal = allocator.Refusal
 // From 0 bytes to one less than 4 GiB.
 pub type Capacity = zone.Offset
 
-// From 1 to 1,023. A zone brings 64 references, and takes 48 bytes outside the heap's capacity.
+// From 1 to 1,023. A zone brings 64 references, and takes 56 bytes outside the heap's capacity.
 pub type ZoneCount = ring.ZoneCount
 
 pub data Usage {

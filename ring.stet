@@ -179,6 +179,17 @@ internal fn Ring.hold(edit self, number: ZoneNumber, first: Granule, end: Offset
   @free_references += held.free.count_ones() - free_before.count_ones()
 }
 
+// Moves a zone into the gap below it or above it.
+internal fn Ring.move_by(edit self, number: ZoneNumber, distance: Int) {
+  proved require can_move(@zones, number, distance)
+  claim never panics
+  claim changes_one(old @zones, @zones, number) and @zones[number].has_same_span(old @zones[number])
+  claim @zones[number].base == old @zones[number].base + distance
+  claim @zones[number].run_limit == old @zones[number].run_limit
+
+  @zones[number].move_by(distance)
+}
+
 internal fn Ring.lower_run_limit(edit self, number: ZoneNumber) {
   proved require number < @zones.size and @zones[number].starts != 0
   claim never panics

@@ -13,6 +13,13 @@ pub const max_capacity = (1 << 32) - 1
 
 pub type Offset = Int where 0 <= it <= max_capacity
 
+// Where a zone's granule 0 would start. That's before the heap, if the zone's first granules have
+// no blocks and the rest have been moved down far enough.
+pub type Base = Int where -(zone_granules << 32) <= it <= max_capacity
+
+// How far it is from a zone's base up to an offset.
+pub type Reach = Int where 0 <= it <= max_capacity + (zone_granules << 32)
+
 pub type BlockSize = Int where 1 <= it <= max_capacity
 
 // A granule is `1 << shift` bytes.
@@ -24,7 +31,7 @@ pub type Zone {
 
   // The whole granules that the zone holds and no block uses.
   pub readonly free: u64 = 0,
-  pub readonly base: u32 = 0,
+  pub readonly base: Base = 0,
   pub readonly end: u32 = 0,
 
   // The open zones form a ring in the order of their addresses.
@@ -39,11 +46,15 @@ pub type Zone {
   claim @starts == 0 or are_blocks(@starts, @free, @first, Int(@end) - @base, @shift)
   claim has_no_run_over(@free, @run_limit)
   claim every method {
-    if old @starts != 0 { @base == old @base and @shift == old @shift }
+    if old @starts != 0 { @shift == old @shift }
+  }
+
+  claim every method except [move_by] {
+    if old @starts != 0 { @base == old @base }
   }
 
 // How many granules it takes to cover this many bytes.
-pub fn granules_for(size: Offset, shift: Shift) -> Int {
+pub fn granules_for(size: Reach, shift: Shift) -> Int {
   claim size <= result << shift < size + (1 << shift)
 
   (size + (1 << shift) - 1) >> shift
@@ -52,13 +63,13 @@ pub fn granules_for(size: Offset, shift: Shift) -> Int {
 pub fn Zone.unopened() -> Zone { Zone {} }
 
 // Stands for both ends of the heap: the first zone is above it, and the last one is below it.
-pub fn Zone.ring_end(capacity: Offset) -> Zone { Zone { base: u32(capacity) } }
+pub fn Zone.ring_end(capacity: Offset) -> Zone { Zone { base: capacity } }
 
 pub fn Zone.is_empty(self) -> Bool { @starts == 0 }
 
 pub fn Zone.has_block(self, granule: Granule) -> Bool { runs.has(@starts, granule) }
 
-pub fn Zone.address(self, granule: Edge) -> Int { Int(@base) + (granule << @shift) }
+pub fn Zone.address(self, granule: Edge) -> Int { @base + (granule << @shift) }
 
 pub fn Zone.start(self) -> Int { @address(@first) }
 
@@ -87,6 +98,9 @@ pub fn Zone.blocks_end(self) -> Int {
   if @is_empty() { Int(@end) } else { @block_end(@starts.bit_width() - 1) }
 }
 
+// The bytes from the start of the first block to the end of the last.
+pub fn Zone.span_size(self) -> Int { @blocks_end() - @blocks_start() }
+
 // Gives an empty zone a place, a granule size and a block at its base. Returns the block's size.
 internal fn Zone.open(
   edit self,
@@ -100,7 +114,7 @@ internal fn Zone.open(
   claim @base == base and @end == end and @shift == shift and @first == 0
   claim @adds_block(old self, 0, size) and result == @size_of(0)
 
-  @base = u32(base)
+  @base = base
   @first = 0
   @shift = u8(shift)
   length = granules_for(size, shift)
@@ -166,6 +180,17 @@ internal fn Zone.hold(edit self, first: Granule, end: Offset) {
   @run_limit = u8(runs.longest(@free))
   prove end == before.end or @top() == whole
   proof keeps_other_blocks(before, self, -1)
+}
+
+// Gives every granule a new place, and leaves copying their bytes to the caller.
+internal fn Zone.move_by(edit self, distance: Int) {
+  proved require @starts != 0 and 0 <= @start() + distance and @end + distance <= max_capacity
+  claim never panics
+  claim @base == old @base + distance and @end == old @end + distance and @first == old @first
+  claim @free == old @free and @run_limit == old @run_limit and @has_same_span(old self)
+
+  @base += distance
+  @end = u32(@end + distance)
 }
 
 pub fn Zone.lower_run_limit(edit self) {

@@ -44,3 +44,12 @@ test "a zone can be opened again once it's empty" {
   expect zone.open(0, 64, 5, 20) == 32
   expect zone.free == 0b10 and zone.address(1) == 32
 }
+
+test "a zone can move so far down that its base is before the heap" {
+  var zone = zone_up_to(164, 8)
+  _ = zone.add_block(3, 16)
+  _ = zone.remove_block(0)
+  zone.hold(3, 140)
+  zone.move_by(-124)
+  expect zone.base == -24 and zone.address(3) == 0 and zone.block_end(3) == 16
+}

@@ -139,6 +139,15 @@ pub spec fn can_hold(zones: [Zone], number: Int, first: Int, end: Int) -> Bool {
     and end <= zones[zones[number].above].start()
 }
 
+pub spec fn can_move(zones: [Zone], number: Int, distance: Int) -> Bool {
+  0 <= number < zones.size
+    and zones[number].starts != 0
+    and zones[number].below < zones.size
+    and zones[zones[number].below].end <= zones[number].start() + distance
+    and zones[number].above < zones.size
+    and zones[number].end + distance <= zones[zones[number].above].start()
+}
+
 pub proof fn all_is_free(zones: [Zone], capacity: Int) {
   require zones.size > 0, capacity >= 0, every zone in zones { zone.starts == 0 }
   claim count_free(zones, capacity) == capacity

@@ -72,6 +72,15 @@ pub spec fn Zone.keeps_blocks(self, before: Zone) -> Bool {
   @starts == before.starts and every granule in 0..64 { @has_same_block(before, granule) }
 }
 
+// The zone has the same blocks at the same granules, though it may have moved.
+pub spec fn Zone.has_same_span(self, before: Zone) -> Bool {
+  @starts == before.starts and every granule in 0..64 {
+    if has_bit(@starts, granule) {
+      @shift == before.shift and @size_of(granule) == before.size_of(granule)
+    }
+  }
+}
+
 // The only change to the blocks is a new one, with less than a granule to spare.
 pub spec fn Zone.adds_block(self, before: Zone, granule: Int, size: Int) -> Bool {
   @starts != 0
