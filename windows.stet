@@ -1,0 +1,107 @@
+// Finds the fewest bytes that have to move for a request to be granted.
+//
+// A move changes no hole, so the block has to go in a seam. Spans keep their order, so that seam
+// can only gain the bytes of the seams around it, and every span between those has to move. So each
+// way is a window: a row of neighboring seams, whose free bytes are all gathered in one of them.
+
+import ./reference { ZoneNumber, zone_granules }
+import ./zone { BlockSize, Shift, Zone, granules_for, max_capacity }
+
+// An open zone may only take the block if its shift is at most `coarsest`.
+pub data Request { size: BlockSize, coarsest: Shift, can_open: Bool }
+
+// Each seam is named by the zone below it.
+pub data Window {
+  first: ZoneNumber,
+  last: ZoneNumber,
+
+  // The seam that needs the least room to take the block, and how much that is.
+  target: ZoneNumber,
+  needed: Int,
+
+  // The spans between the first seam and the last, added together.
+  span_bytes: Int,
+}
+
+// More room than any heap has.
+const out_of_reach = max_capacity + 1
+
+// How long the seam between two zones has to be for an ordinary request to be granted in it.
+fn Request.room_needed(self, below: Zone, above: Zone) -> Int {
+  if @can_open or @can_follow(below) { return @size }
+
+  // A block that goes before a zone's first one takes whole granules.
+  if above.is_empty() or above.shift > @coarsest { return out_of_reach }
+  length = granules_for(@size, above.shift)
+  if length > above.starts.trailing_zeros() { out_of_reach } else { length << above.shift }
+}
+
+// Whether the block could go just after a zone's last one, if those bytes were free.
+fn Request.can_follow(self, below: Zone) -> Bool {
+  not below.is_empty()
+    and below.shift <= @coarsest
+    and not below.has_short_granule()
+    and below.blocks_end() + @size <= below.address(zone_granules)
+}
+
+// Slides a window up the heap, which grows until it has enough room, and then shrinks until it
+// hasn't. No window has a pinned zone inside it.
+internal fn cheapest(zones: [Zone], pins: [u64], request: Request) -> Window? {
+  var best: Window? = none
+  var window = Window.of_seam(zones, 0, request)
+  loop {
+    next = Int(zones[window.last].above)
+    if window.room(zones) >= window.needed {
+      if window.first == window.last { return window }
+      keep_cheaper(edit best, window)
+      window.shrink(zones, request)
+    } else if next == 0 {
+      return best
+    } else if pins[next] != 0 {
+      window = Window.of_seam(zones, next, request)
+    } else {
+      window.grow(zones, request)
+    }
+  }
+}
+
+fn keep_cheaper(edit best: Window?, offer: Window) {
+  if best is some(rival) and rival.span_bytes <= offer.span_bytes { return }
+  best = offer
+}
+
+fn Window.of_seam(zones: [Zone], seam: ZoneNumber, request: Request) -> Window {
+  needed = request.room_needed(zones[seam], zones[zones[seam].above])
+  Window { first: seam, last: seam, target: seam, needed, span_bytes: 0 }
+}
+
+// The free bytes of all its seams.
+fn Window.room(self, zones: [Zone]) -> Int {
+  zones[zones[@last].above].blocks_start() - zones[@first].blocks_end() - @span_bytes
+}
+
+// Takes in the next seam. That wins a tie for target, since it'll be in the window for longest.
+fn Window.grow(edit self, zones: [Zone], request: Request) {
+  @last = zones[@last].above
+  @span_bytes += zones[@last].span_size()
+  needed = request.room_needed(zones[@last], zones[zones[@last].above])
+  if needed <= @needed {
+    @target = @last
+    @needed = needed
+  }
+}
+
+// Lets go of the first seam. If that was the target, the rest are looked at again. Each time that
+// happens to a seam, the target needs more room, so it happens at most once for each granule size.
+fn Window.shrink(edit self, zones: [Zone], request: Request) {
+  second = Int(zones[@first].above)
+  if @target != @first {
+    @first = second
+    @span_bytes -= zones[second].span_size()
+    return
+  }
+
+  var rest = Window.of_seam(zones, second, request)
+  while rest.last != @last { rest.grow(zones, request) }
+  self = rest
+}
