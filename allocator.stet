@@ -12,6 +12,7 @@ import ./reference { Granule, Ref, ZoneNumber, zone_granules, zone_of }
 import ./ring { Ring, ZoneCount, is_open, keeps_blocks }
 import ./runs { Length }
 import ./seams { Move, Plan, fits_beside_nothing, has_no_hole_in_rows, has_room }
+import ./windows { Request, Window }
 import ./zone { BlockSize, Offset, Shift, Zone, blocks_are_inside, granules_for, outer_blocks }
 
 // What ran out. If several did, it's the first of them.
@@ -147,6 +148,12 @@ internal fn Allocator.free(edit self, ref: Ref) {
   } else if home.run_limit != run_limit {
     file_holes(edit @holes, number, @ring.zones[number])
   }
+}
+
+// The cheapest window whose room, once it's gathered, would take a block of this size.
+internal fn Allocator.find_window(self, size: BlockSize, pins: [u64]) -> Window? {
+  coarsest = policy.coarsest_shift(size, small_share(@ring))
+  windows.cheapest(@ring.zones, pins, Request { size, coarsest, can_open: @ring.spare_zones > 0 })
 }
 
 // Moves a zone's span so that it starts at `to`, which has to keep it clear of its neighbors'

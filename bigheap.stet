@@ -11,6 +11,7 @@ must not panic
 part proofs/bigheap
 
 import ./allocator { Allocator }
+import ./mover
 import ./reference { granule_of, zone_of }
 import ./ring
 import ./runs
@@ -35,6 +36,9 @@ pub data Usage {
   open_zones: Size,
   spare_zones: Size,
 }
+
+// The answer to a moving request.
+pub data Grant { ref: Ref, bytes_moved: Size }
 
 pub type BigHeap {
   allocator: Allocator,
@@ -99,6 +103,24 @@ pub fn BigHeap.allocate(edit self, size: Size) -> Ref fails Refusal {
   proof one_more_block(before, self, ref)
   proof limits_agree(self, ref, needed)
   ref
+}
+
+// Like `allocate`, but where that would refuse, it moves as few bytes as it can to make room, if
+// that's no more than `limit`. Blocks that move keep their references and contents, so an offset
+// from before the call may be stale, unless its block is pinned.
+pub fn BigHeap.allocate_moving(edit self, size: Size, limit: Size) -> Grant fails Refusal {
+  claim never allocates
+  claim terminates
+
+  ref = @allocate(size) catch refusal {
+    if refusal is :bytes { fail refusal }
+    window = @allocator.find_window(max(size, 1), @pins) else fail refusal
+    if window.span_bytes > limit { fail refusal }
+    mover.gather(edit @allocator, edit @memory, window)
+    return Grant { ref: @allocate(size) catch _ { never }, bytes_moved: window.span_bytes }
+  }
+
+  Grant { ref, bytes_moved: 0 }
 }
 
 // Frees a block, even a pinned one. Its reference may be given to a later block, so don't use it
