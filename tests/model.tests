@@ -3,7 +3,7 @@
 import bigheap { BigHeap, Capacity, Ref, Refusal, ZoneCount }
 import random
 
-// What a block was like when it was allocated. Every byte of it was then set to `mark`.
+// What a block was like when it was allocated or last moved. Every byte of it was set to `mark`.
 data Block {
   ref: Ref,
   offset: Int,
@@ -24,6 +24,7 @@ type Trial {
   heap: BigHeap,
 
   // Makes the same calls, apart from pins and refused requests, and has to get the same answers.
+  // Its requests are all ordinary ones, so it starts again as a copy whenever something moves.
   twin: BigHeap,
   capacity: Int,
   zones: Int,
@@ -37,6 +38,9 @@ type Trial {
 
   // How many blocks went in a zone that's too coarse for them.
   exceptions: Int = 0,
+
+  // The refusals that moves have cured.
+  cures: Set<Refusal> = Set(),
   next_mark: u8 = 0,
 }
 
@@ -118,6 +122,16 @@ fn Trial.allocate(edit self, wanted: Size) {
     return
   }
 
+  @expect_twin_agrees(ref, wanted)
+  @add_block(ref, wanted)
+}
+
+fn Trial.expect_twin_agrees(edit self, ref: Ref, wanted: Size) {
+  expect @twin.allocate(wanted) == ref and @twin.offset(ref) == @heap.offset(ref)
+  expect @twin.block(ref).size == @heap.block(ref).size
+}
+
+fn Trial.add_block(edit self, ref: Ref, wanted: Size) {
   block = Block {
     ref,
     offset: @heap.offset(ref),
@@ -126,8 +140,6 @@ fn Trial.allocate(edit self, wanted: Size) {
     mark: @next_mark,
   }
 
-  expect @twin.allocate(wanted) == ref and @twin.offset(ref) == block.offset
-  expect @twin.block(ref).size == block.size
   at = @blocks.partition_point(other => other.offset < block.offset)
   (low, high) = @stretch(at)
   expect low <= block.offset and block.end() <= high
@@ -148,6 +160,114 @@ fn Trial.allocate(edit self, wanted: Size) {
   @heap.block(ref).fill(block.mark)
   @next_mark +%= 1
   @blocks.insert(at, block)
+}
+
+data Span { zone: Int, start: Int, size: Int, is_pinned: Bool }
+
+// In the order of their offsets.
+fn Trial.spans(self) -> List<Span> {
+  var spans = List<Span>()
+  for block in @blocks {
+    if spans.last()?.zone != block.zone() {
+      spans.push(Span { zone: block.zone(), start: block.offset, size: 0, is_pinned: false })
+    }
+
+    edit span = spans[spans.size - 1]
+    span.size = block.end() - span.start
+    if block.is_pinned { span.is_pinned = true }
+  }
+
+  spans
+}
+
+// The blocks, once the spans in the set `movable` have got as far as they can from the free stretch
+// before the span at position `around`.
+fn Trial.spread(self, spans: [Span], movable: u64, around: Int) -> List<Block> {
+  var distances = Map<Int, Int>(), low = 0, high = @capacity
+  for at in 0..around {
+    if ((movable >> at) & 1) == 0 { low = spans[at].start }
+    distances[spans[at].zone] = low - spans[at].start
+    low += spans[at].size
+  }
+
+  for at in reverse around..spans.size {
+    high = if ((movable >> at) & 1) == 0 { spans[at].start } else { high - spans[at].size }
+    distances[spans[at].zone] = high - spans[at].start
+  }
+
+  @blocks.map(block => Block { ..block, offset: block.offset + distances[block.zone()] })
+}
+
+// Tries every set of spans, and every place for the room.
+fn Trial.fewest_bytes_to_move(edit self, size: Int) -> Int? {
+  spans = @spans()
+  var fewest: Int? = none
+  for set in 0..1 << spans.size {
+    chosen = List.filled_by(spans.size, at => at).filter(at => ((set >> at) & 1) == 1)
+    bytes = chosen.sum(at => spans[at].size)
+    if chosen.any(at => spans[at].is_pinned) or (fewest is some(best) and best <= bytes) {
+      continue
+    }
+
+    for around in 0..=spans.size {
+      spread = @spread(spans, u64(set), around)
+      unmoved = replace(edit @blocks, spread)
+      if @true_refusal(size) is none { fewest = bytes }
+      @blocks = unmoved
+    }
+  }
+
+  fewest
+}
+
+// Checks that whole, unpinned spans have moved, in order, and returns their bytes.
+fn Trial.follow_moves(edit self) -> Int {
+  before = @spans()
+  for edit block in @blocks { block.offset = @heap.offset(block.ref) }
+  for at in 0..=@blocks.size { expect @stretch(at).0 <= @stretch(at).1 }
+  for block in @blocks {
+    expect @heap.block(block.ref).all(byte => byte == block.mark)
+  }
+
+  @by_zone = @blocks.group_by(block => block.zone())
+
+  var bytes = 0
+  for at, span in @spans() {
+    expect span.size == before[at].size
+    expect @by_zone[span.zone].all(block => block.base() == @by_zone[span.zone][0].base())
+    if span.start != before[at].start {
+      expect not span.is_pinned
+      bytes += span.size
+    }
+  }
+
+  bytes
+}
+
+// Asks for one byte less than it takes, and then for just enough, or for plenty.
+fn Trial.allocate_moving(edit self, wanted: Size, extra: Size) {
+  refusal = @true_refusal(max(wanted, 1)) else {
+    grant = @heap.allocate_moving(wanted, extra)
+    expect grant.bytes_moved == 0
+    @expect_twin_agrees(grant.ref, wanted)
+    @add_block(grant.ref, wanted)
+    return
+  }
+
+  fewest = @fewest_bytes_to_move(max(wanted, 1))
+  usage_before = @heap.usage()
+  expect @heap.allocate_moving(wanted, (fewest else @capacity + 1) - 1) fails refusal
+  expect @heap.usage() == usage_before
+  @expect_blocks_unchanged()
+  @refusals.add(refusal)
+  bytes = fewest else return
+
+  grant = @heap.allocate_moving(wanted, bytes + extra)
+  expect grant.bytes_moved == bytes and @follow_moves() == bytes
+  @add_block(grant.ref, wanted)
+  @cures.add(refusal)
+  @twin = @heap
+  for block in @blocks { @twin.unpin(block.ref) }
 }
 
 fn Trial.free(edit self, pick: Size) {
@@ -210,7 +330,13 @@ fn Trial.churn(edit self, seed: Int, waves: Size, steps: Size) {
 
 type SmallCapacity = Int where 0 <= it <= 5000
 type FewZones = Int where 1 <= it <= 8
-type Step = allocate(u8) | allocate_large(SmallCapacity) | free(u8) | set_pin(u8, Bool)
+
+type Step =
+  | allocate(u8)
+  | allocate_large(SmallCapacity)
+  | allocate_moving(SmallCapacity, u8)
+  | free(u8)
+  | set_pin(u8, Bool)
 
 test "any few steps keep the rules" (capacity: SmallCapacity, zones: FewZones, steps: List<Step>) {
   var trial = Trial(capacity, zones)
@@ -218,6 +344,7 @@ test "any few steps keep the rules" (capacity: SmallCapacity, zones: FewZones, s
     match step {
       :allocate(size) => trial.allocate(size)
       :allocate_large(size) => trial.allocate(size)
+      :allocate_moving(size, extra) => trial.allocate_moving(size, extra)
       :free(pick) => trial.free(pick)
       :set_pin(pick, is_pinned) => trial.set_pin(pick, is_pinned)
     }
@@ -268,6 +395,39 @@ test "small blocks among large buffers keep the rules" {
   }
 
   expect exceptions > 0 and refusals.has(:references)
+}
+
+// Keeps the heap nearly full with requests of both kinds, while pins come and go.
+fn Trial.churn_with_moves(edit self, seed: Int) {
+  var rng = random.new(seed)
+  for _ in 0..4 {
+    largest = max(@capacity >> rng.between(1, 6), 1)
+    for _ in 0..50 {
+      size = rng.below(if rng.below(4) == 0 { @free_bytes() + 2 } else { largest })
+      match rng.below(12) {
+        0..=3 => @free(rng.below(1 << 20))
+        4 => @set_pin(rng.below(1 << 20), rng.below(2) == 0)
+        5..=6 => @allocate(size)
+        else => @allocate_moving(size, extra: rng.below(2) * @capacity)
+      }
+
+      @expect_blocks_unchanged()
+    }
+  }
+
+  @expect_no_leak()
+}
+
+test "moving requests move the fewest bytes that would do, and keep the rules" {
+  var rng = random.new(1), cures = Set<Refusal>(), refusals = Set<Refusal>()
+  for seed in 0..300 {
+    var trial = Trial(rng.between(1, 100 << rng.below(11)), rng.between(1, 8))
+    trial.churn_with_moves(seed)
+    cures.add_all(trial.cures)
+    refusals.add_all(trial.refusals)
+  }
+
+  expect cures == Set.of([:contiguous_room, :references]) and refusals.size == 3
 }
 
 test "a heap of a megabyte keeps the rules" {
