@@ -1,5 +1,5 @@
 // Measures how much of a heap the allocator puts to use, and how long its calls take.
-import bigheap { BigHeap, Ref }
+import bigheap { BigHeap, Ref, Refusal }
 import random
 
 table Workload | title: Str {
@@ -26,32 +26,75 @@ fn Workload.size(self, edit rng: random.Rng) -> Size {
 
 data Block { ref: Ref, size: Size }
 
-// Allocates up to the first refusal, and returns its name.
-fn fill(edit heap: BigHeap, edit live: List<Block>, sizes: [Size], edit next: Size) -> Str {
-  loop {
-    size = sizes[next % sizes.size]
-    next += 1
-    live.push(Block { ref: heap.allocate(size) catch refusal { return refusal.name }, size })
+// Makes the benchmark's requests.
+trait Client {
+  request(edit self, edit heap: BigHeap, size: Size) -> Ref fails Refusal
+}
+
+type Ordinary {}
+
+Ordinary is Client {
+  fn request(edit self, edit heap: BigHeap, size: Size) -> Ref fails Refusal { heap.allocate(size) }
+}
+
+// Makes only moving requests, and times those that move something.
+type Moving { limit: Size, moves: Size = 0, bytes_moved: Size = 0, time: Duration = 0s }
+
+Moving is Client {
+  fn request(edit self, edit heap: BigHeap, size: Size) -> Ref fails Refusal {
+    start = Clock.monotonic()
+    grant = heap.allocate_moving(size, @limit)
+    if grant.bytes_moved > 0 {
+      @time += Clock.monotonic() - start
+      @moves += 1
+      @bytes_moved += grant.bytes_moved
+    }
+
+    grant.ref
   }
 }
 
-fn percent_used(live: [Block], capacity: Size) -> Text {
-  "{(100.0 * F64(live.sum(block => block.size)) / F64(capacity)).to_fixed(1)}%".pad_start(7)
+// Allocates up to the first refusal, and returns its name.
+fn fill(
+  edit heap: BigHeap,
+  edit live: List<Block>,
+  sizes: [Size],
+  edit next: Size,
+  edit client: any Client,
+) -> Str {
+  loop {
+    size = sizes[next % sizes.size]
+    next += 1
+    live.push(Block {
+      ref: client.request(edit heap, size) catch refusal { return refusal.name },
+      size,
+    })
+  }
 }
 
-fn nanoseconds_each(start: MonotonicTime, count: Size) -> Text {
-  ((Clock.monotonic() - start).float_seconds() * 1e9 / F64(count)).to_fixed(1).pad_start(8)
+fn percent_used(live: [Block], capacity: Size) -> F64 {
+  100.0 * F64(live.sum(block => block.size)) / F64(capacity)
+}
+
+fn nanoseconds_each(time: Duration, count: Size) -> F64 {
+  time.float_seconds() * 1e9 / F64(max(count, 1))
 }
 
 // Replaces blocks that are picked at random, and returns how many requests were refused.
-fn churn(edit heap: BigHeap, edit live: List<Block>, sizes: [Size], picks: [u32]) -> Size {
+fn churn(
+  edit heap: BigHeap,
+  edit live: List<Block>,
+  sizes: [Size],
+  picks: [u32],
+  edit client: any Client,
+) -> Size {
   var refused = 0
   for at, pick in picks {
     if live.is_empty() { break }
     slot = (Int(pick) * live.size) >> 32
     heap.free(live[slot].ref)
     size = sizes[at]
-    ref = heap.allocate(size) catch _ {
+    ref = client.request(edit heap, size) catch _ {
       refused += 1
       _ = live.swap_remove(slot)
       continue
@@ -65,24 +108,74 @@ fn churn(edit heap: BigHeap, edit live: List<Block>, sizes: [Size], picks: [u32]
 
 const churn_steps = 1 << 19
 
-fn measure(capacity: Size, workload: Workload) {
+// The fills are percentages of the heap, and the times are nanoseconds for each step.
+data Results {
+  blocks: Size,
+  first_fill: F64,
+  refusal: Text,
+  fill_time: F64,
+  churn_time: F64,
+  refused: Size,
+  second_fill: F64,
+}
+
+fn measure(capacity: Size, workload: Workload, edit client: any Client) -> Results {
   var rng = random.new(1), heap = BigHeap.new(capacity), live = List<Block>(), next: Size = 0
   sizes = List.filled_by(churn_steps, _ => workload.size(edit rng))
   picks = List.filled_by(churn_steps, _ => u32.wrap(rng.next()))
   live.reserve(1 << 16)
 
   fill_start = Clock.monotonic()
-  refusal = fill(edit heap, edit live, sizes, edit next)
-  fill_time = nanoseconds_each(fill_start, next)
-  fresh = "{"{live.size}".pad_start(7)}{percent_used(live, capacity)} {refusal.pad_end(16)}"
+  refusal = fill(edit heap, edit live, sizes, edit next, edit client)
+  fill_time = nanoseconds_each(Clock.monotonic() - fill_start, next)
+  (blocks, first_fill) = (live.size, percent_used(live, capacity))
 
   for _ in 0..live.size / 5 { heap.free(live.swap_remove(rng.below(live.size)).ref) }
   churn_start = Clock.monotonic()
-  refused = churn(edit heap, edit live, sizes, picks)
-  churn_time = nanoseconds_each(churn_start, churn_steps)
-  _ = fill(edit heap, edit live, sizes, edit next)
-  aged = "{"{refused}".pad_start(8)}{percent_used(live, capacity)}"
-  Console.print("  {workload.title.pad_end(26)}{fresh}{fill_time}{churn_time}{aged}")
+  refused = churn(edit heap, edit live, sizes, picks, edit client)
+  churn_time = nanoseconds_each(Clock.monotonic() - churn_start, churn_steps)
+  _ = fill(edit heap, edit live, sizes, edit next, edit client)
+  second_fill = percent_used(live, capacity)
+  Results { blocks, first_fill, refusal, fill_time, churn_time, refused, second_fill }
+}
+
+fn count_column(count: Size, width: Size) -> Text { "{count}".pad_start(width) }
+
+fn percent_column(percent: F64) -> Text { "{percent.to_fixed(1)}%".pad_start(7) }
+
+fn time_column(time: F64) -> Text { time.to_fixed(1).pad_start(8) }
+
+fn ordinary_row(capacity: Size, workload: Workload) -> Text {
+  var client = Ordinary {}
+  results = measure(capacity, workload, edit client)
+  count_column(results.blocks, 7)
+    + percent_column(results.first_fill)
+    + " {results.refusal.pad_end(16)}"
+    + time_column(results.fill_time)
+    + time_column(results.churn_time)
+    + count_column(results.refused, 8)
+    + percent_column(results.second_fill)
+}
+
+fn moving_row(capacity: Size, workload: Workload) -> Text {
+  var client = Moving { limit: capacity }
+  results = measure(capacity, workload, edit client)
+  percent_column(results.first_fill)
+    + count_column(results.refused, 8)
+    + percent_column(results.second_fill)
+    + count_column(client.moves, 8)
+    + count_column(client.bytes_moved / max(client.moves, 1), 10)
+    + time_column(nanoseconds_each(client.time, client.moves) / 1000.0)
+}
+
+fn print_table(heading: Str, row: fn(Size, Workload) -> Text) {
+  for capacity in [1 << 16, 1 << 20, 1 << 22, 1 << 26] {
+    Console.print("")
+    Console.print("{"{capacity >> 10} KiB".pad_end(28)}{heading}")
+    for workload in Workload.all {
+      Console.print("  {workload.title.pad_end(26)}{row(capacity, workload)}")
+    }
+  }
 }
 
 fn main() {
@@ -93,10 +186,12 @@ fn main() {
   Console.print(
     "for an allocation while filling, and for a free and an allocation while replacing."
   )
-  for capacity in [1 << 16, 1 << 20, 1 << 22, 1 << 26] {
-    Console.print("")
-    heading = " blocks   used refusal             fill replace refused  again"
-    Console.print("{"{capacity >> 10} KiB".pad_end(28)}{heading}")
-    for workload in Workload.all { measure(capacity, workload) }
-  }
+  print_table(" blocks   used refusal             fill replace refused  again", ordinary_row)
+
+  Console.print("")
+  Console.print(
+    "The same with moving requests, whose limit is the capacity. The last columns count"
+  )
+  Console.print("those that moved something, and give their mean bytes moved and microseconds.")
+  print_table("   used refused  again   moves     bytes    time", moving_row)
 }

@@ -1,0 +1,7 @@
+test "moving requests fill 90% of a used heap, where ordinary ones fill 66%" {
+  set_time_limit(120s)
+
+  var ordinary = Ordinary {}, moving = Moving { limit: 1 << 20 }
+  expect measure(1 << 20, :mixed, edit ordinary).second_fill.to_fixed(0) == "66"
+  expect measure(1 << 20, :mixed, edit moving).second_fill >= 90.0
+}
