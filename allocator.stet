@@ -159,17 +159,33 @@ internal fn Allocator.find_window(self, size: BlockSize, pins: [u64]) -> Window?
 // Moves a zone's span so that it starts at `to`, which has to keep it clear of its neighbors'
 // spans. The caller copies the bytes.
 internal fn Allocator.move_span(edit self, number: ZoneNumber, to: Offset) {
+  proved require ring.is_between_spans(@ring.zones, number, to)
   claim never panics
   claim terminates
+  claim ring.moves_one(
+    old @ring.zones,
+    @ring.zones,
+    number,
+    to - old @ring.zones[number].bottom_of_blocks(),
+  )
+  claim @ring.spare_zones == old @ring.spare_zones
 
   moving = @ring.zones[number]
-  from = moving.blocks_start()
-  @trim_top(moving.below, to)
-  @trim_bottom(moving.above, to + moving.span_size())
-  @trim_bottom(number, from)
+  proof blocks_are_inside(moving)
+  proof seams.seam_is_free(@ring.zones, number)
   @trim_top(number, moving.blocks_end())
-  @ring.move_by(number, to - from)
+  proof same_seams(old @ring, @ring, number)
+  @trim_top(moving.below, to)
+  proof same_seams(old @ring, @ring, number)
+  @trim_bottom(number, moving.blocks_start())
+  proof same_seams(old @ring, @ring, number)
+  @trim_bottom(moving.above, to + moving.span_size())
+  proof same_seams(old @ring, @ring, number)
+
+  spec trimmed = @ring
+  @ring.move_by(number, to - moving.blocks_start())
   @file_gaps(number)
+  proof kept_then_moved(old @ring, trimmed, @ring, number)
 }
 
 // Prefers the zones with the shortest runs, so that the emptier ones can drain. If it passes a
@@ -442,6 +458,7 @@ fn Allocator.trim_top(edit self, number: ZoneNumber, limit: Offset) {
   proved require is_open(@ring.zones, number) and @ring.zones[number].top_of_blocks() <= limit
   claim never panics
   claim keeps_seams(old @ring, @ring) and @ring.zones[number].end <= limit
+  claim every other, zone in @ring.zones { other == number or zone == old @ring.zones[other] }
 
   trimmed = @ring.zones[number]
   if trimmed.end > limit {
@@ -455,6 +472,7 @@ fn Allocator.trim_bottom(edit self, number: ZoneNumber, limit: Offset) {
   claim never panics
   claim keeps_seams(old @ring, @ring) and limit <= @ring.zones[number].start()
   claim every other, zone in @ring.zones { zone.end == old @ring.zones[other].end }
+  claim every other, zone in @ring.zones { other == number or zone == old @ring.zones[other] }
 
   trimmed = @ring.zones[number]
   if trimmed.start() < limit {

@@ -187,7 +187,14 @@ internal fn Ring.move_by(edit self, number: ZoneNumber, distance: Int) {
   claim @zones[number].base == old @zones[number].base + distance
   claim @zones[number].run_limit == old @zones[number].run_limit
 
+  spec before = @zones
   @zones[number].move_by(distance)
+  proof changed_one(before, @zones, number)
+  proof if distance >= 0 {
+    moved_up(before, @zones, number)
+  } else {
+    moved_up(@zones, before, number)
+  }
 }
 
 internal fn Ring.lower_run_limit(edit self, number: ZoneNumber) {

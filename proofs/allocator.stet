@@ -146,3 +146,33 @@ proof fn plan_stays_sound(before: Ring, after: Ring, plan: Plan, size: BlockSize
   zone.same_blocks(before.zones[plan.below], after.zones[plan.below])
   zone.same_blocks(before.zones[above], after.zones[above])
 }
+
+// Trimming leaves a zone's span, and its neighbors', where they were.
+proof fn same_seams(before: Ring, after: Ring, number: Int) {
+  require keeps_seams(before, after), is_open(before.zones, number)
+
+  spec home = before.zones[number]
+  claim after.zones[number].top_of_blocks() == home.top_of_blocks()
+    and after.zones[number].bottom_of_blocks() == home.bottom_of_blocks()
+  claim after.zones[home.below].top_of_blocks() == before.zones[home.below].top_of_blocks()
+  claim after.zones[home.above].bottom_of_blocks() == before.zones[home.above].bottom_of_blocks()
+
+  zone.same_blocks(home, after.zones[number])
+  zone.same_blocks(before.zones[home.below], after.zones[home.below])
+  zone.same_blocks(before.zones[home.above], after.zones[home.above])
+}
+
+proof fn kept_then_moved(first: Ring, second: Ring, third: Ring, number: Int) {
+  require keeps_seams(first, second), ring.changes_one(second.zones, third.zones, number)
+  require third.zones[number].has_same_span(second.zones[number])
+
+  spec distance = third.zones[number].base - second.zones[number].base
+  claim ring.moves_one(first.zones, third.zones, number, distance)
+
+  prove every other in 0..first.zones.size {
+    second.zones[other].has_same_span(first.zones[other])
+      and ring.distance_moved(first.zones, second.zones, other) == 0
+  } by {
+    if first.zones[other].starts != 0 { zone.same_blocks(first.zones[other], second.zones[other]) }
+  }
+}

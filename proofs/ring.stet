@@ -130,6 +130,43 @@ pub spec fn changes_one(before: [Zone], after: [Zone], number: Int) -> Bool {
     and every other, zone in after { other == number or zone == before[other] }
 }
 
+// The same zones have the same spans in the same order, though maybe in other places.
+pub spec fn keeps_spans(before: [Zone], after: [Zone]) -> Bool {
+  after.size == before.size
+    and after.size > 0
+    and after[0].base == before[0].base
+    and every number, zone in after {
+      was = before[number]
+      zone.has_same_span(was)
+        and if is_open(before, number) { zone.below == was.below and zone.above == was.above }
+    }
+}
+
+// How far an open zone has moved up.
+pub spec fn distance_moved(before: [Zone], after: [Zone], number: Int) -> Int {
+  if is_open(before, number) and number < after.size {
+    after[number].base - before[number].base
+  } else {
+    0
+  }
+}
+
+pub spec fn moves_one(before: [Zone], after: [Zone], number: Int, distance: Int) -> Bool {
+  keeps_spans(before, after) and every other in 0..before.size {
+    distance_moved(before, after, other) == if other == number { distance } else { 0 }
+  }
+}
+
+// Whether a span that started here would be clear of its neighbors' spans.
+pub spec fn is_between_spans(zones: [Zone], number: Int, to: Int) -> Bool {
+  0 <= number < zones.size
+    and zones[number].starts != 0
+    and zones[number].below < zones.size
+    and zones[zones[number].below].top_of_blocks() <= to
+    and zones[number].above < zones.size
+    and to + zones[number].span_length() <= zones[zones[number].above].bottom_of_blocks()
+}
+
 pub spec fn can_hold(zones: [Zone], number: Int, first: Int, end: Int) -> Bool {
   0 <= number < zones.size
     and zones[number].can_hold(first, end)
@@ -321,6 +358,86 @@ pub proof fn kept_blocks(before: [Zone], after: [Zone]) {
   prove every at in 0..Int(after[0].base) {
     if is_free(before, at, at + 1) { is_free(after, at, at + 1) }
   }
+}
+
+// Two stretches that are free in the same pattern have as many free bytes.
+proof fn counts_match(before: [Zone], after: [Zone], from: Int, to: Int, bytes: Int) {
+  require 0 <= from, 0 <= to, 0 <= bytes
+  require every at in from..from + bytes {
+    is_free(before, at, at + 1) == is_free(after, at + to - from, at + to - from + 1)
+  }
+
+  claim count_free(before, from + bytes) - count_free(before, from)
+    == count_free(after, to + bytes) - count_free(after, to)
+  decreases bytes
+
+  if bytes > 0 { counts_match(before, after, from, to, bytes - 1) }
+}
+
+// Between its neighbors, a byte is free unless it's in one of this zone's blocks. Beyond them, none
+// is in one.
+proof fn byte_is_free(zones: [Zone], number: Int, at: Int) {
+  require is_ring(zones), 0 < number < zones.size, zones[number].starts != 0
+
+  spec home = zones[number]
+  claim if zones[home.below].end <= at < zones[home.above].start() {
+    is_free(zones, at, at + 1) == home.leaves_free(at)
+  }
+
+  claim home.start() <= at < home.end or home.leaves_free(at)
+
+  blocks_are_in_order(home)
+  if zones[home.below].end <= at < zones[home.above].start() {
+    prove every other in 0..zones.size { other == number or zones[other].leaves_free(at) } by {
+      blocks_are_in_order(zones[other])
+    }
+  }
+}
+
+// A zone that moves up swaps places with as many free bytes, so the count of them stays the same.
+proof fn moved_up(before: [Zone], after: [Zone], number: Int) {
+  require is_ring(before), is_ring(after), changes_one(before, after, number)
+  require after[number].has_same_span(before[number])
+
+  spec distance = after[number].base - before[number].base
+
+  require distance >= 0, after[number].end == before[number].end + distance
+  require after[number].first == before[number].first
+
+  claim count_free(before, before[0].base) == count_free(after, after[0].base)
+
+  start = before[number].start()
+  end = Int(before[number].end)
+  prove every at in 0..before[0].base {
+    if not start <= at < end + distance {
+      is_free(before, at, at + 1) == is_free(after, at, at + 1)
+    }
+  } by {
+    byte_is_free(before, number, at)
+    byte_is_free(after, number, at)
+    if is_free(before, at, at + 1) { prove is_free(after, at, at + 1) }
+    if is_free(after, at, at + 1) { prove is_free(before, at, at + 1) }
+  }
+
+  prove every at in start..end {
+    is_free(before, at, at + 1) == is_free(after, at + distance, at + distance + 1)
+  } by {
+    byte_is_free(before, number, at)
+    byte_is_free(after, number, at + distance)
+    zone.same_bytes_free(before[number], after[number], at)
+  }
+
+  prove every at in end..end + distance {
+    is_free(before, at, at + 1) and is_free(after, at + start - end, at + start - end + 1)
+  } by {
+    byte_is_free(before, number, at)
+    byte_is_free(after, number, at + start - end)
+  }
+
+  counts_match(before, after, 0, 0, start)
+  counts_match(before, after, start, start + distance, end - start)
+  counts_match(before, after, end, start, distance)
+  counts_match(before, after, end + distance, end + distance, before[0].base - end - distance)
 }
 
 pub spec fn count_free_granules(zones: [Zone]) -> Int {

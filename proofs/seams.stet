@@ -55,6 +55,7 @@ pub spec fn fits_beside(
   from = zone.place(granule)
   has_bit(zone.starts, neighbor)
     and 0 <= granule < 64
+    and 0 <= from
     and from + size <= min(zone.place(64), Int(zones[0].base))
     and if granule < neighbor {
       from + size <= zone.place(neighbor) and is_free(zones, from, zone.place(neighbor))

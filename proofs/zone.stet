@@ -212,6 +212,10 @@ pub spec fn Zone.top_of_blocks(self) -> Int {
   if @starts == 0 { 0 } else { @end_of(@last_block()) }
 }
 
+pub spec fn Zone.span_length(self) -> Int {
+  if @starts == 0 { 0 } else { @top_of_blocks() - @bottom_of_blocks() }
+}
+
 pub proof fn blocks_are_inside(zone: Zone) {
   require zone.starts != 0
   claim has_bit(zone.starts, zone.first_block()) and has_bit(zone.starts, zone.last_block())
@@ -239,7 +243,7 @@ pub proof fn blocks_are_inside(zone: Zone) {
 }
 
 proof fn whole_from_any_granule(bytes: Int, granule: Int, shift: Shift) {
-  require 0 <= granule < 64, granule << shift <= bytes <= max_capacity
+  require 0 <= granule < 64, granule << shift <= bytes <= 64 << shift
   claim is_whole(bytes - (granule << shift), shift) == is_whole(bytes, shift)
 }
 
@@ -304,6 +308,30 @@ pub proof fn same_blocks(before: Zone, after: Zone) {
     and after.bottom_of_blocks() == before.bottom_of_blocks()
 
   if before.starts != 0 { outer_blocks(before) }
+}
+
+// A span's ends move with its zone's base.
+pub proof fn same_span(before: Zone, after: Zone) {
+  require after.has_same_span(before), before.starts != 0 or after.base == before.base
+
+  spec distance = after.base - before.base
+  claim before.starts == 0 or after.shift == before.shift
+  claim after.top_of_blocks() == before.top_of_blocks() + distance
+    and after.bottom_of_blocks() == before.bottom_of_blocks() + distance
+
+  if before.starts != 0 { outer_blocks(before) }
+}
+
+// Whether none of the zone's blocks has the byte at this offset.
+pub spec fn Zone.leaves_free(self, at: Int) -> Bool {
+  every granule in 0..64 {
+    if has_bit(@starts, granule) { @end_of(granule) <= at or at < @place(granule) }
+  }
+}
+
+pub proof fn same_bytes_free(before: Zone, after: Zone, at: Int) {
+  require after.has_same_span(before)
+  claim before.leaves_free(at) == after.leaves_free(at + after.base - before.base)
 }
 
 pub proof fn whole_is_multiple(bytes: Int, shift: Shift) {
