@@ -152,6 +152,14 @@ internal fn Allocator.free(edit self, ref: Ref) {
 
 // The cheapest window whose room, once it's gathered, would take a block of this size.
 internal fn Allocator.find_window(self, size: BlockSize, pins: [u64]) -> Window? {
+  proved require pins.size == @ring.zones.size
+  claim never panics
+  claim terminates
+
+  spec request = request_for(@ring, size)
+  claim if result is some(window) { window.is_a_way(@ring.zones, pins, request) }
+  claim windows.is_cheapest(@ring.zones, pins, request, result)
+
   coarsest = policy.coarsest_shift(size, small_share(@ring))
   windows.cheapest(@ring.zones, pins, Request { size, coarsest, can_open: @ring.spare_zones > 0 })
 }

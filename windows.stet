@@ -4,8 +4,12 @@
 // can only gain the bytes of the seams around it, and every span between those has to move. So each
 // way is a window: a row of neighboring seams, whose free bytes are all gathered in one of them.
 
+part proofs/windows
+
 import ./reference { ZoneNumber, zone_granules }
-import ./zone { BlockSize, Shift, Zone, granules_for, max_capacity }
+import ./ring { distance_moved, is_open, is_ring, keeps_spans }
+import ./seams
+import ./zone { BlockSize, Shift, Zone, blocks_are_inside, granules_for, is_whole, max_capacity }
 
 // An open zone may only take the block if its shift is at most `coarsest`.
 pub data Request { size: BlockSize, coarsest: Shift, can_open: Bool }
@@ -28,6 +32,9 @@ const out_of_reach = max_capacity + 1
 
 // How long the seam between two zones has to be for an ordinary request to be granted in it.
 fn Request.room_needed(self, below: Zone, above: Zone) -> Int {
+  claim never panics
+  claim result == @need_between(below, above)
+
   if @can_open or @can_follow(below) { return @size }
 
   // A block that goes before a zone's first one takes whole granules.
@@ -38,6 +45,14 @@ fn Request.room_needed(self, below: Zone, above: Zone) -> Int {
 
 // Whether the block could go just after a zone's last one, if those bytes were free.
 fn Request.can_follow(self, below: Zone) -> Bool {
+  claim never panics
+  claim result == @may_follow(below)
+
+  proof if below.starts != 0 {
+    blocks_are_inside(below)
+    zone.short_granule_is_last(below)
+  }
+
   not below.is_empty()
     and below.shift <= @coarsest
     and not below.has_short_granule()
@@ -47,17 +62,37 @@ fn Request.can_follow(self, below: Zone) -> Bool {
 // Slides a window up the heap, which grows until it has enough room, and then shrinks until it
 // hasn't. No window has a pinned zone inside it.
 internal fn cheapest(zones: [Zone], pins: [u64], request: Request) -> Window? {
+  proved require is_ring(zones) and pins.size == zones.size
+  claim never panics
+  claim terminates
+  claim if result is some(window) { window.is_a_way(zones, pins, request) }
+  claim is_cheapest(zones, pins, request, result)
+
   var best: Window? = none
   var window = Window.of_seam(zones, 0, request)
+  proof seams_are_in_order(zones)
   loop {
+    invariant window.is_sound(zones, request)
+      and has_no_pins(zones, pins, window.first, window.last)
+    invariant if best is some(found) { found.is_a_way(zones, pins, request) }
+    invariant has_searched(zones, pins, request, best, window.first, window.last)
+    decreases 2 * max_capacity - seam_start(zones, window.first) - seam_start(zones, window.last)
+
+    proof next_seam(zones, window.first)
+    proof next_seam(zones, window.last)
     next = Int(zones[window.last].above)
     if window.room(zones) >= window.needed {
-      if window.first == window.last { return window }
+      spec previous = best
       keep_cheaper(edit best, window)
+      proof passes_first(zones, pins, request, previous, best, window)
+      if window.first == window.last { return best }
       window.shrink(zones, request)
-    } else if next == 0 {
-      return best
-    } else if pins[next] != 0 {
+      continue
+    }
+
+    proof passes_last(zones, pins, request, best, window)
+    if next == 0 { return best }
+    if pins[next] != 0 {
       window = Window.of_seam(zones, next, request)
     } else {
       window.grow(zones, request)
@@ -71,17 +106,35 @@ fn keep_cheaper(edit best: Window?, offer: Window) {
 }
 
 fn Window.of_seam(zones: [Zone], seam: ZoneNumber, request: Request) -> Window {
+  proved require is_ring(zones) and is_open(zones, seam)
+  claim never panics
+  claim result.is_sound(zones, request) and result.first == seam and result.last == seam
+
+  proof seams_are_in_order(zones)
   needed = request.room_needed(zones[seam], zones[zones[seam].above])
   Window { first: seam, last: seam, target: seam, needed, span_bytes: 0 }
 }
 
 // The free bytes of all its seams.
 fn Window.room(self, zones: [Zone]) -> Int {
+  proved require is_ring(zones) and @is_measured(zones)
+  claim never panics
+  claim result == room_in(zones, @first, @last)
+
+  proof seams_are_in_order(zones)
+  proof next_seam(zones, @first)
+  proof next_seam(zones, @last)
   zones[zones[@last].above].blocks_start() - zones[@first].blocks_end() - @span_bytes
 }
 
 // Takes in the next seam. That wins a tie for target, since it'll be in the window for longest.
 fn Window.grow(edit self, zones: [Zone], request: Request) {
+  proved require is_ring(zones) and @is_sound(zones, request) and zones[@last].above != 0
+  claim never panics
+  claim @is_sound(zones, request) and @first == old @first and @last == zones[old @last].above
+
+  proof seams_are_in_order(zones)
+  proof next_seam(zones, @last)
   @last = zones[@last].above
   @span_bytes += zones[@last].span_size()
   needed = request.room_needed(zones[@last], zones[zones[@last].above])
@@ -94,6 +147,13 @@ fn Window.grow(edit self, zones: [Zone], request: Request) {
 // Lets go of the first seam. If that was the target, the rest are looked at again. Each time that
 // happens to a seam, the target needs more room, so it happens at most once for each granule size.
 fn Window.shrink(edit self, zones: [Zone], request: Request) {
+  proved require is_ring(zones) and @is_sound(zones, request) and @first != @last
+  claim never panics
+  claim terminates
+  claim @is_sound(zones, request) and @first == zones[old @first].above and @last == old @last
+
+  proof seams_are_in_order(zones)
+  proof next_seam(zones, @first)
   second = Int(zones[@first].above)
   if @target != @first {
     @first = second
@@ -102,6 +162,14 @@ fn Window.shrink(edit self, zones: [Zone], request: Request) {
   }
 
   var rest = Window.of_seam(zones, second, request)
-  while rest.last != @last { rest.grow(zones, request) }
+  while rest.last != @last {
+    invariant rest.is_sound(zones, request) and rest.first == second
+    invariant seam_start(zones, rest.last) <= seam_start(zones, @last)
+    decreases seam_start(zones, @last) - seam_start(zones, rest.last)
+
+    proof next_seam(zones, rest.last)
+    rest.grow(zones, request)
+  }
+
   self = rest
 }

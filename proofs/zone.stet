@@ -242,6 +242,19 @@ pub proof fn blocks_are_inside(zone: Zone) {
   whole_from_any_granule(Int(zone.end) - zone.base, zone.last_block(), zone.shift)
 }
 
+pub proof fn short_granule_is_last(zone: Zone) {
+  require zone.starts != 0
+  claim zone.has_short_granule() == not is_whole(zone.size_of(zone.last_block()), zone.shift)
+
+  blocks_are_inside(zone)
+  prove zone.has_short_granule() == not is_whole(Int(zone.end) - zone.base, zone.shift)
+  if not zone.has_short_granule() {
+    granules = zone.stop(zone.last_block()) - zone.last_block()
+    prove zone.size_of(zone.last_block()) == granules << zone.shift
+    prove is_whole(granules << zone.shift, zone.shift)
+  }
+}
+
 proof fn whole_from_any_granule(bytes: Int, granule: Int, shift: Shift) {
   require 0 <= granule < 64, granule << shift <= bytes <= 64 << shift
   claim is_whole(bytes - (granule << shift), shift) == is_whole(bytes, shift)
