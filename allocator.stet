@@ -83,16 +83,22 @@ pub fn Allocator.allocate(edit self, wanted: Size) -> Ref fails Refusal {
 
   claim if succeeds { limits_rounding(old @ring, @ring, result, max(wanted, 1)) }
 
+  claim succeeds == would_grant(old @ring, max(wanted, 1))
   claim (fails :bytes) == (max(wanted, 1) > old @ring.free_bytes)
   claim if fails :contiguous_room { not has_room(@ring.zones, max(wanted, 1)) }
   claim if fails :references { lacks_references(@ring, max(wanted, 1)) }
 
   size = max(wanted, 1)
+  proof if size <= zone.max_capacity {
+    windows.fit_is_counted(@ring.zones, request_for(@ring, size))
+  }
+
   if size > @ring.free_bytes { fail :bytes }
 
   spec before = @ring
   var stale_rows = u64(0)
   if @find_hole(policy.shared_shift(size, @price), size, edit stale_rows) is some(hole) {
+    proof place_is_a_fit(@ring, :hole(hole), size)
     if stale_rows != 0 { @refile(stale_rows, size) }
     spec refiled = @ring
     @add_block(hole, size)
@@ -101,6 +107,7 @@ pub fn Allocator.allocate(edit self, wanted: Size) -> Ref fails Refusal {
   }
 
   place = @find_place(size, edit stale_rows)
+  proof place_is_a_fit(@ring, place, size)
   @refile(stale_rows, size)
   prove keeps_seams(before, @ring)
   proof if place is :seam(plan) { plan_stays_sound(before, @ring, plan, size) }
@@ -280,6 +287,7 @@ fn Allocator.find_place(self, size: BlockSize, edit stale_rows: u64) -> Place fa
     result is :hole(_) and is_last_resort(@ring, size)
   }
 
+  claim if fails { not would_grant(@ring, size) }
   claim never fails :bytes
   claim if fails :contiguous_room { not has_room(@ring.zones, size) }
   claim if fails :references { lacks_references(@ring, size) }
@@ -310,6 +318,7 @@ fn Allocator.find_place(self, size: BlockSize, edit stale_rows: u64) -> Place fa
     :unreachable => {
       proof if hole is none {
         seams.no_reference(@ring.zones, size, coarsest, can_open, :unreachable)
+        windows.no_seam_fits(@ring.zones, request_for(@ring, size), :unreachable)
       }
 
       :hole(hole?.ref else fail :references)
@@ -319,6 +328,7 @@ fn Allocator.find_place(self, size: BlockSize, edit stale_rows: u64) -> Place fa
 
       // Any room that's left is between two blocks of a zone that's too coarse.
       proof seams.no_seam(@ring.zones, size, coarsest, can_open)
+      proof windows.no_seam_fits(@ring.zones, request_for(@ring, size), :too_short)
       coarse = @cheapest_hole(size, coarsest + 1, @holes.rows(), price, edit stale_rows)
       proof if coarse is none { seams.no_room(@ring.zones, size, coarsest, can_open) }
       ref = coarse?.ref else fail :contiguous_room

@@ -4,11 +4,11 @@
 // can only gain the bytes of the seams around it, and every span between those has to move. So each
 // way is a window: a row of neighboring seams, whose free bytes are all gathered in one of them.
 
-part proofs/windows
+part proofs/requests, proofs/windows
 
 import ./reference { ZoneNumber, zone_granules }
 import ./ring { distance_moved, is_open, is_ring, keeps_spans }
-import ./seams
+import ./seams { Outcome, Plan }
 import ./zone { BlockSize, Shift, Zone, blocks_are_inside, granules_for, is_whole, max_capacity }
 
 // An open zone may only take the block if its shift is at most `coarsest`.

@@ -41,6 +41,22 @@ pub spec fn request_for(ring: Ring, size: BlockSize) -> Request {
   Request { size, coarsest: coarsest_for(ring, size), can_open: ring.spare_zones > 0 }
 }
 
+pub spec fn would_grant(ring: Ring, size: Int) -> Bool {
+  1 <= size <= zone.max_capacity and request_for(ring, size).fits(ring.zones)
+}
+
+proof fn place_is_a_fit(ring: Ring, place: Place, size: BlockSize) {
+  require place.is_sound(ring, size)
+  require place.shift(ring) <= coarsest_for(ring, size)
+    or (place is :hole(_) and ring.spare_zones > 0)
+  claim would_grant(ring, size)
+
+  match place {
+    :hole(_) => prove request_for(ring, size).fits_hole(ring.zones)
+    :seam(plan) => windows.plan_fits(ring.zones, plan, request_for(ring, size))
+  }
+}
+
 // There's room for the block, but no zone is spare, and no open one that it may use can reach that
 // room.
 pub spec fn lacks_references(ring: Ring, size: Int) -> Bool {

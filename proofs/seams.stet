@@ -95,13 +95,13 @@ pub spec fn Plan.is_sound(self, zones: [Zone], size: BlockSize, can_open: Bool) 
     and (can_open or @move is not :open(_))
 }
 
-spec fn can_grow_up(below: Zone, above: Zone, size: Int) -> Bool {
+pub spec fn can_grow_up(below: Zone, above: Zone, size: Int) -> Bool {
   below.starts != 0
     and is_whole(below.size_of(below.last_block()), below.shift)
     and below.top_of_blocks() + size <= min(above.bottom_of_blocks(), below.place(64))
 }
 
-spec fn can_grow_down(below: Zone, above: Zone, size: Int) -> Bool {
+pub spec fn can_grow_down(below: Zone, above: Zone, size: Int) -> Bool {
   above.starts != 0 and any granule in 0..64 {
     below.top_of_blocks() <= above.place(granule)
       and above.place(granule) + size <= above.bottom_of_blocks()
@@ -115,7 +115,7 @@ spec fn Seam.lies_between(self, below: Zone, above: Zone) -> Bool {
 }
 
 // The length of the seam above a zone, or 0 if the zone isn't open.
-spec fn seam_size(zones: [Zone], number: Int) -> Int {
+pub spec fn seam_size(zones: [Zone], number: Int) -> Int {
   if is_open(zones, number) and zones[number].above < zones.size {
     zones[zones[number].above].bottom_of_blocks() - zones[number].top_of_blocks()
   } else {
@@ -123,7 +123,7 @@ spec fn seam_size(zones: [Zone], number: Int) -> Int {
   }
 }
 
-spec fn can_grow_into(zones: [Zone], number: Int, size: Int, coarsest: Int) -> Bool {
+pub spec fn can_grow_into(zones: [Zone], number: Int, size: Int, coarsest: Int) -> Bool {
   is_open(zones, number) and zones[number].above < zones.size and {
     below = zones[number]
     above = zones[below.above]

@@ -62,35 +62,6 @@ pub spec fn has_no_pins(zones: [Zone], pins: [u64], first: Int, last: Int) -> Bo
   }
 }
 
-spec fn Request.may_follow(self, below: Zone) -> Bool {
-  below.starts != 0
-    and below.shift <= @coarsest
-    and is_whole(below.size_of(below.last_block()), below.shift)
-    and below.top_of_blocks() + @size <= below.place(64)
-}
-
-spec fn Request.need_between(self, below: Zone, above: Zone) -> Int {
-  length = granules_for(@size, above.shift)
-  if @can_open or @may_follow(below) {
-    @size
-  } else if above.starts != 0 and above.shift <= @coarsest and length <= above.first_block() {
-    length << above.shift
-  } else {
-    out_of_reach
-  }
-}
-
-// How long a seam has to be to take the block.
-pub spec fn Request.need(self, zones: [Zone], seam: Int) -> Int {
-  opaque
-
-  if 0 <= seam < zones.size and zones[seam].above < zones.size {
-    @need_between(zones[seam], zones[zones[seam].above])
-  } else {
-    out_of_reach
-  }
-}
-
 // Whether the block could go in the seam `target`, once the room of these seams was gathered there.
 spec fn is_way(
   zones: [Zone],

@@ -248,11 +248,17 @@ pub proof fn short_granule_is_last(zone: Zone) {
 
   blocks_are_inside(zone)
   prove zone.has_short_granule() == not is_whole(Int(zone.end) - zone.base, zone.shift)
-  if not zone.has_short_granule() {
-    granules = zone.stop(zone.last_block()) - zone.last_block()
-    prove zone.size_of(zone.last_block()) == granules << zone.shift
-    prove is_whole(granules << zone.shift, zone.shift)
-  }
+  if not zone.has_short_granule() { ends_at_a_granule(zone, zone.stop(zone.last_block())) }
+}
+
+pub proof fn ends_at_a_granule(zone: Zone, granule: Int) {
+  require zone.starts != 0, zone.top_of_blocks() == zone.place(granule)
+  claim is_whole(zone.size_of(zone.last_block()), zone.shift)
+
+  blocks_are_inside(zone)
+  granules = granule - zone.last_block()
+  prove zone.size_of(zone.last_block()) == granules << zone.shift
+  prove is_whole(granules << zone.shift, zone.shift)
 }
 
 proof fn whole_from_any_granule(bytes: Int, granule: Int, shift: Shift) {

@@ -1,0 +1,136 @@
+// The room that a request needs, and why that's just what an ordinary request is granted by.
+
+part of windows
+
+spec fn Request.may_follow(self, below: Zone) -> Bool {
+  below.starts != 0
+    and below.shift <= @coarsest
+    and is_whole(below.size_of(below.last_block()), below.shift)
+    and below.top_of_blocks() + @size <= below.place(64)
+}
+
+spec fn Request.need_between(self, below: Zone, above: Zone) -> Int {
+  length = granules_for(@size, above.shift)
+  if @can_open or @may_follow(below) {
+    @size
+  } else if above.starts != 0 and above.shift <= @coarsest and length <= above.first_block() {
+    length << above.shift
+  } else {
+    out_of_reach
+  }
+}
+
+// How long a seam has to be to take the block.
+pub spec fn Request.need(self, zones: [Zone], seam: Int) -> Int {
+  opaque
+
+  if 0 <= seam < zones.size and zones[seam].above < zones.size {
+    @need_between(zones[seam], zones[zones[seam].above])
+  } else {
+    out_of_reach
+  }
+}
+
+pub spec fn Request.fits_seam(self, zones: [Zone], seam: Int) -> Bool {
+  is_open(zones, seam) and @need(zones, seam) <= seam_end(zones, seam) - seam_start(zones, seam)
+}
+
+// With a zone spare, even a hole that's too coarse will do.
+pub spec fn Request.fits_hole(self, zones: [Zone]) -> Bool {
+  any zone in zones, granule in 0..64 {
+    zone.has_hole(granule, @size) and (@can_open or zone.shift <= @coarsest)
+  }
+}
+
+pub spec fn Request.fits(self, zones: [Zone]) -> Bool {
+  @fits_hole(zones) or any seam in 0..zones.size { @fits_seam(zones, seam) }
+}
+
+// The nearest place before a zone's first block is a whole number of granules away.
+proof fn room_to_grow_down(below: Zone, above: Zone, size: BlockSize) {
+  require above.starts != 0
+
+  spec length = granules_for(size, above.shift)
+  claim seams.can_grow_down(below, above, size)
+    == (length <= above.first_block()
+      and length << above.shift <= above.bottom_of_blocks() - below.top_of_blocks())
+
+  prove every granule in 0..64 {
+    (above.place(granule) + size <= above.bottom_of_blocks())
+      == (granule <= above.first_block() - length)
+  }
+
+  prove above.place(above.first_block() - length)
+    == above.bottom_of_blocks() - (length << above.shift)
+}
+
+// This is what the search of last resort looks for.
+proof fn needs_agree(zones: [Zone], seam: Int, request: Request) {
+  require is_ring(zones), is_open(zones, seam)
+  claim request.fits_seam(zones, seam)
+    == ((request.can_open and seams.seam_size(zones, seam) >= request.size)
+      or seams.can_grow_into(zones, seam, request.size, request.coarsest))
+  claim if request.fits_seam(zones, seam) { seams.seam_size(zones, seam) >= request.size }
+
+  below = zones[seam]
+  above = zones[below.above]
+  seams.seam_is_free(zones, seam)
+  if above.starts != 0 { room_to_grow_down(below, above, request.size) }
+  prove request.need(zones, seam) == request.need_between(below, above)
+  prove seams.seam_size(zones, seam) == seam_end(zones, seam) - seam_start(zones, seam)
+}
+
+pub proof fn plan_fits(zones: [Zone], plan: Plan, request: Request) {
+  require is_ring(zones), plan.is_sound(zones, request.size, request.can_open)
+  require plan.shift(zones) <= request.coarsest
+  claim request.fits_seam(zones, plan.below)
+
+  below = zones[plan.below]
+  above = zones[below.above]
+  needs_agree(zones, plan.below, request)
+  match plan.move {
+    :open(_) => {}
+    :grow_up(granule) => {
+      zone.ends_at_a_granule(below, granule)
+      prove seams.can_grow_up(below, above, request.size)
+    }
+    :grow_down(_) => room_to_grow_down(below, above, request.size)
+  }
+}
+
+pub proof fn no_seam_fits(zones: [Zone], request: Request, outcome: Outcome) {
+  require is_ring(zones), outcome is not :found(_)
+  require seams.is_outcome(
+    zones, zones.size, request.size, request.coarsest, request.can_open, outcome,
+  )
+  claim every seam in 0..zones.size { not request.fits_seam(zones, seam) } by {
+    if is_open(zones, seam) { needs_agree(zones, seam, request) }
+  }
+}
+
+// A request only fits if its bytes are free.
+pub proof fn fit_is_counted(zones: [Zone], request: Request) {
+  require is_ring(zones)
+  claim if request.fits(zones) { request.size <= ring.count_free(zones, zones[0].base) }
+
+  prove every seam in 0..zones.size {
+    if request.fits_seam(zones, seam) { seams.has_room(zones, request.size) }
+  } by {
+    needs_agree(zones, seam, request)
+    seams.seam_is_free(zones, seam)
+  }
+
+  prove every number in 0..zones.size, granule in 0..64 {
+    if zones[number].has_hole(granule, request.size) { seams.has_room(zones, request.size) }
+  } by {
+    seams.hole_is_room(zones, number, granule, request.size)
+  }
+
+  prove every from in 0..=zones[0].base - request.size {
+    if ring.is_free(zones, from, from + request.size) {
+      request.size <= ring.count_free(zones, zones[0].base)
+    }
+  } by {
+    ring.counts_stretch(zones, from, from + request.size, zones[0].base)
+  }
+}
