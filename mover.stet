@@ -1,31 +1,80 @@
 // Moves spans, along with their bytes, to gather a window's room in its target seam.
 
+part proofs/mover
+
 import ./allocator { Allocator }
 import ./reference { ZoneNumber }
-import ./windows { Window }
-import ./zone { Offset }
+import ./ring { distance_moved, is_open, is_ring, keeps_spans }
+import ./seams
+import ./windows {
+  Request, Window, is_among, is_between, next_seam, room_in, seam_end, seam_start, span_of, spanned,
+}
+import ./zone { Offset, Zone, blocks_are_inside }
 
 // The spans below the target go down and the rest go up, each as far as it can. The outermost go
 // first, so that none is copied over one that has yet to move.
 internal fn gather(edit allocator: Allocator, edit memory: [u8], window: Window) {
+  proved require memory.size == allocator.ring.capacity()
+    and window.is_measured(allocator.ring.zones)
+  claim never panics
+  claim terminates
+
+  spec before = old allocator.ring.zones
+  claim carries_spans(before, old memory, allocator.ring.zones, memory)
+  claim allocator.ring.spare_zones == old allocator.ring.spare_zones
+  claim is_gathered(before, allocator.ring.zones, window)
+
+  proof starts_to_pack(before, memory, window)
   var seam = window.first
   while seam != window.target {
+    invariant carries_spans(before, old memory, allocator.ring.zones, memory)
+    invariant allocator.ring.spare_zones == old allocator.ring.spare_zones
+    invariant is_packed(before, allocator.ring.zones, window, seam, window.last)
+    decreases seam_start(before, window.target) - seam_start(before, seam)
+
+    spec so_far = allocator.ring.zones
+    spec copied = memory
+    proof can_pack_down(before, so_far, window, seam)
     below = allocator.ring.zones[seam]
     move_span(edit allocator, edit memory, below.above, below.blocks_end())
+    proof moves_add_up(before, old memory, so_far, copied, allocator.ring.zones, memory)
+    proof packed_down(before, so_far, allocator.ring.zones, window, seam)
     seam = below.above
   }
 
   seam = window.last
   while seam != window.target {
+    invariant carries_spans(before, old memory, allocator.ring.zones, memory)
+    invariant allocator.ring.spare_zones == old allocator.ring.spare_zones
+    invariant is_packed(before, allocator.ring.zones, window, window.target, seam)
+    decreases seam_start(before, seam) - seam_start(before, window.target)
+
+    spec so_far = allocator.ring.zones
+    spec copied = memory
+    proof can_pack_up(before, so_far, window, seam)
     moving = allocator.ring.zones[seam]
     to = allocator.ring.zones[moving.above].blocks_start() - moving.span_size()
     move_span(edit allocator, edit memory, seam, to)
+    proof moves_add_up(before, old memory, so_far, copied, allocator.ring.zones, memory)
+    proof packed_up(before, so_far, allocator.ring.zones, window, seam)
     seam = moving.below
   }
 }
 
 fn move_span(edit allocator: Allocator, edit memory: [u8], number: ZoneNumber, to: Offset) {
+  proved require memory.size == allocator.ring.capacity()
+    and ring.is_between_spans(allocator.ring.zones, number, to)
+  claim never panics
+  claim terminates
+
+  spec before = old allocator.ring.zones
+  claim ring.moves_one(before, allocator.ring.zones, number, to - before[number].bottom_of_blocks())
+  claim carries_spans(before, old memory, allocator.ring.zones, memory)
+  claim allocator.ring.spare_zones == old allocator.ring.spare_zones
+
+  proof lands_clear(before, number, to)
   moving = allocator.ring.zones[number]
   memory.copy_items(moving.blocks_start(), to, moving.span_size())
   allocator.move_span(number, to)
+  proof copied_one(before, old memory, allocator.ring.zones, memory, number, to)
 }
