@@ -1,6 +1,6 @@
 // Moves spans, along with their bytes, to gather a window's room in its target seam.
 
-part proofs/mover
+part proofs/mover, proofs/rivals
 
 import ./allocator { Allocator }
 import ./reference { ZoneNumber }
@@ -9,7 +9,7 @@ import ./seams
 import ./windows {
   Request, Window, is_among, is_between, next_seam, room_in, seam_end, seam_start, span_of, spanned,
 }
-import ./zone { Offset, Zone, blocks_are_inside }
+import ./zone { BlockSize, Offset, Zone, blocks_are_inside }
 
 // The spans below the target go down and the rest go up, each as far as it can. The outermost go
 // first, so that none is copied over one that has yet to move.

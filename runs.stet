@@ -144,6 +144,21 @@ pub proof fn count_with_run(fewer: u64, more: u64, from: Int, to: Int) {
   }
 }
 
+pub proof fn fewer_have_no_longer_run(fewer: u64, more: u64, limit: Int) {
+  require has_no_run_over(more, limit)
+  require every at in 0..64 {
+    if has_bit(fewer, at) { has_bit(more, at) }
+  }
+
+  claim has_no_run_over(fewer, limit) and (fewer != 0 or has_no_run_over(fewer, 0))
+
+  prove every from in 0..64, to in from..=64 {
+    if has_run(fewer, from, to) {
+      has_run(more, from, to) and (from == to or has_bit(fewer, from))
+    }
+  }
+}
+
 pub proof fn bit_by_bit(a: u64, b: u64) {
   claim every at in 0..64 { has_bit(a | b, at) == (has_bit(a, at) or has_bit(b, at)) }
   claim every at in 0..64 { has_bit(a & b, at) == (has_bit(a, at) and has_bit(b, at)) }

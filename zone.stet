@@ -44,6 +44,7 @@ pub type Zone {
   pub readonly run_limit: u8 where it <= 64 = 0,
 }
   claim @starts == 0 or are_blocks(@starts, @free, @first, Int(@end) - @base, @shift)
+  claim @starts == 0 or @base + (Int(@first) << @shift) >= 0
   claim has_no_run_over(@free, @run_limit)
   claim every method {
     if old @starts != 0 { @shift == old @shift }
@@ -227,9 +228,13 @@ internal inline fn Zone.add_block(edit self, granule: Granule, size: BlockSize) 
   @starts |= u64(1) << granule
   @free &= ~runs.span(granule, granule + length)
   if @free == 0 { @run_limit = 0 }
+  proof runs.bit_by_bit(before.free, runs.span(granule, granule + length))
+  proof runs.fewer_have_no_longer_run(@free, before.free, before.run_limit)
   proof runs.count_with_run(@free, before.free, granule, granule + length)
   proof stop_is(self, granule, granule + length)
   proof keeps_other_blocks(before, self, granule)
+  prove granule + length <= @whole() and @place(granule + length) <= @end
+  prove @size_of(granule) == length << @shift
   length << @shift
 }
 

@@ -207,6 +207,15 @@ pub proof fn counts_stretch(zones: [Zone], from: Int, to: Int, bytes: Int) {
   if bytes > 0 { counts_stretch(zones, from, to, bytes - 1) }
 }
 
+pub proof fn counts_more(zones: [Zone], from: Int, to: Int) {
+  require 0 <= from <= to
+  claim count_free(zones, from) <= count_free(zones, to)
+  claim if is_free(zones, from, to) { count_free(zones, to) == count_free(zones, from) + to - from }
+  decreases to - from
+
+  if from < to { counts_more(zones, from, to - 1) }
+}
+
 // Two counts of free bytes differ by the stretch that's only free in one.
 proof fn count_differs(before: [Zone], after: [Zone], from: Int, to: Int, bytes: Int) {
   require 0 <= from <= to

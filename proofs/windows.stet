@@ -32,7 +32,7 @@ pub spec fn spanned(zones: [Zone], seam: Int) -> Int {
   range_list(0, zones.size).sum(number => span_below(zones, number, seam))
 }
 
-spec fn span_below(zones: [Zone], number: Int, seam: Int) -> Int {
+pub spec fn span_below(zones: [Zone], number: Int, seam: Int) -> Int {
   is_below = is_open(zones, number) and seam_start(zones, number) <= seam_start(zones, seam)
   if is_below { span_of(zones, number) } else { 0 }
 }
@@ -63,7 +63,7 @@ pub spec fn has_no_pins(zones: [Zone], pins: [u64], first: Int, last: Int) -> Bo
 }
 
 // Whether the block could go in the seam `target`, once the room of these seams was gathered there.
-spec fn is_way(
+pub spec fn is_way(
   zones: [Zone],
   pins: [u64],
   request: Request,

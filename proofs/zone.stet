@@ -139,6 +139,7 @@ pub spec fn is_whole(bytes: Int, shift: Shift) -> Bool { (bytes >> shift) << shi
 pub spec fn Zone.can_hold(self, first: Int, end: Int) -> Bool {
   @starts != 0
     and 0 <= first <= @first_block()
+    and 0 <= @place(first)
     and @end_of(@last_block()) <= end <= @place(64)
     and (end == @end or (is_whole(end - @base, @shift) and is_whole(Int(@end) - @base, @shift)))
 }

@@ -1,0 +1,207 @@
+// Why no other moves, to anywhere, would make room with fewer bytes than the cheapest window's.
+
+part of mover
+
+// The lengths of the spans that are in a new place, added together.
+pub spec fn bytes_moved(before: [Zone], after: [Zone]) -> Int {
+  opaque
+
+  range_list(0, before.size).sum(number => span_moved(before, after, number))
+}
+
+spec fn span_moved(before: [Zone], after: [Zone], number: Int) -> Int {
+  if distance_moved(before, after, number) != 0 { span_of(before, number) } else { 0 }
+}
+
+pub spec fn keeps_pinned(before: [Zone], after: [Zone], pins: [u64]) -> Bool {
+  every number in 0..pins.size {
+    pins[number] == 0 or distance_moved(before, after, number) == 0
+  }
+}
+
+pub proof fn same_moves(before: [Zone], one: [Zone], other: [Zone]) {
+  require every number in 0..before.size {
+    distance_moved(before, one, number) == distance_moved(before, other, number)
+  }
+
+  claim bytes_moved(before, one) == bytes_moved(before, other)
+
+  sum_same(
+    range_list(0, before.size),
+    number => span_moved(before, one, number),
+    number => span_moved(before, other, number),
+  )
+}
+
+pub proof fn nothing_moved(zones: [Zone]) { claim bytes_moved(zones, zones) == 0 }
+
+// Compares the spans that have moved with those between two seams.
+proof fn moved_and_between(before: [Zone], after: [Zone], first: Int, last: Int) {
+  require is_ring(before), is_among(before, first, first, last)
+
+  spec between = spanned(before, last) - spanned(before, first)
+  claim if every number in 0..before.size {
+    if distance_moved(before, after, number) != 0 { is_between(before, number, first, last) }
+  } {
+    bytes_moved(before, after) <= between
+  }
+
+  claim if every number in 0..before.size {
+    if is_between(before, number, first, last) { distance_moved(before, after, number) != 0 }
+  } {
+    between <= bytes_moved(before, after)
+  }
+
+  prove every number in 0..before.size { span_of(before, number) >= 0 } by {
+    if before[number].starts != 0 { blocks_are_inside(before[number]) }
+  }
+
+  numbers = range_list(0, before.size)
+  prove between
+    == numbers.sum(number => windows.span_below(before, number, last))
+      - numbers.sum(number => windows.span_below(before, number, first))
+  prove bytes_moved(before, after) == numbers.sum(number => span_moved(before, after, number))
+}
+
+pub proof fn gathered_fits(
+  before: [Zone],
+  after: [Zone],
+  pins: [u64],
+  request: Request,
+  window: Window,
+) {
+  require is_ring(before), keeps_spans(before, after), pins.size == before.size
+  require window.is_a_way(before, pins, request), is_gathered(before, after, window)
+  claim request.fits_seam(after, window.target) and keeps_pinned(before, after, pins)
+  claim bytes_moved(before, after) <= window.span_bytes
+
+  seam_moves(before, after, window.target)
+  windows.need_stays(before, after, window.target, request)
+  moved_and_between(before, after, window.first, window.last)
+}
+
+// Widens a window until the rival has left the span on each side of it in place. It's then a way,
+// and the rival has moved all of its spans.
+proof fn widens_to_a_way(
+  zones: [Zone],
+  rival: [Zone],
+  pins: [u64],
+  request: Request,
+  best: Window?,
+  first: Int,
+  target: Int,
+  last: Int,
+) {
+  require is_ring(zones), is_ring(rival), keeps_spans(zones, rival), pins.size == zones.size
+  require keeps_pinned(zones, rival, pins), windows.is_cheapest(zones, pins, request, best)
+  require is_among(zones, target, first, last)
+  require every number in 0..zones.size {
+    if is_between(zones, number, first, last) { distance_moved(zones, rival, number) != 0 }
+  }
+
+  require request.need(zones, target)
+    <= room_in(zones, first, last)
+      + distance_moved(zones, rival, zones[last].above)
+      - distance_moved(zones, rival, first)
+  claim windows.costs_at_most(best, bytes_moved(zones, rival))
+  decreases seam_start(zones, first) + zones[0].base - seam_start(zones, last)
+
+  below = Int(zones[first].below)
+  above = Int(zones[last].above)
+  next_seam(zones, first)
+  next_seam(zones, last)
+  if distance_moved(zones, rival, first) != 0 {
+    next_seam(zones, below)
+    seam_moves(zones, rival, below)
+    next_seam(rival, below)
+    widens_to_a_way(zones, rival, pins, request, best, below, target, last)
+  } else if distance_moved(zones, rival, above) != 0 {
+    next_seam(zones, above)
+    seam_moves(zones, rival, above)
+    next_seam(rival, above)
+    widens_to_a_way(zones, rival, pins, request, best, first, target, above)
+  } else {
+    prove windows.is_way(zones, pins, request, first, target, last)
+    moved_and_between(zones, rival, first, last)
+  }
+}
+
+// A hole that's inside a span was there before the span moved.
+proof fn hole_was_there(before: Zone, after: Zone, granule: Int, size: BlockSize) {
+  require after.has_same_span(before), after.has_hole(granule, size), 0 <= granule < 64
+  require seams.is_enclosed(after, after.place(granule), size)
+  claim before.shift == after.shift and any at in 0..64 { before.has_hole(at, size) }
+
+  zone.same_span(before, after)
+  zone.hole_is_clear(after, granule, size)
+  zone.stretch_is_hole(before, before.place(granule), size)
+}
+
+pub proof fn no_cheaper_way(
+  zones: [Zone],
+  rival: [Zone],
+  pins: [u64],
+  request: Request,
+  best: Window?,
+) {
+  require is_ring(zones), is_ring(rival), keeps_spans(zones, rival), pins.size == zones.size
+  require keeps_pinned(zones, rival, pins), windows.is_cheapest(zones, pins, request, best)
+  require not request.fits_hole(zones), request.fits(rival)
+  claim windows.costs_at_most(best, bytes_moved(zones, rival))
+
+  prove every seam in 0..zones.size {
+    if request.fits_seam(rival, seam) { windows.costs_at_most(best, bytes_moved(zones, rival)) }
+  } by {
+    prove is_open(zones, seam)
+    seam_moves(zones, rival, seam)
+    windows.need_stays(zones, rival, seam, request)
+    widens_to_a_way(zones, rival, pins, request, best, seam, seam, seam)
+  }
+
+  prove every number in 0..zones.size, granule in 0..64 {
+    home = rival[number]
+    if home.has_hole(granule, request.size)
+        and (request.can_open or home.shift <= request.coarsest) {
+      request.fits_seam(rival, number) or request.fits_seam(rival, home.below)
+    }
+  } by {
+    windows.hole_is_inside(rival, number, granule, request)
+    if seams.is_enclosed(rival[number], rival[number].place(granule), request.size) {
+      hole_was_there(zones[number], rival[number], granule, request.size)
+    }
+  }
+}
+
+// A window's room is some of the free bytes that are below its end.
+proof fn room_is_counted(zones: [Zone], first: Int, last: Int) {
+  require is_ring(zones), is_among(zones, first, first, last)
+  claim room_in(zones, first, last)
+    <= ring.count_free(zones, seam_end(zones, last))
+      - ring.count_free(zones, seam_start(zones, first))
+  decreases seam_start(zones, last) - seam_start(zones, first)
+
+  next_seam(zones, first)
+  seams.seam_is_free(zones, first)
+  ring.counts_more(zones, seam_start(zones, first), seam_end(zones, first))
+  if first != last {
+    next = Int(zones[first].above)
+    ring.counts_more(zones, seam_end(zones, first), seam_start(zones, next))
+    room_is_counted(zones, next, last)
+  }
+}
+
+pub proof fn no_way_without_bytes(zones: [Zone], pins: [u64], request: Request) {
+  require is_ring(zones), request.size > ring.count_free(zones, zones[0].base)
+  claim windows.is_cheapest(zones, pins, request, none)
+
+  prove every first in 0..zones.size, target in 0..zones.size, last in 0..zones.size {
+    if is_among(zones, target, first, last) {
+      room_in(zones, first, last) < request.need(zones, target)
+    }
+  } by {
+    room_is_counted(zones, first, last)
+    next_seam(zones, last)
+    ring.counts_more(zones, seam_end(zones, last), zones[0].base)
+    prove request.size <= request.need(zones, target)
+  }
+}
