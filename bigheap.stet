@@ -8,7 +8,7 @@ pub module
 // No guard is left to fail, so a call only panics if its own `require` isn't met.
 must not panic
 
-part proofs/bigheap
+part proofs/bigheap, proofs/moving
 
 import ./allocator { Allocator }
 import ./mover
@@ -16,6 +16,7 @@ import ./reference { granule_of, zone_of }
 import ./ring
 import ./runs
 import ./seams
+import ./windows
 import ./zone { Zone }
 
 pub type Ref = reference.Ref
@@ -89,6 +90,8 @@ pub fn BigHeap.allocate(edit self, size: Size) -> Ref fails Refusal {
     (old self).has_spare_zone() and (old self).has_only_coarse_room(needed)
   }
 
+  claim succeeds == (old self).would_grant(needed)
+
   // Each refusal names the first thing that has really run out.
   claim (fails :bytes) == ((old self).count_free_bytes() < needed)
   claim if fails :contiguous_room { not @has_room(needed) }
@@ -109,18 +112,94 @@ pub fn BigHeap.allocate(edit self, size: Size) -> Ref fails Refusal {
 // that's no more than `limit`. Blocks that move keep their references and contents, so an offset
 // from before the call may be stale, unless its block is pinned.
 pub fn BigHeap.allocate_moving(edit self, size: Size, limit: Size) -> Grant fails Refusal {
+  spec needed = max(size, 1)
   claim never allocates
   claim terminates
 
-  ref = @allocate(size) catch refusal {
-    if refusal is :bytes { fail refusal }
-    window = @allocator.find_window(max(size, 1), @pins) else fail refusal
-    if window.span_bytes > limit { fail refusal }
-    mover.gather(edit @allocator, edit @memory, window)
-    return Grant { ref: @allocate(size) catch _ { never }, bytes_moved: window.span_bytes }
+  // The new block is the only one, and is like any that `allocate` returns.
+  claim if succeeds {
+    @has(result.ref)
+      and not (old self).has(result.ref)
+      and not @is_pinned(result.ref)
+      and needed <= @block(result.ref).size < needed + @granule_size(result.ref)
+      and every ref: Ref { ref == result.ref or @has(ref) == (old self).has(ref) }
   }
 
+  claim if succeeds and @is_too_coarse(result.ref, needed) {
+    (old self).has_spare_zone() and (old self).has_only_coarse_room(needed)
+  }
+
+  // The other blocks have at most a new offset, and the pinned ones haven't even that.
+  claim @has_moved_from(old self) and @keeps_contents(old self)
+  claim if succeeds {
+    result.bytes_moved == @count_bytes_moved(old self) and result.bytes_moved <= limit
+  }
+
+  claim if (old self).would_grant(needed) { succeeds and result.bytes_moved == 0 }
+
+  // If any moves within the limit would do, it's granted, and moves no more bytes than they would.
+  claim every rival: BigHeap {
+    if rival.makes_room_in(old self, needed) and rival.count_bytes_moved(old self) <= limit {
+      succeeds and result.bytes_moved <= rival.count_bytes_moved(old self)
+    }
+  }
+
+  // A refusal changes nothing, and means what it does for `allocate`.
+  claim if fails { identical(self, old self) }
+  claim (fails :bytes) == ((old self).count_free_bytes() < needed)
+  claim if fails :contiguous_room { not @has_room(needed) }
+  claim if fails :references { @has_room(needed) and not @can_name_room(needed) }
+
+  spec before = self
+  proof has_not_moved(self)
+  ref = @allocate(size) catch refusal {
+    bytes_moved = @make_room(max(size, 1), limit) else fail refusal
+    spec moved = self
+    late_ref = @allocate(size) catch _ { never }
+    proof moved_then_added(before, moved, self, late_ref)
+    return Grant { ref: late_ref, bytes_moved }
+  }
+
+  proof moved_then_added(before, before, self, ref)
   Grant { ref, bytes_moved: 0 }
+}
+
+// Moves spans so that a request that was refused will be granted, and returns the bytes moved.
+fn BigHeap.make_room(edit self, size: Size, limit: Size) -> Size? {
+  proved require size >= 1 and not @would_grant(size)
+  claim never panics
+  claim terminates
+  claim if result is some(bytes) {
+    @makes_room_in(old self, size)
+      and @keeps_contents(old self)
+      and not @has_only_coarse_room(size)
+      and bytes == @count_bytes_moved(old self)
+      and bytes <= limit
+  } else {
+    identical(self, old self)
+  }
+
+  claim every rival: BigHeap {
+    if rival.makes_room_in(old self, size) and rival.count_bytes_moved(old self) <= limit {
+      result is some(bytes) and bytes <= rival.count_bytes_moved(old self)
+    }
+  }
+
+  if size > @allocator.ring.free_bytes {
+    proof no_rival_has_bytes(self, size)
+    return none
+  }
+
+  cheapest = @allocator.find_window(size, @pins)
+  proof no_rival_is_cheaper(self, size, cheapest)
+  window = try cheapest
+  if window.span_bytes > limit { return none }
+
+  spec before = self
+  mover.gather(edit @allocator, edit @memory, window)
+  proof allocator.moved_blocks_suit(before.allocator.ring, @allocator.ring)
+  proof room_is_made(before, self, size, window)
+  window.span_bytes
 }
 
 // Frees a block, even a pinned one. Its reference may be given to a later block, so don't use it
@@ -290,6 +369,54 @@ pub spec fn BigHeap.keeps_other_pins(self, before: BigHeap, changed: Ref) -> Boo
   every ref: Ref {
     if ref != changed and @has(ref) and before.has(ref) { @is_pinned(ref) == before.is_pinned(ref) }
   }
+}
+
+// Whether every block of `before` is still live, and has at most moved as a moving request may move
+// it: with the rest of its zone, past no other block, and not if it's pinned.
+pub spec fn BigHeap.has_moved_from(self, before: BigHeap) -> Bool {
+  @capacity() == before.capacity()
+    and @zone_count() == before.zone_count()
+    and (every ref: Ref {
+      if before.has(ref) {
+        @has(ref)
+          and @block(ref).size == before.block(ref).size
+          and @granule_size(ref) == before.granule_size(ref)
+          and @is_pinned(ref) == before.is_pinned(ref)
+          and if @is_pinned(ref) { @offset(ref) == before.offset(ref) }
+      }
+    })
+    and every low: Ref, high: Ref {
+      if before.has(low) and before.has(high) and @has(low) and @has(high) {
+        was_apart = before.offset(high) - before.offset(low)
+        is_apart = @offset(high) - @offset(low)
+        if zone_of(low) == zone_of(high) {
+          is_apart == was_apart
+        } else {
+          (is_apart > 0) == (was_apart > 0)
+        }
+      }
+    }
+}
+
+pub spec fn BigHeap.keeps_contents(self, before: BigHeap) -> Bool {
+  every ref: Ref {
+    if before.has(ref) { @has(ref) and @block(ref) == before.block(ref) }
+  }
+}
+
+// The lengths of the spans of `before` that are now in a new place, added together.
+pub spec fn BigHeap.count_bytes_moved(self, before: BigHeap) -> Int {
+  mover.bytes_moved(before.allocator.ring.zones, @allocator.ring.zones)
+}
+
+// Whether an ordinary request would be granted, as `allocate` claims.
+pub spec fn BigHeap.would_grant(self, size: Int) -> Bool {
+  allocator.would_grant(@allocator.ring, size)
+}
+
+// Whether moves alone could turn `before` into this heap, which would grant an ordinary request.
+pub spec fn BigHeap.makes_room_in(self, before: BigHeap, size: Int) -> Bool {
+  @has_moved_from(before) and @would_grant(size) and every ref: Ref { @has(ref) == before.has(ref) }
 }
 
 // Whether the bytes in `from..to` are in the heap, and in no live block.

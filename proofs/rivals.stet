@@ -35,6 +35,75 @@ pub proof fn same_moves(before: [Zone], one: [Zone], other: [Zone]) {
 
 pub proof fn nothing_moved(zones: [Zone]) { claim bytes_moved(zones, zones) == 0 }
 
+pub proof fn moves_are_not_negative(before: [Zone], after: [Zone]) {
+  claim bytes_moved(before, after) >= 0
+
+  prove every number in 0..before.size { span_of(before, number) >= 0 } by {
+    if before[number].starts != 0 { blocks_are_inside(before[number]) }
+  }
+}
+
+// Zones that have the same neighbors are in the same order.
+pub proof fn keeps_order(before: [Zone], after: [Zone], low: Int, high: Int) {
+  require is_ring(before), is_ring(after), keeps_spans(before, after)
+  require is_open(before, low),
+    is_open(before, high),
+    seam_start(before, low) < seam_start(before, high)
+  claim seam_start(after, low) < seam_start(after, high)
+  decreases seam_start(before, high) - seam_start(before, low)
+
+  next = Int(before[low].above)
+  next_seam(before, low)
+  seam_moves(before, after, low)
+  next_seam(after, low)
+  if next != high {
+    next_seam(before, next)
+    keeps_order(before, after, next, high)
+  }
+}
+
+pub spec fn has_same_order(before: [Zone], after: [Zone]) -> Bool {
+  after.size == before.size
+    and (every number in 0..before.size { is_open(after, number) == is_open(before, number) })
+    and every low in 0..before.size, high in 0..before.size {
+      if is_open(before, low) and is_open(before, high) {
+        (seam_start(after, low) < seam_start(after, high))
+          == (seam_start(before, low) < seam_start(before, high))
+      }
+    }
+}
+
+// And zones that are in the same order have the same neighbors.
+pub proof fn keeps_neighbors(before: [Zone], after: [Zone], number: Int) {
+  require is_ring(before), is_ring(after), has_same_order(before, after), is_open(before, number)
+  claim after[number].above == before[number].above
+
+  next_seam(before, number)
+  next_seam(after, number)
+  next_seam(before, before[number].above)
+}
+
+// Of two zones, the one whose seam is first has all its blocks before the other's.
+pub proof fn blocks_are_as_seams(
+  zones: [Zone],
+  low: Int,
+  low_granule: Int,
+  high: Int,
+  high_granule: Int,
+) {
+  require is_ring(zones), 0 <= low < zones.size, 0 <= high < zones.size, low != high
+  require has_bit(zones[low].starts, low_granule), has_bit(zones[high].starts, high_granule)
+  claim seam_start(zones, low) != seam_start(zones, high) and seam_start(zones, low) > 0
+  claim (zones[low].place(low_granule) < zones[high].place(high_granule))
+    == (seam_start(zones, low) < seam_start(zones, high))
+
+  blocks_are_inside(zones[low])
+  blocks_are_inside(zones[high])
+  zone.blocks_are_in_order(zones[low])
+  zone.blocks_are_in_order(zones[high])
+  prove zones[low].end <= zones[high].start() or zones[high].end <= zones[low].start()
+}
+
 // Compares the spans that have moved with those between two seams.
 proof fn moved_and_between(before: [Zone], after: [Zone], first: Int, last: Int) {
   require is_ring(before), is_among(before, first, first, last)
