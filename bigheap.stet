@@ -135,7 +135,11 @@ pub fn BigHeap.allocate_moving(edit self, size: Size, limit: Size) -> Grant fail
     result.bytes_moved == @count_bytes_moved(old self) and result.bytes_moved <= limit
   }
 
+  // Where an ordinary request would be granted, it does exactly the same.
   claim if (old self).would_grant(needed) { succeeds and result.bytes_moved == 0 }
+  claim if succeeds and (old self).would_grant(needed) {
+    identical((self, result.ref), after_allocating(old self, size))
+  }
 
   // If any moves within the limit would do, it's granted, and moves no more bytes than they would.
   claim every rival: BigHeap {
@@ -499,6 +503,13 @@ pub spec fn BigHeap.fits_beside(self, neighbor: Ref, granule: Int, size: Int) ->
         and @end(neighbor) <= from
         and @is_free(@end(neighbor), from + size)
     }
+}
+
+// The heap and the reference that an ordinary request leaves. Only a claim calls this.
+fn after_allocating(take heap: BigHeap, size: Size) -> (BigHeap, Ref) {
+  var changed = heap
+  ref = changed.allocate(size)
+  (changed, ref)
 }
 
 // How a link is stored.

@@ -58,13 +58,21 @@ pub fn replace_block(edit heap: BigHeap, ref: Ref) -> Ref {
   heap.allocate(size)
 }
 
-pub type Change = allocate(Size) | free(Ref) | write(Ref, Size, u8) | set_link(Ref, Size, Ref?)
+pub type Change =
+  | allocate(Size)
+  | free(Ref)
+  | write(Ref, Size, u8)
+  | set_link(Ref, Size, Ref?)
+  | pin(Ref)
+  | unpin(Ref)
 
-// Nothing that's done to other blocks, in any order, moves a block or changes what's in it.
+// Nothing that's done to other blocks, in any order, moves a block or changes what's in it or its
+// pin, so long as no request is a moving one.
 pub fn change_other_blocks(edit heap: BigHeap, kept: Ref, changes: [Change]) {
   require heap.has(kept)
   claim heap.has(kept) and heap.stays_put(old heap, kept)
   claim heap.block(kept) == (old heap).block(kept)
+  claim heap.is_pinned(kept) == (old heap).is_pinned(kept)
 
   for change in changes { change_other_block(edit heap, kept, change) }
 }
@@ -73,6 +81,7 @@ fn change_other_block(edit heap: BigHeap, kept: Ref, change: Change) {
   require heap.has(kept)
   claim heap.has(kept) and heap.stays_put(old heap, kept)
   claim heap.block(kept) == (old heap).block(kept)
+  claim heap.is_pinned(kept) == (old heap).is_pinned(kept)
 
   match change {
     :allocate(size) => _ = heap.allocate(size) catch _ { return }
@@ -86,6 +95,26 @@ fn change_other_block(edit heap: BigHeap, kept: Ref, change: Change) {
         and at + 2 <= heap.block(ref).size {
       proof blocks_never_overlap(heap, ref, kept)
       heap.set_link(ref, at, target)
+    }
+    :pin(ref) => if ref != kept and heap.has(ref) { heap.pin(ref) }
+    :unpin(ref) => if ref != kept and heap.has(ref) { heap.unpin(ref) }
+  }
+}
+
+pub type Step = change(Change) | allocate_moving(Size, Size)
+
+// With moving requests among them, a block still keeps its contents, and a pinned one its place.
+pub fn change_and_move(edit heap: BigHeap, kept: Ref, steps: [Step]) {
+  require heap.has(kept)
+  claim heap.has(kept) and heap.block(kept) == (old heap).block(kept)
+  claim heap.granule_size(kept) == (old heap).granule_size(kept)
+  claim heap.is_pinned(kept) == (old heap).is_pinned(kept)
+  claim if heap.is_pinned(kept) { heap.stays_put(old heap, kept) }
+
+  for step in steps {
+    match step {
+      :change(change) => change_other_block(edit heap, kept, change)
+      :allocate_moving(size, limit) => _ = heap.allocate_moving(size, limit) catch _ { continue }
     }
   }
 }
