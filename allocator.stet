@@ -98,7 +98,6 @@ pub fn Allocator.allocate(edit self, wanted: Size) -> Ref fails Refusal {
   spec before = @ring
   var stale_rows = u64(0)
   if @find_hole(policy.shared_shift(size, @price), size, edit stale_rows) is some(hole) {
-    proof place_is_a_fit(@ring, :hole(hole), size)
     if stale_rows != 0 { @refile(stale_rows, size) }
     spec refiled = @ring
     @add_block(hole, size)
@@ -189,9 +188,7 @@ internal fn Allocator.move_span(edit self, number: ZoneNumber, to: Offset) {
   proof blocks_are_inside(moving)
   proof seams.seam_is_free(@ring.zones, number)
   @trim_top(number, moving.blocks_end())
-  proof same_seams(old @ring, @ring, number)
   @trim_top(moving.below, to)
-  proof same_seams(old @ring, @ring, number)
   @trim_bottom(number, moving.blocks_start())
   proof same_seams(old @ring, @ring, number)
   @trim_bottom(moving.above, to + moving.span_size())

@@ -27,6 +27,7 @@ internal fn gather(edit allocator: Allocator, edit memory: [u8], window: Window)
   proof starts_to_pack(before, memory, window)
   var seam = window.first
   while seam != window.target {
+    // The seams before this one are closed, and it has their room.
     invariant carries_spans(before, old memory, allocator.ring.zones, memory)
     invariant allocator.ring.spare_zones == old allocator.ring.spare_zones
     invariant is_packed(before, allocator.ring.zones, window, seam, window.last)
@@ -44,6 +45,7 @@ internal fn gather(edit allocator: Allocator, edit memory: [u8], window: Window)
 
   seam = window.last
   while seam != window.target {
+    // The seams after this one are closed too, and it has their room.
     invariant carries_spans(before, old memory, allocator.ring.zones, memory)
     invariant allocator.ring.spare_zones == old allocator.ring.spare_zones
     invariant is_packed(before, allocator.ring.zones, window, window.target, seam)
@@ -76,5 +78,4 @@ fn move_span(edit allocator: Allocator, edit memory: [u8], number: ZoneNumber, t
   moving = allocator.ring.zones[number]
   memory.copy_items(moving.blocks_start(), to, moving.span_size())
   allocator.move_span(number, to)
-  proof copied_one(before, old memory, allocator.ring.zones, memory, number, to)
 }

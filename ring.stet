@@ -190,6 +190,8 @@ internal fn Ring.move_by(edit self, number: ZoneNumber, distance: Int) {
   spec before = @zones
   @zones[number].move_by(distance)
   proof changed_one(before, @zones, number)
+
+  // As many bytes are free as before. A move down is a move up in reverse.
   proof if distance >= 0 {
     moved_up(before, @zones, number)
   } else {

@@ -74,6 +74,8 @@ internal fn cheapest(zones: [Zone], pins: [u64], request: Request) -> Window? {
   loop {
     invariant window.is_sound(zones, request)
       and has_no_pins(zones, pins, window.first, window.last)
+
+    // The best so far is a way, and the window hasn't passed a cheaper one.
     invariant if best is some(found) { found.is_a_way(zones, pins, request) }
     invariant has_searched(zones, pins, request, best, window.first, window.last)
     decreases 2 * max_capacity - seam_start(zones, window.first) - seam_start(zones, window.last)
@@ -163,7 +165,6 @@ fn Window.shrink(edit self, zones: [Zone], request: Request) {
 
   var rest = Window.of_seam(zones, second, request)
   while rest.last != @last {
-    invariant rest.is_sound(zones, request) and rest.first == second
     invariant seam_start(zones, rest.last) <= seam_start(zones, @last)
     decreases seam_start(zones, @last) - seam_start(zones, rest.last)
 

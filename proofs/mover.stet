@@ -52,19 +52,12 @@ proof fn seam_moves(before: [Zone], after: [Zone], seam: Int) {
     == seam_end(before, seam) + distance_moved(before, after, before[seam].above)
 
   zone.same_span(before[seam], after[seam])
-  zone.same_span(before[before[seam].above], after[before[seam].above])
 }
 
 proof fn starts_to_pack(zones: [Zone], memory: [u8], window: Window) {
   require is_ring(zones), memory.size == zones[0].base, window.is_measured(zones)
   claim carries_spans(zones, memory, zones, memory)
   claim is_packed(zones, zones, window, window.first, window.last)
-
-  prove every number in 1..zones.size {
-    if is_open(zones, number) { is_copy(memory, memory, zones[number], 0) }
-  } by {
-    blocks_are_inside(zones[number])
-  }
 }
 
 proof fn can_pack_down(before: [Zone], zones: [Zone], window: Window, seam: Int) {
@@ -75,8 +68,6 @@ proof fn can_pack_down(before: [Zone], zones: [Zone], window: Window, seam: Int)
   claim ring.is_between_spans(zones, zones[seam].above, zones[seam].top_of_blocks())
 
   next_seam(before, seam)
-  seam_moves(before, zones, seam)
-  prove zones[seam].above != 0
   seams.seam_is_free(zones, seam)
   seams.seam_is_free(zones, zones[seam].above)
 }
@@ -118,11 +109,9 @@ proof fn can_pack_up(before: [Zone], zones: [Zone], window: Window, seam: Int) {
   claim ring.is_between_spans(zones, seam, to)
 
   windows.seams_are_in_order(before)
-  seam_moves(before, zones, seam)
   prove seam != 0
   blocks_are_inside(moving)
   seams.seam_is_free(zones, seam)
-  seams.seam_is_free(zones, moving.below)
 }
 
 proof fn packed_up(before: [Zone], so_far: [Zone], after: [Zone], window: Window, seam: Int) {
@@ -180,13 +169,6 @@ proof fn moves_add_up(
     }
   } by {
     zone.same_span(first[number], second[number])
-    prove is_copy(first_memory, second_memory, first[number], distance_moved(first, second, number))
-    prove is_copy(
-      second_memory,
-      third_memory,
-      second[number],
-      distance_moved(second, third, number),
-    )
   }
 }
 
@@ -207,7 +189,6 @@ proof fn lands_clear(zones: [Zone], number: Int, to: Int) {
           or to + moving.span_length() <= zones[other].bottom_of_blocks())
     }
   } by {
-    blocks_are_inside(moving)
     blocks_are_inside(zones[other])
     if moving.below != 0 { blocks_are_inside(zones[moving.below]) }
     if moving.above != 0 { blocks_are_inside(zones[moving.above]) }
@@ -216,25 +197,4 @@ proof fn lands_clear(zones: [Zone], number: Int, to: Int) {
   blocks_are_inside(moving)
   seams.seam_is_free(zones, number)
   seams.seam_is_free(zones, moving.below)
-}
-
-proof fn copied_one(before: [Zone], was: [u8], after: [Zone], memory: [u8], number: Int, to: Int) {
-  require is_ring(before), ring.is_between_spans(before, number, to)
-  require was.size == before[0].base, memory.size == was.size
-
-  spec distance = to - before[number].bottom_of_blocks()
-
-  require ring.moves_one(before, after, number, distance)
-  require every at, byte in memory {
-    source = if to <= at < to + before[number].span_length() { at - distance } else { at }
-    0 <= source < was.size and byte == was[source]
-  }
-
-  claim carries_spans(before, was, after, memory)
-
-  lands_clear(before, number, to)
-  prove is_copy(was, memory, before[number], distance)
-  prove every other in 1..before.size {
-    if is_open(before, other) and other != number { is_copy(was, memory, before[other], 0) }
-  }
 }

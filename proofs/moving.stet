@@ -9,8 +9,6 @@ proof fn has_not_moved(heap: BigHeap) {
   claim every rival: BigHeap { rival.count_bytes_moved(heap) >= 0 } by {
     mover.moves_are_not_negative(heap.allocator.ring.zones, rival.allocator.ring.zones)
   }
-
-  mover.nothing_moved(heap.allocator.ring.zones)
 }
 
 // The reference of an open zone's first block.
@@ -40,7 +38,6 @@ proof fn moved_then_added(before: BigHeap, moved: BigHeap, after: BigHeap, added
     }
   } by {
     ref = first_ref(before, number)
-    prove before.has(ref)
     decodes(moved, ref)
     decodes(after, ref)
   }
@@ -94,7 +91,6 @@ proof fn blocks_keep_order(before: BigHeap, after: BigHeap, low: Ref, high: Ref)
   claim (after.offset(low) < after.offset(high)) == (before.offset(low) < before.offset(high))
 
   orders_agree(before, low, high)
-  orders_agree(after, low, high)
   if before.offset(low) < before.offset(high) {
     mover.keeps_order(zones, moved, zone_of(low), zone_of(high))
   } else {
@@ -132,7 +128,6 @@ proof fn spans_move_blocks(before: BigHeap, after: BigHeap) {
         and after.block(ref) == before.block(ref)
     }
   } by {
-    block_moves(before, after, ref)
     block_is_carried(before, after, ref)
   }
 
@@ -171,8 +166,6 @@ proof fn zone_moves(before: BigHeap, after: BigHeap, number: Int) {
     decodes(before, ref)
     decodes(after, ref)
   }
-
-  runs.lowest_and_highest(before.pins[number])
 }
 
 proof fn blocks_move_spans(before: BigHeap, after: BigHeap) {
@@ -237,7 +230,6 @@ proof fn rival_is_no_cheaper(
   claim windows.costs_at_most(best, rival.count_bytes_moved(heap))
 
   blocks_move_spans(heap, rival)
-  prove allocator.request_for(rival.allocator.ring, size) == request
   mover.no_cheaper_way(zones, rival.allocator.ring.zones, heap.pins, request, best)
 }
 
@@ -281,9 +273,7 @@ proof fn seam_is_not_coarse_room(heap: BigHeap, seam: Int, request: windows.Requ
       seams.is_enclosed(zones[zone_of(low)], from, request.size)
     }
   } by {
-    decodes(heap, low)
     decodes(heap, high)
-    zone.blocks_are_in_order(zones[zone_of(low)])
     zone.blocks_are_inside(zones[zone_of(low)])
   }
 }
@@ -309,6 +299,5 @@ proof fn room_is_made(
   mover.gathered_fits(zones, moved, before.pins, request, window)
   mover.moves_are_not_negative(zones, moved)
   spans_move_blocks(before, after)
-  prove allocator.request_for(after.allocator.ring, size) == request
   seam_is_not_coarse_room(after, window.target, request)
 }

@@ -395,7 +395,6 @@ proof fn byte_is_free(zones: [Zone], number: Int, at: Int) {
 
   claim home.start() <= at < home.end or home.leaves_free(at)
 
-  blocks_are_in_order(home)
   if zones[home.below].end <= at < zones[home.above].start() {
     prove every other in 0..zones.size { other == number or zones[other].leaves_free(at) } by {
       blocks_are_in_order(zones[other])
@@ -424,8 +423,6 @@ proof fn moved_up(before: [Zone], after: [Zone], number: Int) {
   } by {
     byte_is_free(before, number, at)
     byte_is_free(after, number, at)
-    if is_free(before, at, at + 1) { prove is_free(after, at, at + 1) }
-    if is_free(after, at, at + 1) { prove is_free(before, at, at + 1) }
   }
 
   prove every at in start..end {
@@ -443,7 +440,6 @@ proof fn moved_up(before: [Zone], after: [Zone], number: Int) {
     byte_is_free(after, number, at + start - end)
   }
 
-  counts_match(before, after, 0, 0, start)
   counts_match(before, after, start, start + distance, end - start)
   counts_match(before, after, end, start, distance)
   counts_match(before, after, end + distance, end + distance, before[0].base - end - distance)

@@ -33,8 +33,6 @@ pub proof fn same_moves(before: [Zone], one: [Zone], other: [Zone]) {
   )
 }
 
-pub proof fn nothing_moved(zones: [Zone]) { claim bytes_moved(zones, zones) == 0 }
-
 pub proof fn moves_are_not_negative(before: [Zone], after: [Zone]) {
   claim bytes_moved(before, after) >= 0
 
@@ -54,7 +52,6 @@ pub proof fn keeps_order(before: [Zone], after: [Zone], low: Int, high: Int) {
 
   next = Int(before[low].above)
   next_seam(before, low)
-  seam_moves(before, after, low)
   next_seam(after, low)
   if next != high {
     next_seam(before, next)
@@ -144,7 +141,6 @@ pub proof fn gathered_fits(
   claim request.fits_seam(after, window.target) and keeps_pinned(before, after, pins)
   claim bytes_moved(before, after) <= window.span_bytes
 
-  seam_moves(before, after, window.target)
   windows.need_stays(before, after, window.target, request)
   moved_and_between(before, after, window.first, window.last)
 }
@@ -221,7 +217,6 @@ pub proof fn no_cheaper_way(
   prove every seam in 0..zones.size {
     if request.fits_seam(rival, seam) { windows.costs_at_most(best, bytes_moved(zones, rival)) }
   } by {
-    prove is_open(zones, seam)
     seam_moves(zones, rival, seam)
     windows.need_stays(zones, rival, seam, request)
     widens_to_a_way(zones, rival, pins, request, best, seam, seam, seam)
@@ -271,6 +266,5 @@ pub proof fn no_way_without_bytes(zones: [Zone], pins: [u64], request: Request) 
     room_is_counted(zones, first, last)
     next_seam(zones, last)
     ring.counts_more(zones, seam_end(zones, last), zones[0].base)
-    prove request.size <= request.need(zones, target)
   }
 }

@@ -140,7 +140,6 @@ proof fn seam_meets_span(zones: [Zone], seam: Int) {
   } by {
     if other != 0 { blocks_are_inside(zones[other]) }
     if seam != 0 { blocks_are_inside(zones[seam]) }
-    if next != 0 { blocks_are_inside(zones[next]) }
   }
 
   seams.seam_is_free(zones, seam)
@@ -200,7 +199,6 @@ proof fn walks_up(zones: [Zone], low: Int, high: Int) {
   decreases seam_start(zones, high) - seam_start(zones, low)
 
   next_seam(zones, low)
-  next_seam(zones, high)
   if low != high {
     next_seam(zones, zones[low].above)
     walks_up(zones, zones[low].above, high)

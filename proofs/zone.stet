@@ -256,9 +256,7 @@ pub proof fn ends_at_a_granule(zone: Zone, granule: Int) {
   require zone.starts != 0, zone.top_of_blocks() == zone.place(granule)
   claim is_whole(zone.size_of(zone.last_block()), zone.shift)
 
-  blocks_are_inside(zone)
   granules = granule - zone.last_block()
-  prove zone.size_of(zone.last_block()) == granules << zone.shift
   prove is_whole(granules << zone.shift, zone.shift)
 }
 
