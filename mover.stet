@@ -7,7 +7,8 @@ import ./reference { ZoneNumber }
 import ./ring { distance_moved, is_open, is_ring, keeps_spans }
 import ./seams
 import ./windows {
-  Request, Window, is_among, is_between, next_seam, room_in, seam_end, seam_start, span_of, spanned,
+  Request, Window, is_among, is_between, next_seam, position, room_in, seam_end, seam_start,
+  span_of, spanned,
 }
 import ./zone { BlockSize, Offset, Zone, blocks_are_inside }
 
@@ -26,13 +27,14 @@ internal fn gather(edit allocator: Allocator, edit memory: [u8], window: Window)
 
   proof starts_to_pack(before, memory, window)
   var seam = window.first
-  while seam != window.target {
+  for passed in 0..allocator.ring.zones.size {
     // The seams before this one are closed, and it has their room.
     invariant carries_spans(before, old memory, allocator.ring.zones, memory)
     invariant allocator.ring.spare_zones == old allocator.ring.spare_zones
     invariant is_packed(before, allocator.ring.zones, window, seam, window.last)
-    decreases seam_start(before, window.target) - seam_start(before, seam)
+    invariant passed <= position(before, seam)
 
+    if seam == window.target { break }
     spec so_far = allocator.ring.zones
     spec copied = memory
     proof can_pack_down(before, so_far, window, seam)
@@ -44,13 +46,14 @@ internal fn gather(edit allocator: Allocator, edit memory: [u8], window: Window)
   }
 
   seam = window.last
-  while seam != window.target {
+  for passed in 0..allocator.ring.zones.size {
     // The seams after this one are closed too, and it has their room.
     invariant carries_spans(before, old memory, allocator.ring.zones, memory)
     invariant allocator.ring.spare_zones == old allocator.ring.spare_zones
     invariant is_packed(before, allocator.ring.zones, window, window.target, seam)
-    decreases seam_start(before, seam) - seam_start(before, window.target)
+    invariant passed + position(before, seam) < before.size
 
+    if seam == window.target { break }
     spec so_far = allocator.ring.zones
     spec copied = memory
     proof can_pack_up(before, so_far, window, seam)

@@ -71,17 +71,20 @@ internal fn cheapest(zones: [Zone], pins: [u64], request: Request) -> Window? {
   var best: Window? = none
   var window = Window.of_seam(zones, 0, request)
   proof seams_are_in_order(zones)
-  loop {
+  for steps in 0..2 * zones.size {
+    invariant steps <= position(zones, window.first) + position(zones, window.last)
+    invariant position(zones, window.first) <= position(zones, window.last)
     invariant window.is_sound(zones, request)
       and has_no_pins(zones, pins, window.first, window.last)
 
     // The best so far is a way, and the window hasn't passed a cheaper one.
     invariant if best is some(found) { found.is_a_way(zones, pins, request) }
     invariant has_searched(zones, pins, request, best, window.first, window.last)
-    decreases 2 * max_capacity - seam_start(zones, window.first) - seam_start(zones, window.last)
 
     proof next_seam(zones, window.first)
     proof next_seam(zones, window.last)
+    proof next_position(zones, window.first)
+    proof next_position(zones, window.last)
     next = Int(zones[window.last].above)
     if window.room(zones) >= window.needed {
       spec previous = best
@@ -100,6 +103,8 @@ internal fn cheapest(zones: [Zone], pins: [u64], request: Request) -> Window? {
       window.grow(zones, request)
     }
   }
+
+  never  // Neither end of the window meets a zone twice.
 }
 
 fn keep_cheaper(edit best: Window?, offer: Window) {
@@ -164,11 +169,13 @@ fn Window.shrink(edit self, zones: [Zone], request: Request) {
   }
 
   var rest = Window.of_seam(zones, second, request)
-  while rest.last != @last {
+  for passed in 0..zones.size {
     invariant seam_start(zones, rest.last) <= seam_start(zones, @last)
-    decreases seam_start(zones, @last) - seam_start(zones, rest.last)
+    invariant passed <= position(zones, rest.last)
 
+    if rest.last == @last { break }
     proof next_seam(zones, rest.last)
+    proof next_position(zones, rest.last)
     rest.grow(zones, request)
   }
 

@@ -86,8 +86,9 @@ proof fn packed_down(before: [Zone], so_far: [Zone], after: [Zone], window: Wind
   )
 
   claim is_packed(before, after, window, next, window.last)
-  claim seam_start(before, seam) < seam_start(before, next)
+  claim position(before, seam) < position(before, next)
 
+  windows.next_position(before, seam)
   next_seam(before, seam)
   next_seam(before, window.last)
   seam_moves(before, so_far, seam)
@@ -128,11 +129,12 @@ proof fn packed_up(before: [Zone], so_far: [Zone], after: [Zone], window: Window
   )
 
   claim is_packed(before, after, window, window.target, moving.below)
-  claim seam_start(before, moving.below) < seam_start(before, seam)
+  claim position(before, moving.below) < position(before, seam)
 
   seam_moves(before, so_far, seam)
   below = Int(before[seam].below)
   next_seam(before, below)
+  windows.next_position(before, below)
   next_seam(before, seam)
   seam_moves(before, after, below)
   seam_moves(before, so_far, window.target)

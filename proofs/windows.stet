@@ -37,6 +37,28 @@ pub spec fn span_below(zones: [Zone], number: Int, seam: Int) -> Int {
   if is_below { span_of(zones, number) } else { 0 }
 }
 
+// How many seams come before this one.
+pub spec fn position(zones: [Zone], seam: Int) -> Int {
+  opaque
+
+  claim 0 <= result and (not is_open(zones, seam) or result < zones.size) by {
+    if is_open(zones, seam) {
+      count_differs_at(
+        range_list(0, zones.size),
+        seam,
+        other => comes_before(zones, other, seam),
+        other => other == seam or comes_before(zones, other, seam),
+      )
+    }
+  }
+
+  range_list(0, zones.size).count(other => comes_before(zones, other, seam))
+}
+
+spec fn comes_before(zones: [Zone], seam: Int, later: Int) -> Bool {
+  is_open(zones, seam) and seam_start(zones, seam) < seam_start(zones, later)
+}
+
 // The free bytes of the seams from `first` to `last`.
 pub spec fn room_in(zones: [Zone], first: Int, last: Int) -> Int {
   seam_end(zones, last) - spanned(zones, last) - (seam_start(zones, first) - spanned(zones, first))
@@ -179,6 +201,23 @@ pub proof fn next_seam(zones: [Zone], seam: Int) {
       next,
       number => span_below(zones, number, next),
       number => span_below(zones, number, seam),
+    )
+  }
+}
+
+pub proof fn next_position(zones: [Zone], seam: Int) {
+  require is_ring(zones), is_open(zones, seam)
+
+  spec next = Int(zones[seam].above)
+  claim next == 0 or position(zones, next) == position(zones, seam) + 1
+
+  seam_meets_span(zones, seam)
+  if next != 0 {
+    count_differs_at(
+      range_list(0, zones.size),
+      seam,
+      other => comes_before(zones, other, seam),
+      other => comes_before(zones, other, next),
     )
   }
 }

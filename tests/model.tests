@@ -420,7 +420,7 @@ fn Trial.churn_with_moves(edit self, seed: Int) {
 
 test "moving requests move the fewest bytes that would do, and keep the rules" {
   var rng = random.new(1), cures = Set<Refusal>(), refusals = Set<Refusal>()
-  for seed in 0..300 {
+  for seed in 0..2000 {
     var trial = Trial(rng.between(1, 100 << rng.below(11)), rng.between(1, 8))
     trial.churn_with_moves(seed)
     cures.add_all(trial.cures)
