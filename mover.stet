@@ -25,13 +25,11 @@ internal fn gather(edit allocator: Allocator, edit memory: [u8], window: Window)
   claim allocator.ring.spare_zones == old allocator.ring.spare_zones
   claim is_gathered(before, allocator.ring.zones, window)
 
-  proof starts_to_pack(before, memory, window)
   var seam = window.first
   for passed in 0..allocator.ring.zones.size {
     // The seams before this one are closed, and it has their room.
-    invariant carries_spans(before, old memory, allocator.ring.zones, memory)
-    invariant allocator.ring.spare_zones == old allocator.ring.spare_zones
     invariant is_packed(before, allocator.ring.zones, window, seam, window.last)
+    invariant carries_spans(before, old memory, allocator.ring.zones, memory)
     invariant passed <= position(before, seam)
 
     if seam == window.target { break }
@@ -48,9 +46,8 @@ internal fn gather(edit allocator: Allocator, edit memory: [u8], window: Window)
   seam = window.last
   for passed in 0..allocator.ring.zones.size {
     // The seams after this one are closed too, and it has their room.
-    invariant carries_spans(before, old memory, allocator.ring.zones, memory)
-    invariant allocator.ring.spare_zones == old allocator.ring.spare_zones
     invariant is_packed(before, allocator.ring.zones, window, window.target, seam)
+    invariant carries_spans(before, old memory, allocator.ring.zones, memory)
     invariant passed + position(before, seam) < before.size
 
     if seam == window.target { break }

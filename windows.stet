@@ -77,13 +77,12 @@ internal fn cheapest(zones: [Zone], pins: [u64], request: Request) -> Window? {
     invariant window.is_sound(zones, request)
       and has_no_pins(zones, pins, window.first, window.last)
 
-    // The best so far is a way, and the window hasn't passed a cheaper one.
-    invariant if best is some(found) { found.is_a_way(zones, pins, request) }
+    // The window hasn't passed a way that's cheaper than the best so far.
     invariant has_searched(zones, pins, request, best, window.first, window.last)
+    invariant if best is some(found) { found.is_a_way(zones, pins, request) }
 
     proof next_seam(zones, window.first)
     proof next_seam(zones, window.last)
-    proof next_position(zones, window.first)
     proof next_position(zones, window.last)
     next = Int(zones[window.last].above)
     if window.room(zones) >= window.needed {

@@ -117,10 +117,6 @@ pub proof fn other_blocks_suit(before: Ring, after: Ring, ref: Ref) {
 pub proof fn moved_blocks_suit(before: Ring, after: Ring) {
   require zones_suit_blocks(before), ring.keeps_spans(before.zones, after.zones)
   claim zones_suit_blocks(after)
-
-  prove every number in 0..after.zones.size {
-    after.zones[number].has_same_span(before.zones[number])
-  }
 }
 
 // Whether a zone of this row could have a block of this size.

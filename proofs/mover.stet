@@ -54,12 +54,6 @@ proof fn seam_moves(before: [Zone], after: [Zone], seam: Int) {
   zone.same_span(before[seam], after[seam])
 }
 
-proof fn starts_to_pack(zones: [Zone], memory: [u8], window: Window) {
-  require is_ring(zones), memory.size == zones[0].base, window.is_measured(zones)
-  claim carries_spans(zones, memory, zones, memory)
-  claim is_packed(zones, zones, window, window.first, window.last)
-}
-
 proof fn can_pack_down(before: [Zone], zones: [Zone], window: Window, seam: Int) {
   require is_ring(before), is_ring(zones), keeps_spans(before, zones)
   require is_packed(before, zones, window, seam, window.last), seam != window.target

@@ -84,10 +84,7 @@ pub proof fn plan_fits(zones: [Zone], plan: Plan, request: Request) {
   above = zones[below.above]
   match plan.move {
     :open(_) => {}
-    :grow_up(granule) => {
-      zone.ends_at_a_granule(below, granule)
-      prove seams.can_grow_up(below, above, request.size)
-    }
+    :grow_up(granule) => zone.ends_at_a_granule(below, granule)
     :grow_down(_) => room_to_grow_down(below, above, request.size)
   }
 }
