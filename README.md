@@ -117,10 +117,10 @@ The benchmark then frees a fifth of the blocks, replaces blocks at random half a
 
 | Heap | Requests | Ordinary | Moving | Requests that moved something | Their mean bytes moved, and time |
 |-|-|-:|-:|-:|-|
-| 64 KiB | small, with 2% up to 8 KB | 70% | 90% | 790 | 12 KB in 2 µs |
-| 1 MiB | small, with 2% up to 8 KB | 66% | 95% | 93 | 10 KB in 6 µs |
-| 1 MiB | 1 to 3 KB | 92% | 100% | 38 | 53 KB in 10 µs |
-| 4 MiB | small, with 2% up to 8 KB | 87% | 89% | 28 | 237 KB in 22 µs |
+| 64 KiB | small, with 2% up to 8 KB | 70.4% | 90.1% | 790 | 12 KB in 2 µs |
+| 1 MiB | small, with 2% up to 8 KB | 66.1% | 95.3% | 93 | 10 KB in 6 µs |
+| 1 MiB | 1 to 3 KB | 92.2% | 99.8% | 38 | 53 KB in 10 µs |
+| 4 MiB | small, with 2% up to 8 KB | 86.5% | 88.8% | 28 | 237 KB in 22 µs |
 
 Moves can't recover the free bytes inside spans, or those lost to rounding.
 
