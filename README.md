@@ -128,7 +128,7 @@ Say that one block leaves just 65,000 bytes of 4 MiB, and records of one size fr
 
 On a server's processor, allocating or freeing a small block takes 15 to 30 ns, and decoding about 1 ns. When no zone or gap suits a block, the allocator looks at every zone, which takes 2 to 4 µs. So does any refusal but `:bytes`. A refusal can't tidy the allocator's index, since it changes nothing, so in the worst case that we could build it took 13 µs.
 
-A moving request that needs no moves takes as long as an ordinary one. Otherwise it searches all the zones, whatever its limit, which with the ordinary attempt takes 8 to 12 µs for 1,023 of them. Copying then takes about 50 µs a megabyte, or several times that for pages that have never been written. Moving nearly 4 GiB took 0.2 s.
+A moving request that needs no moves takes as long as an ordinary one. Otherwise it searches all the zones, whatever its limit, which with the ordinary attempt takes 8 to 12 µs for 1,023 of them. Copying then takes about 50 µs a megabyte, though one run of the 64 MiB heap took seven times that. Moving nearly 4 GiB took 0.2 s.
 
 ## What's proved
 These are proved for every capacity, number of zones and sequence of calls. The claims are in bigheap.stet and proved.stet, and the lemmas are in proofs/.
