@@ -1,26 +1,28 @@
 # Notes
 
 ## Open questions about the spec
-None.
+- What should packing do about pins? Its ticket slides every span down and doesn't mention them, but rule 9 says that a pinned block never moves. Rule 9 is kept: a span with a pinned block stays, and those above it slide down to it. So with pins, the room may be left in several stretches. Is that what's wanted?
 
 ## Rules that must always hold
 1. Each live block lies inside the heap and is as large as was asked. No two share a byte or a reference, and the allocator never changes what's in a block.
-2. A reference leads to the same block, with the same size, granule size and contents, for as long as that block lives. Only a moving request can change its offset.
+2. A reference leads to the same block, with the same size, granule size and contents, for as long as that block lives. Only a moving request or packing can change its offset.
 3. Zero never names a block.
 4. A zone changes its granule size only when it's empty.
 5. A refusal names what really ran out, and changes nothing, so it makes no difference to any later answer. No request is refused while a free reference leads to room that it may use.
 6. Nothing leaks: once every block is freed, all the bytes and references can be used again.
 7. No block is put in a zone that's too coarse for it, unless a zone is spare and there's no other room. README.md gives the limit.
 8. A request is granted whenever a zone is spare and a stretch is long enough, and so is one for the size of a block that has just been freed.
-9. A pinned block never moves.
+9. A pinned block never moves, even in packing.
 10. A moving request never moves more than its limit, is refused only if no moves within the limit would do, and changes nothing when it's refused. Of the ways that would do, it takes one with the fewest bytes moved.
+11. Packing is never refused, and never changes the number of free bytes. It leaves each span that has no pinned block at offset 0 or touching the one below it, in the same order.
+12. Packing reports truly how many bytes it moved. If nothing has to move, as when it has just been done, it returns 0 and changes nothing.
 
 ## Other rules
 - A zone retires with its last block, and at no other time. New blocks pass over a zone whose granules have become too fine or too large, which lets it drain.
 - Refusals come in the order bytes, contiguous room, references.
 - References have run out if none leads to room that the block may use. That includes a zone held by one survivor, and references beyond a short granule. So it can happen with most bytes and references free.
 - A refusal is better than a place in a zone that's too coarse, apart from rule 7's exception.
-- In rule 8, a block's size is what it was given. If it was placed by the exception, the smaller request that made it may be refused once no zone is spare.
+- In rule 8, a block's size is what it was given. If it was placed by the exception, the smaller request that made it may be refused once no zone is spare. "Just been freed" rules out packing in between, since with no zone spare, packing can put room out of reach.
 - A record of up to 256 bytes that's smaller than the heap's capacity divided by eight times its zones only gets a zone to itself if it's worth 128 references, and not 64. Otherwise it shares one, which can cost a quarter of the bytes. Beyond that, no references are kept back for later.
 - A request for 0 bytes is treated as one for 1 byte.
 - Blocks have no alignment, and a link may be at any offset in one. Its low byte comes first.
@@ -29,3 +31,4 @@ None.
 - `free_references` leaves out those that a zone has given up along with their bytes. They come back if it grows again or is retired.
 - A moving request pushes the spans that it moves right up against their neighbors, so it may gather more room than it needs. It then places the block as an ordinary request would.
 - A zone that moves gives up all its free granules outside its span. If its span moves down, its first references may lead to before the heap's start, and can't be used until it moves up again or is retired.
+- In packing, a zone that stays, even a pinned one, gives up any free granules that the span above it slides onto.
