@@ -206,6 +206,15 @@ fn BigHeap.make_room(edit self, size: Size, limit: Size) -> Size? {
   window.span_bytes
 }
 
+// Slides each span down to offset 0 or to the span below it, and returns the bytes moved. A span
+// that has a pinned block stays where it is. Any other offset from before the call may be stale,
+// and if no zone is spare, a request that would have been granted may now be refused.
+pub fn BigHeap.pack(edit self) -> Size {
+  claim never allocates
+
+  mover.pack(edit @allocator, edit @memory, @pins)
+}
+
 // Frees a block, even a pinned one. Its reference may be given to a later block, so don't use it
 // again.
 pub fn BigHeap.free(edit self, ref: Ref) {

@@ -1,4 +1,4 @@
-// Moves spans, along with their bytes, to gather a window's room in its target seam.
+// Moves spans, along with their bytes, to gather a window's room or to pack the whole heap.
 
 part proofs/mover, proofs/rivals
 
@@ -61,6 +61,28 @@ internal fn gather(edit allocator: Allocator, edit memory: [u8], window: Window)
     proof packed_up(before, so_far, allocator.ring.zones, window, seam)
     seam = moving.below
   }
+}
+
+// Slides each span down to the one below it, unless it has a pinned block, and returns the bytes
+// moved. The lowest goes first, so that none is copied over one that has yet to move.
+internal fn pack(edit allocator: Allocator, edit memory: [u8], pins: [u64]) -> Size {
+  proved require memory.size == allocator.ring.capacity() and pins.size == allocator.ring.zones.size
+
+  var seam: ZoneNumber = 0, bytes_moved: Size = 0
+  for _ in 0..allocator.ring.zones.size {
+    next = Int(allocator.ring.zones[seam].above)
+    if next == 0 { return bytes_moved }
+
+    to = allocator.ring.zones[seam].blocks_end()
+    if pins[next] == 0 and allocator.ring.zones[next].blocks_start() != to {
+      bytes_moved += allocator.ring.zones[next].span_size()
+      move_span(edit allocator, edit memory, next, to)
+    }
+
+    seam = next
+  }
+
+  never  // The walk meets no zone twice.
 }
 
 fn move_span(edit allocator: Allocator, edit memory: [u8], number: ZoneNumber, to: Offset) {

@@ -1,4 +1,4 @@
-// Checks moving requests and pins on heaps whose layout is known.
+// Checks moving requests, packing and pins on heaps whose layout is known.
 import bigheap { BigHeap, Grant, Ref }
 
 // Ten blocks of 1,000 bytes, less the second, fourth and ninth. Each of the other seven links to
@@ -133,4 +133,97 @@ test "a move can bring room within reach of a zone's references, even a pinned z
   grant = heap.allocate_moving(128, limit: 8192)
   expect grant.bytes_moved == 8192 and grant.ref.bits / 64 == small.bits / 64
   expect heap.offset(small) == 0
+}
+
+test "packing leaves the blocks in order at the heap's start, and the room at its end" {
+  var chain = Chain.new()
+  expect chain.heap.allocate(3000) fails :contiguous_room
+  expect chain.heap.pack() == 6000
+  expect chain.offsets() == [0, 1000, 2000, 3000, 4000, 5000, 6000]
+  chain.expect_intact()
+  expect chain.heap.offset(chain.heap.allocate(3000)) == 7000
+}
+
+test "packing again straight away moves nothing" {
+  var chain = Chain.new()
+  expect chain.heap.pack() == 6000
+  expect chain.heap.pack() == 0
+  chain.expect_intact()
+  expect chain.heap.offset(chain.heap.allocate(3000)) == 7000
+}
+
+test "a heap with no blocks has nothing to pack" {
+  var new = BigHeap.new(each(10_000, 0)), chain = Chain.new()
+  for ref in chain.refs { chain.heap.free(ref) }
+  expect new.pack() == 0 and chain.heap.pack() == 0
+}
+
+test "packing doesn't count a span that's in its place, or change the free bytes or the zones" {
+  var heap = BigHeap.new(10_000)
+  var refs = [3000, 1000, 2000, 1000, 500, 1000, 1500].map(size => heap.allocate(size))
+  for at in [5, 3, 1] { heap.free(refs.remove(at)) }
+  expect heap.usage().free_bytes == 3000 and heap.usage().open_zones == 4
+  expect heap.pack() == 4000
+  expect refs.map(ref => heap.offset(ref)) == [0, 3000, 5000, 5500]
+  expect heap.usage().free_bytes == 3000 and heap.usage().open_zones == 4
+}
+
+test "packing leaves the free bytes inside a span there" {
+  var heap = BigHeap.new(1 << 16, zones: 1)
+  refs = fill_one_zone(edit heap)
+  for at in [0, 3, 7] { heap.free(refs[at]) }
+  expect heap.pack() == 49_152
+  expect heap.offset(refs[1]) == 0 and heap.offset(refs[4]) == 24_576
+  expect heap.allocate(24_576) fails :contiguous_room
+  expect heap.offset(heap.allocate(16_384)) == 49_152
+}
+
+test "with no zone spare, packing can put room out of reach" {
+  var heap = BigHeap.new(10_000, zones: 2)
+  (_, large) = (heap.allocate(128), heap.allocate(8192))
+  heap.free(heap.allocate_moving(128, limit: 8192).ref)
+  expect heap.offset(large) == 1808
+  expect heap.pack() == 8192 and heap.offset(large) == 128
+  expect heap.allocate(128) fails :references
+  expect heap.allocate_moving(128, limit: 8192) succeeds
+}
+
+test "packing joins the room of every other zone" {
+  var heap = BigHeap.new(1_047_552)
+  refs = List.filled_by(1023, _ => heap.allocate(1024))
+  for at in 0..1023 by 2 { heap.free(refs[at]) }
+  expect heap.pack() == 523_264
+  expect heap.offset(heap.allocate(524_288)) == 523_264
+}
+
+test "packing reaches the last span when every zone is open" {
+  var heap = BigHeap.new(1_047_552)
+  refs = List.filled_by(1023, _ => heap.allocate(1024))
+  heap.free(refs[0])
+  expect heap.offset(heap.allocate(512)) == 0 and heap.usage().spare_zones == 0
+  expect heap.pack() == 1022 * 1024
+  expect heap.offset(refs[1022]) == 1_047_552 - 512 - 1024
+}
+
+test "packing leaves a pinned block where it is, and slides later spans down to it" {
+  var chain = Chain.new()
+  chain.heap.pin(chain.refs[2])
+  expect chain.heap.pack() == 2000
+  expect chain.offsets() == [0, 1000, 4000, 5000, 6000, 7000, 8000]
+  expect chain.heap.pack() == 0 and chain.heap.is_pinned(chain.refs[2])
+  chain.expect_intact()
+
+  chain.heap.unpin(chain.refs[2])
+  expect chain.heap.pack() == 5000
+  expect chain.offsets() == [0, 1000, 2000, 3000, 4000, 5000, 6000]
+  chain.expect_intact()
+}
+
+test "one pinned block keeps its whole span from being packed" {
+  var heap = BigHeap.new(1 << 16, zones: 1)
+  refs = fill_one_zone(edit heap)
+  heap.free(refs[0])
+  heap.pin(refs[each(1, 4, 7)])
+  usage = heap.usage()
+  expect heap.pack() == 0 and heap.offset(refs[1]) == 8192 and heap.usage() == usage
 }
