@@ -41,6 +41,7 @@ type Trial {
 
   // The refusals that moves have cured.
   cures: Set<Refusal> = Set(),
+  bytes_packed: Int = 0,
   next_mark: u8 = 0,
 }
 
@@ -266,8 +267,35 @@ fn Trial.allocate_moving(edit self, wanted: Size, extra: Size) {
   expect grant.bytes_moved == bytes and @follow_moves() == bytes
   @add_block(grant.ref, wanted)
   @cures.add(refusal)
+  @restart_twin()
+}
+
+fn Trial.restart_twin(edit self) {
   @twin = @heap
   for block in @blocks { @twin.unpin(block.ref) }
+}
+
+// Here the list does predict where every block goes. If nothing moves, the twin carries on as it
+// was, and so shows that nothing changed.
+fn Trial.pack(edit self) {
+  var starts = List<Int>(), low = 0
+  for span in @spans() {
+    if span.is_pinned { low = span.start }
+    starts.push(low)
+    low += span.size
+  }
+
+  usage_before = @heap.usage()
+  longest_before = @longest_stretch()
+  bytes = @heap.pack()
+  expect @follow_moves() == bytes and @spans().map(span => span.start) == starts
+  expect @longest_stretch() >= longest_before
+  if bytes == 0 { expect @heap.usage() == usage_before } else { @restart_twin() }
+
+  usage_after = @heap.usage()
+  expect @heap.pack() == 0 and @heap.usage() == usage_after
+  @expect_blocks_unchanged()
+  @bytes_packed += bytes
 }
 
 fn Trial.free(edit self, pick: Size) {
@@ -337,6 +365,7 @@ type Step =
   | allocate_moving(SmallCapacity, u8)
   | free(u8)
   | set_pin(u8, Bool)
+  | pack
 
 test "any few steps keep the rules" (capacity: SmallCapacity, zones: FewZones, steps: List<Step>) {
   var trial = Trial(capacity, zones)
@@ -347,6 +376,7 @@ test "any few steps keep the rules" (capacity: SmallCapacity, zones: FewZones, s
       :allocate_moving(size, extra) => trial.allocate_moving(size, extra)
       :free(pick) => trial.free(pick)
       :set_pin(pick, is_pinned) => trial.set_pin(pick, is_pinned)
+      :pack => trial.pack()
     }
 
     trial.expect_blocks_unchanged()
@@ -430,6 +460,42 @@ test "moving requests move the fewest bytes that would do, and keep the rules" {
   expect cures == Set.of([:contiguous_room, :references]) and refusals.size == 3
 }
 
+// Keeps the heap nearly full, and packs it now and then, while pins come and go. After each packing
+// it asks for just the longest stretch, or a byte more.
+fn Trial.churn_with_packing(edit self, seed: Int) {
+  var rng = random.new(seed)
+  for _ in 0..4 {
+    largest = max(@capacity >> rng.between(2, 9), 1)
+    for _ in 0..100 {
+      match rng.below(16) {
+        0..=5 => @free(rng.below(1 << 20))
+        6 => @set_pin(rng.below(1 << 20), rng.below(2) == 0)
+        7 => {
+          @pack()
+          @allocate(@longest_stretch() + rng.below(2))
+        }
+        else => @allocate(rng.below(largest))
+      }
+
+      @expect_blocks_unchanged()
+    }
+  }
+
+  @expect_no_leak()
+}
+
+test "packing puts each span in its place, and later requests keep the rules" {
+  var rng = random.new(1), bytes_packed = 0, refusals = Set<Refusal>()
+  for seed in 0..500 {
+    var trial = Trial(rng.between(1, 100 << rng.below(11)), rng.between(1, 1 << rng.below(8)))
+    trial.churn_with_packing(seed)
+    bytes_packed += trial.bytes_packed
+    refusals.add_all(trial.refusals)
+  }
+
+  expect bytes_packed > 0 and refusals.size == 3
+}
+
 test "a heap of a megabyte keeps the rules" {
   var trial = Trial(1 << 20, each(40, 1023))
   trial.churn(7, waves: 12, steps: 250)
@@ -452,6 +518,11 @@ fn Trial.crowd(edit self, seed: Int, largest: Size, steps: Size) {
     }
   }
 
+  // Then half of the blocks go, which opens the seams, and the rest are packed.
+  for _ in 0..@blocks.size / 2 { @free(rng.below(1 << 20)) }
+  @pack()
+  expect @bytes_packed > 0
+  for _ in 0..1000 { @allocate(rng.below(largest) + 1) }
   @expect_no_leak()
 }
 
