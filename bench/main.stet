@@ -1,5 +1,5 @@
 // Measures how much of a heap the allocator puts to use, and how long its calls take.
-import bigheap { BigHeap, Ref, Refusal }
+import bigheap { BigHeap, Ref, Refusal, Usage }
 import random
 
 table Workload | title: Str {
@@ -117,6 +117,26 @@ data Results {
   churn_time: F64,
   refused: Size,
   second_fill: F64,
+  packing: Packing,
+}
+
+// What packing a full heap took, and how far it could then be filled.
+data Packing { open_zones: Size, free_bytes: Size, bytes_moved: Size, time: Duration, fill: F64 }
+
+fn pack_and_fill(
+  edit heap: BigHeap,
+  edit live: List<Block>,
+  capacity: Size,
+  sizes: [Size],
+  edit next: Size,
+  edit client: any Client,
+) -> Packing {
+  Usage { open_zones, free_bytes, .. } = heap.usage()
+  start = Clock.monotonic()
+  bytes_moved = heap.pack()
+  time = Clock.monotonic() - start
+  _ = fill(edit heap, edit live, sizes, edit next, edit client)
+  Packing { open_zones, free_bytes, bytes_moved, time, fill: percent_used(live, capacity) }
 }
 
 fn measure(capacity: Size, workload: Workload, edit client: any Client) -> Results {
@@ -136,7 +156,8 @@ fn measure(capacity: Size, workload: Workload, edit client: any Client) -> Resul
   churn_time = nanoseconds_each(Clock.monotonic() - churn_start, churn_steps)
   _ = fill(edit heap, edit live, sizes, edit next, edit client)
   second_fill = percent_used(live, capacity)
-  Results { blocks, first_fill, refusal, fill_time, churn_time, refused, second_fill }
+  packing = pack_and_fill(edit heap, edit live, capacity, sizes, edit next, edit client)
+  Results { blocks, first_fill, refusal, fill_time, churn_time, refused, second_fill, packing }
 }
 
 fn count_column(count: Size, width: Size) -> Text { "{count}".pad_start(width) }
@@ -168,6 +189,17 @@ fn moving_row(capacity: Size, workload: Workload) -> Text {
     + time_column(nanoseconds_each(client.time, client.moves) / 1000.0)
 }
 
+fn packing_row(capacity: Size, workload: Workload) -> Text {
+  var client = Ordinary {}
+  Results { second_fill, packing, .. } = measure(capacity, workload, edit client)
+  percent_column(second_fill)
+    + count_column(packing.open_zones, 7)
+    + count_column(packing.free_bytes, 10)
+    + count_column(packing.bytes_moved, 10)
+    + time_column(packing.time.float_seconds() * 1e6)
+    + percent_column(packing.fill)
+}
+
 fn print_table(heading: Str, row: fn(Size, Workload) -> Text) {
   for capacity in [1 << 16, 1 << 20, 1 << 22, 1 << 26] {
     Console.print("")
@@ -194,4 +226,11 @@ fn main() {
   )
   Console.print("those that moved something, and give their mean bytes moved and microseconds.")
   print_table("   used refused  again   moves     bytes    time", moving_row)
+
+  Console.print("")
+  Console.print(
+    "The heaps of the first table are then packed, and filled once more. The time is the"
+  )
+  Console.print("packing's, in microseconds.")
+  print_table("   used  zones      free     moved    time  again", packing_row)
 }
