@@ -182,7 +182,7 @@ internal fn Allocator.move_span(edit self, number: ZoneNumber, to: Offset) {
     number,
     to - old @ring.zones[number].bottom_of_blocks(),
   )
-  claim @ring.spare_zones == old @ring.spare_zones
+  claim @ring.spare_zones == old @ring.spare_zones and @ring.free_bytes == old @ring.free_bytes
 
   moving = @ring.zones[number]
   proof blocks_are_inside(moving)

@@ -1,6 +1,6 @@
 // Moves spans, along with their bytes, to gather a window's room or to pack the whole heap.
 
-part proofs/mover, proofs/rivals
+part proofs/mover, proofs/rivals, proofs/settling
 
 import ./allocator { Allocator }
 import ./reference { ZoneNumber }
@@ -67,18 +67,53 @@ internal fn gather(edit allocator: Allocator, edit memory: [u8], window: Window)
 // moved. The lowest goes first, so that none is copied over one that has yet to move.
 internal fn pack(edit allocator: Allocator, edit memory: [u8], pins: [u64]) -> Size {
   proved require memory.size == allocator.ring.capacity() and pins.size == allocator.ring.zones.size
+  claim never panics
+  claim terminates
 
-  var seam: ZoneNumber = 0, bytes_moved: Size = 0
-  for _ in 0..allocator.ring.zones.size {
+  spec before = old allocator.ring.zones
+  claim carries_spans(before, old memory, allocator.ring.zones, memory)
+  claim allocator.ring.spare_zones == old allocator.ring.spare_zones
+  claim allocator.ring.free_bytes == old allocator.ring.free_bytes
+  claim keeps_pinned(before, allocator.ring.zones, pins)
+  claim only_moves_down(before, allocator.ring.zones)
+    and are_all_settled(allocator.ring.zones, pins)
+  claim result == bytes_moved(before, allocator.ring.zones)
+  claim if are_all_settled(before, pins) { result == 0 }
+  claim if result == 0 { identical(allocator, old allocator) and memory == old memory }
+
+  var seam: ZoneNumber = 0, moved: Size = 0
+  proof nothing_moved(before)
+  proof windows.seams_are_in_order(before)
+  for passed in 0..allocator.ring.zones.size {
+    invariant has_settled_up_to(before, allocator.ring.zones, pins, seam)
+    invariant carries_spans(before, old memory, allocator.ring.zones, memory)
+    invariant allocator.ring.spare_zones == old allocator.ring.spare_zones
+    invariant allocator.ring.free_bytes == old allocator.ring.free_bytes
+    invariant moved == bytes_moved(before, allocator.ring.zones)
+      and moved <= seam_start(before, seam)
+    invariant if are_all_settled(before, pins) { moved == 0 }
+    invariant if moved == 0 { identical(allocator, old allocator) and memory == old memory }
+    invariant passed <= position(before, seam)
+
+    spec so_far = allocator.ring.zones
+    spec copied = memory
+    proof next_seam(before, seam)
+    proof next_seam(so_far, seam)
+    proof windows.next_position(before, seam)
     next = Int(allocator.ring.zones[seam].above)
-    if next == 0 { return bytes_moved }
+    if next == 0 { return moved }
 
+    proof seam_moves(before, so_far, next)
+    proof next_seam(before, next)
     to = allocator.ring.zones[seam].blocks_end()
     if pins[next] == 0 and allocator.ring.zones[next].blocks_start() != to {
-      bytes_moved += allocator.ring.zones[next].span_size()
+      proof can_slide_down(so_far, seam)
+      moved += allocator.ring.zones[next].span_size()
       move_span(edit allocator, edit memory, next, to)
+      proof moves_add_up(before, old memory, so_far, copied, allocator.ring.zones, memory)
     }
 
+    proof settles_next(before, so_far, allocator.ring.zones, pins, seam)
     seam = next
   }
 
@@ -95,6 +130,7 @@ fn move_span(edit allocator: Allocator, edit memory: [u8], number: ZoneNumber, t
   claim ring.moves_one(before, allocator.ring.zones, number, to - before[number].bottom_of_blocks())
   claim carries_spans(before, old memory, allocator.ring.zones, memory)
   claim allocator.ring.spare_zones == old allocator.ring.spare_zones
+  claim allocator.ring.free_bytes == old allocator.ring.free_bytes
 
   proof lands_clear(before, number, to)
   moving = allocator.ring.zones[number]
