@@ -8,7 +8,7 @@ pub module
 // No guard is left to fail, so a call only panics if its own `require` isn't met.
 must not panic
 
-part proofs/bigheap, proofs/moving
+part proofs/bigheap, proofs/moving, proofs/packing
 
 import ./allocator { Allocator }
 import ./mover
@@ -211,8 +211,33 @@ fn BigHeap.make_room(edit self, size: Size, limit: Size) -> Size? {
 // and if no zone is spare, a request that would have been granted may now be refused.
 pub fn BigHeap.pack(edit self) -> Size {
   claim never allocates
+  claim terminates
 
-  mover.pack(edit @allocator, edit @memory, @pins)
+  // The same blocks have at most a new offset, and the pinned ones haven't even that.
+  claim every ref: Ref { @has(ref) == (old self).has(ref) }
+  claim @has_moved_from(old self) and @keeps_contents(old self)
+  claim @count_free_bytes() == (old self).count_free_bytes()
+  claim @count_open_zones() == (old self).count_open_zones()
+
+  claim @is_packed() and result == @count_bytes_moved(old self)
+  claim (result == 0) == (old self).is_packed()
+  claim if result == 0 { identical(self, old self) }
+
+  // While a zone is spare, any request that would have been granted still would be.
+  claim every size: Int {
+    if (old self).has_spare_zone() and (old self).would_grant(size) { @would_grant(size) }
+  }
+
+  spec before = self
+  bytes_moved = mover.pack(edit @allocator, edit @memory, @pins)
+  proof allocator.moved_blocks_suit(before.allocator.ring, @allocator.ring)
+  proof spans_move_blocks(before, self)
+  proof counts_agree(before)
+  proof counts_agree(self)
+  proof packings_agree(before)
+  proof packings_agree(self)
+  proof room_is_kept(before, self)
+  bytes_moved
 }
 
 // Frees a block, even a pinned one. Its reference may be given to a later block, so don't use it
@@ -384,8 +409,8 @@ pub spec fn BigHeap.keeps_other_pins(self, before: BigHeap, changed: Ref) -> Boo
   }
 }
 
-// Whether every block of `before` is still live, and has at most moved as a moving request may move
-// it: with the rest of its zone, past no other block, and not if it's pinned.
+// Whether every block of `before` is still live, and has at most moved as any move may take it:
+// with the rest of its zone, past no other block, and not if it's pinned.
 pub spec fn BigHeap.has_moved_from(self, before: BigHeap) -> Bool {
   @capacity() == before.capacity()
     and @zone_count() == before.zone_count()
@@ -420,6 +445,30 @@ pub spec fn BigHeap.keeps_contents(self, before: BigHeap) -> Bool {
 // The lengths of the spans of `before` that are now in a new place, added together.
 pub spec fn BigHeap.count_bytes_moved(self, before: BigHeap) -> Int {
   mover.bytes_moved(before.allocator.ring.zones, @allocator.ring.zones)
+}
+
+// Whether every span that may move is at offset 0, or touches the one below it.
+pub spec fn BigHeap.is_packed(self) -> Bool {
+  every ref: Ref {
+    if @has(ref) and @starts_span(ref) and not @is_in_pinned_span(ref) {
+      not @is_free(@offset(ref) - 1, @offset(ref))
+    }
+  }
+}
+
+// Whether a block is the lowest of its zone.
+pub spec fn BigHeap.starts_span(self, ref: Ref) -> Bool {
+  require @has(ref)
+
+  every other: Ref {
+    if @has(other) and zone_of(other) == zone_of(ref) { @offset(ref) <= @offset(other) }
+  }
+}
+
+pub spec fn BigHeap.is_in_pinned_span(self, ref: Ref) -> Bool {
+  any other: Ref {
+    @has(other) and zone_of(other) == zone_of(ref) and @is_pinned(other)
+  }
 }
 
 // Whether an ordinary request would be granted, as `allocate` claims.

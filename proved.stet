@@ -58,6 +58,14 @@ pub fn replace_block(edit heap: BigHeap, ref: Ref) -> Ref {
   heap.allocate(size)
 }
 
+// Packing again straight away moves nothing.
+pub fn pack_twice(edit heap: BigHeap) -> Size {
+  claim result == 0
+
+  _ = heap.pack()
+  heap.pack()
+}
+
 pub type Change =
   | allocate(Size)
   | free(Ref)
@@ -67,7 +75,7 @@ pub type Change =
   | unpin(Ref)
 
 // Nothing that's done to other blocks, in any order, moves a block or changes what's in it or its
-// pin, so long as no request is a moving one.
+// pin, so long as no request is a moving one and the heap isn't packed.
 pub fn change_other_blocks(edit heap: BigHeap, kept: Ref, changes: [Change]) {
   require heap.has(kept)
   claim heap.has(kept) and heap.stays_put(old heap, kept)
@@ -101,9 +109,10 @@ fn change_other_block(edit heap: BigHeap, kept: Ref, change: Change) {
   }
 }
 
-pub type Step = change(Change) | allocate_moving(Size, Size)
+pub type Step = change(Change) | allocate_moving(Size, Size) | pack
 
-// With moving requests among them, a block still keeps its contents, and a pinned one its place.
+// With moving requests and packing among them, a block still keeps its contents, and a pinned one
+// its place.
 pub fn change_and_move(edit heap: BigHeap, kept: Ref, steps: [Step]) {
   require heap.has(kept)
   claim heap.has(kept) and heap.block(kept) == (old heap).block(kept)
@@ -115,6 +124,7 @@ pub fn change_and_move(edit heap: BigHeap, kept: Ref, steps: [Step]) {
     match step {
       :change(change) => change_other_block(edit heap, kept, change)
       :allocate_moving(size, limit) => _ = heap.allocate_moving(size, limit) catch _ { continue }
+      :pack => _ = heap.pack()
     }
   }
 }
