@@ -235,6 +235,8 @@ pub fn BigHeap.pack(edit self) -> Size {
   proof counts_agree(before)
   proof counts_agree(self)
   proof packings_agree(before)
+
+  // Every span is now settled, which is what `is_packed` says of blocks.
   proof packings_agree(self)
   proof room_is_kept(before, self)
   bytes_moved

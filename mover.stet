@@ -85,6 +85,7 @@ internal fn pack(edit allocator: Allocator, edit memory: [u8], pins: [u64]) -> S
   proof nothing_moved(before)
   proof windows.seams_are_in_order(before)
   for passed in 0..allocator.ring.zones.size {
+    // The spans below this seam are in their places, and `moved` counts those that weren't.
     invariant has_settled_up_to(before, allocator.ring.zones, pins, seam)
     invariant carries_spans(before, old memory, allocator.ring.zones, memory)
     invariant allocator.ring.spare_zones == old allocator.ring.spare_zones

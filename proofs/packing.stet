@@ -11,7 +11,6 @@ proof fn span_agrees(heap: BigHeap, ref: Ref) {
   claim heap.is_in_pinned_span(ref) == (heap.pins[zone_of(ref)] != 0)
 
   zone.blocks_are_inside(home)
-  decodes(heap, ref)
   decodes(heap, first_ref(heap, zone_of(ref)))
   prove every other: Ref {
     if heap.has(other) and zone_of(other) == zone_of(ref) {
@@ -22,7 +21,6 @@ proof fn span_agrees(heap: BigHeap, ref: Ref) {
   }
 
   pinned = heap.pins[zone_of(ref)]
-  runs.lowest_and_highest(pinned)
   if pinned != 0 {
     prove heap.is_pinned(reference.join(zone_of(ref), pinned.trailing_zeros()))
   }
@@ -38,7 +36,6 @@ proof fn seam_agrees(heap: BigHeap, seam: Int) {
   claim heap.is_free(end - 1, end) == (windows.seam_start(zones, seam) < end)
   claim end == zones[zones[seam].above].bottom_of_blocks()
 
-  windows.next_seam(zones, seam)
   seams.seam_is_free(zones, seam)
   stretches_agree(heap, end - 1, end)
   if seam != 0 {
@@ -58,7 +55,6 @@ proof fn packings_agree(heap: BigHeap) {
       windows.next_seam(zones, seam)
       if zones[seam].above != 0 {
         ref = first_ref(heap, zones[seam].above)
-        decodes(heap, ref)
         span_agrees(heap, ref)
         seam_agrees(heap, seam)
       }

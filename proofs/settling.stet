@@ -58,7 +58,6 @@ proof fn settles_next(before: [Zone], so_far: [Zone], after: [Zone], pins: [u64]
   next_seam(before, seam)
   next_seam(before, next)
   distances_add_up(before, so_far, after)
-  prove distance_moved(before, so_far, next) == 0
   prove every other in 0..before.size {
     if is_open(before, other) and seam_start(before, other) < seam_start(before, next) {
       is_settled(after, pins, other)
@@ -111,6 +110,7 @@ proof fn room_is_passed_up(
   next_seam(before, next)
   seam_moves(before, after, seam)
   if next == 0 or pins[next] != 0 {
+    // Nothing above this seam has moved, so the room ends up here.
     prove request.fits_seam(after, seam)
   } else {
     room_is_passed_up(before, after, pins, next, request)
