@@ -35,6 +35,7 @@ demo/main.stet is a longer program, which fills a linked list until it's refused
 | `BigHeap.new(capacity, zones = 1023)` | Makes a heap of any size under 4 GiB. It takes all its memory now. |
 | `allocate(size)` | Returns a `Ref` to a block of at least that size, or fails with a `Refusal`. |
 | `allocate_moving(size, limit)` | The same, but it may move up to `limit` bytes to make room. Returns a `Grant`, with the `ref` and the `bytes_moved`. |
+| `pack()` | Slides the blocks down to gather the room between them, and returns the bytes moved. It's never refused. |
 | `free(ref)` | Frees a block. A later block may get the same reference. |
 | `pin(ref)`, `unpin(ref)`, `is_pinned(ref)` | Keeps a block from moving, lets it move again, or asks which it is. |
 | `block(ref)` | The block's bytes, to read or change in place. |
@@ -82,7 +83,7 @@ fn main() {
 }
 ```
 
-**An offset that you kept from before a moving request may be stale,** unless its block was pinned. Keep the reference, and ask again. A block that moves keeps its reference, size, granule size and contents, so every stored link still works. No other call moves a block.
+**An offset that you kept from before a moving request may be stale,** unless its block was pinned. Keep the reference, and ask again. A block that moves keeps its reference, size, granule size and contents, so every stored link still works. The only other call that moves a block is `pack`.
 
 A zone's *span* runs from the start of its first block to the end of its last. A span moves whole, with any free bytes inside it, and never passes another. The bytes moved are the lengths of the spans that end up in a new place.
 - If an ordinary request would be granted, a moving one does exactly the same, and moves nothing.
@@ -91,12 +92,38 @@ A zone's *span* runs from the start of its first block to the end of its last. A
 
 A zone doesn't move while any of its blocks is pinned, though it can still take new ones. Pins aren't counted, and make no difference to an ordinary request. A pinned block can be freed, and every new block starts unpinned.
 
+## Packing
+A moving request pauses just when its block is needed. To spend that time while the device is idle, pack the heap:
+
+```stet
+import local/bigheap { BigHeap }
+
+fn main() {
+  var heap = BigHeap.new(10_000)
+  blocks = List.filled_by(10, _ => heap.allocate(1000))
+  for at in [1, 3, 8] { heap.free(blocks[at]) }
+
+  // The device is idle. No stretch has 3,000 bytes until the heap is packed.
+  Console.print("{heap.pack()}")                       // 6000
+  Console.print("{heap.offset(blocks[9])}")            // 6000, and no longer 9000
+  Console.print("{heap.offset(heap.allocate(3000))}")  // 7000
+}
+```
+
+The lowest span slides down to offset 0, and each of the others until it touches the one below it, which leaves their room in one stretch at the heap's end. Spans move whole, and their bytes are counted, as for a moving request. One that's already in its place isn't copied or counted, and if all are, `pack` returns 0 and changes nothing.
+
+- **An offset that you kept from before packing may be stale,** unless its block was pinned. References, and so links, still work.
+- **When no zone is spare, a request that would have been granted before packing may be refused after it.** Zones give up free granules outside their spans, and their references may not reach the room at the heap's end. A moving request may still be granted. While a zone is spare, this can't happen.
+- **A span with a pinned block stays where it is,** and those above it slide down to it. The room from below it is left just beneath it, so unpin what you can first.
+
+Packing a full heap of 1 MiB that has been used for long takes 0.1 to 0.25 ms on a server's processor, if most of it has to move.
+
 ## How it works
 A reference has ten bits for a zone and six for a granule, and its block is at `zone.base + (granule << zone.shift)`. Zone 0 is never used, so there can be 65,472 blocks. A block is a run of granules in one zone, with no header, and each granule takes a reference.
 
 The allocator divides the free bytes by the free references, and aims for granules of that size, which use up both at the same pace. So 13 bytes get thirteen granules of one byte in a 60 KB heap, and one of 16 in a 4 MiB heap. When it opens a zone, it counts only the spare zones' references, since the others may all be in holes too short to use. A block that's worth 64 references gets a zone of exactly its size. A small record has to be worth twice that, so that a spell with few free bytes doesn't spend a zone on each one. A zone is retired with its last block, and can then open anywhere, with any granule size. Before a refusal, the allocator tries granules of other sizes, and moves the edges of zones.
 
-To move a zone is to copy its span and change its base, which can then be negative. A moving request slides a window along the zones to find the row of spans that's cheapest to push aside.
+To move a zone is to copy its span and change its base, which can then be negative. A moving request slides a window along the zones to find the row of spans that's cheapest to push aside. Packing walks along them once, from the lowest.
 
 The bookkeeping is outside the capacity: 56 bytes a zone, and up to 9 KB more. That's 65 KB for a heap of a megabyte, so give a small heap fewer zones.
 
@@ -122,6 +149,16 @@ The benchmark then frees a fifth of the blocks, replaces blocks at random half a
 | 1 MiB | 1 to 3 KB | 92.2% | 99.8% | 38 | 53 KB in 10 µs |
 | 4 MiB | small, with 2% up to 8 KB | 86.5% | 88.8% | 28 | 237 KB in 22 µs |
 
+Or the benchmark packs the full heap that ordinary requests left, once, and carries on with ordinary requests:
+
+| Heap | Requests | Before packing | After | Bytes moved, and time |
+|-|-|-:|-:|-|
+| 64 KiB | small, with 2% up to 8 KB | 70.4% | 95.6% | 47 KB in 9 µs |
+| 1 MiB | small, with 2% up to 8 KB | 66.1% | 94.5% | 744 KB in 130 µs |
+| 1 MiB | 1 to 3 KB | 92.2% | 99.6% | 962 KB in 130 µs |
+| 1 MiB | 33 bytes | 67.3% | 68.3% | 1,027 KB in 210 µs |
+| 4 MiB | small, with 2% up to 8 KB | 86.5% | 88.6% | 3,983 KB in 500 µs |
+
 Moves can't recover the free bytes inside spans, or those lost to rounding.
 
 Say that one block leaves just 65,000 bytes of 4 MiB, and records of one size from 24 to 256 bytes fill them. They get at least 70% of those bytes, and once the block is freed, the heap reaches at least half as many records as a new one. Smaller records can spend most of the references in such a spell, since that's what saves their bytes. So can other sizes in a spell that leaves more: with 130,000 bytes left, 29-byte records end at 13% of a new heap's count.
@@ -129,6 +166,8 @@ Say that one block leaves just 65,000 bytes of 4 MiB, and records of one size fr
 On a server's processor, allocating or freeing a small block takes 15 to 30 ns, and decoding about 1 ns. When no zone or gap suits a block, the allocator looks at every zone, which takes 2 to 4 µs. So does any refusal but `:bytes`. A refusal can't tidy the allocator's index, since it changes nothing, so in the worst case that we could build it took 13 µs.
 
 A moving request that needs no moves takes as long as an ordinary one. Otherwise it searches all the zones, whatever its limit, which with the ordinary attempt takes 8 to 12 µs for 1,023 of them. Copying then takes about 50 µs a megabyte, though one run of the 64 MiB heap took seven times that. Moving nearly 4 GiB took 0.2 s.
+
+Packing has no limit, so it may copy nearly the whole heap, which for 4 GiB took 0.7 s. With nothing to move, it takes 3 to 4 µs for 1,023 zones.
 
 ## What's proved
 These are proved for every capacity, number of zones and sequence of calls. The claims are in bigheap.stet and proved.stet, and the lemmas are in proofs/.
@@ -138,11 +177,12 @@ These are proved for every capacity, number of zones and sequence of calls. The 
 - **A reference keeps its meaning.** Ordinary requests, and freeing, writing or pinning other blocks, leave a block live, with the same start, end, granule size and contents. So a zone changes its granule size only when it's empty. A freed block's reference no longer names a block.
 - **Moves.** A moving request can change a block's start and end, but not its size, granule size or contents. Spans move whole and keep their order. The bytes moved are reported truly, and are within the limit. The new block keeps the rules above.
 - **The fewest bytes.** If any moves within the limit would let an ordinary request be granted, a moving one is granted, and moves no more bytes than they would. If none are needed, it returns the same reference and leaves the same heap as an ordinary one. If it's refused, that's with the same refusal, and it changes nothing.
-- **Pins.** A pinned block never moves. A new block is unpinned, and only `pin` and `unpin` change a live block's pin. They change nothing else.
+- **Packing.** It leaves the same blocks live, with the same sizes, granule sizes and contents, and as many free bytes and open zones. Spans move whole and keep their order, and each that has no pinned block ends up at offset 0 or touching the one below it. The bytes moved are reported truly. They're 0 just if that was so already, as it is straight after packing, and then nothing changes. While a zone is spare, an ordinary request that would have been granted before packing is granted after it.
+- **Pins.** A pinned block never moves, in a moving request or in packing. A new block is unpinned, and only `pin` and `unpin` change a live block's pin. They change nothing else.
 - **Refusals.** Each one means what the table above says, and leaves the heap exactly as it was. A request is granted if a zone is spare and a free stretch is long enough. Straight after a block is freed, a request for its size (`block(ref).size`) is granted, though maybe in another place.
 - **Counts.** `usage()` gives the number of bytes that are in no live block, and of zones that have a block and that don't. Once every block is freed, all the bytes and references count as free, and any request up to the capacity is granted.
 - **Links.** `link` reads back what `set_link` stored, low byte first, and `set_link` changes only those two bytes.
-- **No surprises.** Correct use never panics, and both kinds of request, `free` and the three calls for pins always end. The compiler checks that none of them uses the system's heap. `new` can still run out of memory.
+- **No surprises.** Correct use never panics, and both kinds of request, `pack`, `free` and the three calls for pins always end. The compiler checks that none of them uses the system's heap. `new` can still run out of memory.
 
 Where the proofs stop:
 - Nothing limits the granule that a block gets by the exception. Bytes that rounding adds count as used, so they can still lead to a refusal for `:bytes`.
@@ -152,4 +192,4 @@ Where the proofs stop:
 
 These are checked at run time: that a `ref` names a live block, and that a link or an index stays inside its block.
 
-These are only tested: which granule size and which place a block gets within the limit, and so how full a heap gets, whether it's new, has been used or has had a spell with a big buffer (tests/rationing.tests), and how much moving requests add to that (bench/main.tests). That pins make no difference to where an ordinary request goes is tested too, and the code that chooses the place isn't given them. Speed is only measured. tests/model.tests also checks the rules for blocks, rounding, refusals and leaks against a plain list of live blocks, in heaps of up to 8 MiB and with over 30,000 blocks live. In heaps of up to eight zones, it checks moving requests by trying every set of spans.
+These are only tested: which granule size and which place a block gets within the limit, and so how full a heap gets, whether it's new, has been used or has had a spell with a big buffer (tests/rationing.tests), and how much moving requests and packing add to that (bench/main.tests). That pins make no difference to where an ordinary request goes is tested too, and the code that chooses the place isn't given them. Speed is only measured. tests/model.tests also checks the rules for blocks, rounding, refusals and leaks against a plain list of live blocks, in heaps of up to 8 MiB and with over 30,000 blocks live. In heaps of up to eight zones, it checks moving requests by trying every set of spans. It also works out where packing should put each span, with and without pins.
