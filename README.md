@@ -177,7 +177,7 @@ These are proved for every capacity, number of zones and sequence of calls. The 
 - **A reference keeps its meaning.** Ordinary requests, and freeing, writing or pinning other blocks, leave a block live, with the same start, end, granule size and contents. So a zone changes its granule size only when it's empty. A freed block's reference no longer names a block.
 - **Moves.** A moving request can change a block's start and end, but not its size, granule size or contents. Spans move whole and keep their order. The bytes moved are reported truly, and are within the limit. The new block keeps the rules above.
 - **The fewest bytes.** If any moves within the limit would let an ordinary request be granted, a moving one is granted, and moves no more bytes than they would. If none are needed, it returns the same reference and leaves the same heap as an ordinary one. If it's refused, that's with the same refusal, and it changes nothing.
-- **Packing.** It leaves the same blocks live, with the same sizes, granule sizes and contents, and as many free bytes and open zones. Spans move whole and keep their order, and each that has no pinned block ends up at offset 0 or touching the one below it. The bytes moved are reported truly. They're 0 just if that was so already, as it is straight after packing, and then nothing changes. While a zone is spare, an ordinary request that would have been granted before packing is granted after it.
+- **Packing.** It leaves the same blocks live, with the same sizes, granule sizes and contents, and as many free bytes and open zones. Spans move whole and keep their order, and each that has no pinned block ends up at offset 0 or touching the one below it. The bytes moved are reported truly. They're 0 just if every span was already in its place, as it is straight after packing, and then nothing changes. While a zone is spare, an ordinary request that would have been granted before packing is granted after it.
 - **Pins.** A pinned block never moves, in a moving request or in packing. A new block is unpinned, and only `pin` and `unpin` change a live block's pin. They change nothing else.
 - **Refusals.** Each one means what the table above says, and leaves the heap exactly as it was. A request is granted if a zone is spare and a free stretch is long enough. Straight after a block is freed, a request for its size (`block(ref).size`) is granted, though maybe in another place.
 - **Counts.** `usage()` gives the number of bytes that are in no live block, and of zones that have a block and that don't. Once every block is freed, all the bytes and references count as free, and any request up to the capacity is granted.
