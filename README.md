@@ -113,7 +113,8 @@ fn main() {
 The lowest span slides down to offset 0, and each of the others until it touches the one below it, which leaves their room in one stretch at the heap's end. Spans move whole, and their bytes are counted, as for a moving request. One that's already in its place isn't copied or counted, and if all are, `pack` returns 0 and changes nothing.
 
 - **An offset that you kept from before packing may be stale,** unless its block was pinned. References, and so links, still work.
-- **When no zone is spare, a request that would have been granted before packing may be refused after it.** Zones give up free granules outside their spans, and their references may not reach the room at the heap's end. A moving request may still be granted. While a zone is spare, this can't happen.
+- **When no zone is spare, a request that would have been granted before packing may be refused after it.** Zones give up free granules outside their spans, and their references may not reach the room at the heap's end. A moving request may still be granted.
+- **Spare zones only put that refusal off, so a packed heap may hold far fewer small records.** Fill 4 MiB with 6-byte records and free 95% of them at random, which leaves 28 zones spare. Packing then cuts the room for ordinary requests from about 62,000 records to 29,000. Moving requests get the rest back.
 - **A span with a pinned block stays where it is,** and those above it slide down to it. The room from below it is left just beneath it, so unpin what you can first.
 
 Packing a full heap of 1 MiB that has been used for long takes 0.1 to 0.25 ms on a server's processor, if most of it has to move.
@@ -173,22 +174,25 @@ Packing has no limit, so it may copy nearly the whole heap, which for 4 GiB took
 These are proved for every capacity, number of zones and sequence of calls. The claims are in bigheap.stet and proved.stet, and the lemmas are in proofs/.
 
 - **Blocks.** Live blocks lie inside the heap and never overlap. A new one is at least as large as was asked, and is rounded up by less than one granule. Its reference wasn't in use, and no reference is zero.
-- **Rounding.** Apart from the one exception, no block goes in a zone that's too coarse for the request.
+- **Rounding.** No block goes in a zone that's too coarse for the request, with one exception: a zone is spare, and the only room is between the blocks of such a zone.
 - **A reference keeps its meaning.** Ordinary requests, and freeing, writing or pinning other blocks, leave a block live, with the same start, end, granule size and contents. So a zone changes its granule size only when it's empty. A freed block's reference no longer names a block.
 - **Moves.** A moving request can change a block's start and end, but not its size, granule size or contents. Spans move whole and keep their order. The bytes moved are reported truly, and are within the limit. The new block keeps the rules above.
-- **The fewest bytes.** If any moves within the limit would let an ordinary request be granted, a moving one is granted, and moves no more bytes than they would. If none are needed, it returns the same reference and leaves the same heap as an ordinary one. If it's refused, that's with the same refusal, and it changes nothing.
-- **Packing.** It leaves the same blocks live, with the same sizes, granule sizes and contents, and as many free bytes and open zones. Spans move whole and keep their order, and each that has no pinned block ends up at offset 0 or touching the one below it. The bytes moved are reported truly. They're 0 just if every span was already in its place, as it is straight after packing, and then nothing changes. While a zone is spare, an ordinary request that would have been granted before packing is granted after it.
+- **The fewest bytes.** If any moves within the limit would let an ordinary request be granted, a moving one is granted, and moves no more bytes than they would. If no moves are needed, it does exactly what an ordinary request would. If it's refused, it gets the refusal that an ordinary request would, and changes nothing.
+- **Packing.** It leaves the same blocks live, with the same sizes, granule sizes and contents, and as many free bytes and open zones. Spans move whole and keep their order, and each that has no pinned block ends up at offset 0 or touching the one below it. The bytes moved are reported truly. If every span is already in its place, as it is straight after packing, it returns 0 and changes nothing. Otherwise it returns more than 0.
+- **The first request after packing.** If a zone is spare, and that request is an ordinary one that would have been granted without packing, it's still granted.
 - **Pins.** A pinned block never moves, in a moving request or in packing. A new block is unpinned, and only `pin` and `unpin` change a live block's pin. They change nothing else.
 - **Refusals.** Each one means what the table above says, and leaves the heap exactly as it was. A request is granted if a zone is spare and a free stretch is long enough. Straight after a block is freed, a request for its size (`block(ref).size`) is granted, though maybe in another place.
-- **Counts.** `usage()` gives the number of bytes that are in no live block, and of zones that have a block and that don't. Once every block is freed, all the bytes and references count as free, and any request up to the capacity is granted.
+- **Counts.** `usage()` truly counts the free bytes, which are in no live block, the open zones, which have a block, and the spare ones, which don't. Once every block is freed, all the bytes and references count as free, and any request up to the capacity is granted.
 - **Links.** `link` reads back what `set_link` stored, low byte first, and `set_link` changes only those two bytes.
-- **No surprises.** Correct use never panics, and both kinds of request, `pack`, `free` and the three calls for pins always end. The compiler checks that none of them uses the system's heap. `new` can still run out of memory.
+- **No surprises.** Correct use never panics, and both kinds of request, `pack`, `free` and the three calls for pins always end. The compiler checks that none of those calls asks the system for memory.
 
 Where the proofs stop:
+- Packing isn't proved to leave room for as many blocks, and it may not, even with zones spare. It keeps the free bytes, but can take away nearly all the free references.
 - Nothing limits the granule that a block gets by the exception. Bytes that rounding adds count as used, so they can still lead to a refusal for `:bytes`.
-- `:references` doesn't mean that every reference is in use. A zone can't use its references beyond another zone's blocks, or beyond a block of its own that ends partway through a granule. Nor can a request use those of a zone that's too coarse for it.
-- `free_references` is proved to be 64 for each spare zone, and one for each free granule that an open zone holds. How many granules a zone holds is the allocator's choice.
+- `:references` doesn't mean that every reference is in use, and can come with nearly all of them free, if a few blocks keep every zone open. A zone can't use its references beyond another zone's blocks, or beyond a block of its own that ends partway through a granule. Nor can a request use those of a zone that's too coarse for it.
+- `free_references` is proved to be 64 for each spare zone, and one for each free granule that an open zone holds. How many granules a zone holds is the allocator's choice, so this count doesn't say how many more blocks will fit.
 - Nothing is proved about a stale reference, or one from another heap, if it happens to name a live block.
+- `new` can run out of memory. A system such as Linux only supplies the heap's pages as they're first written, so it may run out later instead.
 
 These are checked at run time: that a `ref` names a live block, and that a link or an index stays inside its block.
 
