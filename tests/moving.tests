@@ -219,6 +219,17 @@ test "packing leaves a pinned block where it is, and slides later spans down to 
   chain.expect_intact()
 }
 
+test "a pin leaves the room in two stretches, until it's taken away" {
+  var chain = Chain.new()
+  chain.heap.pin(chain.third_block())
+  expect chain.heap.pack() == 5000 and chain.heap.offset(chain.third_block()) == 2000
+  expect chain.heap.allocate(3000) fails :contiguous_room
+
+  chain.heap.unpin(chain.third_block())
+  expect chain.heap.pack() == 6000
+  expect chain.heap.offset(chain.heap.allocate(3000)) == 7000
+}
+
 test "one pinned block keeps its whole span from being packed" {
   var heap = BigHeap.new(1 << 16, zones: 1)
   refs = fill_one_zone(edit heap)
