@@ -88,3 +88,90 @@ test "packing gathers room for a buffer, and still leaves room for records" {
   expect room_for(heap, 6) >= 48_681
   expect heap.allocate(1_800_000) succeeds
 }
+
+type RecordSize = Int where 0 <= it <= 100
+type SomeZones = Int where 8 <= it <= 64
+
+// As many bytes for each zone as a heap of 1 to 16 MiB has with 1,023 of them.
+fn draw_capacity(edit rng: random.Rng, zones: Size) -> Size {
+  rng.between(1 << 20, (2 << 20) << rng.below(4)) * zones / 1023
+}
+
+// A few sizes up to the limit, in runs of any length.
+fn draw_mix(edit rng: random.Rng, limit: Size) -> List<Size> {
+  kinds = List.filled_by(rng.between(1, 8), _ => rng.between(0, limit))
+  var sizes = List<Size>()
+  for _ in 0..rng.between(2, 40) {
+    sizes.grow_by(rng.between(1, 1 << rng.below(8)), kinds[rng.below(kinds.size)])
+  }
+
+  sizes
+}
+
+fn expect_packing_keeps_half(new_heap: BigHeap, sizes: [Size], period: Size) {
+  expect 2 * count_held(new_heap, sizes, period) >= count_held(new_heap, sizes, period: 0)
+}
+
+// Fills a heap with one size, frees from almost none to almost all, and packs it.
+fn expect_packing_keeps_half_the_room(take new_heap: BigHeap, size: Size, edit rng: random.Rng) {
+  var heap = new_heap
+  records = List.filled_by(room_for(heap, size), _ => heap.allocate(size))
+  few = rng.between(1, 2 << rng.below(12))
+  frees_few = rng.below(2) == 0
+  for ref in records {
+    if (rng.below(4096) < few) == frees_few { heap.free(ref) }
+  }
+
+  room_before = room_for(heap, size)
+  _ = heap.pack()
+  expect 2 * room_for(heap, size) >= room_before
+}
+
+// The blocks may be far larger than records, so long as a zone for each wouldn't fill half of the
+// heap, even if rounding doubled them.
+test "however often it's packed, a heap holds half as many blocks" (zones: SomeZones, seed: Int) {
+  var rng = random.new(seed)
+  capacity = draw_capacity(edit rng, zones)
+  sizes = draw_mix(edit rng, if rng.below(2) == 0 { 100 } else { capacity / (4 * zones) - 1 })
+  period = rng.between(1, 1 << rng.below(8))
+  expect_packing_keeps_half(BigHeap.new(capacity, zones), sizes, period)
+}
+
+test "packing leaves room for half as many" (zones: SomeZones, size: RecordSize, seed: Int) {
+  var rng = random.new(seed)
+  capacity = draw_capacity(edit rng, zones)
+  expect_packing_keeps_half_the_room(BigHeap.new(capacity, zones), size, edit rng)
+}
+
+test "heaps of 1 to 16 MiB keep half of their records, and half of their room" {
+  set_time_limit(120s)
+
+  var rng = random.new(each(0..12))
+  heap = BigHeap.new(draw_capacity(edit rng, 1023))
+  expect_packing_keeps_half(heap, draw_mix(edit rng, 100), rng.between(1, 1 << rng.below(8)))
+  for _ in 0..4 {
+    expect_packing_keeps_half_the_room(heap, rng.between(1, 100), edit rng)
+  }
+}
+
+test "the room of a full heap's only freed record survives packing" {
+  var heap = BigHeap.new(4 << 20)
+  records = List.filled_by(65_472, _ => heap.allocate(6))
+  heap.free(records[each(0, 1, 63, 64, 65_471)])
+  _ = heap.pack()
+  expect room_for(heap, 6) == 1
+}
+
+// Here packing has work to do, since zones open above the buffer and then slide down.
+test "a buffer that comes and goes between packings doesn't use up the zones" {
+  var heap = BigHeap.new(4 << 20)
+  buffer_size = each(10_000, 3 << 20)
+  for _ in 0..10_000 {
+    buffer = heap.allocate(buffer_size)
+    for size in [6, 6, 24] { _ = heap.allocate(size) }
+    heap.free(buffer)
+    _ = heap.pack()
+  }
+
+  expect heap.usage().spare_zones > 500
+}
