@@ -1,7 +1,7 @@
 # Notes
 
 ## Open questions about the spec
-- What should packing do about pins? Its ticket slides every span down and doesn't mention them, but rule 9 says that a pinned block never moves. Rule 9 is kept: a span with a pinned block stays, and those above it slide down to it. So with pins, the room may be left in several stretches. Is that what's wanted?
+None.
 
 ## Rules that must always hold
 1. Each live block lies inside the heap and is as large as was asked. No two share a byte or a reference, and the allocator never changes what's in a block.
@@ -14,8 +14,10 @@
 8. A request is granted whenever a zone is spare and a stretch is long enough, and so is one for the size of a block that has just been freed.
 9. A pinned block never moves, even in packing.
 10. A moving request never moves more than its limit, is refused only if no moves within the limit would do, and changes nothing when it's refused. Of the ways that would do, it takes one with the fewest bytes moved.
-11. Packing is never refused, and never changes the number of free bytes. It leaves each span that has no pinned block at offset 0 or touching the one below it, in the same order.
+11. Packing is never refused, and never changes the number of free bytes. Spans keep their order, and any room that it leaves below one with no pinned block is room that README.md's rule allows.
 12. Packing reports truly how many bytes it moved. If nothing has to move, as when it has just been done, it returns 0 and changes nothing.
+13. While a zone is spare, an ordinary request that would have been granted is still granted straight after packing.
+14. Take a new heap of 1 to 16 MiB with 1,023 zones, and records of up to 100 bytes. If none is freed, it holds at least half as many however often it's packed. If it's filled with one size and any share is freed at random, packing leaves room for at least half as many more.
 
 ## Other rules
 - A zone retires with its last block, and at no other time. New blocks pass over a zone whose granules have become too fine or too large, which lets it drain.
@@ -30,5 +32,5 @@
 - Freeing blocks changes which granules later ones get, so it can leave room for fewer of them. That's usually slight, but in a heap of a few zones it can be more than half.
 - `free_references` leaves out those that a zone has given up along with their bytes. They come back if it grows again or is retired.
 - A moving request pushes the spans that it moves right up against their neighbors, so it may gather more room than it needs. It then places the block as an ordinary request would.
-- A zone that moves gives up all its free granules outside its span. If its span moves down, its first references may lead to before the heap's start, and can't be used until it moves up again or is retired.
-- In packing, a zone that stays, even a pinned one, gives up any free granules that the span above it slides onto.
+- A zone that a moving request moves gives up all its free granules outside its span. If a span moves down, there or in packing, its first references may lead to before the heap's start, and can't be used until it moves up again or is retired.
+- In packing, a zone keeps the free granules that there's still room for beside its span, and gives up the rest, even if it's pinned. Where two zones have a claim to the same room, the lower one keeps it.

@@ -200,6 +200,22 @@ internal fn Allocator.move_span(edit self, number: ZoneNumber, to: Offset) {
   proof kept_then_moved(old @ring, trimmed, @ring, number)
 }
 
+// Moves a zone down with as many of its free granules as there's room for. If it gave them all up,
+// as in `move_span`, a new zone could open on its margins. The caller copies the bytes.
+internal fn Allocator.slide_down(edit self, number: ZoneNumber, distance: Offset) {
+  proved require ring.can_slide_down(@ring.zones, number, distance)
+  claim never panics
+  claim terminates
+  claim ring.moves_one(old @ring.zones, @ring.zones, number, -distance)
+  claim @ring.spare_zones == old @ring.spare_zones and @ring.free_bytes == old @ring.free_bytes
+
+  moving = @ring.zones[number]
+  @trim_top(moving.below, moving.blocks_start() - distance)
+  @trim_bottom(number, @ring.zones[moving.below].end + distance)
+  @ring.move_by(number, -distance)
+  @file_gaps(number)
+}
+
 // Prefers the zones with the shortest runs, so that the emptier ones can drain. If it passes a
 // stale zone, it adds this shift to the set `stale_rows`.
 inline fn Allocator.find_hole(self, shift: Shift, size: BlockSize, edit stale_rows: u64) -> Ref? {

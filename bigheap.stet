@@ -206,9 +206,10 @@ fn BigHeap.make_room(edit self, size: Size, limit: Size) -> Size? {
   window.span_bytes
 }
 
-// Slides each span down to offset 0 or to the span below it, and returns the bytes moved. A span
-// that has a pinned block stays where it is. Any other offset from before the call may be stale,
-// and if no zone is spare, a request that would have been granted may now be refused.
+// Slides the spans down to gather the room between them, and returns the bytes moved. It leaves the
+// room beside a small block that the zone's own free references lead to. A span that has a pinned
+// block stays where it is. Any other offset from before the call may be stale, and if no zone is
+// spare, a request that would have been granted may now be refused.
 pub fn BigHeap.pack(edit self) -> Size {
   claim never allocates
   claim terminates

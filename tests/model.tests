@@ -42,6 +42,9 @@ type Trial {
   // The refusals that moves have cured.
   cures: Set<Refusal> = Set(),
   bytes_packed: Int = 0,
+
+  // The kinds of room that packing has left below a span.
+  margin_kinds: Set<MarginKind> = Set(),
   next_mark: u8 = 0,
 }
 
@@ -163,18 +166,36 @@ fn Trial.add_block(edit self, ref: Ref, wanted: Size) {
   @blocks.insert(at, block)
 }
 
-data Span { zone: Int, start: Int, size: Int, is_pinned: Bool }
+data Span {
+  zone: Int,
+  start: Int,
+  size: Int = 0,
+  is_pinned: Bool = false,
+  lower_margin: Int,
+  upper_margin: Int = 0,
+}
+
+// The bytes that the zone's references before this block lead to, or those after it.
+fn Trial.margin(self, block: Block, is_upper: Bool) -> Int {
+  if block.size >= min(@capacity / (2 * @zones), @capacity / 8) { return 0 }
+  if is_upper and block.size % block.granule_size != 0 { return 0 }
+  granule = Int(block.ref.bits) % 64
+  references = if is_upper { 64 - granule - block.size / block.granule_size } else { granule }
+  references * block.granule_size
+}
 
 // In the order of their offsets.
 fn Trial.spans(self) -> List<Span> {
   var spans = List<Span>()
   for block in @blocks {
     if spans.last()?.zone != block.zone() {
-      spans.push(Span { zone: block.zone(), start: block.offset, size: 0, is_pinned: false })
+      lower_margin = @margin(block, is_upper: false)
+      spans.push(Span { zone: block.zone(), start: block.offset, lower_margin })
     }
 
     edit span = spans[spans.size - 1]
     span.size = block.end() - span.start
+    span.upper_margin = @margin(block, is_upper: true)
     if block.is_pinned { span.is_pinned = true }
   }
 
@@ -275,16 +296,39 @@ fn Trial.restart_twin(edit self) {
   for block in @blocks { @twin.unpin(block.ref) }
 }
 
+// Where README.md's rule puts each span.
+fn Trial.packed_starts(edit self) -> List<Int> {
+  spans = @spans()
+  ends = [0] + spans.map(span => span.start + span.size)
+  var starts = spans.map(span => span.start)
+  for at, span in spans {
+    if span.is_pinned { continue }
+    room = span.start - ends[at]
+    margins = (spans.get(at - 1)?.upper_margin else 0) + span.lower_margin
+
+    // The room that would be gathered, if this stretch and the later ones all stayed as they are.
+    low = if at == 0 { 0 } else { starts[at - 1] + spans[at - 1].size }
+    stop = at + (spans[at..].find_where(other => other.is_pinned) else spans.size - at)
+    gathered = ends[at] - low + (spans.get(stop)?.start else @capacity) - ends[stop]
+
+    starts[at] = low + if room <= margins { room } else { min(margins, gathered) }
+    if starts[at] > low { @margin_kinds.add(margin_kind(room, margins, gathered)) }
+  }
+
+  starts
+}
+
+type MarginKind = whole_stretch | margins_only | less_than_margins
+
+fn margin_kind(room: Int, margins: Int, gathered: Int) -> MarginKind {
+  if room <= margins { return :whole_stretch }
+  if margins <= gathered { :margins_only } else { :less_than_margins }
+}
+
 // Here the list does predict where every block goes. If nothing moves, the twin carries on as it
 // was, and so shows that nothing changed.
 fn Trial.pack(edit self) {
-  var starts = List<Int>(), low = 0
-  for span in @spans() {
-    if span.is_pinned { low = span.start }
-    starts.push(low)
-    low += span.size
-  }
-
+  starts = @packed_starts()
   usage_before = @heap.usage()
   longest_before = @longest_stretch()
   bytes = @heap.pack()
@@ -486,14 +530,16 @@ fn Trial.churn_with_packing(edit self, seed: Int) {
 
 test "packing puts each span in its place, and later requests keep the rules" {
   var rng = random.new(1), bytes_packed = 0, refusals = Set<Refusal>()
+  var margin_kinds = Set<MarginKind>()
   for seed in 0..500 {
     var trial = Trial(rng.between(1, 100 << rng.below(11)), rng.between(1, 1 << rng.below(8)))
     trial.churn_with_packing(seed)
     bytes_packed += trial.bytes_packed
+    margin_kinds.add_all(trial.margin_kinds)
     refusals.add_all(trial.refusals)
   }
 
-  expect bytes_packed > 0 and refusals.size == 3
+  expect bytes_packed > 0 and refusals.size == 3 and margin_kinds.size == 3
 }
 
 test "a heap of a megabyte keeps the rules" {
@@ -518,7 +564,9 @@ fn Trial.crowd(edit self, seed: Int, largest: Size, steps: Size) {
     }
   }
 
-  // Then half of the blocks go, which opens the seams, and the rest are packed.
+  // Then half of the blocks go, which opens the seams, and the rest are packed. A row of them goes
+  // first, to leave a seam that's longer than its margins.
+  for _ in 0..200 { @free(1000) }
   for _ in 0..@blocks.size / 2 { @free(rng.below(1 << 20)) }
   @pack()
   expect @bytes_packed > 0

@@ -178,14 +178,50 @@ test "packing leaves the free bytes inside a span there" {
   expect heap.offset(heap.allocate(16_384)) == 49_152
 }
 
-test "with no zone spare, packing can put room out of reach" {
+test "packing leaves the room that a moving request brought within a small block's reach" {
   var heap = BigHeap.new(10_000, zones: 2)
   (_, large) = (heap.allocate(128), heap.allocate(8192))
   heap.free(heap.allocate_moving(128, limit: 8192).ref)
   expect heap.offset(large) == 1808
-  expect heap.pack() == 8192 and heap.offset(large) == 128
-  expect heap.allocate(128) fails :references
-  expect heap.allocate_moving(128, limit: 8192) succeeds
+  expect heap.pack() == 0 and heap.offset(large) == 1808
+  expect heap.offset(heap.allocate(128)) == 128
+}
+
+test "with no zone spare, packing can put room out of reach, unless it's beside a small block" {
+  var heap = BigHeap.new(1_047_552)
+  refs = List.filled_by(1023, _ => heap.allocate(1024))
+  heap.free(refs[0])
+  if each(false, true) {
+    _ = heap.allocate(256)
+    expect heap.pack() == 0 and heap.offset(heap.allocate(256)) == 256
+  } else {
+    _ = heap.allocate(512)
+    expect heap.pack() > 0
+    expect heap.allocate(512) fails :references
+    expect heap.offset(heap.allocate_moving(512, limit: 1 << 20).ref) == 512
+  }
+}
+
+// Two zones of 512 bytes, with one record at granule 10 of each, and the megabyte of a freed
+// buffer between them. The margins are 80 bytes below each record and 424 above it.
+test "a stretch that's longer than its margins keeps no more than makes up for it at the end" {
+  (end_room, room_left) = each((9000, 504), (504, 504), (503, 503), (100, 100), (0, 0))
+  var heap = BigHeap.new(4 << 20)
+  low = List.filled_by(64, _ => heap.allocate(6))
+  buffer = heap.allocate(1 << 20)
+  high = List.filled_by(64, _ => heap.allocate(6))
+  last = heap.allocate((3 << 20) - 1024 - end_room)
+  heap.free(buffer)
+  for at in 0..64 {
+    if at != 10 {
+      for ref in [low[at], high[at]] { heap.free(ref) }
+    }
+  }
+
+  _ = heap.pack()
+  expect heap.offset(low[10]) == 80 and heap.offset(high[10]) == 88 + room_left
+  expect heap.offset(last) == heap.offset(high[10]) + 8 + 424
+  expect heap.pack() == 0 and heap.allocate((1 << 20) + 504) succeeds
 }
 
 test "packing joins the room of every other zone" {
