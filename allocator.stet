@@ -210,10 +210,16 @@ internal fn Allocator.slide_down(edit self, number: ZoneNumber, distance: Offset
   claim @ring.spare_zones == old @ring.spare_zones and @ring.free_bytes == old @ring.free_bytes
 
   moving = @ring.zones[number]
+  proof blocks_are_inside(moving)
+  proof seams.seam_is_free(@ring.zones, moving.below)
   @trim_top(moving.below, moving.blocks_start() - distance)
+  proof same_seams(old @ring, @ring, number)
   @trim_bottom(number, @ring.zones[moving.below].end + distance)
+
+  spec trimmed = @ring
   @ring.move_by(number, -distance)
   @file_gaps(number)
+  proof kept_then_moved(old @ring, trimmed, @ring, number)
 }
 
 // Prefers the zones with the shortest runs, so that the emptier ones can drain. If it passes a

@@ -11,6 +11,7 @@ must not panic
 part proofs/bigheap, proofs/moving, proofs/packing
 
 import ./allocator { Allocator }
+import ./margins
 import ./mover
 import ./reference { granule_of, zone_of }
 import ./ring
@@ -224,6 +225,17 @@ pub fn BigHeap.pack(edit self) -> Size {
   claim (result == 0) == (old self).is_packed()
   claim if result == 0 { identical(self, old self) }
 
+  // Margins aren't taken away. A stretch that's no longer than its margins keeps all its room, and
+  // a longer one keeps just them, at least if nothing is pinned and the heap's end has as much
+  // free.
+  claim every low: Ref?, high: Ref {
+    if (old self).borders(low, high) and (old self).can_keep_margins(low, high) {
+      @borders(low, high)
+        and @room_between(low, high)
+          == min((old self).room_between(low, high), (old self).margins_between(low, high))
+    }
+  }
+
   // While a zone is spare, any request that would have been granted still would be.
   claim every size: Int {
     if (old self).has_spare_zone() and (old self).would_grant(size) { @would_grant(size) }
@@ -236,9 +248,8 @@ pub fn BigHeap.pack(edit self) -> Size {
   proof counts_agree(before)
   proof counts_agree(self)
   proof packings_agree(before)
-
-  // Every span is now settled, which is what `is_packed` says of blocks.
-  proof packings_agree(self)
+  proof ends_packed(before, self)
+  proof margins_are_kept(before, self)
   proof room_is_kept(before, self)
   bytes_moved
 }
@@ -450,22 +461,71 @@ pub spec fn BigHeap.count_bytes_moved(self, before: BigHeap) -> Int {
   mover.bytes_moved(before.allocator.ring.zones, @allocator.ring.zones)
 }
 
-// Whether every span that may move is at offset 0, or touches the one below it.
+// Whether every span that may move has no more room below it than the margins there.
 pub spec fn BigHeap.is_packed(self) -> Bool {
-  every ref: Ref {
-    if @has(ref) and @starts_span(ref) and not @is_in_pinned_span(ref) {
-      not @is_free(@offset(ref) - 1, @offset(ref))
+  every low: Ref?, high: Ref {
+    if @borders(low, high) and not @is_in_pinned_span(high) {
+      @room_between(low, high) <= @margins_between(low, high)
     }
   }
 }
 
-// Whether a block is the lowest of its zone.
-pub spec fn BigHeap.starts_span(self, ref: Ref) -> Bool {
+// Whether `high` is the first block of a span, and `low` is the last of the span below it, or none
+// if there isn't one.
+pub spec fn BigHeap.borders(self, low: Ref?, high: Ref) -> Bool {
+  @has(high)
+    and if low is some(ref) {
+      @has(ref)
+        and zone_of(ref) != zone_of(high)
+        and @end(ref) <= @offset(high)
+        and @is_free(@end(ref), @offset(high))
+    } else {
+      @is_free(0, @offset(high))
+    }
+}
+
+pub spec fn BigHeap.room_between(self, low: Ref?, high: Ref) -> Int {
+  require @borders(low, high)
+
+  @offset(high) - if low is some(ref) { @end(ref) } else { 0 }
+}
+
+// The bytes that the references after `low` lead to, and those before `high`, if they're small.
+pub spec fn BigHeap.margins_between(self, low: Ref?, high: Ref) -> Int {
+  require @borders(low, high)
+
+  (if low is some(ref) { @upper_margin(ref) } else { 0 }) + @lower_margin(high)
+}
+
+pub spec fn BigHeap.upper_margin(self, ref: Ref) -> Int {
   require @has(ref)
 
-  every other: Ref {
-    if @has(other) and zone_of(other) == zone_of(ref) { @offset(ref) <= @offset(other) }
-  }
+  (size, step) = (@block(ref).size, @granule_size(ref))
+  if @is_small(ref) and size % step == 0 { (64 - granule_of(ref)) * step - size } else { 0 }
+}
+
+pub spec fn BigHeap.lower_margin(self, ref: Ref) -> Int {
+  require @has(ref)
+
+  if @is_small(ref) { granule_of(ref) * @granule_size(ref) } else { 0 }
+}
+
+pub spec fn BigHeap.is_small(self, ref: Ref) -> Bool {
+  require @has(ref)
+
+  @block(ref).size < @capacity() / max(2 * @zone_count(), 8)
+}
+
+pub spec fn BigHeap.can_keep_margins(self, low: Ref?, high: Ref) -> Bool {
+  require @borders(low, high)
+
+  margin = @margins_between(low, high)
+  (@room_between(low, high) <= margin and not @is_in_pinned_span(high))
+    or (@has_no_pins() and @is_free(@capacity() - margin, @capacity()))
+}
+
+pub spec fn BigHeap.has_no_pins(self) -> Bool {
+  every ref: Ref { not @has(ref) or not @is_pinned(ref) }
 }
 
 pub spec fn BigHeap.is_in_pinned_span(self, ref: Ref) -> Bool {

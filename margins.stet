@@ -3,40 +3,74 @@
 // A span's margin is the room that its zone's free references lead to, below its first block or
 // above its last. If another span slid onto that room, those references would be of no use.
 
+part proofs/margins
+
 import ./reference { ZoneNumber, zone_granules }
-import ./ring { ZoneCount, is_open, is_ring }
-import ./zone { Offset, Zone }
+import ./ring { is_open, is_ring }
+import ./windows { position, seam_end, seam_start }
+import ./zone { Offset, Reach, Zone, blocks_are_inside, is_whole }
 
 // Only a block that's smaller than this has a margin. Larger ones would fill half of the heap even
 // with a zone each, or are an eighth of it, so their room is worth more than their references.
-pub fn size_limit(capacity: Offset, zones: ZoneCount) -> Offset { capacity / max(2 * zones, 8) }
+internal fn size_limit(zones: [Zone]) -> Offset {
+  proved require is_ring(zones)
+  claim never panics
+  claim result == limit_in(zones)
+
+  zones[0].base / max(2 * (zones.size - 1), 8)
+}
 
 // The two margins that face each other across a seam, added together.
-pub fn between(below: Zone, above: Zone, limit: Offset) -> Int {
-  upper_margin(below, limit) + lower_margin(above, limit)
+internal inline fn around(zones: [Zone], seam: ZoneNumber, limit: Offset) -> Size {
+  proved require is_ring(zones) and is_open(zones, seam) and limit == limit_in(zones)
+  claim never panics
+  claim result == in_seam(zones, seam)
+
+  upper_margin(zones[seam], limit) + lower_margin(zones[zones[seam].above], limit)
 }
 
-fn upper_margin(zone: Zone, limit: Offset) -> Int {
-  if zone.is_empty() or zone.has_short_granule() { return 0 }
-  end = zone.blocks_end()
-  size = end - zone.address(zone.starts.bit_width() - 1)
-  if size < limit { zone.address(zone_granules) - end } else { 0 }
+fn upper_margin(below: Zone, limit: Offset) -> Reach {
+  claim never panics
+  claim result == reach_above(below, limit)
+
+  proof if below.starts != 0 {
+    blocks_are_inside(below)
+    zone.short_granule_is_last(below)
+  }
+
+  if below.is_empty() or below.has_short_granule() { return 0 }
+  end = below.blocks_end()
+  size = end - below.address(below.starts.bit_width() - 1)
+  if size < limit { below.address(zone_granules) - end } else { 0 }
 }
 
-fn lower_margin(zone: Zone, limit: Offset) -> Int {
-  if zone.is_empty() { return 0 }
-  start = zone.blocks_start()
-  size = zone.block_end(zone.starts.trailing_zeros()) - start
-  if size < limit { start - zone.base } else { 0 }
+fn lower_margin(above: Zone, limit: Offset) -> Reach {
+  claim never panics
+  claim result == reach_below(above, limit)
+
+  if above.is_empty() { return 0 }
+  proof blocks_are_inside(above)
+  start = above.blocks_start()
+  size = above.block_end(above.starts.trailing_zeros()) - start
+  if size < limit { start - above.base } else { 0 }
 }
 
 // The length of the seam that this one's room is gathered in, which is the first that ends at a
 // pinned span or at the heap's end.
 internal fn end_room(zones: [Zone], pins: [u64], seam: ZoneNumber) -> Offset {
   proved require is_ring(zones) and is_open(zones, seam) and pins.size == zones.size
+  claim never panics
+  claim terminates
+  claim result == room_ahead(zones, pins, seam)
 
   var last = seam
-  for _ in 0..zones.size {
+  for passed in 0..zones.size {
+    invariant is_open(zones, last) and passed <= position(zones, last)
+    invariant room_ahead(zones, pins, last) == room_ahead(zones, pins, seam)
+
+    proof windows.next_seam(zones, last)
+    proof windows.next_position(zones, last)
+    proof looks_ahead(zones, pins, last)
     next = Int(zones[last].above)
     if next == 0 or pins[next] != 0 { return zones[next].blocks_start() - zones[last].blocks_end() }
     last = next

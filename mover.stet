@@ -3,7 +3,7 @@
 part proofs/mover, proofs/rivals, proofs/settling
 
 import ./allocator { Allocator }
-import ./margins
+import ./margins { is_dead_end, room_ahead, room_of }
 import ./reference { ZoneNumber }
 import ./ring { distance_moved, is_open, is_ring, keeps_spans }
 import ./seams
@@ -77,13 +77,12 @@ internal fn pack(edit allocator: Allocator, edit memory: [u8], pins: [u64]) -> S
   claim allocator.ring.spare_zones == old allocator.ring.spare_zones
   claim allocator.ring.free_bytes == old allocator.ring.free_bytes
   claim keeps_pinned(before, allocator.ring.zones, pins)
-  claim only_moves_down(before, allocator.ring.zones)
-    and are_all_settled(allocator.ring.zones, pins)
+  claim have_all_slid(before, allocator.ring.zones, pins)
   claim result == bytes_moved(before, allocator.ring.zones)
   claim if are_all_settled(before, pins) { result == 0 }
   claim if result == 0 { identical(allocator, old allocator) and memory == old memory }
 
-  limit = margins.size_limit(allocator.ring.zones[0].base, allocator.ring.zones.size - 1)
+  limit = margins.size_limit(allocator.ring.zones)
   var seam: ZoneNumber = 0, moved: Size = 0
 
   // Since the last pinned span: the room that's been passed up, and the room that it's going to
@@ -99,7 +98,9 @@ internal fn pack(edit allocator: Allocator, edit memory: [u8], pins: [u64]) -> S
     invariant allocator.ring.free_bytes == old allocator.ring.free_bytes
     invariant moved == bytes_moved(before, allocator.ring.zones)
       and moved <= seam_start(before, seam)
-    invariant if are_all_settled(before, pins) { moved == 0 }
+    invariant gathered == -distance_moved(before, allocator.ring.zones, seam)
+    invariant if ahead is some(room) { room == room_ahead(before, pins, seam) }
+    invariant if are_all_settled(before, pins) { moved == 0 and gathered == 0 }
     invariant if moved == 0 { identical(allocator, old allocator) and memory == old memory }
     invariant passed <= position(before, seam)
 
@@ -111,16 +112,16 @@ internal fn pack(edit allocator: Allocator, edit memory: [u8], pins: [u64]) -> S
     next = Int(allocator.ring.zones[seam].above)
     if next == 0 { return moved }
 
-    proof seam_moves(before, so_far, next)
+    proof sees_next(before, so_far, pins, seam)
     proof next_seam(before, next)
+    proof margins.looks_ahead(before, pins, seam)
+    room =
+      allocator.ring.zones[next].blocks_start() - allocator.ring.zones[seam].blocks_end() - gathered
     if pins[next] != 0 {
       gathered = 0
       ahead = none
-    } else {
-      below = allocator.ring.zones[seam]
-      above = allocator.ring.zones[next]
-      room = above.blocks_start() - below.blocks_end() - gathered
-      margin = margins.between(below, above, limit)
+    } else if room > 0 {  // Most seams are empty, and measuring margins would double their time.
+      margin = margins.around(allocator.ring.zones, seam, limit)
       if room > margin {
         end_room = ahead else margins.end_room(allocator.ring.zones, pins, next)
         ahead = end_room
@@ -131,6 +132,7 @@ internal fn pack(edit allocator: Allocator, edit memory: [u8], pins: [u64]) -> S
     }
 
     if gathered > 0 {
+      proof may_slide_down(so_far, seam, gathered)
       moved += allocator.ring.zones[next].span_size()
       slide_down(edit allocator, edit memory, next, gathered)
       proof moves_add_up(before, old memory, so_far, copied, allocator.ring.zones, memory)
@@ -173,6 +175,7 @@ fn slide_down(edit allocator: Allocator, edit memory: [u8], number: ZoneNumber, 
   claim allocator.ring.spare_zones == old allocator.ring.spare_zones
   claim allocator.ring.free_bytes == old allocator.ring.free_bytes
 
+  proof lands_clear(before, number, before[number].bottom_of_blocks() - distance)
   moving = allocator.ring.zones[number]
   memory.copy_items(moving.blocks_start(), moving.blocks_start() - distance, moving.span_size())
   allocator.slide_down(number, distance)

@@ -2,23 +2,10 @@
 
 part of bigheap
 
-// A span's first block is its zone's, and the span is pinned if the zone has a pin.
-proof fn span_agrees(heap: BigHeap, ref: Ref) {
+// A span is pinned if its zone has a pin.
+proof fn pins_agree(heap: BigHeap, ref: Ref) {
   require heap.has(ref)
-
-  spec home = heap.allocator.ring.zones[zone_of(ref)]
-  claim heap.starts_span(ref) == (heap.offset(ref) == home.bottom_of_blocks())
   claim heap.is_in_pinned_span(ref) == (heap.pins[zone_of(ref)] != 0)
-
-  zone.blocks_are_inside(home)
-  decodes(heap, first_ref(heap, zone_of(ref)))
-  prove every other: Ref {
-    if heap.has(other) and zone_of(other) == zone_of(ref) {
-      home.bottom_of_blocks() <= heap.offset(other)
-    }
-  } by {
-    decodes(heap, other)
-  }
 
   pinned = heap.pins[zone_of(ref)]
   if pinned != 0 {
@@ -26,21 +13,85 @@ proof fn span_agrees(heap: BigHeap, ref: Ref) {
   }
 }
 
-// A seam is empty just if the byte before its end isn't free.
+// The block that a seam starts at. The heap's first seam has none.
+spec fn ref_below(heap: BigHeap, seam: Int) -> Ref? {
+  require ring.is_open(heap.allocator.ring.zones, seam)
+
+  if seam == 0 {
+    none
+  } else {
+    reference.join(seam, heap.allocator.ring.zones[seam].last_block())
+  }
+}
+
+// A seam lies between two blocks that border each other, and has their room and their margins.
 proof fn seam_agrees(heap: BigHeap, seam: Int) {
   spec zones = heap.allocator.ring.zones
 
-  require ring.is_open(zones, seam)
+  require ring.is_open(zones, seam), zones[seam].above != 0
 
-  spec end = windows.seam_end(zones, seam)
-  claim heap.is_free(end - 1, end) == (windows.seam_start(zones, seam) < end)
-  claim end == zones[zones[seam].above].bottom_of_blocks()
+  spec low = ref_below(heap, seam)
+  spec high = first_ref(heap, zones[seam].above)
+  claim heap.borders(low, high) and zone_of(high) == zones[seam].above
+  claim heap.room_between(low, high) == margins.room_of(zones, seam)
+  claim heap.margins_between(low, high) == margins.in_seam(zones, seam)
 
   seams.seam_is_free(zones, seam)
-  stretches_agree(heap, end - 1, end)
-  if seam != 0 {
+  windows.next_seam(zones, seam)
+  stretches_agree(heap, windows.seam_start(zones, seam), windows.seam_end(zones, seam))
+  zone.blocks_are_inside(zones[zones[seam].above])
+  decodes(heap, high)
+  margins_agree(heap, high)
+  if low is some(ref) {
     zone.blocks_are_inside(zones[seam])
-    ring.stands_apart(zones, seam, zones[seam].last_block())
+    decodes(heap, ref)
+    margins_agree(heap, ref)
+  }
+}
+
+proof fn margins_agree(heap: BigHeap, ref: Ref) {
+  require heap.has(ref)
+
+  spec home = heap.allocator.ring.zones[zone_of(ref)]
+  spec limit = margins.limit_in(heap.allocator.ring.zones)
+  claim if granule_of(ref) == home.first_block() {
+    heap.lower_margin(ref) == margins.reach_below(home, limit)
+  }
+
+  claim if granule_of(ref) == home.last_block() {
+    heap.upper_margin(ref) == margins.reach_above(home, limit)
+  }
+
+  decodes(heap, ref)
+  prove heap.is_small(ref) == (home.size_of(granule_of(ref)) < limit)
+  zone.whole_is_multiple(home.size_of(granule_of(ref)), home.shift)
+}
+
+// No other blocks border each other.
+proof fn border_is_a_seam(heap: BigHeap, low: Ref?, high: Ref) {
+  require heap.borders(low, high)
+
+  spec zones = heap.allocator.ring.zones
+  spec seam = Int(zones[zone_of(high)].below)
+  claim ring.is_open(zones, seam) and zones[seam].above == zone_of(high)
+  claim high == first_ref(heap, zone_of(high)) and low == ref_below(heap, seam)
+
+  first = first_ref(heap, zone_of(high))
+  zone.blocks_are_inside(zones[zone_of(high)])
+  decodes(heap, high)
+  decodes(heap, first)
+  stands_apart(heap, first, high)
+  if low is some(ref) {
+    stands_apart(heap, ref, first)
+    orders_agree(heap, ref, high)
+    orders_agree(heap, ref, first)
+  }
+
+  prove high == first
+  seam_agrees(heap, seam)
+  if ref_below(heap, seam) is some(last) {
+    stands_apart(heap, last, high)
+    if low is some(ref) { stands_apart(heap, ref, last) }
   }
 }
 
@@ -49,36 +100,93 @@ proof fn packings_agree(heap: BigHeap) {
   claim heap.is_packed() == mover.are_all_settled(zones, heap.pins)
 
   if heap.is_packed() {
-    prove every seam in 0..zones.size {
-      if ring.is_open(zones, seam) { mover.is_settled(zones, heap.pins, seam) }
-    } by {
-      windows.next_seam(zones, seam)
-      if zones[seam].above != 0 {
-        ref = first_ref(heap, zones[seam].above)
-        span_agrees(heap, ref)
+    prove every seam in 0..zones.size { mover.is_settled(zones, heap.pins, seam) } by {
+      if ring.is_open(zones, seam) and zones[seam].above != 0 {
         seam_agrees(heap, seam)
+        pins_agree(heap, first_ref(heap, zones[seam].above))
       }
     }
   }
 
   if mover.are_all_settled(zones, heap.pins) {
-    prove every ref: Ref {
-      if heap.has(ref) and heap.starts_span(ref) and not heap.is_in_pinned_span(ref) {
-        not heap.is_free(heap.offset(ref) - 1, heap.offset(ref))
+    prove every low: Ref?, high: Ref {
+      if heap.borders(low, high) and not heap.is_in_pinned_span(high) {
+        heap.room_between(low, high) <= heap.margins_between(low, high)
       }
     } by {
-      span_agrees(heap, ref)
-      seam_agrees(heap, zones[zone_of(ref)].below)
+      border_is_a_seam(heap, low, high)
+      seam_agrees(heap, zones[zone_of(high)].below)
+      pins_agree(heap, high)
     }
   }
 }
 
-proof fn room_is_kept(before: BigHeap, after: BigHeap) {
-  spec zones = before.allocator.ring.zones
-  spec moved = after.allocator.ring.zones
+// Whether the spans have moved as packing moves them.
+spec fn is_packing(before: BigHeap, after: BigHeap) -> Bool {
+  ring.keeps_spans(before.allocator.ring.zones, after.allocator.ring.zones)
+    and mover.have_all_slid(before.allocator.ring.zones, after.allocator.ring.zones, before.pins)
+    and after.pins == before.pins
+}
 
-  require ring.keeps_spans(zones, moved), mover.keeps_pinned(zones, moved, before.pins)
-  require mover.only_moves_down(zones, moved), mover.are_all_settled(moved, before.pins)
+proof fn ends_packed(before: BigHeap, after: BigHeap) {
+  require is_packing(before, after)
+  claim after.is_packed()
+
+  zones = before.allocator.ring.zones
+  moved = after.allocator.ring.zones
+  prove every seam in 0..moved.size { mover.is_settled(moved, after.pins, seam) } by {
+    if ring.is_open(zones, seam) { mover.leaves_margins(zones, moved, before.pins, seam) }
+  }
+
+  packings_agree(after)
+}
+
+proof fn keeps_margins(before: BigHeap, after: BigHeap, low: Ref?, high: Ref) {
+  require is_packing(before, after), before.borders(low, high), before.can_keep_margins(low, high)
+  claim after.borders(low, high)
+    and after.room_between(low, high)
+      == min(before.room_between(low, high), before.margins_between(low, high))
+
+  zones = before.allocator.ring.zones
+  moved = after.allocator.ring.zones
+  seam = Int(zones[zone_of(high)].below)
+  border_is_a_seam(before, low, high)
+  seam_agrees(before, seam)
+  prove ring.is_open(moved, seam) and moved[seam].above == zone_of(high)
+  prove ref_below(after, seam) == low and first_ref(after, zone_of(high)) == high
+  seam_agrees(after, seam)
+  pins_agree(before, high)
+
+  margin = margins.in_seam(zones, seam)
+  if before.has_no_pins() and before.is_free(before.capacity() - margin, before.capacity()) {
+    prove every number in 1..zones.size { before.pins[number] == 0 } by {
+      if before.pins[number] != 0 {
+        prove before.is_pinned(reference.join(number, before.pins[number].trailing_zeros()))
+      }
+    }
+
+    stretches_agree(before, before.capacity() - margin, before.capacity())
+    mover.end_is_ahead(zones, before.pins, seam, margin)
+  }
+
+  mover.leaves_margins(zones, moved, before.pins, seam)
+}
+
+proof fn margins_are_kept(before: BigHeap, after: BigHeap) {
+  require is_packing(before, after)
+  claim every low: Ref?, high: Ref {
+    if before.borders(low, high) and before.can_keep_margins(low, high) {
+      after.borders(low, high)
+        and after.room_between(low, high)
+          == min(before.room_between(low, high), before.margins_between(low, high))
+    }
+  } by {
+    keeps_margins(before, after, low, high)
+  }
+}
+
+proof fn room_is_kept(before: BigHeap, after: BigHeap) {
+  require is_packing(before, after)
   require after.allocator.ring.spare_zones == before.allocator.ring.spare_zones
 
   claim every size: Int {
@@ -86,6 +194,6 @@ proof fn room_is_kept(before: BigHeap, after: BigHeap) {
   } by {
     counts_agree(before)
     request = allocator.request_for(before.allocator.ring, size)
-    mover.still_fits(zones, moved, before.pins, request)
+    mover.still_fits(before.allocator.ring.zones, after.allocator.ring.zones, before.pins, request)
   }
 }

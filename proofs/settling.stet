@@ -1,40 +1,95 @@
-// Why packing closes every seam that it may, counts what it moves, and loses no room.
+// Why packing leaves no more than margins, counts what it moves, and loses no room.
 
 part of mover
 
-// Whether the span above a seam is as low as it can go, if there is one.
+// Whether the span above a seam is as low as it has to go, if there is one.
 pub spec fn is_settled(zones: [Zone], pins: [u64], seam: Int) -> Bool {
-  0 <= seam < zones.size
-    and zones[seam].above < pins.size
-    and (zones[seam].above == 0
-      or pins[zones[seam].above] != 0
-      or seam_start(zones, seam) == seam_end(zones, seam))
+  is_dead_end(zones, pins, seam) or room_of(zones, seam) <= margins.in_seam(zones, seam)
 }
 
 pub spec fn are_all_settled(zones: [Zone], pins: [u64]) -> Bool {
-  every seam in 0..zones.size {
-    if is_open(zones, seam) { is_settled(zones, pins, seam) }
+  every seam in 0..zones.size { is_settled(zones, pins, seam) }
+}
+
+// How far the span above a seam slides down, if the one below it slid this far.
+spec fn next_slide(zones: [Zone], pins: [u64], seam: Int, slide: Int) -> Int {
+  room = room_of(zones, seam)
+  margin = margins.in_seam(zones, seam)
+  if is_dead_end(zones, pins, seam) {
+    0
+  } else if room <= margin {
+    slide
+  } else {
+    slide + room - min(margin, slide + room_ahead(zones, pins, seam))
   }
 }
 
-pub spec fn only_moves_down(before: [Zone], after: [Zone]) -> Bool {
-  every number in 0..before.size { distance_moved(before, after, number) <= 0 }
+// The span below a seam hasn't gone up, and the one above it has slid as far as the rule says.
+spec fn has_slid(before: [Zone], after: [Zone], pins: [u64], seam: Int) -> Bool {
+  slide = -distance_moved(before, after, seam)
+  is_open(before, seam)
+    and slide >= 0
+    and -distance_moved(before, after, before[seam].above) == next_slide(before, pins, seam, slide)
+}
+
+pub spec fn have_all_slid(before: [Zone], after: [Zone], pins: [u64]) -> Bool {
+  every seam in 0..before.size {
+    if is_open(before, seam) { has_slid(before, after, pins, seam) }
+  }
 }
 
 // The spans below this seam are in their places, and those above it haven't moved.
 spec fn has_settled_up_to(before: [Zone], after: [Zone], pins: [u64], seam: Int) -> Bool {
   is_open(before, seam)
     and keeps_pinned(before, after, pins)
-    and only_moves_down(before, after)
+    and distance_moved(before, after, seam) <= 0
     and every other in 0..before.size {
       if is_open(before, other) and other != seam {
         if seam_start(before, other) < seam_start(before, seam) {
-          is_settled(after, pins, other)
+          has_slid(before, after, pins, other)
         } else {
           distance_moved(before, after, other) == 0
         }
       }
     }
+}
+
+// What the walk measures at a seam is as it was, apart from the room that's been passed up.
+proof fn sees_next(before: [Zone], so_far: [Zone], pins: [u64], seam: Int) {
+  require is_ring(before), is_ring(so_far), keeps_spans(before, so_far)
+  require has_settled_up_to(before, so_far, pins, seam), before[seam].above != 0
+
+  spec next = Int(before[seam].above)
+  claim so_far[seam].above == next and span_of(so_far, next) == span_of(before, next)
+  claim room_of(so_far, seam) == room_of(before, seam) - distance_moved(before, so_far, seam)
+  claim margins.in_seam(so_far, seam) == margins.in_seam(before, seam)
+  claim room_ahead(so_far, pins, next) == room_ahead(before, pins, next)
+
+  next_seam(before, seam)
+  seam_moves(before, so_far, seam)
+  seam_moves(before, so_far, next)
+  margins.stay(before, so_far, seam)
+  room_ahead_stays(before, so_far, pins, next)
+}
+
+proof fn room_ahead_stays(before: [Zone], after: [Zone], pins: [u64], seam: Int) {
+  require is_ring(before), is_ring(after), keeps_spans(before, after), is_open(before, seam)
+  require every other in 0..before.size {
+    if seam_start(before, seam) <= seam_start(before, other) {
+      distance_moved(before, after, other) == 0
+    }
+  }
+
+  claim room_ahead(after, pins, seam) == room_ahead(before, pins, seam)
+  decreases before[0].base - seam_start(before, seam)
+
+  next = Int(before[seam].above)
+  next_seam(before, seam)
+  next_seam(before, next)
+  seam_moves(before, after, seam)
+  margins.looks_ahead(before, pins, seam)
+  margins.looks_ahead(after, pins, seam)
+  if next != 0 { room_ahead_stays(before, after, pins, next) }
 }
 
 // One step of the walk, whether or not the next span has moved.
@@ -43,28 +98,24 @@ proof fn settles_next(before: [Zone], so_far: [Zone], after: [Zone], pins: [u64]
   require pins.size == before.size, has_settled_up_to(before, so_far, pins, seam)
 
   spec next = Int(before[seam].above)
-  spec distance = if pins[next] != 0 {
-    0
-  } else {
-    seam_start(so_far, seam) - seam_end(so_far, seam)
-  }
+  spec slide = next_slide(before, pins, seam, -distance_moved(before, so_far, seam))
 
-  require next != 0, distance <= 0, ring.moves_one(so_far, after, next, distance)
+  require next != 0, ring.moves_one(so_far, after, next, -slide)
 
   claim has_settled_up_to(before, after, pins, next)
+    and distance_moved(before, after, next) == -slide
   claim bytes_moved(before, after)
-    == bytes_moved(before, so_far) + if distance != 0 { span_of(before, next) } else { 0 }
+    == bytes_moved(before, so_far) + if slide != 0 { span_of(before, next) } else { 0 }
 
   next_seam(before, seam)
   next_seam(before, next)
   distances_add_up(before, so_far, after)
   prove every other in 0..before.size {
     if is_open(before, other) and seam_start(before, other) < seam_start(before, next) {
-      is_settled(after, pins, other)
+      has_slid(before, after, pins, other)
     }
   } by {
-    seam_moves(before, so_far, other)
-    seam_moves(before, after, other)
+    next_seam(before, other)
   }
 
   sum_differs_at(
@@ -75,10 +126,10 @@ proof fn settles_next(before: [Zone], so_far: [Zone], after: [Zone], pins: [u64]
   )
 }
 
-proof fn can_slide_down(zones: [Zone], seam: Int) {
+proof fn may_slide_down(zones: [Zone], seam: Int, distance: Int) {
   require is_ring(zones), is_open(zones, seam), zones[seam].above != 0
-  claim ring.is_between_spans(zones, zones[seam].above, seam_start(zones, seam))
-  claim zones[zones[seam].above].bottom_of_blocks() == seam_end(zones, seam)
+  require 0 <= distance <= room_of(zones, seam)
+  claim ring.can_slide_down(zones, zones[seam].above, distance)
 
   seams.seam_is_free(zones, seam)
   seams.seam_is_free(zones, zones[seam].above)
@@ -89,7 +140,24 @@ proof fn nothing_moved(zones: [Zone]) {
   claim bytes_moved(zones, zones) == 0
 }
 
-// A seam's room is passed up from span to span, until one is pinned or the heap ends.
+// A seam is left with at most its margins, and with all of them if there's as much room ahead.
+pub proof fn leaves_margins(before: [Zone], after: [Zone], pins: [u64], seam: Int) {
+  require is_ring(before), keeps_spans(before, after), have_all_slid(before, after, pins)
+  require is_open(before, seam)
+
+  spec room = room_of(before, seam)
+  spec margin = margins.in_seam(before, seam)
+  claim is_settled(after, pins, seam)
+  claim if not is_dead_end(before, pins, seam)
+      and (room <= margin or margin <= room_ahead(before, pins, seam)) {
+    room_of(after, seam) == min(room, margin)
+  }
+
+  seam_moves(before, after, seam)
+  margins.stay(before, after, seam)
+}
+
+// Room that's passed up goes from span to span, until one is pinned or the heap ends.
 proof fn room_is_passed_up(
   before: [Zone],
   after: [Zone],
@@ -97,11 +165,9 @@ proof fn room_is_passed_up(
   seam: Int,
   request: Request,
 ) {
-  require is_ring(before), keeps_spans(before, after), pins.size == before.size
-  require keeps_pinned(before, after, pins), are_all_settled(after, pins)
+  require is_ring(before), keeps_spans(before, after), have_all_slid(before, after, pins)
   require is_open(before, seam), request.can_open
-  require request.size
-    <= seam_end(before, seam) - seam_start(before, seam) - distance_moved(before, after, seam)
+  require request.size <= room_ahead(before, pins, seam) - distance_moved(before, after, seam)
   claim request.fits(after)
   decreases before[0].base - seam_start(before, seam)
 
@@ -109,7 +175,9 @@ proof fn room_is_passed_up(
   next_seam(before, seam)
   next_seam(before, next)
   seam_moves(before, after, seam)
-  if next == 0 or pins[next] != 0 {
+  margins.looks_ahead(before, pins, seam)
+  prove has_slid(before, after, pins, seam)
+  if is_dead_end(before, pins, seam) {
     // Nothing above this seam has moved, so the room ends up here.
     prove request.fits_seam(after, seam)
   } else {
@@ -117,17 +185,39 @@ proof fn room_is_passed_up(
   }
 }
 
+// A seam is either left as long as it was, or makes the one ahead at least that long.
+proof fn seam_is_made_up_for(
+  before: [Zone],
+  after: [Zone],
+  pins: [u64],
+  seam: Int,
+  request: Request,
+) {
+  require is_ring(before), keeps_spans(before, after), have_all_slid(before, after, pins)
+  require request.can_open, request.fits_seam(before, seam)
+  claim request.fits(after)
+
+  next_seam(before, seam)
+  seam_moves(before, after, seam)
+  margins.looks_ahead(before, pins, seam)
+  prove has_slid(before, after, pins, seam)
+  if is_settled(before, pins, seam) {
+    prove request.fits_seam(after, seam)
+  } else {
+    room_is_passed_up(before, after, pins, before[seam].above, request)
+  }
+}
+
 // While a zone is spare, a request that fitted before packing still does.
 pub proof fn still_fits(before: [Zone], after: [Zone], pins: [u64], request: Request) {
-  require is_ring(before), keeps_spans(before, after), pins.size == before.size
-  require keeps_pinned(before, after, pins), only_moves_down(before, after)
-  require are_all_settled(after, pins), request.can_open, request.fits(before)
+  require is_ring(before), keeps_spans(before, after), have_all_slid(before, after, pins)
+  require request.can_open, request.fits(before)
   claim request.fits(after)
 
   prove every seam in 0..before.size {
     if request.fits_seam(before, seam) { request.fits(after) }
   } by {
-    room_is_passed_up(before, after, pins, seam, request)
+    seam_is_made_up_for(before, after, pins, seam, request)
   }
 
   prove every number in 0..before.size, granule in 0..64 {
@@ -141,5 +231,25 @@ pub proof fn still_fits(before: [Zone], after: [Zone], pins: [u64], request: Req
     if seams.is_enclosed(before[number], before[number].place(granule), request.size) {
       hole_was_there(after[number], before[number], granule, request.size)
     }
+  }
+}
+
+// With no pins, the room ahead of any seam is the free stretch at the heap's end.
+pub proof fn end_is_ahead(zones: [Zone], pins: [u64], seam: Int, bytes: Int) {
+  require is_ring(zones), is_open(zones, seam), pins.size == zones.size
+  require every number in 1..zones.size { pins[number] == 0 }
+  require bytes <= zones[0].base, ring.is_free(zones, zones[0].base - bytes, zones[0].base)
+  claim bytes <= room_ahead(zones, pins, seam)
+  decreases zones[0].base - seam_start(zones, seam)
+
+  next = Int(zones[seam].above)
+  next_seam(zones, seam)
+  next_seam(zones, next)
+  margins.looks_ahead(zones, pins, seam)
+  if next != 0 {
+    end_is_ahead(zones, pins, next, bytes)
+  } else if seam != 0 {
+    blocks_are_inside(zones[seam])
+    ring.stands_apart(zones, seam, zones[seam].last_block())
   }
 }
