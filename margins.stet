@@ -49,7 +49,6 @@ fn lower_margin(above: Zone, limit: Offset) -> Reach {
   claim result == reach_below(above, limit)
 
   if above.is_empty() { return 0 }
-  proof blocks_are_inside(above)
   start = above.blocks_start()
   size = above.block_end(above.starts.trailing_zeros()) - start
   if size < limit { start - above.base } else { 0 }
@@ -65,8 +64,9 @@ internal fn end_room(zones: [Zone], pins: [u64], seam: ZoneNumber) -> Offset {
 
   var last = seam
   for passed in 0..zones.size {
-    invariant is_open(zones, last) and passed <= position(zones, last)
+    // No dead end has been passed, so the same one is still ahead.
     invariant room_ahead(zones, pins, last) == room_ahead(zones, pins, seam)
+    invariant is_open(zones, last) and passed <= position(zones, last)
 
     proof windows.next_seam(zones, last)
     proof windows.next_position(zones, last)

@@ -88,20 +88,16 @@ internal fn pack(edit allocator: Allocator, edit memory: [u8], pins: [u64]) -> S
   // Since the last pinned span: the room that's been passed up, and the room that it's going to
   // join. That takes a walk to measure, so it's only done when it's needed.
   var gathered: Offset = 0, ahead: Offset? = none
-  proof nothing_moved(before)
   proof windows.seams_are_in_order(before)
   for passed in 0..allocator.ring.zones.size {
     // The spans below this seam are in their places, and `moved` counts those that weren't.
     invariant has_settled_up_to(before, allocator.ring.zones, pins, seam)
     invariant carries_spans(before, old memory, allocator.ring.zones, memory)
-    invariant allocator.ring.spare_zones == old allocator.ring.spare_zones
-    invariant allocator.ring.free_bytes == old allocator.ring.free_bytes
     invariant moved == bytes_moved(before, allocator.ring.zones)
       and moved <= seam_start(before, seam)
     invariant gathered == -distance_moved(before, allocator.ring.zones, seam)
     invariant if ahead is some(room) { room == room_ahead(before, pins, seam) }
     invariant if are_all_settled(before, pins) { moved == 0 and gathered == 0 }
-    invariant if moved == 0 { identical(allocator, old allocator) and memory == old memory }
     invariant passed <= position(before, seam)
 
     spec so_far = allocator.ring.zones
@@ -113,7 +109,6 @@ internal fn pack(edit allocator: Allocator, edit memory: [u8], pins: [u64]) -> S
     if next == 0 { return moved }
 
     proof sees_next(before, so_far, pins, seam)
-    proof next_seam(before, next)
     proof margins.looks_ahead(before, pins, seam)
     room =
       allocator.ring.zones[next].blocks_start() - allocator.ring.zones[seam].blocks_end() - gathered

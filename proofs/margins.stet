@@ -84,12 +84,7 @@ pub proof fn stay(before: [Zone], after: [Zone], seam: Int) {
   require is_ring(before), ring.keeps_spans(before, after), is_open(before, seam)
   claim in_seam(after, seam) == in_seam(before, seam)
 
-  above = before[seam].above
   zone.same_span(before[seam], after[seam])
-  zone.same_span(before[above], after[above])
   if seam != 0 { blocks_are_inside(before[seam]) }
-  if above != 0 { blocks_are_inside(before[above]) }
   prove limit_in(after) == limit_in(before)
-  prove reach_above(after[seam], limit_in(before)) == reach_above(before[seam], limit_in(before))
-  prove reach_below(after[above], limit_in(before)) == reach_below(before[above], limit_in(before))
 }

@@ -37,7 +37,6 @@ proof fn seam_agrees(heap: BigHeap, seam: Int) {
   claim heap.margins_between(low, high) == margins.in_seam(zones, seam)
 
   seams.seam_is_free(zones, seam)
-  windows.next_seam(zones, seam)
   stretches_agree(heap, windows.seam_start(zones, seam), windows.seam_end(zones, seam))
   zone.blocks_are_inside(zones[zones[seam].above])
   decodes(heap, high)
@@ -63,7 +62,6 @@ proof fn margins_agree(heap: BigHeap, ref: Ref) {
   }
 
   decodes(heap, ref)
-  prove heap.is_small(ref) == (home.size_of(granule_of(ref)) < limit)
   zone.whole_is_multiple(home.size_of(granule_of(ref)), home.shift)
 }
 

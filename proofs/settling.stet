@@ -85,10 +85,8 @@ proof fn room_ahead_stays(before: [Zone], after: [Zone], pins: [u64], seam: Int)
 
   next = Int(before[seam].above)
   next_seam(before, seam)
-  next_seam(before, next)
   seam_moves(before, after, seam)
   margins.looks_ahead(before, pins, seam)
-  margins.looks_ahead(after, pins, seam)
   if next != 0 { room_ahead_stays(before, after, pins, next) }
 }
 
@@ -114,8 +112,6 @@ proof fn settles_next(before: [Zone], so_far: [Zone], after: [Zone], pins: [u64]
     if is_open(before, other) and seam_start(before, other) < seam_start(before, next) {
       has_slid(before, after, pins, other)
     }
-  } by {
-    next_seam(before, other)
   }
 
   sum_differs_at(
@@ -131,13 +127,7 @@ proof fn may_slide_down(zones: [Zone], seam: Int, distance: Int) {
   require 0 <= distance <= room_of(zones, seam)
   claim ring.can_slide_down(zones, zones[seam].above, distance)
 
-  seams.seam_is_free(zones, seam)
   seams.seam_is_free(zones, zones[seam].above)
-}
-
-proof fn nothing_moved(zones: [Zone]) {
-  require is_ring(zones)
-  claim bytes_moved(zones, zones) == 0
 }
 
 // A seam is left with at most its margins, and with all of them if there's as much room ahead.
@@ -173,7 +163,6 @@ proof fn room_is_passed_up(
 
   next = Int(before[seam].above)
   next_seam(before, seam)
-  next_seam(before, next)
   seam_moves(before, after, seam)
   margins.looks_ahead(before, pins, seam)
   prove has_slid(before, after, pins, seam)
@@ -197,13 +186,10 @@ proof fn seam_is_made_up_for(
   require request.can_open, request.fits_seam(before, seam)
   claim request.fits(after)
 
-  next_seam(before, seam)
   seam_moves(before, after, seam)
   margins.looks_ahead(before, pins, seam)
   prove has_slid(before, after, pins, seam)
-  if is_settled(before, pins, seam) {
-    prove request.fits_seam(after, seam)
-  } else {
+  if not is_settled(before, pins, seam) {
     room_is_passed_up(before, after, pins, before[seam].above, request)
   }
 }
@@ -244,7 +230,6 @@ pub proof fn end_is_ahead(zones: [Zone], pins: [u64], seam: Int, bytes: Int) {
 
   next = Int(zones[seam].above)
   next_seam(zones, seam)
-  next_seam(zones, next)
   margins.looks_ahead(zones, pins, seam)
   if next != 0 {
     end_is_ahead(zones, pins, next, bytes)
