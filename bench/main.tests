@@ -12,3 +12,16 @@ test "packing a used heap once lets ordinary requests fill 90% of it" {
   var ordinary = Ordinary {}
   expect measure(1 << 20, :mixed, edit ordinary).packing.fill >= 90.0
 }
+
+// The moves and their mean bytes, as the table of moving requests shows them.
+fn moves_shown(capacity: Size, workload: Workload) -> Text {
+  moving_row(capacity, workload).words().list()[3..5].join(" ")
+}
+
+test "the table of moving requests shows just the moves of its own runs" {
+  set_time_limit(120s)
+
+  expect moves_shown(1 << 26, :mixed) == "0 0"
+  expect moves_shown(1 << 22, :mixed) == "28 236582"
+  expect moves_shown(1 << 21, :small) == "2 2886"
+}
