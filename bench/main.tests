@@ -25,3 +25,25 @@ test "the table of moving requests shows just the moves of its own runs" {
   expect moves_shown(1 << 22, :mixed) == "28 236582"
   expect moves_shown(1 << 21, :small) == "2 2886"
 }
+
+// Counts the refusals that a client meets. A table's moves, bytes and times all come from its
+// client.
+type Witness { refusals: Size = 0 }
+
+Witness is Client {
+  fn request(edit self, edit heap: BigHeap, size: Size) -> Ref fails Refusal {
+    heap.allocate(size) catch refusal {
+      @refusals += 1
+      fail refusal
+    }
+  }
+}
+
+// A run is two fills, which each end at a refusal, and the replacing in between.
+test "a client meets the refusals of its own run, and no others" {
+  set_time_limit(120s)
+
+  var witness = Witness {}
+  results = measure(1 << 16, each(Workload.all), edit witness)
+  expect witness.refusals == results.refused + 2
+}
