@@ -123,14 +123,16 @@ data Results {
 // What packing a full heap took, and how far it could then be filled.
 data Packing { open_zones: Size, free_bytes: Size, bytes_moved: Size, time: Duration, fill: F64 }
 
+// This isn't part of the run before it, so it has its own client, and adds nothing to that one's
+// counts.
 fn pack_and_fill(
   edit heap: BigHeap,
   edit live: List<Block>,
   capacity: Size,
   sizes: [Size],
   edit next: Size,
-  edit client: any Client,
 ) -> Packing {
+  var client = Ordinary {}
   Usage { open_zones, free_bytes, .. } = heap.usage()
   start = Clock.monotonic()
   bytes_moved = heap.pack()
@@ -156,7 +158,7 @@ fn measure(capacity: Size, workload: Workload, edit client: any Client) -> Resul
   churn_time = nanoseconds_each(Clock.monotonic() - churn_start, churn_steps)
   _ = fill(edit heap, edit live, sizes, edit next, edit client)
   second_fill = percent_used(live, capacity)
-  packing = pack_and_fill(edit heap, edit live, capacity, sizes, edit next, edit client)
+  packing = pack_and_fill(edit heap, edit live, capacity, sizes, edit next)
   Results { blocks, first_fill, refusal, fill_time, churn_time, refused, second_fill, packing }
 }
 
