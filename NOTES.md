@@ -33,4 +33,4 @@ None.
 - `free_references` leaves out those that a zone has given up along with their bytes. They come back if it grows again or is retired.
 - A moving request pushes the spans that it moves right up against their neighbors, so it may gather more room than it needs. It then places the block as an ordinary request would.
 - A zone that a moving request moves gives up all its free granules outside its span. If a span moves down, there or in packing, its first references may lead to before the heap's start, and can't be used until it moves up again or is retired.
-- In packing, a zone keeps the free granules that there's still room for beside its span, and gives up the rest, even if it's pinned. Where two zones have a claim to the same room, the lower one keeps it.
+- In packing, a zone gives up the free granules that there's no longer room for beside its span, even if it's pinned. Where two zones' granules would overlap, the lower one keeps its own.
