@@ -116,7 +116,7 @@ Packing leaves the room that small records need, since a zone's references only 
 - A block is *small* if `block(ref).size` is less than the capacity divided by twice the number of zones, or by 8 if there are fewer than four zones, rounded down. That's under 2,050 bytes for 4 MiB and 1,023 zones.
 - If a span's first block is small, its *lower margin* is a granule for each of the zone's references before that block. If its last block is small, and doesn't end partway through a granule, its *upper margin* is a granule for each reference after that block. Any other margin is 0.
 
-**The rule.** Take the free stretch below each span that has no pinned block, from the lowest up. Its margins are that span's lower one, and the upper one of any span beneath, added together. A stretch that's no longer than its margins keeps all its room. A longer one keeps just its margins, or as many bytes as have been gathered so far if that's fewer, and the rest is gathered.
+**The rule.** Take the free stretch below each span that has no pinned block, as it was before packing, from the lowest up. Its margins are that span's lower one, and the upper one of any span beneath, added together. A stretch that's no longer than its margins keeps all its room. A longer one keeps just its margins, or as many bytes as have been gathered so far if that's fewer, and the rest is gathered.
 
 The bytes gathered so far include those that were already free where the room is going, at the heap's end or beneath the next pinned span. So a stretch that's cut is made up for by one at least as long, and while a zone is spare, an ordinary request that would have been granted still is.
 
