@@ -22,6 +22,30 @@ test "a link takes two bytes, and none is zero" {
   expect heap.link(first, 1) is none and heap.block(first) == [0xff, 0, 0, 0xff]
 }
 
+test "a link may be in the bytes that rounding added, but not past them" {
+  sim.allow_panics(1)
+  var heap = BigHeap.new(4 << 20)
+  (first, second) = (heap.allocate(6), heap.allocate(6))
+  heap.set_link(first, 6, second)
+  expect heap.block(first).size == 8 and heap.link(first, 6) == second
+  expect tasks.isolated(() => {
+    var misused = copy heap
+    misused.set_link(first, 7, second)
+  }) fails tasks.StopReport { .. }
+}
+
+test "a link to a freed block leads to the next block that gets its reference" {
+  var heap = BigHeap.new(4 << 20)
+  (first, second) = (heap.allocate(6), heap.allocate(6))
+  heap.set_link(first, 6, second)
+  heap.block(second).store_le32(0, 1234)
+  heap.free(second)
+  expect heap.link(first, 6) == second and not heap.has(second)
+
+  expect heap.allocate(6) == second
+  expect heap.has(second) and heap.block(second).load_le32(0) == 1234
+}
+
 test "only a block's first granule names it" {
   var heap = BigHeap.new(1000, zones: 16)
   ref = heap.allocate(7)

@@ -1,5 +1,5 @@
 // Checks moving requests, packing and pins on heaps whose layout is known.
-import bigheap { BigHeap, Grant, Ref }
+import bigheap { BigHeap, Grant, Ref, Refusal }
 
 // Ten blocks of 1,000 bytes, less the second, fourth and ninth. Each of the other seven links to
 // the next, and has its own contents.
@@ -56,6 +56,24 @@ test "moves can gather all the free bytes, and no more" {
   chain.heap.block(grant.ref).fill(0xff)
   expect grant.bytes_moved == 5000
   chain.expect_intact()
+}
+
+test "a limit of just the bytes that have to move is as good as the largest" {
+  var chain = Chain.new()
+  expect chain.heap.allocate_moving(3000, limit: 4999) fails :contiguous_room
+  grant = chain.heap.allocate_moving(3000, limit: each(5000, 1 << 56))
+  expect chain.heap.offset(grant.ref) == 6000 and grant.bytes_moved == 5000
+}
+
+test "a moving request for no bytes gets one" {
+  var heap = BigHeap.new(2)
+  for offset in 0..2 {
+    Grant { ref, bytes_moved } = heap.allocate_moving(0, limit: 0)
+    expect heap.offset(ref) == offset and heap.block(ref).size == 1 and bytes_moved == 0
+  }
+
+  expect heap.allocate_moving(0, limit: 0) fails :bytes
+  expect "{Refusal.bytes}" == "the heap has too few free bytes"
 }
 
 test "nothing moves if an ordinary request would be granted" {

@@ -175,3 +175,41 @@ test "a buffer that comes and goes between packings doesn't use up the zones" {
 
   expect heap.usage().spare_zones > 500
 }
+
+test "a block of an eighth of the heap isn't small, so it has no margin" {
+  (capacity, bytes_moved, offset) = each((65_543, 24_576, 0), (65_544, 0, 8192))
+  var heap = BigHeap.new(capacity, zones: 1)
+  refs = List.filled_by(4, _ => heap.allocate(8192))
+  heap.free(refs[0])
+  expect heap.pack() == bytes_moved and heap.offset(refs[1]) == offset
+}
+
+test "packing doesn't gather margins, but a moving request does" {
+  var heap = BigHeap.new(4 << 20)
+  records = List.filled_by(65_408, _ => heap.allocate(24))
+  keep_every_64th(edit heap, records)
+  expect heap.pack() == 0 and heap.usage().free_bytes == 4_161_600
+  expect heap.allocate(2_103_265) fails :contiguous_room
+  expect heap.allocate_moving(2_103_265, limit: 31) fails :contiguous_room
+  expect heap.allocate_moving(2_103_265, limit: 32).bytes_moved == 32
+}
+
+test "a stretch keeps no more than has been gathered beneath the next pinned span" {
+  (is_pinned, bytes_moved, offsets) =
+    each((true, 8, [80, 512, 1_049_600]), (false, 1_048_584, [80, 592, 1024]))
+  var heap = BigHeap.new(4 << 20)
+  low = List.filled_by(64, _ => heap.allocate(6))
+  buffer = heap.allocate(1 << 20)
+  high = List.filled_by(64, _ => heap.allocate(6))
+  last = heap.allocate(1 << 20)
+  heap.free(buffer)
+  for at in 0..64 {
+    if at != 10 {
+      for ref in [low[at], high[at]] { heap.free(ref) }
+    }
+  }
+
+  if is_pinned { heap.pin(last) }
+  expect heap.pack() == bytes_moved
+  expect [low[10], high[10], last].map(ref => heap.offset(ref)) == offsets
+}
