@@ -29,37 +29,37 @@ internal fn gather(edit allocator: Allocator, edit memory: [u8], window: Window)
   var seam = window.first
   for passed in 0..allocator.ring.zones.size {
     // The seams before this one are closed, and it has their room.
-    invariant is_packed(before, allocator.ring.zones, window, seam, window.last)
+    invariant is_closed_outside(before, allocator.ring.zones, window, seam, window.last)
     invariant carries_spans(before, old memory, allocator.ring.zones, memory)
     invariant passed <= position(before, seam)
 
     if seam == window.target { break }
     spec so_far = allocator.ring.zones
     spec copied = memory
-    proof can_pack_down(before, so_far, window, seam)
+    proof can_push_down(before, so_far, window, seam)
     below = allocator.ring.zones[seam]
     move_span(edit allocator, edit memory, below.above, below.blocks_end())
     proof moves_add_up(before, old memory, so_far, copied, allocator.ring.zones, memory)
-    proof packed_down(before, so_far, allocator.ring.zones, window, seam)
+    proof pushed_down(before, so_far, allocator.ring.zones, window, seam)
     seam = below.above
   }
 
   seam = window.last
   for passed in 0..allocator.ring.zones.size {
     // The seams after this one are closed too, and it has their room.
-    invariant is_packed(before, allocator.ring.zones, window, window.target, seam)
+    invariant is_closed_outside(before, allocator.ring.zones, window, window.target, seam)
     invariant carries_spans(before, old memory, allocator.ring.zones, memory)
     invariant passed + position(before, seam) < before.size
 
     if seam == window.target { break }
     spec so_far = allocator.ring.zones
     spec copied = memory
-    proof can_pack_up(before, so_far, window, seam)
+    proof can_push_up(before, so_far, window, seam)
     moving = allocator.ring.zones[seam]
     to = allocator.ring.zones[moving.above].blocks_start() - moving.span_size()
     move_span(edit allocator, edit memory, seam, to)
     proof moves_add_up(before, old memory, so_far, copied, allocator.ring.zones, memory)
-    proof packed_up(before, so_far, allocator.ring.zones, window, seam)
+    proof pushed_up(before, so_far, allocator.ring.zones, window, seam)
     seam = moving.below
   }
 }

@@ -23,7 +23,13 @@ pub spec fn is_copy(was: [u8], memory: [u8], zone: Zone, distance: Int) -> Bool 
 }
 
 // The window's seams before `low` and after `high` have been closed, and nothing else has moved.
-spec fn is_packed(before: [Zone], after: [Zone], window: Window, low: Int, high: Int) -> Bool {
+spec fn is_closed_outside(
+  before: [Zone],
+  after: [Zone],
+  window: Window,
+  low: Int,
+  high: Int,
+) -> Bool {
   Window { first, target, last, .. } = window
   is_among(before, low, first, target)
     and is_among(before, high, target, last)
@@ -39,7 +45,7 @@ spec fn is_packed(before: [Zone], after: [Zone], window: Window, low: Int, high:
 }
 
 pub spec fn is_gathered(before: [Zone], after: [Zone], window: Window) -> Bool {
-  is_packed(before, after, window, window.target, window.target)
+  is_closed_outside(before, after, window, window.target, window.target)
 }
 
 // A seam's two ends move with the spans beside it.
@@ -54,9 +60,9 @@ proof fn seam_moves(before: [Zone], after: [Zone], seam: Int) {
   zone.same_span(before[seam], after[seam])
 }
 
-proof fn can_pack_down(before: [Zone], zones: [Zone], window: Window, seam: Int) {
+proof fn can_push_down(before: [Zone], zones: [Zone], window: Window, seam: Int) {
   require is_ring(before), is_ring(zones), keeps_spans(before, zones)
-  require is_packed(before, zones, window, seam, window.last), seam != window.target
+  require is_closed_outside(before, zones, window, seam, window.last), seam != window.target
   claim is_open(zones, seam) and 0 <= zones[seam].blocks_end() <= zones[0].base
   claim zones[seam].blocks_end() == zones[seam].top_of_blocks()
   claim ring.is_between_spans(zones, zones[seam].above, zones[seam].top_of_blocks())
@@ -66,9 +72,9 @@ proof fn can_pack_down(before: [Zone], zones: [Zone], window: Window, seam: Int)
   seams.seam_is_free(zones, zones[seam].above)
 }
 
-proof fn packed_down(before: [Zone], so_far: [Zone], after: [Zone], window: Window, seam: Int) {
+proof fn pushed_down(before: [Zone], so_far: [Zone], after: [Zone], window: Window, seam: Int) {
   require is_ring(before), is_ring(so_far), keeps_spans(before, so_far), keeps_spans(before, after)
-  require is_packed(before, so_far, window, seam, window.last), seam != window.target
+  require is_closed_outside(before, so_far, window, seam, window.last), seam != window.target
 
   spec next = Int(so_far[seam].above)
 
@@ -79,7 +85,7 @@ proof fn packed_down(before: [Zone], so_far: [Zone], after: [Zone], window: Wind
     so_far[seam].top_of_blocks() - so_far[next].bottom_of_blocks(),
   )
 
-  claim is_packed(before, after, window, next, window.last)
+  claim is_closed_outside(before, after, window, next, window.last)
   claim position(before, seam) < position(before, next)
 
   windows.next_position(before, seam)
@@ -92,9 +98,9 @@ proof fn packed_down(before: [Zone], so_far: [Zone], after: [Zone], window: Wind
   distances_add_up(before, so_far, after)
 }
 
-proof fn can_pack_up(before: [Zone], zones: [Zone], window: Window, seam: Int) {
+proof fn can_push_up(before: [Zone], zones: [Zone], window: Window, seam: Int) {
   require is_ring(before), is_ring(zones), keeps_spans(before, zones)
-  require is_packed(before, zones, window, window.target, seam), seam != window.target
+  require is_closed_outside(before, zones, window, window.target, seam), seam != window.target
   claim is_open(zones, seam) and seam != 0
 
   spec moving = zones[seam]
@@ -109,9 +115,11 @@ proof fn can_pack_up(before: [Zone], zones: [Zone], window: Window, seam: Int) {
   seams.seam_is_free(zones, seam)
 }
 
-proof fn packed_up(before: [Zone], so_far: [Zone], after: [Zone], window: Window, seam: Int) {
+proof fn pushed_up(before: [Zone], so_far: [Zone], after: [Zone], window: Window, seam: Int) {
   require is_ring(before), is_ring(so_far), keeps_spans(before, so_far), keeps_spans(before, after)
-  require is_packed(before, so_far, window, window.target, seam), seam != window.target, seam != 0
+  require is_closed_outside(before, so_far, window, window.target, seam),
+    seam != window.target,
+    seam != 0
 
   spec moving = so_far[seam]
 
@@ -122,7 +130,7 @@ proof fn packed_up(before: [Zone], so_far: [Zone], after: [Zone], window: Window
     so_far[moving.above].bottom_of_blocks() - moving.top_of_blocks(),
   )
 
-  claim is_packed(before, after, window, window.target, moving.below)
+  claim is_closed_outside(before, after, window, window.target, moving.below)
   claim position(before, moving.below) < position(before, seam)
 
   seam_moves(before, so_far, seam)
