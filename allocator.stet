@@ -28,6 +28,11 @@ Refusal is Shown {
   }
 }
 
+// What becomes of the free granules outside a span that moves. A moving request gives them up,
+// since it's after their room. Packing takes along as many as there's room for, or a new zone could
+// open on the span's margins.
+pub type OuterGranules = given_up | taken_along
+
 data Offer { ref: Ref, cost: Int }
 
 // Where a block will go. Finding one changes nothing, so nor does a refusal.
@@ -172,8 +177,13 @@ internal fn Allocator.find_window(self, size: BlockSize, pins: [u64]) -> Window?
 
 // Moves a zone's span so that it starts at `to`, which has to keep it clear of its neighbors'
 // spans. The caller copies the bytes.
-internal fn Allocator.move_span(edit self, number: ZoneNumber, to: Offset) {
-  proved require ring.is_between_spans(@ring.zones, number, to)
+internal inline fn Allocator.move_span(
+  edit self,
+  number: ZoneNumber,
+  to: Offset,
+  outer: OuterGranules,
+) {
+  proved require can_move_span(@ring.zones, number, to, outer)
   claim never panics
   claim terminates
   claim ring.moves_one(
@@ -185,39 +195,30 @@ internal fn Allocator.move_span(edit self, number: ZoneNumber, to: Offset) {
   claim @ring.spare_zones == old @ring.spare_zones and @ring.free_bytes == old @ring.free_bytes
 
   moving = @ring.zones[number]
+  distance = to - moving.blocks_start()
   proof blocks_are_inside(moving)
   proof seams.seam_is_free(@ring.zones, number)
-  @trim_top(number, moving.blocks_end())
-  @trim_top(moving.below, to)
-  @trim_bottom(number, moving.blocks_start())
-  proof same_seams(old @ring, @ring, number)
-  @trim_bottom(moving.above, to + moving.span_size())
-  proof same_seams(old @ring, @ring, number)
-
-  spec trimmed = @ring
-  @ring.move_by(number, to - moving.blocks_start())
-  @file_gaps(number)
-  proof kept_then_moved(old @ring, trimmed, @ring, number)
-}
-
-// Moves a zone down with as many of its free granules as there's room for. If it gave them all up,
-// as in `move_span`, a new zone could open on its margins. The caller copies the bytes.
-internal fn Allocator.slide_down(edit self, number: ZoneNumber, distance: Offset) {
-  proved require ring.can_slide_down(@ring.zones, number, distance)
-  claim never panics
-  claim terminates
-  claim ring.moves_one(old @ring.zones, @ring.zones, number, -distance)
-  claim @ring.spare_zones == old @ring.spare_zones and @ring.free_bytes == old @ring.free_bytes
-
-  moving = @ring.zones[number]
-  proof blocks_are_inside(moving)
   proof seams.seam_is_free(@ring.zones, moving.below)
-  @trim_top(moving.below, moving.blocks_start() - distance)
-  proof same_seams(old @ring, @ring, number)
-  @trim_bottom(number, @ring.zones[moving.below].end + distance)
 
+  // Each trim files its zone again, so their order decides where later blocks go.
+  match outer {
+    :given_up => {
+      @trim_top(number, moving.blocks_end())
+      @trim_top(moving.below, to)
+      @trim_bottom(number, moving.blocks_start())
+      proof same_seams(old @ring, @ring, number)
+      @trim_bottom(moving.above, to + moving.span_size())
+    }
+    :taken_along => {
+      @trim_top(moving.below, to)
+      proof same_seams(old @ring, @ring, number)
+      @trim_bottom(number, @ring.zones[moving.below].end - distance)
+    }
+  }
+
+  proof same_seams(old @ring, @ring, number)
   spec trimmed = @ring
-  @ring.move_by(number, -distance)
+  @ring.move_by(number, distance)
   @file_gaps(number)
   proof kept_then_moved(old @ring, trimmed, @ring, number)
 }

@@ -148,19 +148,29 @@ test "a span that moves takes its neighbors' free granules, and leaves the room 
   refs = List.filled_by(192, _ => allocator.allocate(1))
   for ref in refs[10..70] + refs[73..180] { allocator.free(ref) }
   (to, next) = each((10, 13), (177, 10))
-  allocator.move_span(2, to)
+  allocator.move_span(2, to, :given_up)
   allocator.expect_sound()
   expect allocator.ring.offset(refs[70]) == to and allocator.ring.block_end(refs[72]) == to + 3
   expect allocator.ring.offset(allocator.allocate(54)) == next
+}
+
+test "a span that moves down keeps its free granules only if it takes them along" {
+  var allocator = Allocator.new(192, 3)
+  refs = List.filled_by(192, _ => allocator.allocate(1))
+  for ref in refs[10..70] + refs[73..128] { allocator.free(ref) }
+  (outer, end) = each((OuterGranules.given_up, 13), (OuterGranules.taken_along, 68))
+  allocator.move_span(2, 10, outer)
+  allocator.expect_sound()
+  expect allocator.ring.offset(refs[70]) == 10 and allocator.ring.zones[2].end == end
 }
 
 test "a span can move from one end of the largest heap to the other, and back" {
   var allocator = Allocator.new(zone.max_capacity, 1)
   refs = List.filled_by(15, _ => allocator.allocate(1 << 28))
   for ref in refs[..14] { allocator.free(ref) }
-  allocator.move_span(1, 0)
+  allocator.move_span(1, 0, :given_up)
   expect allocator.ring.offset(refs[14]) == 0
-  allocator.move_span(1, zone.max_capacity - (1 << 28))
+  allocator.move_span(1, zone.max_capacity - (1 << 28), :given_up)
   expect allocator.ring.block_end(refs[14]) == zone.max_capacity
   expect allocator.allocate(14 << 28) == refs[0]
 }

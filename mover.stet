@@ -2,7 +2,7 @@
 
 part proofs/mover, proofs/rivals, proofs/settling
 
-import ./allocator { Allocator }
+import ./allocator { Allocator, OuterGranules, can_move_span }
 import ./margins { is_dead_end, room_ahead, room_of }
 import ./reference { ZoneNumber }
 import ./ring { distance_moved, is_open, is_ring, keeps_spans }
@@ -38,7 +38,7 @@ internal fn gather(edit allocator: Allocator, edit memory: [u8], window: Window)
     spec copied = memory
     proof can_push_down(before, so_far, window, seam)
     below = allocator.ring.zones[seam]
-    move_span(edit allocator, edit memory, below.above, below.blocks_end())
+    move_span(edit allocator, edit memory, below.above, below.blocks_end(), :given_up)
     proof moves_add_up(before, old memory, so_far, copied, allocator.ring.zones, memory)
     proof pushed_down(before, so_far, allocator.ring.zones, window, seam)
     seam = below.above
@@ -57,7 +57,7 @@ internal fn gather(edit allocator: Allocator, edit memory: [u8], window: Window)
     proof can_push_up(before, so_far, window, seam)
     moving = allocator.ring.zones[seam]
     to = allocator.ring.zones[moving.above].blocks_start() - moving.span_size()
-    move_span(edit allocator, edit memory, seam, to)
+    move_span(edit allocator, edit memory, seam, to, :given_up)
     proof moves_add_up(before, old memory, so_far, copied, allocator.ring.zones, memory)
     proof pushed_up(before, so_far, allocator.ring.zones, window, seam)
     seam = moving.below
@@ -128,8 +128,9 @@ internal fn pack(edit allocator: Allocator, edit memory: [u8], pins: [u64]) -> S
 
     if gathered > 0 {
       proof may_slide_down(so_far, seam, gathered)
-      moved += allocator.ring.zones[next].span_size()
-      slide_down(edit allocator, edit memory, next, gathered)
+      moving = allocator.ring.zones[next]
+      moved += moving.span_size()
+      move_span(edit allocator, edit memory, next, moving.blocks_start() - gathered, :taken_along)
       proof moves_add_up(before, old memory, so_far, copied, allocator.ring.zones, memory)
     }
 
@@ -140,9 +141,15 @@ internal fn pack(edit allocator: Allocator, edit memory: [u8], pins: [u64]) -> S
   never  // The walk meets no zone twice.
 }
 
-fn move_span(edit allocator: Allocator, edit memory: [u8], number: ZoneNumber, to: Offset) {
+inline fn move_span(
+  edit allocator: Allocator,
+  edit memory: [u8],
+  number: ZoneNumber,
+  to: Offset,
+  outer: OuterGranules,
+) {
   proved require memory.size == allocator.ring.capacity()
-    and ring.is_between_spans(allocator.ring.zones, number, to)
+    and can_move_span(allocator.ring.zones, number, to, outer)
   claim never panics
   claim terminates
 
@@ -155,23 +162,5 @@ fn move_span(edit allocator: Allocator, edit memory: [u8], number: ZoneNumber, t
   proof lands_clear(before, number, to)
   moving = allocator.ring.zones[number]
   memory.copy_items(moving.blocks_start(), to, moving.span_size())
-  allocator.move_span(number, to)
-}
-
-fn slide_down(edit allocator: Allocator, edit memory: [u8], number: ZoneNumber, distance: Offset) {
-  proved require memory.size == allocator.ring.capacity()
-    and ring.can_slide_down(allocator.ring.zones, number, distance)
-  claim never panics
-  claim terminates
-
-  spec before = old allocator.ring.zones
-  claim ring.moves_one(before, allocator.ring.zones, number, -distance)
-  claim carries_spans(before, old memory, allocator.ring.zones, memory)
-  claim allocator.ring.spare_zones == old allocator.ring.spare_zones
-  claim allocator.ring.free_bytes == old allocator.ring.free_bytes
-
-  proof lands_clear(before, number, before[number].bottom_of_blocks() - distance)
-  moving = allocator.ring.zones[number]
-  memory.copy_items(moving.blocks_start(), moving.blocks_start() - distance, moving.span_size())
-  allocator.slide_down(number, distance)
+  allocator.move_span(number, to, outer)
 }

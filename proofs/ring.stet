@@ -167,11 +167,6 @@ pub spec fn is_between_spans(zones: [Zone], number: Int, to: Int) -> Bool {
     and to + zones[number].span_length() <= zones[zones[number].above].bottom_of_blocks()
 }
 
-pub spec fn can_slide_down(zones: [Zone], number: Int, distance: Int) -> Bool {
-  0 <= number < zones.size
-    and is_between_spans(zones, number, zones[number].bottom_of_blocks() - distance)
-}
-
 pub spec fn can_hold(zones: [Zone], number: Int, first: Int, end: Int) -> Bool {
   0 <= number < zones.size
     and zones[number].can_hold(first, end)

@@ -125,7 +125,9 @@ proof fn settles_next(before: [Zone], so_far: [Zone], after: [Zone], pins: [u64]
 proof fn may_slide_down(zones: [Zone], seam: Int, distance: Int) {
   require is_ring(zones), is_open(zones, seam), zones[seam].above != 0
   require 0 <= distance <= room_of(zones, seam)
-  claim ring.can_slide_down(zones, zones[seam].above, distance)
+
+  spec next = Int(zones[seam].above)
+  claim ring.is_between_spans(zones, next, zones[next].bottom_of_blocks() - distance)
 
   seams.seam_is_free(zones, zones[seam].above)
 }
