@@ -56,7 +56,7 @@ fn lower_margin(above: Zone, limit: Offset) -> Reach {
 
 // The length of the seam that this one's room is gathered in, which is the first that ends at a
 // pinned span or at the heap's end.
-internal fn end_room(zones: [Zone], pins: [u64], seam: ZoneNumber) -> Offset {
+internal fn measure_room_ahead(zones: [Zone], pins: [u64], seam: ZoneNumber) -> Offset {
   proved require is_ring(zones) and is_open(zones, seam) and pins.size == zones.size
   claim never panics
   claim terminates

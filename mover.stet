@@ -3,7 +3,7 @@
 part proofs/mover, proofs/rivals, proofs/settling
 
 import ./allocator { Allocator, OuterGranules, can_move_span }
-import ./margins { is_dead_end, room_ahead, room_of }
+import ./margins { is_dead_end, room_of }
 import ./reference { ZoneNumber }
 import ./ring { distance_moved, is_open, is_ring, keeps_spans }
 import ./seams
@@ -64,6 +64,44 @@ internal fn gather(edit allocator: Allocator, edit memory: [u8], window: Window)
   }
 }
 
+// What packing has gathered since the last pinned span.
+type Slide {
+  // How far the latest span slides down.
+  distance: Offset = 0,
+
+  // The room that's already free where the rest is going, beneath the next pinned span or at the
+  // heap's end. Measuring it takes a walk, so it's none until the rule needs it.
+  room_ahead: Offset? = none,
+}
+
+// README.md's rule. Given how far the span below a seam slid, it works out how far the next does.
+inline fn Slide.cross(edit self, zones: [Zone], pins: [u64], seam: ZoneNumber, limit: Offset) {
+  proved require is_ring(zones) and is_open(zones, seam) and zones[seam].above != 0
+  proved require pins.size == zones.size and limit == margins.limit_in(zones)
+  proved require @distance <= room_of(zones, seam)
+  claim never panics
+  claim terminates
+
+  proof next_seam(zones, seam)
+  next = Int(zones[seam].above)
+  if pins[next] != 0 {
+    self = Slide {}
+    return
+  }
+
+  // The rule goes by the seam as it was, before the span below it slid.
+  room = zones[next].blocks_start() - zones[seam].blocks_end() - @distance
+  if room <= 0 { return }  // Most seams are empty, and measuring margins would double their time.
+  margin = margins.around(zones, seam, limit)
+  if room <= margin { return }
+
+  // A seam keeps no more than has been gathered, so a block that fitted in it still fits somewhere.
+  room_ahead = @room_ahead else margins.measure_room_ahead(zones, pins, next)
+  kept = min(margin, @distance + room_ahead)
+  @room_ahead = room_ahead
+  @distance += room - kept
+}
+
 // Slides each span down until at most their margins part it from the one below, unless it has a
 // pinned block, and returns the bytes moved. The lowest goes first, so that none is copied over one
 // that has yet to move.
@@ -83,21 +121,17 @@ internal fn pack(edit allocator: Allocator, edit memory: [u8], pins: [u64]) -> S
   claim if result == 0 { identical(allocator, old allocator) and memory == old memory }
 
   limit = margins.size_limit(allocator.ring.zones)
-  var seam: ZoneNumber = 0, moved: Size = 0
-
-  // Since the last pinned span: the room that's been passed up, and the room that it's going to
-  // join. That takes a walk to measure, so it's only done when it's needed.
-  var gathered: Offset = 0, ahead: Offset? = none
+  var seam: ZoneNumber = 0, slide = Slide {}, moved: Size = 0
   proof windows.seams_are_in_order(before)
   for passed in 0..allocator.ring.zones.size {
     // The spans below this seam are in their places, and `moved` counts those that weren't.
     invariant has_settled_up_to(before, allocator.ring.zones, pins, seam)
     invariant carries_spans(before, old memory, allocator.ring.zones, memory)
+    invariant slide.distance == -distance_moved(before, allocator.ring.zones, seam)
+    invariant slide.knows_room_ahead(before, pins, seam)
     invariant moved == bytes_moved(before, allocator.ring.zones)
       and moved <= seam_start(before, seam)
-    invariant gathered == -distance_moved(before, allocator.ring.zones, seam)
-    invariant if ahead is some(room) { room == room_ahead(before, pins, seam) }
-    invariant if are_all_settled(before, pins) { moved == 0 and gathered == 0 }
+    invariant if are_all_settled(before, pins) { moved == 0 and slide.distance == 0 }
     invariant passed <= position(before, seam)
 
     spec so_far = allocator.ring.zones
@@ -110,27 +144,13 @@ internal fn pack(edit allocator: Allocator, edit memory: [u8], pins: [u64]) -> S
 
     proof sees_next(before, so_far, pins, seam)
     proof margins.looks_ahead(before, pins, seam)
-    room =
-      allocator.ring.zones[next].blocks_start() - allocator.ring.zones[seam].blocks_end() - gathered
-    if pins[next] != 0 {
-      gathered = 0
-      ahead = none
-    } else if room > 0 {  // Most seams are empty, and measuring margins would double their time.
-      margin = margins.around(allocator.ring.zones, seam, limit)
-      if room > margin {
-        end_room = ahead else margins.end_room(allocator.ring.zones, pins, next)
-        ahead = end_room
-
-        // A seam keeps no more than makes up for it at the end, so a block that fitted still does.
-        gathered += room - min(margin, gathered + end_room)
-      }
-    }
-
-    if gathered > 0 {
-      proof may_slide_down(so_far, seam, gathered)
+    slide.cross(allocator.ring.zones, pins, seam, limit)
+    if slide.distance > 0 {
+      proof may_slide_down(so_far, seam, slide.distance)
       moving = allocator.ring.zones[next]
+      to = moving.blocks_start() - slide.distance
       moved += moving.span_size()
-      move_span(edit allocator, edit memory, next, moving.blocks_start() - gathered, :taken_along)
+      move_span(edit allocator, edit memory, next, to, :taken_along)
       proof moves_add_up(before, old memory, so_far, copied, allocator.ring.zones, memory)
     }
 

@@ -20,7 +20,7 @@ spec fn next_slide(zones: [Zone], pins: [u64], seam: Int, slide: Int) -> Int {
   } else if room <= margin {
     slide
   } else {
-    slide + room - min(margin, slide + room_ahead(zones, pins, seam))
+    slide + room - min(margin, slide + margins.room_ahead(zones, pins, seam))
   }
 }
 
@@ -54,6 +54,10 @@ spec fn has_settled_up_to(before: [Zone], after: [Zone], pins: [u64], seam: Int)
     }
 }
 
+spec fn Slide.knows_room_ahead(self, zones: [Zone], pins: [u64], seam: Int) -> Bool {
+  if @room_ahead is some(room) { room == margins.room_ahead(zones, pins, seam) }
+}
+
 // What the walk measures at a seam is as it was, apart from the room that's been passed up.
 proof fn sees_next(before: [Zone], so_far: [Zone], pins: [u64], seam: Int) {
   require is_ring(before), is_ring(so_far), keeps_spans(before, so_far)
@@ -63,7 +67,7 @@ proof fn sees_next(before: [Zone], so_far: [Zone], pins: [u64], seam: Int) {
   claim so_far[seam].above == next and span_of(so_far, next) == span_of(before, next)
   claim room_of(so_far, seam) == room_of(before, seam) - distance_moved(before, so_far, seam)
   claim margins.in_seam(so_far, seam) == margins.in_seam(before, seam)
-  claim room_ahead(so_far, pins, next) == room_ahead(before, pins, next)
+  claim margins.room_ahead(so_far, pins, next) == margins.room_ahead(before, pins, next)
 
   next_seam(before, seam)
   seam_moves(before, so_far, seam)
@@ -80,7 +84,7 @@ proof fn room_ahead_stays(before: [Zone], after: [Zone], pins: [u64], seam: Int)
     }
   }
 
-  claim room_ahead(after, pins, seam) == room_ahead(before, pins, seam)
+  claim margins.room_ahead(after, pins, seam) == margins.room_ahead(before, pins, seam)
   decreases before[0].base - seam_start(before, seam)
 
   next = Int(before[seam].above)
@@ -141,7 +145,7 @@ pub proof fn leaves_margins(before: [Zone], after: [Zone], pins: [u64], seam: In
   spec margin = margins.in_seam(before, seam)
   claim is_settled(after, pins, seam)
   claim if not is_dead_end(before, pins, seam)
-      and (room <= margin or margin <= room_ahead(before, pins, seam)) {
+      and (room <= margin or margin <= margins.room_ahead(before, pins, seam)) {
     room_of(after, seam) == min(room, margin)
   }
 
@@ -159,7 +163,8 @@ proof fn room_is_passed_up(
 ) {
   require is_ring(before), keeps_spans(before, after), have_all_slid(before, after, pins)
   require is_open(before, seam), request.can_open
-  require request.size <= room_ahead(before, pins, seam) - distance_moved(before, after, seam)
+  require request.size
+    <= margins.room_ahead(before, pins, seam) - distance_moved(before, after, seam)
   claim request.fits(after)
   decreases before[0].base - seam_start(before, seam)
 
@@ -227,7 +232,7 @@ pub proof fn end_is_ahead(zones: [Zone], pins: [u64], seam: Int, bytes: Int) {
   require is_ring(zones), is_open(zones, seam), pins.size == zones.size
   require every number in 1..zones.size { pins[number] == 0 }
   require bytes <= zones[0].base, ring.is_free(zones, zones[0].base - bytes, zones[0].base)
-  claim bytes <= room_ahead(zones, pins, seam)
+  claim bytes <= margins.room_ahead(zones, pins, seam)
   decreases zones[0].base - seam_start(zones, seam)
 
   next = Int(zones[seam].above)
