@@ -9,9 +9,9 @@ part proofs/allocator
 import ./bins { Bins }
 import ./policy
 import ./reference { Granule, Ref, ZoneNumber, zone_granules, zone_of }
-import ./ring { Ring, ZoneCount, is_open, keeps_blocks }
+import ./ring { Ring, ZoneCount, has_room, is_open, keeps_blocks }
 import ./runs { Length }
-import ./seams { Move, Plan, fits_beside_nothing, has_no_hole_in_rows, has_room }
+import ./seams { Move, Plan, fits_beside_nothing, has_no_hole_in_rows }
 import ./windows { Request, Window }
 import ./zone { BlockSize, Offset, Shift, Zone, blocks_are_inside, granules_for, outer_blocks }
 
@@ -197,8 +197,8 @@ internal inline fn Allocator.move_span(
   moving = @ring.zones[number]
   distance = to - moving.blocks_start()
   proof blocks_are_inside(moving)
-  proof seams.seam_is_free(@ring.zones, number)
-  proof seams.seam_is_free(@ring.zones, moving.below)
+  proof ring.seam_is_free(@ring.zones, number)
+  proof ring.seam_is_free(@ring.zones, moving.below)
 
   // Each trim files its zone again, so their order decides where later blocks go.
   match outer {
@@ -322,7 +322,7 @@ fn Allocator.find_place(self, size: BlockSize, edit stale_rows: u64) -> Place fa
   if hole is some(offer) and offer.cost <= fair_cost { return :hole(offer.ref) }
 
   if @ring.spare_zones > 0 and @find_gap(layout.bytes) is some(below) {
-    proof seams.seam_is_free(@ring.zones, below)
+    proof ring.seam_is_free(@ring.zones, below)
     from = Int(@ring.zones[below].end)
     move = Move.open(layout.shift)
     return :seam(Plan { below, move, from, to: from + layout.bytes, cost: fair_cost })

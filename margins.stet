@@ -6,8 +6,7 @@
 part proofs/margins
 
 import ./reference { ZoneNumber, zone_granules }
-import ./ring { is_open, is_ring }
-import ./windows { position, seam_end, seam_start }
+import ./ring { is_open, is_ring, position, seam_end, seam_start }
 import ./zone { Offset, Reach, Zone, blocks_are_inside, is_whole }
 
 // Only a block that's smaller than this has a margin. Larger ones would fill half of the heap even
@@ -68,8 +67,8 @@ internal fn measure_room_ahead(zones: [Zone], pins: [u64], seam: ZoneNumber) -> 
     invariant room_ahead(zones, pins, last) == room_ahead(zones, pins, seam)
     invariant is_open(zones, last) and passed <= position(zones, last)
 
-    proof windows.next_seam(zones, last)
-    proof windows.next_position(zones, last)
+    proof ring.next_seam(zones, last)
+    proof ring.next_position(zones, last)
     proof looks_ahead(zones, pins, last)
     next = Int(zones[last].above)
     if next == 0 or pins[next] != 0 { return zones[next].blocks_start() - zones[last].blocks_end() }

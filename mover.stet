@@ -5,12 +5,12 @@ part proofs/mover, proofs/rivals, proofs/settling
 import ./allocator { Allocator, OuterGranules, can_move_span }
 import ./margins { is_dead_end, room_of }
 import ./reference { ZoneNumber }
-import ./ring { distance_moved, is_open, is_ring, keeps_spans }
-import ./seams
-import ./windows {
-  Request, Window, is_among, is_between, next_seam, position, room_in, seam_end, seam_start,
-  span_of, spanned,
+import ./ring {
+  distance_moved, is_among, is_between, is_open, is_ring, keeps_spans, next_seam, position, room_in,
+  seam_end, seam_start, span_of, spanned,
 }
+import ./seams
+import ./windows { Request, Window }
 import ./zone { BlockSize, Offset, Zone, blocks_are_inside }
 
 // The spans below the target go down and the rest go up, each as far as it can. The outermost go
@@ -122,7 +122,7 @@ internal fn pack(edit allocator: Allocator, edit memory: [u8], pins: [u64]) -> S
 
   limit = margins.size_limit(allocator.ring.zones)
   var seam: ZoneNumber = 0, slide = Slide {}, moved: Size = 0
-  proof windows.seams_are_in_order(before)
+  proof ring.seams_are_in_order(before)
   for passed in 0..allocator.ring.zones.size {
     // The spans below this seam are in their places, and `moved` counts those that weren't.
     invariant has_settled_up_to(before, allocator.ring.zones, pins, seam)
@@ -138,7 +138,7 @@ internal fn pack(edit allocator: Allocator, edit memory: [u8], pins: [u64]) -> S
     spec copied = memory
     proof next_seam(before, seam)
     proof next_seam(so_far, seam)
-    proof windows.next_position(before, seam)
+    proof ring.next_position(before, seam)
     next = Int(allocator.ring.zones[seam].above)
     if next == 0 { return moved }
 

@@ -1,12 +1,16 @@
 // The zones, and the counts of what's free in them. The open ones form a ring in the order of their
 // addresses, and the rest are spare. It carries out changes, and leaves choosing them to its
 // caller.
+//
+// A zone's span runs from the start of its first block to the end of its last. A seam is all the
+// free bytes from one span to the next: the gap, and the free granules on both sides of it. Each
+// seam is named by the zone below it.
 
-part proofs/ring
+part proofs/ring, proofs/walks
 
 import ./reference { Granule, Ref, ZoneNumber, granule_of, max_zones, zone_granules, zone_of }
 import ./runs
-import ./zone { BlockSize, Offset, Shift, Zone, blocks_are_in_order, is_fit }
+import ./zone { BlockSize, Offset, Shift, Zone, blocks_are_in_order, blocks_are_inside, is_fit }
 
 pub type ZoneCount = Int where 1 <= it <= max_zones
 

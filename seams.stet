@@ -1,14 +1,13 @@
 // The search of last resort, which looks between every two neighboring zones.
 //
-// A seam is all the free bytes from one zone's last block to the next zone's first: the gap, and
-// the free granules on both sides of it. Each free stretch of the heap is either a seam or a hole
-// between two blocks of one zone, so a block that fits in neither really has no room.
+// Each free stretch of the heap is either a seam (see ring.stet) or a hole between two blocks of
+// one zone, so a block that fits in neither really has no room.
 
 part proofs/seams
 
 import ./policy { Layout }
 import ./reference { Granule, ZoneNumber, zone_granules }
-import ./ring { is_free, is_open, is_ring }
+import ./ring { has_room, is_free, is_open, is_ring, seam_is_free, seam_size }
 import ./zone {
   BlockSize, Offset, Shift, Zone, blocks_are_in_order, blocks_are_inside, granules_for,
   hole_is_clear, is_fit, is_whole, outer_blocks, stretch_is_hole,

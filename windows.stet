@@ -7,14 +7,16 @@
 part proofs/requests, proofs/windows
 
 import ./reference { ZoneNumber, zone_granules }
-import ./ring { distance_moved, is_open, is_ring, keeps_spans }
+import ./ring {
+  distance_moved, is_among, is_between, is_open, is_ring, keeps_spans, next_position, next_seam,
+  position, room_in, seam_end, seam_start, seams_are_in_order, spanned,
+}
 import ./seams { Outcome, Plan }
 import ./zone { BlockSize, Shift, Zone, blocks_are_inside, granules_for, is_whole, max_capacity }
 
 // An open zone may only take the block if its shift is at most `coarsest`.
 pub data Request { size: BlockSize, coarsest: Shift, can_open: Bool }
 
-// Each seam is named by the zone below it.
 pub data Window {
   first: ZoneNumber,
   last: ZoneNumber,

@@ -90,7 +90,7 @@ proof fn refusals_agree(heap: BigHeap, size: Int) {
   require size >= 1
 
   spec zones = heap.allocator.ring.zones
-  claim heap.has_room(size) == seams.has_room(zones, size)
+  claim heap.has_room(size) == ring.has_room(zones, size)
   claim if allocator.lacks_references(heap.allocator.ring, size) { not heap.can_name_room(size) }
 
   counts_agree(heap)

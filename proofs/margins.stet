@@ -76,8 +76,8 @@ pub proof fn looks_ahead(zones: [Zone], pins: [u64], seam: Int) {
       room_ahead(zones, pins, zones[seam].above)
     }
 
-  windows.next_seam(zones, seam)
-  windows.next_position(zones, seam)
+  ring.next_seam(zones, seam)
+  ring.next_position(zones, seam)
 }
 
 pub proof fn stay(before: [Zone], after: [Zone], seam: Int) {

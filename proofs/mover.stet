@@ -68,8 +68,8 @@ proof fn can_push_down(before: [Zone], zones: [Zone], window: Window, seam: Int)
   claim ring.is_between_spans(zones, zones[seam].above, zones[seam].top_of_blocks())
 
   next_seam(before, seam)
-  seams.seam_is_free(zones, seam)
-  seams.seam_is_free(zones, zones[seam].above)
+  ring.seam_is_free(zones, seam)
+  ring.seam_is_free(zones, zones[seam].above)
 }
 
 proof fn pushed_down(before: [Zone], so_far: [Zone], after: [Zone], window: Window, seam: Int) {
@@ -88,7 +88,7 @@ proof fn pushed_down(before: [Zone], so_far: [Zone], after: [Zone], window: Wind
   claim is_closed_outside(before, after, window, next, window.last)
   claim position(before, seam) < position(before, next)
 
-  windows.next_position(before, seam)
+  ring.next_position(before, seam)
   next_seam(before, seam)
   next_seam(before, window.last)
   seam_moves(before, so_far, seam)
@@ -109,10 +109,10 @@ proof fn can_push_up(before: [Zone], zones: [Zone], window: Window, seam: Int) {
   claim moving.span_size() == moving.span_length() and 0 <= to <= zones[0].base
   claim ring.is_between_spans(zones, seam, to)
 
-  windows.seams_are_in_order(before)
+  ring.seams_are_in_order(before)
   prove seam != 0
   blocks_are_inside(moving)
-  seams.seam_is_free(zones, seam)
+  ring.seam_is_free(zones, seam)
 }
 
 proof fn pushed_up(before: [Zone], so_far: [Zone], after: [Zone], window: Window, seam: Int) {
@@ -136,7 +136,7 @@ proof fn pushed_up(before: [Zone], so_far: [Zone], after: [Zone], window: Window
   seam_moves(before, so_far, seam)
   below = Int(before[seam].below)
   next_seam(before, below)
-  windows.next_position(before, below)
+  ring.next_position(before, below)
   next_seam(before, seam)
   seam_moves(before, after, below)
   seam_moves(before, so_far, window.target)
@@ -199,6 +199,6 @@ proof fn lands_clear(zones: [Zone], number: Int, to: Int) {
   }
 
   blocks_are_inside(moving)
-  seams.seam_is_free(zones, number)
-  seams.seam_is_free(zones, moving.below)
+  ring.seam_is_free(zones, number)
+  ring.seam_is_free(zones, moving.below)
 }

@@ -102,11 +102,11 @@ proof fn orders_agree(heap: BigHeap, low: Ref, high: Ref) {
   require heap.has(low), heap.has(high), zone_of(low) != zone_of(high)
 
   spec zones = heap.allocator.ring.zones
-  spec low_seam = windows.seam_start(zones, zone_of(low))
-  spec high_seam = windows.seam_start(zones, zone_of(high))
+  spec low_seam = ring.seam_start(zones, zone_of(low))
+  spec high_seam = ring.seam_start(zones, zone_of(high))
   claim low_seam != high_seam and (heap.offset(low) < heap.offset(high)) == (low_seam < high_seam)
 
-  mover.blocks_are_as_seams(zones, zone_of(low), granule_of(low), zone_of(high), granule_of(high))
+  ring.blocks_are_as_seams(zones, zone_of(low), granule_of(low), zone_of(high), granule_of(high))
 }
 
 proof fn spans_move_blocks(before: BigHeap, after: BigHeap) {
@@ -185,8 +185,8 @@ proof fn blocks_move_spans(before: BigHeap, after: BigHeap) {
 
   prove every low in 1..zones.size, high in 1..zones.size {
     if zones[low].starts != 0 and zones[high].starts != 0 and low != high {
-      (windows.seam_start(moved, low) < windows.seam_start(moved, high))
-        == (windows.seam_start(zones, low) < windows.seam_start(zones, high))
+      (ring.seam_start(moved, low) < ring.seam_start(moved, high))
+        == (ring.seam_start(zones, low) < ring.seam_start(zones, high))
     }
   } by {
     prove before.has(first_ref(before, low)) and before.has(first_ref(before, high))
@@ -194,8 +194,8 @@ proof fn blocks_move_spans(before: BigHeap, after: BigHeap) {
     orders_agree(after, first_ref(before, low), first_ref(before, high))
   }
 
-  windows.seams_are_in_order(zones)
-  windows.seams_are_in_order(moved)
+  ring.seams_are_in_order(zones)
+  ring.seams_are_in_order(moved)
   prove mover.has_same_order(zones, moved)
   prove every number in 0..zones.size {
     if ring.is_open(zones, number) { moved[number].above == zones[number].above }
@@ -265,7 +265,7 @@ proof fn seam_is_not_coarse_room(heap: BigHeap, seam: Int, request: windows.Requ
   claim not heap.has_only_coarse_room(request.size)
 
   zones = heap.allocator.ring.zones
-  from = windows.seam_start(zones, seam)
+  from = ring.seam_start(zones, seam)
   windows.seam_is_open_room(zones, seam, request)
   stretches_agree(heap, from, from + request.size)
   prove every low: Ref, high: Ref {

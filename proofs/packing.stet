@@ -36,8 +36,8 @@ proof fn seam_agrees(heap: BigHeap, seam: Int) {
   claim heap.room_between(low, high) == margins.room_of(zones, seam)
   claim heap.margins_between(low, high) == margins.in_seam(zones, seam)
 
-  seams.seam_is_free(zones, seam)
-  stretches_agree(heap, windows.seam_start(zones, seam), windows.seam_end(zones, seam))
+  ring.seam_is_free(zones, seam)
+  stretches_agree(heap, ring.seam_start(zones, seam), ring.seam_end(zones, seam))
   zone.blocks_are_inside(zones[zones[seam].above])
   decodes(heap, high)
   margins_agree(heap, high)

@@ -65,13 +65,13 @@ proof fn room_to_grow_down(below: Zone, above: Zone, size: BlockSize) {
 proof fn needs_agree(zones: [Zone], seam: Int, request: Request) {
   require is_ring(zones), is_open(zones, seam)
   claim request.fits_seam(zones, seam)
-    == ((request.can_open and seams.seam_size(zones, seam) >= request.size)
+    == ((request.can_open and ring.seam_size(zones, seam) >= request.size)
       or seams.can_grow_into(zones, seam, request.size, request.coarsest))
-  claim if request.fits_seam(zones, seam) { seams.seam_size(zones, seam) >= request.size }
+  claim if request.fits_seam(zones, seam) { ring.seam_size(zones, seam) >= request.size }
 
   below = zones[seam]
   above = zones[below.above]
-  seams.seam_is_free(zones, seam)
+  ring.seam_is_free(zones, seam)
   if above.starts != 0 { room_to_grow_down(below, above, request.size) }
 }
 
@@ -123,8 +123,8 @@ pub proof fn hole_is_inside(zones: [Zone], number: Int, granule: Int, request: R
   zone.hole_is_clear(home, granule, request.size)
   zone.blocks_are_in_order(home)
   blocks_are_inside(home)
-  seams.seam_is_free(zones, number)
-  seams.seam_is_free(zones, home.below)
+  ring.seam_is_free(zones, number)
+  ring.seam_is_free(zones, home.below)
   needs_agree(zones, number, request)
   needs_agree(zones, home.below, request)
   if home.place(granule) >= home.top_of_blocks() {
@@ -149,7 +149,7 @@ pub proof fn seam_is_open_room(zones: [Zone], seam: Int, request: Request) {
   }
 
   needs_agree(zones, seam, request)
-  seams.seam_is_free(zones, seam)
+  ring.seam_is_free(zones, seam)
 }
 
 // A request only fits if its bytes are free.
@@ -158,13 +158,13 @@ pub proof fn fit_is_counted(zones: [Zone], request: Request) {
   claim if request.fits(zones) { request.size <= ring.count_free(zones, zones[0].base) }
 
   prove every seam in 0..zones.size {
-    if request.fits_seam(zones, seam) { seams.has_room(zones, request.size) }
+    if request.fits_seam(zones, seam) { ring.has_room(zones, request.size) }
   } by {
-    seams.seam_is_free(zones, seam)
+    ring.seam_is_free(zones, seam)
   }
 
   prove every number in 0..zones.size, granule in 0..64 {
-    if zones[number].has_hole(granule, request.size) { seams.has_room(zones, request.size) }
+    if zones[number].has_hole(granule, request.size) { ring.has_room(zones, request.size) }
   } by {
     seams.hole_is_room(zones, number, granule, request.size)
   }

@@ -50,6 +50,11 @@ pub spec fn is_free(zones: [Zone], from: Int, to: Int) -> Bool {
   }
 }
 
+// Whether some free stretch of the heap has this many bytes.
+pub spec fn has_room(zones: [Zone], size: Int) -> Bool {
+  zones.size > 0 and any from in 0..=zones[0].base - size { is_free(zones, from, from + size) }
+}
+
 // How many of the first bytes are in no block.
 pub spec fn count_free(zones: [Zone], bytes: Int) -> Int {
   opaque

@@ -80,27 +80,6 @@ pub proof fn keeps_neighbors(before: [Zone], after: [Zone], number: Int) {
   next_seam(before, before[number].above)
 }
 
-// Of two zones, the one whose seam is first has all its blocks before the other's.
-pub proof fn blocks_are_as_seams(
-  zones: [Zone],
-  low: Int,
-  low_granule: Int,
-  high: Int,
-  high_granule: Int,
-) {
-  require is_ring(zones), 0 <= low < zones.size, 0 <= high < zones.size, low != high
-  require has_bit(zones[low].starts, low_granule), has_bit(zones[high].starts, high_granule)
-  claim seam_start(zones, low) != seam_start(zones, high) and seam_start(zones, low) > 0
-  claim (zones[low].place(low_granule) < zones[high].place(high_granule))
-    == (seam_start(zones, low) < seam_start(zones, high))
-
-  blocks_are_inside(zones[low])
-  blocks_are_inside(zones[high])
-  zone.blocks_are_in_order(zones[low])
-  zone.blocks_are_in_order(zones[high])
-  prove zones[low].end <= zones[high].start() or zones[high].end <= zones[low].start()
-}
-
 // Compares the spans that have moved with those between two seams.
 proof fn moved_and_between(before: [Zone], after: [Zone], first: Int, last: Int) {
   require is_ring(before), is_among(before, first, first, last)
@@ -124,8 +103,8 @@ proof fn moved_and_between(before: [Zone], after: [Zone], first: Int, last: Int)
 
   numbers = range_list(0, before.size)
   prove between
-    == numbers.sum(number => windows.span_below(before, number, last))
-      - numbers.sum(number => windows.span_below(before, number, first))
+    == numbers.sum(number => ring.span_below(before, number, last))
+      - numbers.sum(number => ring.span_below(before, number, first))
   prove bytes_moved(before, after) == numbers.sum(number => span_moved(before, after, number))
 }
 
@@ -245,7 +224,7 @@ proof fn room_is_counted(zones: [Zone], first: Int, last: Int) {
   decreases seam_start(zones, last) - seam_start(zones, first)
 
   next_seam(zones, first)
-  seams.seam_is_free(zones, first)
+  ring.seam_is_free(zones, first)
   ring.counts_more(zones, seam_start(zones, first), seam_end(zones, first))
   if first != last {
     next = Int(zones[first].above)

@@ -2,11 +2,6 @@
 
 part of seams
 
-// Whether some free stretch of the heap has this many bytes.
-pub spec fn has_room(zones: [Zone], size: Int) -> Bool {
-  zones.size > 0 and any from in 0..=zones[0].base - size { is_free(zones, from, from + size) }
-}
-
 // No zone whose shift is in `from..to` has a hole for the block.
 pub spec fn has_no_hole_in_rows(zones: [Zone], from: Int, to: Int, size: BlockSize) -> Bool {
   every zone in zones, granule in 0..64 {
@@ -114,15 +109,6 @@ spec fn Seam.lies_between(self, below: Zone, above: Zone) -> Bool {
     and @low <= below.end <= above.start() <= @high
 }
 
-// The length of the seam above a zone, or 0 if the zone isn't open.
-pub spec fn seam_size(zones: [Zone], number: Int) -> Int {
-  if is_open(zones, number) and zones[number].above < zones.size {
-    zones[zones[number].above].bottom_of_blocks() - zones[number].top_of_blocks()
-  } else {
-    0
-  }
-}
-
 pub spec fn can_grow_into(zones: [Zone], number: Int, size: Int, coarsest: Int) -> Bool {
   is_open(zones, number) and zones[number].above < zones.size and {
     below = zones[number]
@@ -151,35 +137,6 @@ pub spec fn is_outcome(
     :too_short => every number in 0..searched {
       seam_size(zones, number) < size and not can_grow_into(zones, number, size, coarsest)
     }
-  }
-}
-
-pub proof fn seam_is_free(zones: [Zone], number: Int) {
-  require is_ring(zones), is_open(zones, number)
-
-  spec below = zones[number]
-  spec above = zones[below.above]
-  claim below.blocks_end() == below.top_of_blocks()
-    and above.blocks_start() == above.bottom_of_blocks()
-  claim 0
-    <= below.top_of_blocks()
-    <= below.end
-    <= above.start()
-    <= above.bottom_of_blocks()
-    <= zones[0].base
-  claim is_free(zones, below.top_of_blocks(), above.bottom_of_blocks())
-  claim every size in 1..=seam_size(zones, number) { has_room(zones, size) }
-
-  if below.starts != 0 { blocks_are_inside(below) }
-  if above.starts != 0 { blocks_are_inside(above) }
-  prove every other in 0..zones.size, granule in 0..64 {
-    zone = zones[other]
-    if has_bit(zone.starts, granule) {
-      zone.end_of(granule) <= below.top_of_blocks()
-        or above.bottom_of_blocks() <= zone.place(granule)
-    }
-  } by {
-    blocks_are_inside(zones[other])
   }
 }
 

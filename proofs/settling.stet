@@ -133,7 +133,7 @@ proof fn may_slide_down(zones: [Zone], seam: Int, distance: Int) {
   spec next = Int(zones[seam].above)
   claim ring.is_between_spans(zones, next, zones[next].bottom_of_blocks() - distance)
 
-  seams.seam_is_free(zones, zones[seam].above)
+  ring.seam_is_free(zones, zones[seam].above)
 }
 
 // A seam is left with at most its margins, and with all of them if there's as much room ahead.
