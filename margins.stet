@@ -6,7 +6,7 @@
 part proofs/margins
 
 import ./reference { ZoneNumber, zone_granules }
-import ./ring { is_open, is_ring, position, seam_end, seam_start }
+import ./ring { is_open, is_ring, position, seam_size }
 import ./zone { Offset, Reach, Zone, blocks_are_inside, is_whole }
 
 // Only a block that's smaller than this has a margin. Larger ones would fill half of the heap even

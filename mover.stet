@@ -3,11 +3,11 @@
 part proofs/mover, proofs/rivals, proofs/settling
 
 import ./allocator { Allocator, OuterGranules, can_move_span }
-import ./margins { is_dead_end, room_of }
+import ./margins { is_dead_end }
 import ./reference { ZoneNumber }
 import ./ring {
   distance_moved, is_among, is_between, is_open, is_ring, keeps_spans, next_seam, position, room_in,
-  seam_end, seam_start, span_of, spanned,
+  seam_end, seam_size, seam_start, span_of, spanned,
 }
 import ./seams
 import ./windows { Request, Window }
@@ -78,7 +78,7 @@ type Slide {
 inline fn Slide.cross(edit self, zones: [Zone], pins: [u64], seam: ZoneNumber, limit: Offset) {
   proved require is_ring(zones) and is_open(zones, seam) and zones[seam].above != 0
   proved require pins.size == zones.size and limit == margins.limit_in(zones)
-  proved require @distance <= room_of(zones, seam)
+  proved require @distance <= seam_size(zones, seam)
   claim never panics
   claim terminates
 

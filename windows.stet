@@ -9,7 +9,7 @@ part proofs/requests, proofs/windows
 import ./reference { ZoneNumber, zone_granules }
 import ./ring {
   distance_moved, is_among, is_between, is_open, is_ring, keeps_spans, next_position, next_seam,
-  position, room_in, seam_end, seam_start, seams_are_in_order, spanned,
+  position, room_in, seam_end, seam_size, seam_start, seams_are_in_order, spanned,
 }
 import ./seams { Outcome, Plan }
 import ./zone { BlockSize, Shift, Zone, blocks_are_inside, granules_for, is_whole, max_capacity }

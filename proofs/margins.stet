@@ -39,10 +39,6 @@ pub spec fn in_seam(zones: [Zone], seam: Int) -> Int {
   }
 }
 
-pub spec fn room_of(zones: [Zone], seam: Int) -> Int {
-  seam_end(zones, seam) - seam_start(zones, seam)
-}
-
 // Whether the span above a seam can't move, or there's none.
 pub spec fn is_dead_end(zones: [Zone], pins: [u64], seam: Int) -> Bool {
   not is_open(zones, seam)
@@ -63,7 +59,7 @@ pub spec fn room_ahead(zones: [Zone], pins: [u64], seam: Int) -> Int {
       and position(zones, seam) < position(zones, zones[seam].above) {
     room_ahead(zones, pins, zones[seam].above)
   } else {
-    max(room_of(zones, seam), 0)
+    max(seam_size(zones, seam), 0)
   }
 }
 
@@ -71,7 +67,7 @@ pub proof fn looks_ahead(zones: [Zone], pins: [u64], seam: Int) {
   require is_ring(zones), is_open(zones, seam)
   claim room_ahead(zones, pins, seam)
     == if is_dead_end(zones, pins, seam) {
-      room_of(zones, seam)
+      seam_size(zones, seam)
     } else {
       room_ahead(zones, pins, zones[seam].above)
     }

@@ -94,7 +94,7 @@ proof fn pushed_down(before: [Zone], so_far: [Zone], after: [Zone], window: Wind
   seam_moves(before, so_far, seam)
   seam_moves(before, after, next)
   seam_moves(before, after, window.last)
-  prove distance_moved(so_far, after, next) == seam_start(so_far, seam) - seam_end(so_far, seam)
+  prove distance_moved(so_far, after, next) == -seam_size(so_far, seam)
   distances_add_up(before, so_far, after)
 }
 
@@ -141,7 +141,7 @@ proof fn pushed_up(before: [Zone], so_far: [Zone], after: [Zone], window: Window
   seam_moves(before, after, below)
   seam_moves(before, so_far, window.target)
   seam_moves(before, after, window.target)
-  prove distance_moved(so_far, after, seam) == seam_end(so_far, seam) - seam_start(so_far, seam)
+  prove distance_moved(so_far, after, seam) == seam_size(so_far, seam)
   distances_add_up(before, so_far, after)
 }
 

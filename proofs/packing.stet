@@ -33,7 +33,7 @@ proof fn seam_agrees(heap: BigHeap, seam: Int) {
   spec low = ref_below(heap, seam)
   spec high = first_ref(heap, zones[seam].above)
   claim heap.borders(low, high) and zone_of(high) == zones[seam].above
-  claim heap.room_between(low, high) == margins.room_of(zones, seam)
+  claim heap.room_between(low, high) == ring.seam_size(zones, seam)
   claim heap.margins_between(low, high) == margins.in_seam(zones, seam)
 
   ring.seam_is_free(zones, seam)

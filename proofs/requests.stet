@@ -32,7 +32,7 @@ pub spec fn Request.need(self, zones: [Zone], seam: Int) -> Int {
 }
 
 pub spec fn Request.fits_seam(self, zones: [Zone], seam: Int) -> Bool {
-  is_open(zones, seam) and @need(zones, seam) <= seam_end(zones, seam) - seam_start(zones, seam)
+  is_open(zones, seam) and @need(zones, seam) <= seam_size(zones, seam)
 }
 
 // With a zone spare, even a hole that's too coarse will do.
@@ -65,9 +65,9 @@ proof fn room_to_grow_down(below: Zone, above: Zone, size: BlockSize) {
 proof fn needs_agree(zones: [Zone], seam: Int, request: Request) {
   require is_ring(zones), is_open(zones, seam)
   claim request.fits_seam(zones, seam)
-    == ((request.can_open and ring.seam_size(zones, seam) >= request.size)
+    == ((request.can_open and seam_size(zones, seam) >= request.size)
       or seams.can_grow_into(zones, seam, request.size, request.coarsest))
-  claim if request.fits_seam(zones, seam) { ring.seam_size(zones, seam) >= request.size }
+  claim if request.fits_seam(zones, seam) { seam_size(zones, seam) >= request.size }
 
   below = zones[seam]
   above = zones[below.above]

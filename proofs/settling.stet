@@ -4,7 +4,7 @@ part of mover
 
 // Whether the span above a seam is as low as it has to go, if there is one.
 pub spec fn is_settled(zones: [Zone], pins: [u64], seam: Int) -> Bool {
-  is_dead_end(zones, pins, seam) or room_of(zones, seam) <= margins.in_seam(zones, seam)
+  is_dead_end(zones, pins, seam) or seam_size(zones, seam) <= margins.in_seam(zones, seam)
 }
 
 pub spec fn are_all_settled(zones: [Zone], pins: [u64]) -> Bool {
@@ -13,7 +13,7 @@ pub spec fn are_all_settled(zones: [Zone], pins: [u64]) -> Bool {
 
 // How far the span above a seam slides down, if the one below it slid this far.
 spec fn next_slide(zones: [Zone], pins: [u64], seam: Int, slide: Int) -> Int {
-  room = room_of(zones, seam)
+  room = seam_size(zones, seam)
   margin = margins.in_seam(zones, seam)
   if is_dead_end(zones, pins, seam) {
     0
@@ -65,7 +65,7 @@ proof fn sees_next(before: [Zone], so_far: [Zone], pins: [u64], seam: Int) {
 
   spec next = Int(before[seam].above)
   claim so_far[seam].above == next and span_of(so_far, next) == span_of(before, next)
-  claim room_of(so_far, seam) == room_of(before, seam) - distance_moved(before, so_far, seam)
+  claim seam_size(so_far, seam) == seam_size(before, seam) - distance_moved(before, so_far, seam)
   claim margins.in_seam(so_far, seam) == margins.in_seam(before, seam)
   claim margins.room_ahead(so_far, pins, next) == margins.room_ahead(before, pins, next)
 
@@ -128,7 +128,7 @@ proof fn settles_next(before: [Zone], so_far: [Zone], after: [Zone], pins: [u64]
 
 proof fn may_slide_down(zones: [Zone], seam: Int, distance: Int) {
   require is_ring(zones), is_open(zones, seam), zones[seam].above != 0
-  require 0 <= distance <= room_of(zones, seam)
+  require 0 <= distance <= seam_size(zones, seam)
 
   spec next = Int(zones[seam].above)
   claim ring.is_between_spans(zones, next, zones[next].bottom_of_blocks() - distance)
@@ -141,12 +141,12 @@ pub proof fn leaves_margins(before: [Zone], after: [Zone], pins: [u64], seam: In
   require is_ring(before), keeps_spans(before, after), have_all_slid(before, after, pins)
   require is_open(before, seam)
 
-  spec room = room_of(before, seam)
+  spec room = seam_size(before, seam)
   spec margin = margins.in_seam(before, seam)
   claim is_settled(after, pins, seam)
   claim if not is_dead_end(before, pins, seam)
       and (room <= margin or margin <= margins.room_ahead(before, pins, seam)) {
-    room_of(after, seam) == min(room, margin)
+    seam_size(after, seam) == min(room, margin)
   }
 
   seam_moves(before, after, seam)

@@ -22,12 +22,8 @@ pub spec fn seam_end(zones: [Zone], seam: Int) -> Int {
 }
 
 // The length of the seam above a zone, or 0 if the zone isn't open.
-pub spec fn seam_size(zones: [Zone], number: Int) -> Int {
-  if is_open(zones, number) and zones[number].above < zones.size {
-    zones[zones[number].above].bottom_of_blocks() - zones[number].top_of_blocks()
-  } else {
-    0
-  }
+pub spec fn seam_size(zones: [Zone], seam: Int) -> Int {
+  if is_open(zones, seam) { seam_end(zones, seam) - seam_start(zones, seam) } else { 0 }
 }
 
 pub spec fn span_of(zones: [Zone], number: Int) -> Int {
