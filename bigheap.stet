@@ -458,7 +458,7 @@ pub spec fn BigHeap.keeps_contents(self, before: BigHeap) -> Bool {
 
 // The lengths of the spans of `before` that are now in a new place, added together.
 pub spec fn BigHeap.count_bytes_moved(self, before: BigHeap) -> Int {
-  mover.bytes_moved(before.allocator.ring.zones, @allocator.ring.zones)
+  ring.bytes_moved(before.allocator.ring.zones, @allocator.ring.zones)
 }
 
 // Whether every span that may move has no more room below it than the margins there.

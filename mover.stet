@@ -6,8 +6,9 @@ import ./allocator { Allocator, OuterGranules, can_move_span }
 import ./margins { is_dead_end }
 import ./reference { ZoneNumber }
 import ./ring {
-  distance_moved, is_among, is_between, is_open, is_ring, keeps_spans, next_seam, position, room_in,
-  seam_end, seam_size, seam_start, span_of, spanned,
+  bytes_moved, distance_moved, distances_add_up, is_among, is_between, is_open, is_ring,
+  keeps_pinned, keeps_spans, next_seam, position, room_in, seam_end, seam_moves, seam_size,
+  seam_start, span_moved, span_of, spanned,
 }
 import ./seams
 import ./windows { Request, Window }

@@ -6,7 +6,7 @@
 // free bytes from one span to the next: the gap, and the free granules on both sides of it. Each
 // seam is named by the zone below it.
 
-part proofs/ring, proofs/walks
+part proofs/moves, proofs/ring, proofs/walks
 
 import ./reference { Granule, Ref, ZoneNumber, granule_of, max_zones, zone_granules, zone_of }
 import ./runs

@@ -48,18 +48,6 @@ pub spec fn is_gathered(before: [Zone], after: [Zone], window: Window) -> Bool {
   is_closed_outside(before, after, window, window.target, window.target)
 }
 
-// A seam's two ends move with the spans beside it.
-proof fn seam_moves(before: [Zone], after: [Zone], seam: Int) {
-  require is_ring(before), keeps_spans(before, after), is_open(before, seam)
-  claim is_open(after, seam) and span_of(after, seam) == span_of(before, seam)
-  claim after[seam].above == before[seam].above and after[seam].below == before[seam].below
-  claim seam_start(after, seam) == seam_start(before, seam) + distance_moved(before, after, seam)
-  claim seam_end(after, seam)
-    == seam_end(before, seam) + distance_moved(before, after, before[seam].above)
-
-  zone.same_span(before[seam], after[seam])
-}
-
 proof fn can_push_down(before: [Zone], zones: [Zone], window: Window, seam: Int) {
   require is_ring(before), is_ring(zones), keeps_spans(before, zones)
   require is_closed_outside(before, zones, window, seam, window.last), seam != window.target
@@ -143,15 +131,6 @@ proof fn pushed_up(before: [Zone], so_far: [Zone], after: [Zone], window: Window
   seam_moves(before, after, window.target)
   prove distance_moved(so_far, after, seam) == seam_size(so_far, seam)
   distances_add_up(before, so_far, after)
-}
-
-proof fn distances_add_up(first: [Zone], second: [Zone], third: [Zone]) {
-  require keeps_spans(first, second), keeps_spans(second, third)
-  claim keeps_spans(first, third)
-  claim every number in 0..first.size {
-    distance_moved(first, third, number)
-      == distance_moved(first, second, number) + distance_moved(second, third, number)
-  }
 }
 
 proof fn moves_add_up(

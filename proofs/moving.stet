@@ -7,7 +7,7 @@ proof fn has_not_moved(heap: BigHeap) {
     and heap.keeps_contents(heap)
     and heap.count_bytes_moved(heap) == 0
   claim every rival: BigHeap { rival.count_bytes_moved(heap) >= 0 } by {
-    mover.moves_are_not_negative(heap.allocator.ring.zones, rival.allocator.ring.zones)
+    ring.moves_are_not_negative(heap.allocator.ring.zones, rival.allocator.ring.zones)
   }
 }
 
@@ -42,7 +42,7 @@ proof fn moved_then_added(before: BigHeap, moved: BigHeap, after: BigHeap, added
     decodes(after, ref)
   }
 
-  mover.same_moves(zones, after.allocator.ring.zones, moved.allocator.ring.zones)
+  ring.same_moves(zones, after.allocator.ring.zones, moved.allocator.ring.zones)
 }
 
 // A block moves as far as its zone does.
@@ -92,9 +92,9 @@ proof fn blocks_keep_order(before: BigHeap, after: BigHeap, low: Ref, high: Ref)
 
   orders_agree(before, low, high)
   if before.offset(low) < before.offset(high) {
-    mover.keeps_order(zones, moved, zone_of(low), zone_of(high))
+    ring.keeps_order(zones, moved, zone_of(low), zone_of(high))
   } else {
-    mover.keeps_order(zones, moved, zone_of(high), zone_of(low))
+    ring.keeps_order(zones, moved, zone_of(high), zone_of(low))
   }
 }
 
@@ -114,7 +114,7 @@ proof fn spans_move_blocks(before: BigHeap, after: BigHeap) {
   spec moved = after.allocator.ring.zones
 
   require mover.carries_spans(zones, before.memory, moved, after.memory)
-  require after.pins == before.pins, mover.keeps_pinned(zones, moved, before.pins)
+  require after.pins == before.pins, ring.keeps_pinned(zones, moved, before.pins)
 
   claim every ref: Ref { after.has(ref) == before.has(ref) }
   claim after.has_moved_from(before) and after.keeps_contents(before)
@@ -173,7 +173,7 @@ proof fn blocks_move_spans(before: BigHeap, after: BigHeap) {
 
   spec zones = before.allocator.ring.zones
   spec moved = after.allocator.ring.zones
-  claim ring.keeps_spans(zones, moved) and mover.keeps_pinned(zones, moved, before.pins)
+  claim ring.keeps_spans(zones, moved) and ring.keeps_pinned(zones, moved, before.pins)
   claim after.allocator.ring.spare_zones == before.allocator.ring.spare_zones
 
   prove every number in 1..zones.size {
@@ -196,11 +196,11 @@ proof fn blocks_move_spans(before: BigHeap, after: BigHeap) {
 
   ring.seams_are_in_order(zones)
   ring.seams_are_in_order(moved)
-  prove mover.has_same_order(zones, moved)
+  prove ring.has_same_order(zones, moved)
   prove every number in 0..zones.size {
     if ring.is_open(zones, number) { moved[number].above == zones[number].above }
   } by {
-    mover.keeps_neighbors(zones, moved, number)
+    ring.keeps_neighbors(zones, moved, number)
   }
 
   prove every number in 0..zones.size {
@@ -297,7 +297,7 @@ proof fn room_is_made(
   claim 0 <= after.count_bytes_moved(before) <= window.span_bytes
 
   mover.gathered_fits(zones, moved, before.pins, request, window)
-  mover.moves_are_not_negative(zones, moved)
+  ring.moves_are_not_negative(zones, moved)
   spans_move_blocks(before, after)
   seam_is_not_coarse_room(after, window.target, request)
 }

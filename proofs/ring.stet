@@ -135,43 +135,6 @@ pub spec fn changes_one(before: [Zone], after: [Zone], number: Int) -> Bool {
     and every other, zone in after { other == number or zone == before[other] }
 }
 
-// The same zones have the same spans in the same order, though maybe in other places.
-pub spec fn keeps_spans(before: [Zone], after: [Zone]) -> Bool {
-  after.size == before.size
-    and after.size > 0
-    and after[0].base == before[0].base
-    and every number, zone in after {
-      was = before[number]
-      zone.has_same_span(was)
-        and if is_open(before, number) { zone.below == was.below and zone.above == was.above }
-    }
-}
-
-// How far an open zone has moved up.
-pub spec fn distance_moved(before: [Zone], after: [Zone], number: Int) -> Int {
-  if is_open(before, number) and number < after.size {
-    after[number].base - before[number].base
-  } else {
-    0
-  }
-}
-
-pub spec fn moves_one(before: [Zone], after: [Zone], number: Int, distance: Int) -> Bool {
-  keeps_spans(before, after) and every other in 0..before.size {
-    distance_moved(before, after, other) == if other == number { distance } else { 0 }
-  }
-}
-
-// Whether a span that started here would be clear of its neighbors' spans.
-pub spec fn is_between_spans(zones: [Zone], number: Int, to: Int) -> Bool {
-  0 <= number < zones.size
-    and zones[number].starts != 0
-    and zones[number].below < zones.size
-    and zones[zones[number].below].top_of_blocks() <= to
-    and zones[number].above < zones.size
-    and to + zones[number].span_length() <= zones[zones[number].above].bottom_of_blocks()
-}
-
 pub spec fn can_hold(zones: [Zone], number: Int, first: Int, end: Int) -> Bool {
   0 <= number < zones.size
     and zones[number].can_hold(first, end)

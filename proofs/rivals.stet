@@ -2,84 +2,6 @@
 
 part of mover
 
-// The lengths of the spans that are in a new place, added together.
-pub spec fn bytes_moved(before: [Zone], after: [Zone]) -> Int {
-  opaque
-
-  range_list(0, before.size).sum(number => span_moved(before, after, number))
-}
-
-spec fn span_moved(before: [Zone], after: [Zone], number: Int) -> Int {
-  if distance_moved(before, after, number) != 0 { span_of(before, number) } else { 0 }
-}
-
-pub spec fn keeps_pinned(before: [Zone], after: [Zone], pins: [u64]) -> Bool {
-  every number in 0..pins.size {
-    pins[number] == 0 or distance_moved(before, after, number) == 0
-  }
-}
-
-pub proof fn same_moves(before: [Zone], one: [Zone], other: [Zone]) {
-  require every number in 0..before.size {
-    distance_moved(before, one, number) == distance_moved(before, other, number)
-  }
-
-  claim bytes_moved(before, one) == bytes_moved(before, other)
-
-  sum_same(
-    range_list(0, before.size),
-    number => span_moved(before, one, number),
-    number => span_moved(before, other, number),
-  )
-}
-
-pub proof fn moves_are_not_negative(before: [Zone], after: [Zone]) {
-  claim bytes_moved(before, after) >= 0
-
-  prove every number in 0..before.size { span_of(before, number) >= 0 } by {
-    if before[number].starts != 0 { blocks_are_inside(before[number]) }
-  }
-}
-
-// Zones that have the same neighbors are in the same order.
-pub proof fn keeps_order(before: [Zone], after: [Zone], low: Int, high: Int) {
-  require is_ring(before), is_ring(after), keeps_spans(before, after)
-  require is_open(before, low),
-    is_open(before, high),
-    seam_start(before, low) < seam_start(before, high)
-  claim seam_start(after, low) < seam_start(after, high)
-  decreases seam_start(before, high) - seam_start(before, low)
-
-  next = Int(before[low].above)
-  next_seam(before, low)
-  next_seam(after, low)
-  if next != high {
-    next_seam(before, next)
-    keeps_order(before, after, next, high)
-  }
-}
-
-pub spec fn has_same_order(before: [Zone], after: [Zone]) -> Bool {
-  after.size == before.size
-    and (every number in 0..before.size { is_open(after, number) == is_open(before, number) })
-    and every low in 0..before.size, high in 0..before.size {
-      if is_open(before, low) and is_open(before, high) {
-        (seam_start(after, low) < seam_start(after, high))
-          == (seam_start(before, low) < seam_start(before, high))
-      }
-    }
-}
-
-// And zones that are in the same order have the same neighbors.
-pub proof fn keeps_neighbors(before: [Zone], after: [Zone], number: Int) {
-  require is_ring(before), is_ring(after), has_same_order(before, after), is_open(before, number)
-  claim after[number].above == before[number].above
-
-  next_seam(before, number)
-  next_seam(after, number)
-  next_seam(before, before[number].above)
-}
-
 // Compares the spans that have moved with those between two seams.
 proof fn moved_and_between(before: [Zone], after: [Zone], first: Int, last: Int) {
   require is_ring(before), is_among(before, first, first, last)
@@ -170,17 +92,6 @@ proof fn widens_to_a_way(
   }
 }
 
-// A hole that's inside a span was there before the span moved.
-proof fn hole_was_there(before: Zone, after: Zone, granule: Int, size: BlockSize) {
-  require after.has_same_span(before), after.has_hole(granule, size), 0 <= granule < 64
-  require seams.is_enclosed(after, after.place(granule), size)
-  claim before.shift == after.shift and any at in 0..64 { before.has_hole(at, size) }
-
-  zone.same_span(before, after)
-  zone.hole_is_clear(after, granule, size)
-  zone.stretch_is_hole(before, before.place(granule), size)
-}
-
 pub proof fn no_cheaper_way(
   zones: [Zone],
   rival: [Zone],
@@ -210,7 +121,7 @@ pub proof fn no_cheaper_way(
   } by {
     windows.hole_is_inside(rival, number, granule, request)
     if seams.is_enclosed(rival[number], rival[number].place(granule), request.size) {
-      hole_was_there(zones[number], rival[number], granule, request.size)
+      seams.hole_was_there(zones[number], rival[number], granule, request.size)
     }
   }
 }

@@ -208,6 +208,17 @@ pub proof fn hole_is_room(zones: [Zone], number: Int, granule: Int, size: BlockS
   }
 }
 
+// A hole that's inside a span was there before the span moved.
+pub proof fn hole_was_there(before: Zone, after: Zone, granule: Int, size: BlockSize) {
+  require after.has_same_span(before), after.has_hole(granule, size), 0 <= granule < 64
+  require is_enclosed(after, after.place(granule), size)
+  claim before.shift == after.shift and any at in 0..64 { before.has_hole(at, size) }
+
+  zone.same_span(before, after)
+  hole_is_clear(after, granule, size)
+  stretch_is_hole(before, before.place(granule), size)
+}
+
 // If no hole has room, then a place beside a block is in the seam above or below its zone.
 proof fn beside_is_in_seam(
   zones: [Zone],
