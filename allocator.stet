@@ -11,7 +11,7 @@ import ./policy
 import ./reference { Granule, Ref, ZoneNumber, zone_granules, zone_of }
 import ./ring { Ring, ZoneCount, has_room, is_open, keeps_blocks }
 import ./runs { Length }
-import ./seams { Move, Plan, fits_beside_nothing, has_no_hole_in_rows }
+import ./seams { Action, Plan, fits_beside_nothing, has_no_hole_in_rows }
 import ./windows { Request, Window }
 import ./zone { BlockSize, Offset, Shift, Zone, blocks_are_inside, granules_for, outer_blocks }
 
@@ -324,8 +324,8 @@ fn Allocator.find_place(self, size: BlockSize, edit stale_rows: u64) -> Place fa
   if @ring.spare_zones > 0 and @find_gap(layout.bytes) is some(below) {
     proof ring.seam_is_free(@ring.zones, below)
     from = Int(@ring.zones[below].end)
-    move = Move.open(layout.shift)
-    return :seam(Plan { below, move, from, to: from + layout.bytes, cost: fair_cost })
+    action = Action.open(layout.shift)
+    return :seam(Plan { below, action, from, to: from + layout.bytes, cost: fair_cost })
   }
 
   if hole is some(offer) and offer.cost <= 2 * fair_cost { return :hole(offer.ref) }
@@ -423,7 +423,7 @@ fn Allocator.carry_out(edit self, plan: Plan, size: BlockSize) -> Ref {
   claim @ring.adds_block(old @ring, result, size)
   claim shift_of(@ring, result) == plan.shift(old @ring.zones)
 
-  match plan.move {
+  match plan.action {
     :open(shift) => @open(plan, shift, size)
     :grow_up(granule) => @grow_up(plan, granule, size)
     :grow_down(granule) => @grow_down(plan, granule, size)
@@ -432,7 +432,7 @@ fn Allocator.carry_out(edit self, plan: Plan, size: BlockSize) -> Ref {
 
 fn Allocator.open(edit self, plan: Plan, shift: Shift, size: BlockSize) -> Ref {
   proved require plan.is_sound(@ring.zones, size, @ring.spare_zones > 0)
-    and plan.move == :open(shift)
+    and plan.action == :open(shift)
   proved require size <= @ring.capacity()
   claim never panics
   claim @ring.adds_block(old @ring, result, size)
@@ -453,7 +453,7 @@ fn Allocator.open(edit self, plan: Plan, shift: Shift, size: BlockSize) -> Ref {
 }
 
 fn Allocator.grow_up(edit self, plan: Plan, granule: Granule, size: BlockSize) -> Ref {
-  proved require plan.is_sound(@ring.zones, size, false) and plan.move == :grow_up(granule)
+  proved require plan.is_sound(@ring.zones, size, false) and plan.action == :grow_up(granule)
   claim never panics
   claim @ring.adds_block(old @ring, result, size)
   claim shift_of(@ring, result) == plan.shift(old @ring.zones)
@@ -471,7 +471,7 @@ fn Allocator.grow_up(edit self, plan: Plan, granule: Granule, size: BlockSize) -
 }
 
 fn Allocator.grow_down(edit self, plan: Plan, granule: Granule, size: BlockSize) -> Ref {
-  proved require plan.is_sound(@ring.zones, size, false) and plan.move == :grow_down(granule)
+  proved require plan.is_sound(@ring.zones, size, false) and plan.action == :grow_down(granule)
   claim never panics
   claim @ring.adds_block(old @ring, result, size)
   claim shift_of(@ring, result) == plan.shift(old @ring.zones)

@@ -13,7 +13,7 @@ pub fn has(set: u64, granule: Granule) -> Bool {
 }
 
 // The granules from `from` up to `to`, which is left out.
-pub fn span(from: Edge, to: Edge) -> u64 {
+pub fn range(from: Edge, to: Edge) -> u64 {
   claim every granule in 0..64 { has_bit(result, granule) == (from <= granule < to) }
 
   if from >= to { return 0 }

@@ -1,4 +1,4 @@
-test span {
+test range {
   0, 0   => 0
   2, 5   => 0b11100
   0, 64  => 0xffff_ffff_ffff_ffff
@@ -14,7 +14,7 @@ test longest {
 
 // A random word seldom has a long run, so one is added.
 test "the runs are those that counting finds" (noise: u64, from: Edge, to: Edge, length: Length) {
-  set = noise | span(from, to)
+  set = noise | range(from, to)
   var best = 0
   for at in 0..64 {
     var low = at, high = at

@@ -13,11 +13,12 @@ import ./zone {
   hole_is_clear, is_fit, is_whole, outer_blocks, stretch_is_hole,
 }
 
-// A new zone, or one of the two neighbors with the granule that the block will start at.
-pub type Move = open(Shift) | grow_up(Granule) | grow_down(Granule)
+// Opens a new zone, or grows one of the two neighbors, with the granule that the block will start
+// at.
+pub type Action = open(Shift) | grow_up(Granule) | grow_down(Granule)
 
 // The zone that's opened or grown takes the bytes `from..to`, and its neighbors make way.
-pub data Plan { below: ZoneNumber, move: Move, from: Offset, to: Offset, cost: Int }
+pub data Plan { below: ZoneNumber, action: Action, from: Offset, to: Offset, cost: Int }
 
 // `unreachable` means that a seam is long enough, but that the block may use no free reference that
 // leads to it.
@@ -77,7 +78,7 @@ fn Seam.grow_up(self, below: Zone, above: Zone, size: BlockSize, price: Shift) -
   proved require @lies_between(below, above) and size <= @high - @low
   claim never panics
   claim if result is some(plan) {
-    plan.below == @below and plan.move is :grow_up(_) and plan.fits(below, above, size)
+    plan.below == @below and plan.action is :grow_up(_) and plan.fits(below, above, size)
   } else {
     not can_grow_up(below, above, size)
   }
@@ -91,7 +92,7 @@ fn Seam.grow_up(self, below: Zone, above: Zone, size: BlockSize, price: Shift) -
   gap_end = min(below.granule_at(above.start()), zone_granules)
   Plan {
     below: @below,
-    move: :grow_up(granule),
+    action: :grow_up(granule),
     from: @low,
     to: min(below.address(max(block_end, gap_end)), @high),
     cost: policy.cost(size, below.shift, price),
@@ -103,7 +104,7 @@ fn Seam.grow_down(self, below: Zone, above: Zone, size: BlockSize, price: Shift)
   proved require @lies_between(below, above)
   claim never panics
   claim if result is some(plan) {
-    plan.below == @below and plan.move is :grow_down(_) and plan.fits(below, above, size)
+    plan.below == @below and plan.action is :grow_down(_) and plan.fits(below, above, size)
   } else {
     not can_grow_down(below, above, size)
   }
@@ -115,7 +116,7 @@ fn Seam.grow_down(self, below: Zone, above: Zone, size: BlockSize, price: Shift)
 
   Plan {
     below: @below,
-    move: :grow_down(granule),
+    action: :grow_down(granule),
     from: above.address(min(granule, above.granule_from(below.end))),
     to: @high,
     cost: policy.cost(size, above.shift, price),
@@ -133,7 +134,7 @@ fn Seam.open(self, whole: Layout, size: BlockSize, price: Shift) -> Plan {
   from = if layout == whole { @high - layout.bytes } else { @low }
   Plan {
     below: @below,
-    move: :open(layout.shift),
+    action: :open(layout.shift),
     from,
     to: from + layout.bytes,
     cost: layout.cost(size, price),

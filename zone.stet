@@ -122,7 +122,7 @@ internal fn Zone.open(
   taken = min(length << shift, end - base)
   whole = (end - base) >> shift
   @starts = 1
-  @free = runs.span(length, whole)
+  @free = runs.range(length, whole)
   @end = u32(end)
   @run_limit = u8(runs.longest(@free))
   proof stop_is(self, 0, length)
@@ -141,13 +141,13 @@ internal fn Zone.grow_up(edit self, granule: Granule, size: BlockSize, end: Offs
   proof outer_blocks(self)
   prove granule == @stop(@last_block())
   length = granules_for(size, @shift)
-  above = runs.span(granule + length, @granule_at(end))
+  above = runs.range(granule + length, @granule_at(end))
   taken = min(length << @shift, end - @address(granule))
   proof runs.with_granule(@starts, granule)
-  proof runs.bit_by_bit(@free, runs.span(0, granule))
-  proof runs.bit_by_bit(@free & runs.span(0, granule), above)
+  proof runs.bit_by_bit(@free, runs.range(0, granule))
+  proof runs.bit_by_bit(@free & runs.range(0, granule), above)
   @starts |= u64(1) << granule
-  @free = (@free & runs.span(0, granule)) | above
+  @free = (@free & runs.range(0, granule)) | above
   @end = u32(end)
   @run_limit = u8(runs.longest(@free))
   proof stop_is(self, granule, granule + length)
@@ -163,7 +163,7 @@ internal fn Zone.hold(edit self, first: Granule, end: Offset) {
 
   spec before = self
   proof outer_blocks(self)
-  proof runs.bit_by_bit(runs.span(first, @granule_at(end)), @used())
+  proof runs.bit_by_bit(runs.range(first, @granule_at(end)), @used())
   prove every granule in 0..64 {
     if has_bit(@used(), granule) { @first_block() <= granule < @stop(@last_block()) }
   }
@@ -175,7 +175,7 @@ internal fn Zone.hold(edit self, first: Granule, end: Offset) {
       and @granule_at(@end) == @top()
       and @place(whole) == end
       and @place(@top()) == @end)
-  @free = runs.span(first, @granule_at(end)) & ~@used()
+  @free = runs.range(first, @granule_at(end)) & ~@used()
   @first = u8(first)
   @end = u32(end)
   @run_limit = u8(runs.longest(@free))
@@ -208,7 +208,7 @@ internal fn Zone.used(self) -> u64 {
     has_bit(result, granule) == (@first <= granule < @top() and not has_bit(@free, granule))
   }
 
-  runs.span(@first, @granule_from(@end)) & ~@free
+  runs.range(@first, @granule_from(@end)) & ~@free
 }
 
 // Makes a block of at least this size from free granules, and returns the size that it has.
@@ -226,9 +226,9 @@ internal inline fn Zone.add_block(edit self, granule: Granule, size: BlockSize) 
   prove has_bit(@free, granule) and has_bit(@free, granule + length - 1)
   proof runs.with_granule(@starts, granule)
   @starts |= u64(1) << granule
-  @free &= ~runs.span(granule, granule + length)
+  @free &= ~runs.range(granule, granule + length)
   if @free == 0 { @run_limit = 0 }
-  proof runs.bit_by_bit(before.free, runs.span(granule, granule + length))
+  proof runs.bit_by_bit(before.free, runs.range(granule, granule + length))
   proof runs.fewer_have_no_longer_run(@free, before.free, before.run_limit)
   proof runs.count_with_run(@free, before.free, granule, granule + length)
   proof stop_is(self, granule, granule + length)
@@ -271,7 +271,7 @@ internal inline fn Zone.remove_block(edit self, granule: Granule) -> Offset {
 
   prove whole_end <= @granule_at(@end)
   @starts &= ~(u64(1) << granule)
-  @free |= runs.span(granule, whole_end)
+  @free |= runs.range(granule, whole_end)
   if new_end != block_end {
     @end = u32(new_end)
     prove (Int(@end) - @base) >> @shift == whole_end

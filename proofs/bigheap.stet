@@ -251,8 +251,8 @@ internal proof fn freed_room_has_a_name(before: BigHeap, after: BigHeap, ref: Re
     ring.counts_spare(after.allocator.ring.zones, number)
   } else {
     // The neighbor is the zone's next block, or else its last one.
-    later = home.starts & runs.span(granule_of(ref), 64)
-    runs.bit_by_bit(home.starts, runs.span(granule_of(ref), 64))
+    later = home.starts & runs.range(granule_of(ref), 64)
+    runs.bit_by_bit(home.starts, runs.range(granule_of(ref), 64))
     runs.lowest_and_highest(later)
     zone.outer_blocks(home)
     granule = if later != 0 { later.trailing_zeros() } else { home.last_block() }

@@ -29,7 +29,7 @@ pub spec fn shift_at(zones: [Zone], number: Int) -> Int {
 
 // The shift of the zone that a plan puts its block in.
 pub spec fn Plan.shift(self, zones: [Zone]) -> Int {
-  match @move {
+  match @action {
     :open(shift) => shift
     :grow_up(_) => shift_at(zones, @below)
     :grow_down(_) => if @below < zones.size { shift_at(zones, zones[@below].above) } else { 0 }
@@ -63,7 +63,7 @@ pub spec fn fits_beside(
 
 // Whether a plan keeps clear of its neighbors' blocks, and makes room for one of this size.
 pub spec fn Plan.fits(self, below: Zone, above: Zone, size: BlockSize) -> Bool {
-  match @move {
+  match @action {
     :open(_) => @opens_within(below.top_of_blocks(), above.bottom_of_blocks(), size)
     :grow_up(granule) => below.can_grow_up(granule, size, @to) and @to <= above.bottom_of_blocks()
     :grow_down(granule) => {
@@ -76,7 +76,7 @@ pub spec fn Plan.fits(self, below: Zone, above: Zone, size: BlockSize) -> Bool {
 }
 
 pub spec fn Plan.opens_within(self, low: Int, high: Int, size: BlockSize) -> Bool {
-  @move is :open(shift)
+  @action is :open(shift)
     and shift <= u64(size).bit_width()
     and low <= @from
     and @to <= high
@@ -87,7 +87,7 @@ pub spec fn Plan.is_sound(self, zones: [Zone], size: BlockSize, can_open: Bool) 
   is_open(zones, @below)
     and zones[@below].above < zones.size
     and @fits(zones[@below], zones[zones[@below].above], size)
-    and (can_open or @move is not :open(_))
+    and (can_open or @action is not :open(_))
 }
 
 pub spec fn can_grow_up(below: Zone, above: Zone, size: Int) -> Bool {
