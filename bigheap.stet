@@ -11,8 +11,10 @@ must not panic
 part proofs/bigheap, proofs/moving, proofs/packing
 
 import ./allocator { Allocator }
+import ./gatherer
 import ./margins
 import ./mover
+import ./packer
 import ./reference { granule_of, zone_of }
 import ./ring
 import ./runs
@@ -201,7 +203,7 @@ fn BigHeap.make_room(edit self, size: Size, limit: Size) -> Size? {
   if window.span_bytes > limit { return none }
 
   spec before = self
-  mover.gather(edit @allocator, edit @memory, window)
+  gatherer.gather(edit @allocator, edit @memory, window)
   proof allocator.moved_blocks_suit(before.allocator.ring, @allocator.ring)
   proof room_is_made(before, self, size, window)
   window.span_bytes
@@ -242,7 +244,7 @@ pub fn BigHeap.pack(edit self) -> Size {
   }
 
   spec before = self
-  bytes_moved = mover.pack(edit @allocator, edit @memory, @pins)
+  bytes_moved = packer.pack(edit @allocator, edit @memory, @pins)
   proof allocator.moved_blocks_suit(before.allocator.ring, @allocator.ring)
   proof spans_move_blocks(before, self)
   proof counts_agree(before)

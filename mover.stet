@@ -1,168 +1,13 @@
-// Moves spans, along with their bytes, to gather a window's room or to pack the whole heap.
+// Moves one span along with its bytes, which is the step that gatherer.stet and packer.stet share.
 
-part proofs/mover, proofs/rivals, proofs/settling
+part proofs/mover
 
 import ./allocator { Allocator, OuterGranules, can_move_span }
-import ./margins { is_dead_end }
 import ./reference { ZoneNumber }
-import ./ring {
-  bytes_moved, distance_moved, distances_add_up, is_among, is_between, is_open, is_ring,
-  keeps_pinned, keeps_spans, next_seam, position, room_in, seam_end, seam_moves, seam_size,
-  seam_start, span_moved, span_of, spanned,
-}
-import ./seams
-import ./windows { Request, Window }
-import ./zone { BlockSize, Offset, Zone, blocks_are_inside }
+import ./ring { distance_moved, distances_add_up, is_open, is_ring, keeps_spans }
+import ./zone { Offset, Zone, blocks_are_inside }
 
-// The spans below the target go down and the rest go up, each as far as it can. The outermost go
-// first, so that none is copied over one that has yet to move.
-internal fn gather(edit allocator: Allocator, edit memory: [u8], window: Window) {
-  proved require memory.size == allocator.ring.capacity()
-    and window.is_measured(allocator.ring.zones)
-  claim never panics
-  claim terminates
-
-  spec before = old allocator.ring.zones
-  claim carries_spans(before, old memory, allocator.ring.zones, memory)
-  claim allocator.ring.spare_zones == old allocator.ring.spare_zones
-  claim is_gathered(before, allocator.ring.zones, window)
-
-  var seam = window.first
-  for passed in 0..allocator.ring.zones.size {
-    // The seams before this one are closed, and it has their room.
-    invariant is_closed_outside(before, allocator.ring.zones, window, seam, window.last)
-    invariant carries_spans(before, old memory, allocator.ring.zones, memory)
-    invariant passed <= position(before, seam)
-
-    if seam == window.target { break }
-    spec so_far = allocator.ring.zones
-    spec copied = memory
-    proof can_push_down(before, so_far, window, seam)
-    below = allocator.ring.zones[seam]
-    move_span(edit allocator, edit memory, below.above, below.blocks_end(), :given_up)
-    proof moves_add_up(before, old memory, so_far, copied, allocator.ring.zones, memory)
-    proof pushed_down(before, so_far, allocator.ring.zones, window, seam)
-    seam = below.above
-  }
-
-  seam = window.last
-  for passed in 0..allocator.ring.zones.size {
-    // The seams after this one are closed too, and it has their room.
-    invariant is_closed_outside(before, allocator.ring.zones, window, window.target, seam)
-    invariant carries_spans(before, old memory, allocator.ring.zones, memory)
-    invariant passed + position(before, seam) < before.size
-
-    if seam == window.target { break }
-    spec so_far = allocator.ring.zones
-    spec copied = memory
-    proof can_push_up(before, so_far, window, seam)
-    moving = allocator.ring.zones[seam]
-    to = allocator.ring.zones[moving.above].blocks_start() - moving.span_size()
-    move_span(edit allocator, edit memory, seam, to, :given_up)
-    proof moves_add_up(before, old memory, so_far, copied, allocator.ring.zones, memory)
-    proof pushed_up(before, so_far, allocator.ring.zones, window, seam)
-    seam = moving.below
-  }
-}
-
-// What packing has gathered since the last pinned span.
-type Slide {
-  // How far the latest span slides down.
-  distance: Offset = 0,
-
-  // The room that's already free where the rest is going, beneath the next pinned span or at the
-  // heap's end. Measuring it takes a walk, so it's none until the rule needs it.
-  room_ahead: Offset? = none,
-}
-
-// README.md's rule. Given how far the span below a seam slid, it works out how far the next does.
-inline fn Slide.cross(edit self, zones: [Zone], pins: [u64], seam: ZoneNumber, limit: Offset) {
-  proved require is_ring(zones) and is_open(zones, seam) and zones[seam].above != 0
-  proved require pins.size == zones.size and limit == margins.limit_in(zones)
-  proved require @distance <= seam_size(zones, seam)
-  claim never panics
-  claim terminates
-
-  proof next_seam(zones, seam)
-  next = Int(zones[seam].above)
-  if pins[next] != 0 {
-    self = Slide {}
-    return
-  }
-
-  // The rule goes by the seam as it was, before the span below it slid.
-  room = zones[next].blocks_start() - zones[seam].blocks_end() - @distance
-  if room <= 0 { return }  // Most seams are empty, and measuring margins would double their time.
-  margin = margins.around(zones, seam, limit)
-  if room <= margin { return }
-
-  // A seam keeps no more than has been gathered, so a block that fitted in it still fits somewhere.
-  room_ahead = @room_ahead else margins.measure_room_ahead(zones, pins, next)
-  kept = min(margin, @distance + room_ahead)
-  @room_ahead = room_ahead
-  @distance += room - kept
-}
-
-// Slides each span down until at most their margins part it from the one below, unless it has a
-// pinned block, and returns the bytes moved. The lowest goes first, so that none is copied over one
-// that has yet to move.
-internal fn pack(edit allocator: Allocator, edit memory: [u8], pins: [u64]) -> Size {
-  proved require memory.size == allocator.ring.capacity() and pins.size == allocator.ring.zones.size
-  claim never panics
-  claim terminates
-
-  spec before = old allocator.ring.zones
-  claim carries_spans(before, old memory, allocator.ring.zones, memory)
-  claim allocator.ring.spare_zones == old allocator.ring.spare_zones
-  claim allocator.ring.free_bytes == old allocator.ring.free_bytes
-  claim keeps_pinned(before, allocator.ring.zones, pins)
-  claim have_all_slid(before, allocator.ring.zones, pins)
-  claim result == bytes_moved(before, allocator.ring.zones)
-  claim if are_all_settled(before, pins) { result == 0 }
-  claim if result == 0 { identical(allocator, old allocator) and memory == old memory }
-
-  limit = margins.size_limit(allocator.ring.zones)
-  var seam: ZoneNumber = 0, slide = Slide {}, moved: Size = 0
-  proof ring.seams_are_in_order(before)
-  for passed in 0..allocator.ring.zones.size {
-    // The spans below this seam are in their places, and `moved` counts those that weren't.
-    invariant has_settled_up_to(before, allocator.ring.zones, pins, seam)
-    invariant carries_spans(before, old memory, allocator.ring.zones, memory)
-    invariant slide.distance == -distance_moved(before, allocator.ring.zones, seam)
-    invariant slide.knows_room_ahead(before, pins, seam)
-    invariant moved == bytes_moved(before, allocator.ring.zones)
-      and moved <= seam_start(before, seam)
-    invariant if are_all_settled(before, pins) { moved == 0 and slide.distance == 0 }
-    invariant passed <= position(before, seam)
-
-    spec so_far = allocator.ring.zones
-    spec copied = memory
-    proof next_seam(before, seam)
-    proof next_seam(so_far, seam)
-    proof ring.next_position(before, seam)
-    next = Int(allocator.ring.zones[seam].above)
-    if next == 0 { return moved }
-
-    proof sees_next(before, so_far, pins, seam)
-    proof margins.looks_ahead(before, pins, seam)
-    slide.cross(allocator.ring.zones, pins, seam, limit)
-    if slide.distance > 0 {
-      proof may_slide_down(so_far, seam, slide.distance)
-      moving = allocator.ring.zones[next]
-      to = moving.blocks_start() - slide.distance
-      moved += moving.span_size()
-      move_span(edit allocator, edit memory, next, to, :taken_along)
-      proof moves_add_up(before, old memory, so_far, copied, allocator.ring.zones, memory)
-    }
-
-    proof settles_next(before, so_far, allocator.ring.zones, pins, seam)
-    seam = next
-  }
-
-  never  // The walk meets no zone twice.
-}
-
-inline fn move_span(
+internal inline fn move_span(
   edit allocator: Allocator,
   edit memory: [u8],
   number: ZoneNumber,

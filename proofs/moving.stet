@@ -230,7 +230,7 @@ proof fn rival_is_no_cheaper(
   claim windows.costs_at_most(best, rival.count_bytes_moved(heap))
 
   blocks_move_spans(heap, rival)
-  mover.no_cheaper_way(zones, rival.allocator.ring.zones, heap.pins, request, best)
+  gatherer.no_cheaper_way(zones, rival.allocator.ring.zones, heap.pins, request, best)
 }
 
 proof fn no_rival_is_cheaper(heap: BigHeap, size: zone.BlockSize, best: windows.Window?) {
@@ -254,7 +254,7 @@ proof fn no_rival_has_bytes(heap: BigHeap, size: Int) {
 
   if size <= zone.max_capacity {
     request = allocator.request_for(heap.allocator.ring, size)
-    mover.no_way_without_bytes(heap.allocator.ring.zones, heap.pins, request)
+    gatherer.no_way_without_bytes(heap.allocator.ring.zones, heap.pins, request)
     no_rival_is_cheaper(heap, size, none)
   }
 }
@@ -288,7 +288,7 @@ proof fn room_is_made(
   spec moved = after.allocator.ring.zones
   spec request = allocator.request_for(before.allocator.ring, size)
 
-  require window.is_a_way(zones, before.pins, request), mover.is_gathered(zones, moved, window)
+  require window.is_a_way(zones, before.pins, request), gatherer.is_gathered(zones, moved, window)
   require mover.carries_spans(zones, before.memory, moved, after.memory), after.pins == before.pins
   require after.allocator.ring.spare_zones == before.allocator.ring.spare_zones
 
@@ -296,7 +296,7 @@ proof fn room_is_made(
   claim not after.has_only_coarse_room(size)
   claim 0 <= after.count_bytes_moved(before) <= window.span_bytes
 
-  mover.gathered_fits(zones, moved, before.pins, request, window)
+  gatherer.gathered_fits(zones, moved, before.pins, request, window)
   ring.moves_are_not_negative(zones, moved)
   spans_move_blocks(before, after)
   seam_is_not_coarse_room(after, window.target, request)

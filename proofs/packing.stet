@@ -95,10 +95,10 @@ proof fn border_is_a_seam(heap: BigHeap, low: Ref?, high: Ref) {
 
 proof fn packings_agree(heap: BigHeap) {
   spec zones = heap.allocator.ring.zones
-  claim heap.is_packed() == mover.are_all_settled(zones, heap.pins)
+  claim heap.is_packed() == packer.are_all_settled(zones, heap.pins)
 
   if heap.is_packed() {
-    prove every seam in 0..zones.size { mover.is_settled(zones, heap.pins, seam) } by {
+    prove every seam in 0..zones.size { packer.is_settled(zones, heap.pins, seam) } by {
       if ring.is_open(zones, seam) and zones[seam].above != 0 {
         seam_agrees(heap, seam)
         pins_agree(heap, first_ref(heap, zones[seam].above))
@@ -106,7 +106,7 @@ proof fn packings_agree(heap: BigHeap) {
     }
   }
 
-  if mover.are_all_settled(zones, heap.pins) {
+  if packer.are_all_settled(zones, heap.pins) {
     prove every low: Ref?, high: Ref {
       if heap.borders(low, high) and not heap.is_in_pinned_span(high) {
         heap.room_between(low, high) <= heap.margins_between(low, high)
@@ -122,7 +122,7 @@ proof fn packings_agree(heap: BigHeap) {
 // Whether the spans have moved as packing moves them.
 spec fn is_packing(before: BigHeap, after: BigHeap) -> Bool {
   ring.keeps_spans(before.allocator.ring.zones, after.allocator.ring.zones)
-    and mover.have_all_slid(before.allocator.ring.zones, after.allocator.ring.zones, before.pins)
+    and packer.have_all_slid(before.allocator.ring.zones, after.allocator.ring.zones, before.pins)
     and after.pins == before.pins
 }
 
@@ -132,8 +132,8 @@ proof fn ends_packed(before: BigHeap, after: BigHeap) {
 
   zones = before.allocator.ring.zones
   moved = after.allocator.ring.zones
-  prove every seam in 0..moved.size { mover.is_settled(moved, after.pins, seam) } by {
-    if ring.is_open(zones, seam) { mover.leaves_margins(zones, moved, before.pins, seam) }
+  prove every seam in 0..moved.size { packer.is_settled(moved, after.pins, seam) } by {
+    if ring.is_open(zones, seam) { packer.leaves_margins(zones, moved, before.pins, seam) }
   }
 
   packings_agree(after)
@@ -164,10 +164,10 @@ proof fn keeps_margins(before: BigHeap, after: BigHeap, low: Ref?, high: Ref) {
     }
 
     stretches_agree(before, before.capacity() - margin, before.capacity())
-    mover.end_is_ahead(zones, before.pins, seam, margin)
+    packer.end_is_ahead(zones, before.pins, seam, margin)
   }
 
-  mover.leaves_margins(zones, moved, before.pins, seam)
+  packer.leaves_margins(zones, moved, before.pins, seam)
 }
 
 proof fn margins_are_kept(before: BigHeap, after: BigHeap) {
@@ -192,6 +192,6 @@ proof fn room_is_kept(before: BigHeap, after: BigHeap) {
   } by {
     counts_agree(before)
     request = allocator.request_for(before.allocator.ring, size)
-    mover.still_fits(before.allocator.ring.zones, after.allocator.ring.zones, before.pins, request)
+    packer.still_fits(before.allocator.ring.zones, after.allocator.ring.zones, before.pins, request)
   }
 }

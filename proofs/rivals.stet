@@ -1,6 +1,6 @@
 // Why no other moves, to anywhere, would make room with fewer bytes than the cheapest window's.
 
-part of mover
+part of gatherer
 
 // Compares the spans that have moved with those between two seams.
 proof fn moved_and_between(before: [Zone], after: [Zone], first: Int, last: Int) {

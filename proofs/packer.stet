@@ -1,6 +1,6 @@
 // Why packing leaves no more than margins, counts what it moves, and loses no room.
 
-part of mover
+part of packer
 
 // Whether the span above a seam is as low as it has to go, if there is one.
 pub spec fn is_settled(zones: [Zone], pins: [u64], seam: Int) -> Bool {
