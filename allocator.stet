@@ -9,10 +9,11 @@ part proofs/allocator
 import ./bins { Bins }
 import ./policy
 import ./reference { Granule, Ref, ZoneNumber, zone_granules, zone_of }
+import ./requests { Request }
 import ./ring { Ring, ZoneCount, has_room, is_open, keeps_blocks }
 import ./runs { Length }
 import ./seams { Action, Plan, fits_beside_nothing, has_no_hole_in_rows }
-import ./windows { Request, Window }
+import ./windows { Window }
 import ./zone { BlockSize, Offset, Shift, Zone, blocks_are_inside, granules_for, outer_blocks }
 
 // What ran out. If several did, it's the first of them.
@@ -95,7 +96,7 @@ pub fn Allocator.allocate(edit self, wanted: Size) -> Ref fails Refusal {
 
   size = max(wanted, 1)
   proof if size <= zone.max_capacity {
-    windows.fit_is_counted(@ring.zones, request_for(@ring, size))
+    requests.fit_is_counted(@ring.zones, request_for(@ring, size))
   }
 
   if size > @ring.free_bytes { fail :bytes }
@@ -171,8 +172,7 @@ internal fn Allocator.find_window(self, size: BlockSize, pins: [u64]) -> Window?
   claim if result is some(window) { window.is_a_way(@ring.zones, pins, request) }
   claim windows.is_cheapest(@ring.zones, pins, request, result)
 
-  coarsest = policy.coarsest_shift(size, small_share(@ring))
-  windows.cheapest(@ring.zones, pins, Request { size, coarsest, can_open: @ring.spare_zones > 0 })
+  windows.cheapest(@ring.zones, pins, @request(size))
 }
 
 // Moves a zone's span so that it starts at `to`, which has to keep it clear of its neighbors'
@@ -312,16 +312,15 @@ fn Allocator.find_place(self, size: BlockSize, edit stale_rows: u64) -> Place fa
   claim if fails :contiguous_room { not has_room(@ring.zones, size) }
   claim if fails :references { lacks_references(@ring, size) }
 
-  share = small_share(@ring)
-  coarsest = policy.coarsest_shift(size, share)
+  request = @request(size)
   price = policy.price(@ring.free_bytes, @ring.free_references)
   zone_price = @zone_price() else price
-  layout = policy.layout(size, zone_price, share)
+  layout = policy.layout(size, zone_price, small_share(@ring))
   fair_cost = layout.cost(size, price)
-  hole = @cheapest_hole(size, 0, coarsest + 1, price, edit stale_rows)
+  hole = @cheapest_hole(size, 0, request.coarsest + 1, price, edit stale_rows)
   if hole is some(offer) and offer.cost <= fair_cost { return :hole(offer.ref) }
 
-  if @ring.spare_zones > 0 and @find_gap(layout.bytes) is some(below) {
+  if request.can_open and @find_gap(layout.bytes) is some(below) {
     proof ring.seam_is_free(@ring.zones, below)
     from = Int(@ring.zones[below].end)
     action = Action.open(layout.shift)
@@ -330,15 +329,14 @@ fn Allocator.find_place(self, size: BlockSize, edit stale_rows: u64) -> Place fa
 
   if hole is some(offer) and offer.cost <= 2 * fair_cost { return :hole(offer.ref) }
 
-  can_open = @ring.spare_zones > 0
-  match seams.cheapest_plan(@ring.zones, size, coarsest, price, layout, zone_price, can_open) {
+  match seams.cheapest_plan(@ring.zones, request, price, layout, zone_price) {
     :found(plan) => {
       if hole is some(offer) and offer.cost <= plan.cost { :hole(offer.ref) } else { :seam(plan) }
     }
     :unreachable => {
       proof if hole is none {
-        seams.no_reference(@ring.zones, size, coarsest, can_open, :unreachable)
-        windows.no_seam_fits(@ring.zones, request_for(@ring, size), :unreachable)
+        seams.no_reference(@ring.zones, request, :unreachable)
+        requests.no_seam_fits(@ring.zones, request, :unreachable)
       }
 
       :hole(hole?.ref else fail :references)
@@ -347,21 +345,29 @@ fn Allocator.find_place(self, size: BlockSize, edit stale_rows: u64) -> Place fa
       if hole is some(offer) { return :hole(offer.ref) }
 
       // Any room that's left is between two blocks of a zone that's too coarse.
-      proof seams.no_seam(@ring.zones, size, coarsest, can_open)
-      proof windows.no_seam_fits(@ring.zones, request_for(@ring, size), :too_short)
-      coarse = @cheapest_hole(size, coarsest + 1, @holes.rows(), price, edit stale_rows)
-      proof if coarse is none { seams.no_room(@ring.zones, size, coarsest, can_open) }
+      proof seams.no_seam(@ring.zones, request)
+      proof requests.no_seam_fits(@ring.zones, request, :too_short)
+      coarse = @cheapest_hole(size, request.coarsest + 1, @holes.rows(), price, edit stale_rows)
+      proof if coarse is none { seams.no_room(@ring.zones, request) }
       ref = coarse?.ref else fail :contiguous_room
       proof seams.hole_is_room(@ring.zones, zone_of(ref), reference.granule_of(ref), size)
 
       // No reference that the block may use leads to that room.
-      proof seams.no_reference(@ring.zones, size, coarsest, can_open, :too_short)
+      proof seams.no_reference(@ring.zones, request, :too_short)
 
       // With a zone spare, references aren't short, so no refusal would be true.
-      if not can_open { fail :references }
+      if not request.can_open { fail :references }
       :hole(ref)
     }
   }
+}
+
+fn Allocator.request(self, size: BlockSize) -> Request {
+  claim never panics
+  claim result == request_for(@ring, size)
+
+  coarsest = policy.coarsest_shift(size, small_share(@ring))
+  Request { size, coarsest, can_open: @ring.spare_zones > 0 }
 }
 
 fn small_share(ring: Ring) -> Offset {

@@ -16,6 +16,7 @@ import ./margins
 import ./mover
 import ./packer
 import ./reference { granule_of, zone_of }
+import ./requests
 import ./ring
 import ./runs
 import ./seams

@@ -4,13 +4,14 @@ part proofs/gatherer, proofs/rivals
 
 import ./allocator { Allocator }
 import ./mover { carries_spans, move_span, moves_add_up }
+import ./requests { Request }
 import ./ring {
   bytes_moved, distance_moved, distances_add_up, is_among, is_between, is_open, is_ring,
   keeps_pinned, keeps_spans, next_seam, position, room_in, seam_end, seam_moves, seam_size,
   seam_start, span_moved, span_of, spanned,
 }
 import ./seams
-import ./windows { Request, Window }
+import ./windows { Window }
 import ./zone { Zone, blocks_are_inside }
 
 // The spans below the target go down and the rest go up, each as far as it can. The outermost go

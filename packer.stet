@@ -6,12 +6,12 @@ import ./allocator { Allocator }
 import ./margins { is_dead_end }
 import ./mover { carries_spans, move_span, moves_add_up }
 import ./reference { ZoneNumber }
+import ./requests { Request }
 import ./ring {
   bytes_moved, distance_moved, distances_add_up, is_open, is_ring, keeps_pinned, keeps_spans,
   next_seam, position, seam_moves, seam_size, seam_start, span_moved, span_of,
 }
 import ./seams
-import ./windows { Request }
 import ./zone { Offset, Zone, blocks_are_inside }
 
 // What packing has gathered since the last pinned span.

@@ -7,6 +7,7 @@ part proofs/seams
 
 import ./policy { Layout }
 import ./reference { Granule, ZoneNumber, zone_granules }
+import ./requests { Request }
 import ./ring { has_room, is_free, is_open, is_ring, seam_is_free, seam_size }
 import ./zone {
   BlockSize, Offset, Shift, Zone, blocks_are_in_order, blocks_are_inside, granules_for,
@@ -30,20 +31,20 @@ data Seam { below: ZoneNumber, low: Offset, high: Offset }
 // zone gets as much of `layout` as fits, and its references cost `zone_price`.
 internal fn cheapest_plan(
   zones: [Zone],
-  size: BlockSize,
-  coarsest: Shift,
+  request: Request,
   price: Shift,
   layout: Layout,
   zone_price: Shift,
-  can_open: Bool,
 ) -> Outcome {
-  proved require is_ring(zones) and coarsest >= u64(size).bit_width() and layout.suits(size)
+  proved require is_ring(zones) and layout.suits(request.size)
+  proved require request.coarsest >= u64(request.size).bit_width()
   claim never panics
-  claim is_outcome(zones, zones.size, size, coarsest, can_open, result)
+  claim is_outcome(zones, zones.size, request, result)
 
+  Request { size, coarsest, can_open } = request
   var best = Outcome.too_short
   for number, below in zones {
-    invariant is_outcome(zones, number, size, coarsest, can_open, best)
+    invariant is_outcome(zones, number, request, best)
 
     if number != 0 and below.is_empty() { continue }
     above = zones[below.above]

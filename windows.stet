@@ -4,18 +4,15 @@
 // can only gain the bytes of the seams around it, and every span between those has to move. So each
 // way is a window: a row of neighboring seams, whose free bytes are all gathered in one of them.
 
-part proofs/requests, proofs/windows
+part proofs/windows
 
-import ./reference { ZoneNumber, zone_granules }
+import ./reference { ZoneNumber }
+import ./requests { Request }
 import ./ring {
-  distance_moved, is_among, is_between, is_open, is_ring, keeps_spans, next_position, next_seam,
-  position, room_in, seam_end, seam_size, seam_start, seams_are_in_order, spanned,
+  is_among, is_between, is_open, is_ring, next_position, next_seam, position, room_in, seam_start,
+  seams_are_in_order, spanned,
 }
-import ./seams { Outcome, Plan }
-import ./zone { BlockSize, Shift, Zone, blocks_are_inside, granules_for, is_whole, max_capacity }
-
-// An open zone may only take the block if its shift is at most `coarsest`.
-pub data Request { size: BlockSize, coarsest: Shift, can_open: Bool }
+import ./zone { Zone }
 
 pub data Window {
   first: ZoneNumber,
@@ -27,38 +24,6 @@ pub data Window {
 
   // The spans between the first seam and the last, added together.
   span_bytes: Int,
-}
-
-// More room than any heap has.
-const out_of_reach = max_capacity + 1
-
-// How long the seam between two zones has to be for an ordinary request to be granted in it.
-fn Request.room_needed(self, below: Zone, above: Zone) -> Int {
-  claim never panics
-  claim result == @need_between(below, above)
-
-  if @can_open or @can_follow(below) { return @size }
-
-  // A block that goes before a zone's first one takes whole granules.
-  if above.is_empty() or above.shift > @coarsest { return out_of_reach }
-  length = granules_for(@size, above.shift)
-  if length > above.starts.trailing_zeros() { out_of_reach } else { length << above.shift }
-}
-
-// Whether the block could go just after a zone's last one, if those bytes were free.
-fn Request.can_follow(self, below: Zone) -> Bool {
-  claim never panics
-  claim result == @may_follow(below)
-
-  proof if below.starts != 0 {
-    blocks_are_inside(below)
-    zone.short_granule_is_last(below)
-  }
-
-  not below.is_empty()
-    and below.shift <= @coarsest
-    and not below.has_short_granule()
-    and below.blocks_end() + @size <= below.address(zone_granules)
 }
 
 // Slides a window up the heap, which grows until it has enough room, and then shrinks until it

@@ -1,4 +1,5 @@
 import ./allocator { Allocator }
+import ./zone { BlockSize }
 
 // Zones 1, 3, 5 and 7 have 3,000, 2,000, 500 and 1,500 bytes, with 1,000 free between each two.
 fn four_spans() -> Allocator {
@@ -36,15 +37,4 @@ test "with no zone spare, a window needs a zone that can reach its room" {
   request = Request { size: 9000, coarsest: 13, can_open: false }
   expect cheapest(allocator.ring.zones, [0, 0], request)?.target == 1
   expect bytes_to_move(allocator, [], Request { ..request, coarsest: 12 }) is none
-}
-
-test "a block before a zone's first needs whole granules, and one after its last doesn't" {
-  var zone = Zone.unopened()
-  _ = zone.open(0, 512, 3, 8)
-  _ = zone.add_block(2, 8)
-  _ = zone.remove_block(0)
-  request = Request { size: 9, coarsest: 3, can_open: false }
-  expect request.room_needed(Zone.ring_end(512), zone) == 16
-  expect request.room_needed(zone, Zone.ring_end(512)) == 9
-  expect Request { ..request, size: 17 }.room_needed(Zone.ring_end(512), zone) == out_of_reach
 }

@@ -53,7 +53,7 @@ proof fn place_is_a_fit(ring: Ring, place: Place, size: BlockSize) {
 
   match place {
     :hole(_) => prove request_for(ring, size).fits_hole(ring.zones)
-    :seam(plan) => windows.plan_fits(ring.zones, plan, request_for(ring, size))
+    :seam(plan) => requests.plan_fits(ring.zones, plan, request_for(ring, size))
   }
 }
 

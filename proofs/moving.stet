@@ -260,13 +260,13 @@ proof fn no_rival_has_bytes(heap: BigHeap, size: Int) {
 }
 
 // The target is room that no zone encloses, so the block won't go in one that's too coarse.
-proof fn seam_is_not_coarse_room(heap: BigHeap, seam: Int, request: windows.Request) {
+proof fn seam_is_not_coarse_room(heap: BigHeap, seam: Int, request: requests.Request) {
   require request.fits_seam(heap.allocator.ring.zones, seam)
   claim not heap.has_only_coarse_room(request.size)
 
   zones = heap.allocator.ring.zones
   from = ring.seam_start(zones, seam)
-  windows.seam_is_open_room(zones, seam, request)
+  requests.seam_is_open_room(zones, seam, request)
   stretches_agree(heap, from, from + request.size)
   prove every low: Ref, high: Ref {
     if heap.encloses(low, high, from, request.size) {

@@ -42,7 +42,7 @@ pub proof fn gathered_fits(
   claim request.fits_seam(after, window.target) and keeps_pinned(before, after, pins)
   claim bytes_moved(before, after) <= window.span_bytes
 
-  windows.need_stays(before, after, window.target, request)
+  requests.need_stays(before, after, window.target, request)
   moved_and_between(before, after, window.first, window.last)
 }
 
@@ -108,7 +108,7 @@ pub proof fn no_cheaper_way(
     if request.fits_seam(rival, seam) { windows.costs_at_most(best, bytes_moved(zones, rival)) }
   } by {
     seam_moves(zones, rival, seam)
-    windows.need_stays(zones, rival, seam, request)
+    requests.need_stays(zones, rival, seam, request)
     widens_to_a_way(zones, rival, pins, request, best, seam, seam, seam)
   }
 
@@ -119,7 +119,7 @@ pub proof fn no_cheaper_way(
       request.fits_seam(rival, number) or request.fits_seam(rival, home.below)
     }
   } by {
-    windows.hole_is_inside(rival, number, granule, request)
+    requests.hole_is_inside(rival, number, granule, request)
     if seams.is_enclosed(rival[number], rival[number].place(granule), request.size) {
       seams.hole_was_there(zones[number], rival[number], granule, request.size)
     }

@@ -109,33 +109,27 @@ spec fn Seam.lies_between(self, below: Zone, above: Zone) -> Bool {
     and @low <= below.end <= above.start() <= @high
 }
 
-pub spec fn can_grow_into(zones: [Zone], number: Int, size: Int, coarsest: Int) -> Bool {
+pub spec fn can_grow_into(zones: [Zone], number: Int, request: Request) -> Bool {
   is_open(zones, number) and zones[number].above < zones.size and {
     below = zones[number]
     above = zones[below.above]
-    (below.shift <= coarsest and can_grow_up(below, above, size))
-      or (above.shift <= coarsest and can_grow_down(below, above, size))
+    (below.shift <= request.coarsest and can_grow_up(below, above, request.size))
+      or (above.shift <= request.coarsest and can_grow_down(below, above, request.size))
   }
 }
 
 // What a search of the first zones' seams has to report.
-pub spec fn is_outcome(
-  zones: [Zone],
-  searched: Int,
-  size: BlockSize,
-  coarsest: Int,
-  can_open: Bool,
-  outcome: Outcome,
-) -> Bool {
+pub spec fn is_outcome(zones: [Zone], searched: Int, request: Request, outcome: Outcome) -> Bool {
   match outcome {
-    :found(plan) => plan.is_sound(zones, size, can_open) and plan.shift(zones) <= coarsest
+    :found(plan) =>
+      plan.is_sound(zones, request.size, request.can_open) and plan.shift(zones) <= request.coarsest
     :unreachable => {
-      not can_open
-        and has_room(zones, size)
-        and every number in 0..searched { not can_grow_into(zones, number, size, coarsest) }
+      not request.can_open
+        and has_room(zones, request.size)
+        and every number in 0..searched { not can_grow_into(zones, number, request) }
     }
     :too_short => every number in 0..searched {
-      seam_size(zones, number) < size and not can_grow_into(zones, number, size, coarsest)
+      seam_size(zones, number) < request.size and not can_grow_into(zones, number, request)
     }
   }
 }
@@ -165,29 +159,33 @@ proof fn stretch_is_found(zones: [Zone], number: Int, from: Int, size: BlockSize
   }
 }
 
-pub proof fn no_seam(zones: [Zone], size: BlockSize, coarsest: Int, can_open: Bool) {
+pub proof fn no_seam(zones: [Zone], request: Request) {
   require is_ring(zones),
-    has_no_hole_in_rows(zones, 0, coarsest + 1, size),
-    is_outcome(zones, zones.size, size, coarsest, can_open, :too_short)
-  claim has_only_coarse_room(zones, size, coarsest)
+    has_no_hole_in_rows(zones, 0, request.coarsest + 1, request.size),
+    is_outcome(zones, zones.size, request, :too_short)
+  claim has_only_coarse_room(zones, request.size, request.coarsest)
 
-  prove every from in 0..=zones[0].base - size {
-    if is_free(zones, from, from + size) {
-      any zone in zones { is_enclosed(zone, from, size) and zone.shift > coarsest }
+  prove every from in 0..=zones[0].base - request.size {
+    if is_free(zones, from, from + request.size) {
+      any zone in zones {
+        is_enclosed(zone, from, request.size) and zone.shift > request.coarsest
+      }
     }
   } by {
-    stretch_is_found(zones, 0, from, size)
+    stretch_is_found(zones, 0, from, request.size)
   }
 }
 
-pub proof fn no_room(zones: [Zone], size: BlockSize, coarsest: Int, can_open: Bool) {
+pub proof fn no_room(zones: [Zone], request: Request) {
   require is_ring(zones),
-    has_no_hole_in_rows(zones, 0, 33, size),
-    is_outcome(zones, zones.size, size, coarsest, can_open, :too_short)
-  claim not has_room(zones, size)
+    has_no_hole_in_rows(zones, 0, 33, request.size),
+    is_outcome(zones, zones.size, request, :too_short)
+  claim not has_room(zones, request.size)
 
-  prove every from in 0..=zones[0].base - size { not is_free(zones, from, from + size) } by {
-    stretch_is_found(zones, 0, from, size)
+  prove every from in 0..=zones[0].base - request.size {
+    not is_free(zones, from, from + request.size)
+  } by {
+    stretch_is_found(zones, 0, from, request.size)
   }
 }
 
@@ -225,14 +223,12 @@ proof fn beside_is_in_seam(
   number: Int,
   neighbor: Int,
   granule: Int,
-  size: BlockSize,
-  coarsest: Int,
+  request: Request,
 ) {
-  require is_ring(zones), has_no_hole_in_rows(zones, 0, coarsest + 1, size)
-  require 0 <= number < zones.size, zones[number].shift <= coarsest
-  require fits_beside(zones, number, neighbor, granule, size)
-  claim can_grow_into(zones, number, size, coarsest)
-    or can_grow_into(zones, zones[number].below, size, coarsest)
+  require is_ring(zones), has_no_hole_in_rows(zones, 0, request.coarsest + 1, request.size)
+  require 0 <= number < zones.size, zones[number].shift <= request.coarsest
+  require fits_beside(zones, number, neighbor, granule, request.size)
+  claim can_grow_into(zones, number, request) or can_grow_into(zones, zones[number].below, request)
 
   zone = zones[number]
   from = zone.place(granule)
@@ -246,13 +242,13 @@ proof fn beside_is_in_seam(
         blocks_are_in_order(below)
       }
     } else {
-      stretch_is_hole(zone, from, size)
+      stretch_is_hole(zone, from, request.size)
     }
   } else if neighbor == zone.last_block() {
     above = zones[zone.above]
     if above.starts != 0 { blocks_are_in_order(above) }
   } else {
-    stretch_is_hole(zone, from, size)
+    stretch_is_hole(zone, from, request.size)
   }
 }
 
@@ -263,24 +259,20 @@ pub spec fn fits_beside_nothing(zones: [Zone], size: Int, coarsest: Int) -> Bool
   }
 }
 
-pub proof fn no_reference(
-  zones: [Zone],
-  size: BlockSize,
-  coarsest: Int,
-  can_open: Bool,
-  outcome: Outcome,
-) {
+pub proof fn no_reference(zones: [Zone], request: Request, outcome: Outcome) {
   require is_ring(zones),
-    has_no_hole_in_rows(zones, 0, coarsest + 1, size),
+    has_no_hole_in_rows(zones, 0, request.coarsest + 1, request.size),
     outcome is not :found(_),
-    is_outcome(zones, zones.size, size, coarsest, can_open, outcome)
-  claim fits_beside_nothing(zones, size, coarsest)
+    is_outcome(zones, zones.size, request, outcome)
+  claim fits_beside_nothing(zones, request.size, request.coarsest)
 
   prove every number in 0..zones.size, neighbor in 0..64, granule in 0..64 {
-    if zones[number].shift <= coarsest { not fits_beside(zones, number, neighbor, granule, size) }
+    if zones[number].shift <= request.coarsest {
+      not fits_beside(zones, number, neighbor, granule, request.size)
+    }
   } by {
-    if fits_beside(zones, number, neighbor, granule, size) {
-      beside_is_in_seam(zones, number, neighbor, granule, size, coarsest)
+    if fits_beside(zones, number, neighbor, granule, request.size) {
+      beside_is_in_seam(zones, number, neighbor, granule, request)
     }
   }
 }
