@@ -8,7 +8,7 @@ part proofs/allocator
 
 import ./bins { Bins }
 import ./policy
-import ./reference { Granule, Ref, ZoneNumber, zone_granules, zone_of }
+import ./reference { Granule, Ref, ZoneNumber, zone_of }
 import ./requests { Request }
 import ./ring { Ring, ZoneCount, has_room, is_open, keeps_blocks }
 import ./runs { Length }
@@ -313,23 +313,20 @@ fn Allocator.find_place(self, size: BlockSize, edit stale_rows: u64) -> Place fa
   claim if fails :references { lacks_references(@ring, size) }
 
   request = @request(size)
-  price = policy.price(@ring.free_bytes, @ring.free_references)
-  zone_price = @zone_price() else price
-  layout = policy.layout(size, zone_price, small_share(@ring))
-  fair_cost = layout.cost(size, price)
-  hole = @cheapest_hole(size, 0, request.coarsest + 1, price, edit stale_rows)
-  if hole is some(offer) and offer.cost <= fair_cost { return :hole(offer.ref) }
+  quote = policy.quote(size, @ring, small_share(@ring))
+  hole = @cheapest_hole(size, 0, request.coarsest + 1, quote.price, edit stale_rows)
+  if hole is some(offer) and offer.cost <= quote.fair_cost { return :hole(offer.ref) }
 
-  if request.can_open and @find_gap(layout.bytes) is some(below) {
+  if request.can_open and @find_gap(quote.layout.bytes) is some(below) {
     proof ring.seam_is_free(@ring.zones, below)
     from = Int(@ring.zones[below].end)
-    action = Action.open(layout.shift)
-    return :seam(Plan { below, action, from, to: from + layout.bytes, cost: fair_cost })
+    action = Action.open(quote.layout.shift)
+    return :seam(Plan { below, action, from, to: from + quote.layout.bytes, cost: quote.fair_cost })
   }
 
-  if hole is some(offer) and offer.cost <= 2 * fair_cost { return :hole(offer.ref) }
+  if hole is some(offer) and offer.cost <= quote.tolerable_cost() { return :hole(offer.ref) }
 
-  match seams.cheapest_plan(@ring.zones, request, price, layout, zone_price) {
+  match seams.cheapest_plan(@ring.zones, request, quote) {
     :found(plan) => {
       if hole is some(offer) and offer.cost <= plan.cost { :hole(offer.ref) } else { :seam(plan) }
     }
@@ -347,7 +344,8 @@ fn Allocator.find_place(self, size: BlockSize, edit stale_rows: u64) -> Place fa
       // Any room that's left is between two blocks of a zone that's too coarse.
       proof seams.no_seam(@ring.zones, request)
       proof requests.no_seam_fits(@ring.zones, request, :too_short)
-      coarse = @cheapest_hole(size, request.coarsest + 1, @holes.rows(), price, edit stale_rows)
+      coarse =
+        @cheapest_hole(size, request.coarsest + 1, @holes.rows(), quote.price, edit stale_rows)
       proof if coarse is none { seams.no_room(@ring.zones, request) }
       ref = coarse?.ref else fail :contiguous_room
       proof seams.hole_is_room(@ring.zones, zone_of(ref), reference.granule_of(ref), size)
@@ -374,16 +372,6 @@ fn small_share(ring: Ring) -> Offset {
   claim never panics
 
   policy.small_share(ring.zones[0].base, ring.zones.size - 1)
-}
-
-// The price that a new zone is laid out by, if one is spare. It leaves out the open zones' free
-// references, whose holes may all be too short for the blocks to come. Were they counted, the last
-// zones would look cheap, and be spent on a few bytes each.
-fn Allocator.zone_price(self) -> Shift? {
-  claim never panics
-
-  if @ring.spare_zones == 0 { return none }
-  policy.price(@ring.free_bytes, zone_granules * @ring.spare_zones)
 }
 
 // Looks in the zones whose shifts are in `from..to`.

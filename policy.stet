@@ -5,7 +5,7 @@
 // shorter and asks for coarse granules, and a low one means that bytes are and asks for fine ones.
 
 import ./reference { granule_bits, zone_granules }
-import ./ring { ZoneCount }
+import ./ring { Ring, ZoneCount }
 import ./zone { BlockSize, Offset, Shift, granules_for, is_fit }
 
 // A block that shares a zone has at most 16 granules, so that few are left over at the zone's end.
@@ -115,6 +115,40 @@ internal fn cost(size: BlockSize, shift: Shift, price: Shift) -> Int {
 
   granules_for(size, shift) * ((1 << shift) + (1 << price))
 }
+
+// What the places for one block are compared by.
+pub data Quote {
+  // The price of a reference in an open zone, and of one in a new zone.
+  price: Shift,
+  zone_price: Shift,
+
+  // The zone that would be best to open for the block, and what the block would cost there.
+  layout: Layout,
+  fair_cost: Size,
+}
+
+// The zone's price leaves out the open zones' free references, whose holes may all be too short for
+// the blocks to come. Were they counted, the last zones would look cheap, and be spent on a few
+// bytes each.
+pub fn quote(size: BlockSize, ring: Ring, small_share: Offset) -> Quote {
+  claim never panics
+  claim result.layout.suits(size) and size <= result.layout.bytes
+
+  open_price = price(ring.free_bytes, ring.free_references)
+  zone_price = if ring.spare_zones == 0 {
+    open_price
+  } else {
+    price(ring.free_bytes, zone_granules * ring.spare_zones)
+  }
+
+  best = layout(size, zone_price, small_share)
+  Quote { price: open_price, zone_price, layout: best, fair_cost: best.cost(size, open_price) }
+}
+
+// The most that a hole may cost and still be taken without searching the seams. That search looks
+// at every zone, and takes about a hundred times as long as finding a hole. It's unlikely to beat
+// the fair cost, so it's only worth making when it could save more than half.
+pub fn Quote.tolerable_cost(self) -> Int { 2 * @fair_cost }
 
 // Whether a zone with this layout can open with this block in it.
 pub spec fn Layout.suits(self, size: BlockSize) -> Bool {

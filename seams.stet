@@ -5,7 +5,7 @@
 
 part proofs/seams
 
-import ./policy { Layout }
+import ./policy { Layout, Quote }
 import ./reference { Granule, ZoneNumber, zone_granules }
 import ./requests { Request }
 import ./ring { has_room, is_free, is_open, is_ring, seam_is_free, seam_size }
@@ -27,16 +27,10 @@ pub type Outcome = found(Plan) | unreachable | too_short
 
 data Seam { below: ZoneNumber, low: Offset, high: Offset }
 
-// An open zone's references cost `price`, and none whose shift is over `coarsest` is grown. A new
-// zone gets as much of `layout` as fits, and its references cost `zone_price`.
-internal fn cheapest_plan(
-  zones: [Zone],
-  request: Request,
-  price: Shift,
-  layout: Layout,
-  zone_price: Shift,
-) -> Outcome {
-  proved require is_ring(zones) and layout.suits(request.size)
+// Opens a zone, which gets as much of the quote's layout as fits, or grows one that isn't too
+// coarse.
+internal fn cheapest_plan(zones: [Zone], request: Request, quote: Quote) -> Outcome {
+  proved require is_ring(zones) and quote.layout.suits(request.size)
   proved require request.coarsest >= u64(request.size).bit_width()
   claim never panics
   claim is_outcome(zones, zones.size, request, result)
@@ -54,14 +48,16 @@ internal fn cheapest_plan(
 
     if best is :too_short { best = :unreachable }
     if below.shift <= coarsest {
-      keep_cheaper(edit best, seam.grow_up(below, above, size, price))
+      keep_cheaper(edit best, seam.grow_up(below, above, size, quote.price))
     }
 
     if above.shift <= coarsest {
-      keep_cheaper(edit best, seam.grow_down(below, above, size, price))
+      keep_cheaper(edit best, seam.grow_down(below, above, size, quote.price))
     }
 
-    if can_open { keep_cheaper(edit best, seam.open(layout, size, zone_price)) }
+    if can_open {
+      keep_cheaper(edit best, seam.open(quote.layout, size, quote.zone_price))
+    }
   }
 
   best
