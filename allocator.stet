@@ -7,12 +7,12 @@
 part proofs/allocator
 
 import ./bins { Bins }
-import ./policy
+import ./policy { Layout, Quote }
 import ./reference { Granule, Ref, ZoneNumber, zone_of }
 import ./requests { Request }
 import ./ring { Ring, ZoneCount, has_room, is_open, keeps_blocks }
 import ./runs { Length }
-import ./seams { Action, Plan, fits_beside_nothing, has_no_hole_in_rows }
+import ./seams { Outcome, Plan, fits_beside_nothing, has_no_hole_in_rows }
 import ./windows { Window }
 import ./zone { BlockSize, Offset, Shift, Zone, blocks_are_inside, granules_for, outer_blocks }
 
@@ -293,8 +293,8 @@ fn Allocator.refile_row(edit self, shift: Shift, length: Length) {
   }
 }
 
-// Finds a place for a block that has no hole of its best granule size. It tries the quick ways
-// first, and settles for a dearer hole as it goes.
+// Finds a place for a block that has no hole of its best granule size. This is the order of
+// preference, which tries the quick ways first, and settles for a dearer hole as it goes.
 fn Allocator.find_place(self, size: BlockSize, edit stale_rows: u64) -> Place fails Refusal {
   proved require size <= @ring.capacity() and are_rows_for(@holes, stale_rows, size)
   claim never panics
@@ -316,48 +316,72 @@ fn Allocator.find_place(self, size: BlockSize, edit stale_rows: u64) -> Place fa
   quote = policy.quote(size, @ring, small_share(@ring))
   hole = @cheapest_hole(size, 0, request.coarsest + 1, quote.price, edit stale_rows)
   if hole is some(offer) and offer.cost <= quote.fair_cost { return :hole(offer.ref) }
-
-  if request.can_open and @find_gap(quote.layout.bytes) is some(below) {
-    proof ring.seam_is_free(@ring.zones, below)
-    from = Int(@ring.zones[below].end)
-    action = Action.open(quote.layout.shift)
-    return :seam(Plan { below, action, from, to: from + quote.layout.bytes, cost: quote.fair_cost })
-  }
-
+  if request.can_open and @plan_in_gap(size, quote) is some(plan) { return :seam(plan) }
   if hole is some(offer) and offer.cost <= quote.tolerable_cost() { return :hole(offer.ref) }
 
-  match seams.cheapest_plan(@ring.zones, request, quote) {
-    :found(plan) => {
-      if hole is some(offer) and offer.cost <= plan.cost { :hole(offer.ref) } else { :seam(plan) }
-    }
-    :unreachable => {
-      proof if hole is none {
-        seams.no_reference(@ring.zones, request, :unreachable)
-        requests.no_seam_fits(@ring.zones, request, :unreachable)
-      }
-
-      :hole(hole?.ref else fail :references)
-    }
-    :too_short => {
-      if hole is some(offer) { return :hole(offer.ref) }
-
-      // Any room that's left is between two blocks of a zone that's too coarse.
-      proof seams.no_seam(@ring.zones, request)
-      proof requests.no_seam_fits(@ring.zones, request, :too_short)
-      coarse =
-        @cheapest_hole(size, request.coarsest + 1, @holes.rows(), quote.price, edit stale_rows)
-      proof if coarse is none { seams.no_room(@ring.zones, request) }
-      ref = coarse?.ref else fail :contiguous_room
-      proof seams.hole_is_room(@ring.zones, zone_of(ref), reference.granule_of(ref), size)
-
-      // No reference that the block may use leads to that room.
-      proof seams.no_reference(@ring.zones, request, :too_short)
-
-      // With a zone spare, references aren't short, so no refusal would be true.
-      if not request.can_open { fail :references }
-      :hole(ref)
-    }
+  outcome = seams.cheapest_plan(@ring.zones, request, quote)
+  if outcome is :found(plan) {
+    if hole is some(offer) and offer.cost <= plan.cost { return :hole(offer.ref) }
+    return :seam(plan)
   }
+
+  if hole is some(offer) { return :hole(offer.ref) }
+  :hole(@last_resort(request, outcome, quote.price, edit stale_rows))
+}
+
+// Opens the quote's zone whole, at the bottom of a gap.
+inline fn Allocator.plan_in_gap(self, size: BlockSize, quote: Quote) -> Plan? {
+  proved require quote.layout.suits(size)
+  claim never panics
+  claim terminates
+  claim if result is some(plan) {
+    plan.is_sound(@ring.zones, size, true) and plan.action == :open(quote.layout.shift)
+  }
+
+  Layout { shift, bytes } = quote.layout
+  below = try @find_gap(bytes)
+  proof ring.seam_is_free(@ring.zones, below)
+  from = Int(@ring.zones[below].end)
+  Plan { below, action: :open(shift), from, to: from + bytes, cost: quote.fair_cost }
+}
+
+// Refuses a request that has no place within the limit on rounding, or makes the one exception to
+// that limit. If there's room anywhere, the block lacks a reference that it may use. But with a
+// zone spare, references aren't short, so no refusal would be true, and the block gets that room.
+inline fn Allocator.last_resort(
+  self,
+  request: Request,
+  outcome: Outcome,
+  price: Shift,
+  edit stale_rows: u64,
+) -> Ref fails Refusal {
+  spec size = request.size
+  proved require found_nothing(@ring, request, outcome) and are_rows_for(@holes, stale_rows, size)
+  claim never panics
+  claim terminates
+  claim if succeeds {
+    is_hole(@ring, result, size)
+      and is_last_resort(@ring, size)
+      and are_rows_for(@holes, stale_rows, size)
+  }
+
+  claim if fails { not would_grant(@ring, size) }
+  claim never fails :bytes
+  claim if fails :contiguous_room { not has_room(@ring.zones, size) }
+  claim if fails :references { lacks_references(@ring, size) }
+
+  proof seams.no_reference(@ring.zones, request, outcome)
+  proof requests.no_seam_fits(@ring.zones, request, outcome)
+  if outcome is :unreachable { fail :references }
+
+  // No seam is long enough, so any room is between two blocks of a zone that's too coarse.
+  proof seams.no_seam(@ring.zones, request)
+  coarse = @cheapest_hole(request.size, request.coarsest + 1, @holes.rows(), price, edit stale_rows)
+  proof if coarse is none { seams.no_room(@ring.zones, request) }
+  ref = coarse?.ref else fail :contiguous_room
+  proof seams.hole_is_room(@ring.zones, zone_of(ref), reference.granule_of(ref), size)
+  if not request.can_open { fail :references }
+  ref
 }
 
 fn Allocator.request(self, size: BlockSize) -> Request {

@@ -57,6 +57,15 @@ proof fn place_is_a_fit(ring: Ring, place: Place, size: BlockSize) {
   }
 }
 
+// Neither a hole that the request may use nor a seam has a place for it.
+spec fn found_nothing(ring: Ring, request: Request, outcome: Outcome) -> Bool {
+  request == request_for(ring, request.size)
+    and request.size <= ring.capacity()
+    and has_no_hole_in_rows(ring.zones, 0, request.coarsest + 1, request.size)
+    and seams.is_outcome(ring.zones, ring.zones.size, request, outcome)
+    and outcome is not :found(_)
+}
+
 // There's room for the block, but no zone is spare, and no open one that it may use can reach that
 // room.
 pub spec fn lacks_references(ring: Ring, size: Int) -> Bool {
