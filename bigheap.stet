@@ -2,13 +2,15 @@
 //
 // A reference names one of 1,023 zones, and one of that zone's 64 granules. Each zone has its own
 // granule size, which the allocator picks so that bytes and references last equally long.
+//
+// This file has the calls and their claims, and terms.stet defines the words that the claims use.
 
 pub module
 
 // No guard is left to fail, so a call only panics if its own `require` isn't met.
 must not panic
 
-part proofs/bigheap, proofs/moving, proofs/packing
+part terms, proofs/bigheap, proofs/moving, proofs/packing
 
 import ./allocator { Allocator }
 import ./gatherer
@@ -172,44 +174,6 @@ pub fn BigHeap.allocate_moving(edit self, size: Size, limit: Size) -> Grant fail
   Grant { ref, bytes_moved: 0 }
 }
 
-// Moves spans so that a request that was refused will be granted, and returns the bytes moved.
-fn BigHeap.make_room(edit self, size: Size, limit: Size) -> Size? {
-  proved require size >= 1 and not @would_grant(size)
-  claim never panics
-  claim terminates
-  claim if result is some(bytes) {
-    @makes_room_in(old self, size)
-      and @keeps_contents(old self)
-      and not @has_only_coarse_room(size)
-      and bytes == @count_bytes_moved(old self)
-      and bytes <= limit
-  } else {
-    identical(self, old self)
-  }
-
-  claim every rival: BigHeap {
-    if rival.makes_room_in(old self, size) and rival.count_bytes_moved(old self) <= limit {
-      result is some(bytes) and bytes <= rival.count_bytes_moved(old self)
-    }
-  }
-
-  if size > @allocator.ring.free_bytes {
-    proof no_rival_has_bytes(self, size)
-    return none
-  }
-
-  cheapest = @allocator.find_window(size, @pins)
-  proof no_rival_is_cheaper(self, size, cheapest)
-  window = try cheapest
-  if window.span_bytes > limit { return none }
-
-  spec before = self
-  gatherer.gather(edit @allocator, edit @memory, window)
-  proof allocator.moved_blocks_suit(before.allocator.ring, @allocator.ring)
-  proof room_is_made(before, self, size, window)
-  window.span_bytes
-}
-
 // Slides the spans down to gather the room between them, and returns the bytes moved. It leaves the
 // room beside a small block that the zone's own free references lead to. A span that has a pinned
 // block stays where it is. Any other offset from before the call may be stale, and if no zone is
@@ -313,20 +277,6 @@ pub fn BigHeap.block(self, ref: Ref) -> edit [u8] {
   @memory[from..to]
 }
 
-fn BigHeap.bounds(self, ref: Ref) -> (Size, Size) {
-  proved require @has(ref)
-  claim never panics
-  claim result.0 <= result.1 <= @memory.size
-
-  from = @allocator.ring.offset(ref)
-  to = @allocator.ring.block_end(ref)
-
-  // `block` is compiled into its callers, where only a claim that's quick to prove can show that
-  // its range is safe. This test makes it quick, and is itself proved never to fail.
-  if not 0 <= from <= to <= @memory.size { never }
-  (from, to)
-}
-
 // Where a block starts in the heap. This is the whole of decoding: one lookup and a shift.
 pub fn BigHeap.offset(self, ref: Ref) -> Size {
   require @has(ref)
@@ -379,264 +329,61 @@ pub fn BigHeap.set_link(edit self, ref: Ref, at: Size, target: Ref?) {
   @block(ref).store_le16(at, target?.bits else 0)
 }
 
+// The rest is private.
+
+// Moves spans so that a request that was refused will be granted, and returns the bytes moved.
+fn BigHeap.make_room(edit self, size: Size, limit: Size) -> Size? {
+  proved require size >= 1 and not @would_grant(size)
+  claim never panics
+  claim terminates
+  claim if result is some(bytes) {
+    @makes_room_in(old self, size)
+      and @keeps_contents(old self)
+      and not @has_only_coarse_room(size)
+      and bytes == @count_bytes_moved(old self)
+      and bytes <= limit
+  } else {
+    identical(self, old self)
+  }
+
+  claim every rival: BigHeap {
+    if rival.makes_room_in(old self, size) and rival.count_bytes_moved(old self) <= limit {
+      result is some(bytes) and bytes <= rival.count_bytes_moved(old self)
+    }
+  }
+
+  if size > @allocator.ring.free_bytes {
+    proof no_rival_has_bytes(self, size)
+    return none
+  }
+
+  cheapest = @allocator.find_window(size, @pins)
+  proof no_rival_is_cheaper(self, size, cheapest)
+  window = try cheapest
+  if window.span_bytes > limit { return none }
+
+  spec before = self
+  gatherer.gather(edit @allocator, edit @memory, window)
+  proof allocator.moved_blocks_suit(before.allocator.ring, @allocator.ring)
+  proof room_is_made(before, self, size, window)
+  window.span_bytes
+}
+
+fn BigHeap.bounds(self, ref: Ref) -> (Size, Size) {
+  proved require @has(ref)
+  claim never panics
+  claim result.0 <= result.1 <= @memory.size
+
+  from = @allocator.ring.offset(ref)
+  to = @allocator.ring.block_end(ref)
+
+  // `block` is compiled into its callers, where only a claim that's quick to prove can show that
+  // its range is safe. This test makes it quick, and is itself proved never to fail.
+  if not 0 <= from <= to <= @memory.size { never }
+  (from, to)
+}
+
 // Whether a live block has this reference, and at least this many bytes.
 fn BigHeap.has_bytes(self, ref: Ref, size: Int) -> Bool {
   @has(ref) and size <= @allocator.ring.block_end(ref) - @allocator.ring.offset(ref)
-}
-
-// The claims are written in these terms, which are never compiled.
-
-pub spec fn BigHeap.capacity(self) -> Int { @memory.size }
-
-pub spec fn BigHeap.zone_count(self) -> Int { @allocator.ring.zones.size - 1 }
-
-pub spec fn BigHeap.is_empty(self) -> Bool {
-  every ref: Ref { not @has(ref) }
-}
-
-// The offset just past a block.
-pub spec fn BigHeap.end(self, ref: Ref) -> Int {
-  require @has(ref)
-
-  @offset(ref) + @block(ref).size
-}
-
-// Whether a reference decodes as it did before.
-pub spec fn BigHeap.stays_put(self, before: BigHeap, ref: Ref) -> Bool {
-  require @has(ref), before.has(ref)
-
-  @offset(ref) == before.offset(ref)
-    and @end(ref) == before.end(ref)
-    and @granule_size(ref) == before.granule_size(ref)
-}
-
-// Apart from this one, the same references are live, and lead to the same bytes.
-pub spec fn BigHeap.keeps_other_blocks(self, before: BigHeap, changed: Ref) -> Bool {
-  every ref: Ref {
-    if ref != changed {
-      @has(ref) == before.has(ref) and if @has(ref) { @stays_put(before, ref) }
-    }
-  }
-}
-
-// Apart from this one, the blocks that are still live have kept their pins, and gained none.
-pub spec fn BigHeap.keeps_other_pins(self, before: BigHeap, changed: Ref) -> Bool {
-  every ref: Ref {
-    if ref != changed and @has(ref) and before.has(ref) { @is_pinned(ref) == before.is_pinned(ref) }
-  }
-}
-
-// Whether every block of `before` is still live, and has at most moved as any move may take it:
-// with the rest of its zone, past no other block, and not if it's pinned.
-pub spec fn BigHeap.has_moved_from(self, before: BigHeap) -> Bool {
-  @capacity() == before.capacity()
-    and @zone_count() == before.zone_count()
-    and (every ref: Ref {
-      if before.has(ref) {
-        @has(ref)
-          and @block(ref).size == before.block(ref).size
-          and @granule_size(ref) == before.granule_size(ref)
-          and @is_pinned(ref) == before.is_pinned(ref)
-          and if @is_pinned(ref) { @offset(ref) == before.offset(ref) }
-      }
-    })
-    and every low: Ref, high: Ref {
-      if before.has(low) and before.has(high) and @has(low) and @has(high) {
-        was_apart = before.offset(high) - before.offset(low)
-        is_apart = @offset(high) - @offset(low)
-        if zone_of(low) == zone_of(high) {
-          is_apart == was_apart
-        } else {
-          (is_apart > 0) == (was_apart > 0)
-        }
-      }
-    }
-}
-
-pub spec fn BigHeap.keeps_contents(self, before: BigHeap) -> Bool {
-  every ref: Ref {
-    if before.has(ref) { @has(ref) and @block(ref) == before.block(ref) }
-  }
-}
-
-// The lengths of the spans of `before` that are now in a new place, added together.
-pub spec fn BigHeap.count_bytes_moved(self, before: BigHeap) -> Int {
-  ring.bytes_moved(before.allocator.ring.zones, @allocator.ring.zones)
-}
-
-// Whether every span that may move has no more room below it than the margins there.
-pub spec fn BigHeap.is_packed(self) -> Bool {
-  every low: Ref?, high: Ref {
-    if @borders(low, high) and not @is_in_pinned_span(high) {
-      @room_between(low, high) <= @margins_between(low, high)
-    }
-  }
-}
-
-// Whether `high` is the first block of a span, and `low` is the last of the span below it, or none
-// if there isn't one.
-pub spec fn BigHeap.borders(self, low: Ref?, high: Ref) -> Bool {
-  @has(high)
-    and if low is some(ref) {
-      @has(ref)
-        and zone_of(ref) != zone_of(high)
-        and @end(ref) <= @offset(high)
-        and @is_free(@end(ref), @offset(high))
-    } else {
-      @is_free(0, @offset(high))
-    }
-}
-
-pub spec fn BigHeap.room_between(self, low: Ref?, high: Ref) -> Int {
-  require @borders(low, high)
-
-  @offset(high) - if low is some(ref) { @end(ref) } else { 0 }
-}
-
-// The bytes that the references after `low` lead to, and those before `high`, if they're small.
-pub spec fn BigHeap.margins_between(self, low: Ref?, high: Ref) -> Int {
-  require @borders(low, high)
-
-  (if low is some(ref) { @upper_margin(ref) } else { 0 }) + @lower_margin(high)
-}
-
-pub spec fn BigHeap.upper_margin(self, ref: Ref) -> Int {
-  require @has(ref)
-
-  (size, step) = (@block(ref).size, @granule_size(ref))
-  if @is_small(ref) and size % step == 0 { (64 - granule_of(ref)) * step - size } else { 0 }
-}
-
-pub spec fn BigHeap.lower_margin(self, ref: Ref) -> Int {
-  require @has(ref)
-
-  if @is_small(ref) { granule_of(ref) * @granule_size(ref) } else { 0 }
-}
-
-pub spec fn BigHeap.is_small(self, ref: Ref) -> Bool {
-  require @has(ref)
-
-  @block(ref).size < @capacity() / max(2 * @zone_count(), 8)
-}
-
-pub spec fn BigHeap.can_keep_margins(self, low: Ref?, high: Ref) -> Bool {
-  require @borders(low, high)
-
-  margin = @margins_between(low, high)
-  (@room_between(low, high) <= margin and not @is_in_pinned_span(high))
-    or (@has_no_pins() and @is_free(@capacity() - margin, @capacity()))
-}
-
-pub spec fn BigHeap.has_no_pins(self) -> Bool {
-  every ref: Ref { not @has(ref) or not @is_pinned(ref) }
-}
-
-pub spec fn BigHeap.is_in_pinned_span(self, ref: Ref) -> Bool {
-  any other: Ref {
-    @has(other) and zone_of(other) == zone_of(ref) and @is_pinned(other)
-  }
-}
-
-// Whether an ordinary request would be granted, as `allocate` claims.
-pub spec fn BigHeap.would_grant(self, size: Int) -> Bool {
-  allocator.would_grant(@allocator.ring, size)
-}
-
-// Whether moves alone could turn `before` into this heap, which would grant an ordinary request.
-pub spec fn BigHeap.makes_room_in(self, before: BigHeap, size: Int) -> Bool {
-  @has_moved_from(before) and @would_grant(size) and every ref: Ref { @has(ref) == before.has(ref) }
-}
-
-// Whether the bytes in `from..to` are in the heap, and in no live block.
-pub spec fn BigHeap.is_free(self, from: Int, to: Int) -> Bool {
-  0 <= from and to <= @capacity() and every ref: Ref {
-    if @has(ref) { @end(ref) <= from or to <= @offset(ref) }
-  }
-}
-
-pub spec fn BigHeap.count_free_bytes(self) -> Int {
-  range_list(0, @capacity()).count(at => @is_free(at, at + 1))
-}
-
-pub spec fn BigHeap.has_room(self, size: Int) -> Bool {
-  any from in 0..@capacity() { @is_free(from, from + size) }
-}
-
-pub spec fn BigHeap.count_open_zones(self) -> Int {
-  range_list(1, @zone_count() + 1)
-    .count(number => any ref: Ref { @has(ref) and zone_of(ref) == number })
-}
-
-// The granules that open zones hold, and that no block uses.
-pub spec fn BigHeap.count_free_granules(self) -> Int {
-  ring.count_free_granules(@allocator.ring.zones)
-}
-
-pub spec fn BigHeap.has_spare_zone(self) -> Bool { @count_open_zones() < @zone_count() }
-
-// Whether this block's zone is too coarse for a request.
-pub spec fn BigHeap.is_too_coarse(self, ref: Ref, size: Int) -> Bool {
-  require @has(ref)
-
-  step = @granule_size(ref)
-  step > 2 * size and step > @capacity() / (8 * @zone_count()) and step > 256
-}
-
-// Whether every free stretch that's long enough is between two blocks of a zone that's too coarse.
-pub spec fn BigHeap.has_only_coarse_room(self, size: Int) -> Bool {
-  every from in 0..@capacity() {
-    if @is_free(from, from + size) {
-      any low: Ref, high: Ref {
-        @encloses(low, high, from, size) and @is_too_coarse(low, size)
-      }
-    }
-  }
-}
-
-// Whether these are two blocks of one zone, with `size` bytes at `from` somewhere between them.
-pub spec fn BigHeap.encloses(self, low: Ref, high: Ref, from: Int, size: Int) -> Bool {
-  @has(low)
-    and @has(high)
-    and zone_of(low) == zone_of(high)
-    and @end(low) <= from
-    and from + size <= @offset(high)
-}
-
-// Whether a zone is spare, or an open one that isn't too coarse has a reference that leads to room
-// for a block.
-pub spec fn BigHeap.can_name_room(self, size: Int) -> Bool {
-  @has_spare_zone() or any neighbor: Ref {
-    @has(neighbor)
-      and not @is_too_coarse(neighbor, size)
-      and any granule in 0..64 { @fits_beside(neighbor, granule, size) }
-  }
-}
-
-// Whether a block could start at this granule of its neighbor's zone, with only free bytes between
-// the two. Nothing can follow a neighbor whose last granule was cut short.
-pub spec fn BigHeap.fits_beside(self, neighbor: Ref, granule: Int, size: Int) -> Bool {
-  require @has(neighbor)
-
-  step = @granule_size(neighbor)
-  from = @offset(neighbor) + (granule - granule_of(neighbor)) * step
-  granule * step + size <= 64 * step
-    and if from < @offset(neighbor) {
-      from + size <= @offset(neighbor) and @is_free(from, @offset(neighbor))
-    } else {
-      @block(neighbor).size % step == 0
-        and @end(neighbor) <= from
-        and @is_free(@end(neighbor), from + size)
-    }
-}
-
-// The heap and the reference that an ordinary request leaves. Only a claim calls this.
-fn after_allocating(take heap: BigHeap, size: Size) -> (BigHeap, Ref) {
-  var changed = heap
-  ref = changed.allocate(size)
-  (changed, ref)
-}
-
-// How a link is stored.
-pub spec fn bits_of(target: Ref?) -> Int {
-  if target is some(ref) { ref.bits } else { 0 }
 }
