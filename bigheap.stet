@@ -192,16 +192,8 @@ pub fn BigHeap.pack(edit self) -> Size {
   claim (result == 0) == (old self).is_packed()
   claim if result == 0 { identical(self, old self) }
 
-  // Margins aren't taken away. A stretch that's no longer than its margins keeps all its room, and
-  // a longer one keeps just them, at least if nothing is pinned and the heap's end has as much
-  // free.
-  claim every low: Ref?, high: Ref {
-    if (old self).borders(low, high) and (old self).can_keep_margins(low, high) {
-      @borders(low, high)
-        and @room_between(low, high)
-          == min((old self).room_between(low, high), (old self).margins_between(low, high))
-    }
-  }
+  // `is_packed` allows no more than the margins to be left, and this says that they are left.
+  claim @keeps_margins(old self)
 
   // While a zone is spare, any request that would have been granted still would be.
   claim every size: Int {

@@ -264,10 +264,40 @@ pub spec fn BigHeap.is_packed(self) -> Bool {
   }
 }
 
+// Whether each stretch of `before` that's sure of its margins still has them.
+pub spec fn BigHeap.keeps_margins(self, before: BigHeap) -> Bool {
+  every low: Ref?, high: Ref {
+    if before.borders(low, high) and before.can_keep_margins(low, high) {
+      @keeps_margins_between(before, low, high)
+    }
+  }
+}
+
+// Whether a stretch has all of its room if that was no more than its margins, and else just them.
+pub spec fn BigHeap.keeps_margins_between(self, before: BigHeap, low: Ref?, high: Ref) -> Bool {
+  require before.borders(low, high)
+
+  @borders(low, high)
+    and @room_between(low, high)
+      == min(before.room_between(low, high), before.margins_between(low, high))
+}
+
+// A stretch that packing cuts keeps no more than has been gathered, which may be less than its
+// margins. So it's sure of them if it isn't cut, or if enough is gathered from the start.
 pub spec fn BigHeap.can_keep_margins(self, low: Ref?, high: Ref) -> Bool {
   require @borders(low, high)
 
-  margin = @margins_between(low, high)
-  (@room_between(low, high) <= margin and not @is_in_pinned_span(high))
-    or (@has_no_pins() and @is_free(@capacity() - margin, @capacity()))
+  @is_too_short_to_cut(low, high) or @has_gathered_at_end(@margins_between(low, high))
+}
+
+// This leaves out a stretch below a pinned span, which grows by the room that's gathered there.
+pub spec fn BigHeap.is_too_short_to_cut(self, low: Ref?, high: Ref) -> Bool {
+  require @borders(low, high)
+
+  @room_between(low, high) <= @margins_between(low, high) and not @is_in_pinned_span(high)
+}
+
+// With no pins, all the room goes to the heap's end, and what's free there counts as gathered.
+pub spec fn BigHeap.has_gathered_at_end(self, bytes: Int) -> Bool {
+  @has_no_pins() and @is_free(@capacity() - bytes, @capacity())
 }

@@ -139,11 +139,9 @@ proof fn ends_packed(before: BigHeap, after: BigHeap) {
   packings_agree(after)
 }
 
-proof fn keeps_margins(before: BigHeap, after: BigHeap, low: Ref?, high: Ref) {
+proof fn stretch_keeps_margins(before: BigHeap, after: BigHeap, low: Ref?, high: Ref) {
   require is_packing(before, after), before.borders(low, high), before.can_keep_margins(low, high)
-  claim after.borders(low, high)
-    and after.room_between(low, high)
-      == min(before.room_between(low, high), before.margins_between(low, high))
+  claim after.keeps_margins_between(before, low, high)
 
   zones = before.allocator.ring.zones
   moved = after.allocator.ring.zones
@@ -156,7 +154,7 @@ proof fn keeps_margins(before: BigHeap, after: BigHeap, low: Ref?, high: Ref) {
   pins_agree(before, high)
 
   margin = margins.in_seam(zones, seam)
-  if before.has_no_pins() and before.is_free(before.capacity() - margin, before.capacity()) {
+  if before.has_gathered_at_end(margin) {
     prove every number in 1..zones.size { before.pins[number] == 0 } by {
       if before.pins[number] != 0 {
         prove before.is_pinned(reference.join(number, before.pins[number].trailing_zeros()))
@@ -172,14 +170,14 @@ proof fn keeps_margins(before: BigHeap, after: BigHeap, low: Ref?, high: Ref) {
 
 proof fn margins_are_kept(before: BigHeap, after: BigHeap) {
   require is_packing(before, after)
-  claim every low: Ref?, high: Ref {
+  claim after.keeps_margins(before)
+
+  prove every low: Ref?, high: Ref {
     if before.borders(low, high) and before.can_keep_margins(low, high) {
-      after.borders(low, high)
-        and after.room_between(low, high)
-          == min(before.room_between(low, high), before.margins_between(low, high))
+      after.keeps_margins_between(before, low, high)
     }
   } by {
-    keeps_margins(before, after, low, high)
+    stretch_keeps_margins(before, after, low, high)
   }
 }
 
