@@ -49,6 +49,8 @@ internal fn gather(edit allocator: Allocator, edit memory: [u8], window: Window)
   for passed in 0..allocator.ring.zones.size {
     // The seams after this one are closed too, and it has their room.
     invariant is_closed_outside(before, allocator.ring.zones, window, window.target, seam)
+
+    // Every span still has its bytes.
     invariant carries_spans(before, old memory, allocator.ring.zones, memory)
     invariant passed + position(before, seam) < before.size
 

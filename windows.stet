@@ -46,6 +46,8 @@ internal fn cheapest(zones: [Zone], pins: [u64], request: Request) -> Window? {
 
     // The window hasn't passed a way that's cheaper than the best so far.
     invariant has_searched(zones, pins, request, best, window.first, window.last)
+
+    // And the best so far really would do.
     invariant if best is some(found) { found.is_a_way(zones, pins, request) }
 
     proof next_seam(zones, window.first)

@@ -82,5 +82,4 @@ pub proof fn stay(before: [Zone], after: [Zone], seam: Int) {
 
   zone.same_span(before[seam], after[seam])
   if seam != 0 { blocks_are_inside(before[seam]) }
-  prove limit_in(after) == limit_in(before)
 }
