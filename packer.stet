@@ -25,7 +25,7 @@ type Slide {
 }
 
 // README.md's rule. Given how far the span below a seam slid, it works out how far the next does.
-inline fn Slide.cross(edit self, zones: [Zone], pins: [u64], seam: ZoneNumber, limit: Offset) {
+inline fn Slide.cross_seam(edit self, zones: [Zone], pins: [u64], seam: ZoneNumber, limit: Offset) {
   proved require is_ring(zones) and is_open(zones, seam) and zones[seam].above != 0
   proved require pins.size == zones.size and limit == margins.limit_in(zones)
   proved require @distance <= seam_size(zones, seam)
@@ -94,7 +94,7 @@ internal fn pack(edit allocator: Allocator, edit memory: [u8], pins: [u64]) -> S
 
     proof sees_next(before, so_far, pins, seam)
     proof margins.looks_ahead(before, pins, seam)
-    slide.cross(allocator.ring.zones, pins, seam, limit)
+    slide.cross_seam(allocator.ring.zones, pins, seam, limit)
     if slide.distance > 0 {
       proof may_slide_down(so_far, seam, slide.distance)
       moving = allocator.ring.zones[next]

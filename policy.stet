@@ -127,8 +127,8 @@ pub data Quote {
   fair_cost: Size,
 }
 
-// The zone's price leaves out the open zones' free references, whose holes may all be too short for
-// the blocks to come. Were they counted, the last zones would look cheap, and be spent on a few
+// A new zone's price leaves out the open zones' free references, whose holes may all be too short
+// for the blocks to come. Were they counted, the last zones would look cheap, and be spent on a few
 // bytes each.
 pub fn quote(size: BlockSize, ring: Ring, small_share: Offset) -> Quote {
   claim never panics

@@ -1,4 +1,4 @@
-// The search of last resort, which looks between every two neighboring zones.
+// The slowest search for a place, which looks between every two neighboring zones.
 //
 // Each free stretch of the heap is either a seam (see ring.stet) or a hole between two blocks of
 // one zone, so a block that fits in neither really has no room.

@@ -61,7 +61,7 @@ proof fn room_to_grow_down(below: Zone, above: Zone, size: BlockSize) {
   }
 }
 
-// This is what the search of last resort looks for.
+// This is what the search in seams.stet looks for.
 proof fn needs_agree(zones: [Zone], seam: Int, request: Request) {
   require is_ring(zones), is_open(zones, seam)
   claim request.fits_seam(zones, seam)
