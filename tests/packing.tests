@@ -1,23 +1,13 @@
 // Checks that packing doesn't use up the references that small records need.
 import bigheap { BigHeap, Ref }
 import random
-
-// Allocates these sizes in turn, and packs after every `period` records, or never for 0. Returns
-// how many it held before the first refusal.
-fn count_held(take new_heap: BigHeap, sizes: [Size], period: Size) -> Int {
-  var heap = new_heap, count = 0
-  loop {
-    _ = heap.allocate(sizes[count % sizes.size]) catch _ { return count }
-    count += 1
-    if period > 0 and count % period == 0 { _ = heap.pack() }
-  }
-}
+import ./filling { room_for }
 
 test "records of 6 and 24 bytes still fit if the heap is packed whenever it's idle" {
   set_time_limit(120s)
 
-  expect count_held(BigHeap.new(4 << 20), [6, 24], period: 0) == 65_440
-  expect count_held(BigHeap.new(4 << 20), [6, 24], period: each(1, 10, 100)) >= 49_080
+  expect room_for(BigHeap.new(4 << 20), [6, 24]) == 65_440
+  expect room_for(BigHeap.new(4 << 20), [6, 24], period: each(1, 10, 100)) >= 49_080
 }
 
 test "moving requests have no packing to undo" {
@@ -34,17 +24,14 @@ test "moving requests have no packing to undo" {
 test "records of four sizes still fit if the heap is packed whenever it's idle" {
   set_time_limit(120s)
 
-  expect count_held(BigHeap.new(4 << 20), [8, 16, 32, 64], period: 0) == 65_399
-  expect count_held(BigHeap.new(4 << 20), [8, 16, 32, 64], period: each(1, 10, 100)) >= 49_050
+  expect room_for(BigHeap.new(4 << 20), [8, 16, 32, 64]) == 65_399
+  expect room_for(BigHeap.new(4 << 20), [8, 16, 32, 64], period: each(1, 10, 100)) >= 49_050
 }
 
 test "records still fit in a smaller heap that's packed whenever it's idle" {
-  expect count_held(BigHeap.new(1 << 20), [6, 100], period: 0) == 17_043
-  expect count_held(BigHeap.new(1 << 20), [6, 100], period: each(1, 10)) >= 12_783
+  expect room_for(BigHeap.new(1 << 20), [6, 100]) == 17_043
+  expect room_for(BigHeap.new(1 << 20), [6, 100], period: each(1, 10)) >= 12_783
 }
-
-// How many more records of this size would fit.
-fn room_for(heap: BigHeap, size: Size) -> Int { count_held(heap, [size], period: 0) }
 
 fn keep_every_64th(edit heap: BigHeap, records: [Ref]) {
   for at, ref in records {
@@ -57,10 +44,10 @@ test "packing leaves room for records beside one survivor in each zone" {
   size = each(6, 24)
   records = List.filled_by(65_408, _ => heap.allocate(size))
   keep_every_64th(edit heap, records)
-  expect room_for(heap, size) == 64_450
+  expect room_for(heap, [size]) == 64_450
 
   _ = heap.pack()
-  expect heap.pack() == 0 and room_for(heap, size) >= 48_338
+  expect heap.pack() == 0 and room_for(heap, [size]) >= 48_338
 }
 
 test "packing leaves room for records among a few that were kept at random" {
@@ -69,9 +56,9 @@ test "packing leaves room for records among a few that were kept at random" {
     if rng.below(100) >= 5 { heap.free(ref) }
   }
 
-  room_before = room_for(heap, 6)
+  room_before = room_for(heap, [6])
   _ = heap.pack()
-  expect 4 * room_for(heap, 6) >= 3 * room_before
+  expect 4 * room_for(heap, [6]) >= 3 * room_before
 }
 
 test "packing gathers room for a buffer, and still leaves room for records" {
@@ -82,10 +69,10 @@ test "packing gathers room for a buffer, and still leaves room for records" {
   heap.free(first)
   keep_every_64th(edit heap, records)
   expect heap.allocate(1_800_000) fails :contiguous_room
-  expect room_for(heap, 6) == 64_908
+  expect room_for(heap, [6]) == 64_908
 
   _ = heap.pack()
-  expect room_for(heap, 6) >= 48_681
+  expect room_for(heap, [6]) >= 48_681
   expect heap.allocate(1_800_000) succeeds
 }
 
@@ -109,22 +96,22 @@ fn draw_mix(edit rng: random.Rng, limit: Size) -> List<Size> {
 }
 
 fn expect_packing_keeps_half(new_heap: BigHeap, sizes: [Size], period: Size) {
-  expect 2 * count_held(new_heap, sizes, period) >= count_held(new_heap, sizes, period: 0)
+  expect 2 * room_for(new_heap, sizes, period) >= room_for(new_heap, sizes)
 }
 
 // Fills a heap with one size, frees from almost none to almost all, and packs it.
 fn expect_packing_keeps_half_the_room(take new_heap: BigHeap, size: Size, edit rng: random.Rng) {
   var heap = new_heap
-  records = List.filled_by(room_for(heap, size), _ => heap.allocate(size))
+  records = List.filled_by(room_for(heap, [size]), _ => heap.allocate(size))
   few = rng.between(1, 2 << rng.below(12))
   frees_few = rng.below(2) == 0
   for ref in records {
     if (rng.below(4096) < few) == frees_few { heap.free(ref) }
   }
 
-  room_before = room_for(heap, size)
+  room_before = room_for(heap, [size])
   _ = heap.pack()
-  expect 2 * room_for(heap, size) >= room_before
+  expect 2 * room_for(heap, [size]) >= room_before
 }
 
 // The blocks may be far larger than records, so long as a zone for each wouldn't fill half of the
@@ -159,7 +146,7 @@ test "the room of a full heap's only freed record survives packing" {
   records = List.filled_by(65_472, _ => heap.allocate(6))
   heap.free(records[each(0, 1, 63, 64, 65_471)])
   _ = heap.pack()
-  expect room_for(heap, 6) == 1
+  expect room_for(heap, [6]) == 1
 }
 
 // Here packing has work to do, since zones open above the buffer and then slide down.

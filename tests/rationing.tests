@@ -1,11 +1,12 @@
 // Checks that choosing granules by the shorter resource pays off.
 import bigheap { BigHeap, Capacity, Ref, ZoneCount }
 import random
+import ./filling { fill, room_for }
 
 const all_references = 65_472
 
 // The plain design has one granule size for the whole heap, and packs its blocks perfectly.
-fn blocks_with_one_granule_size(capacity: Int, sizes: [Int], granule_size: Int) -> Int {
+fn blocks_with_one_granule_size(capacity: Int, sizes: [Size], granule_size: Int) -> Int {
   var granules_left = min(capacity / granule_size, all_references)
   for count, size in sizes {
     granules_left -= size.ceil_div(granule_size)
@@ -15,7 +16,7 @@ fn blocks_with_one_granule_size(capacity: Int, sizes: [Int], granule_size: Int) 
   sizes.size
 }
 
-fn blocks_with_best_granule_size(capacity: Int, sizes: [Int]) -> Int {
+fn blocks_with_best_granule_size(capacity: Int, sizes: [Size]) -> Int {
   var best = 0
   for shift in 0..16 {
     best = max(best, blocks_with_one_granule_size(capacity, sizes, 1 << shift))
@@ -24,26 +25,18 @@ fn blocks_with_best_granule_size(capacity: Int, sizes: [Int]) -> Int {
   best
 }
 
-fn blocks_with_zones(capacity: Int, sizes: [Int]) -> Int {
-  var heap = BigHeap.new(capacity)
-  for count, size in sizes {
-    _ = heap.allocate(size) catch _ { return count }
-  }
-
-  sizes.size
-}
-
 test "zones hold a tenth more records than the best single granule size" {
-  sizes = List.filled(all_references, 24)
+  sizes: List<Size> = List.filled(all_references, 24)
   expect blocks_with_best_granule_size(1 << 20, sizes) == 32_768
-  expect blocks_with_zones(1 << 20, sizes) > 36_000
+  expect room_for(BigHeap.new(1 << 20), sizes) > 36_000
 }
 
 test "zones hold a third more when a few blocks are large" {
   var rng = random.new(1)
-  sizes =
+  sizes: List<Size> =
     List.filled_by(all_references, at => if at % 1000 == 0 { 30_000 } else { rng.between(4, 40) })
-  expect 3 * blocks_with_zones(4 << 20, sizes) > 4 * blocks_with_best_granule_size(4 << 20, sizes)
+  expect 3 * room_for(BigHeap.new(4 << 20), sizes)
+    > 4 * blocks_with_best_granule_size(4 << 20, sizes)
 }
 
 test "a request saves bytes in a small heap, and references in a large one" {
@@ -77,15 +70,6 @@ test "a zone with the wrong granules is passed over, and so can drain" {
   expect heap.usage().open_zones == 2
 }
 
-// Allocates up to the first refusal, and returns how many blocks that made.
-fn fill(edit heap: BigHeap, size: Size) -> Int {
-  var count = 0
-  loop {
-    _ = heap.allocate(size) catch _ { return count }
-    count += 1
-  }
-}
-
 test "freeing small records doesn't leave room for fewer buffers" {
   var heap = BigHeap.new(4 << 20)
   (record_count, buffers) = each((60_000, 453), (65_000, 448))
@@ -94,7 +78,7 @@ test "freeing small records doesn't leave room for fewer buffers" {
     for at in 0..record_count by 2 { heap.free(records[at]) }
   }
 
-  expect fill(edit heap, 8192) == buffers
+  expect fill(edit heap, [8192]) == buffers
 }
 
 // Each power of two up to the limit is as likely as the next.
@@ -107,8 +91,7 @@ fn age(edit heap: BigHeap, edit rng: random.Rng, largest: Size) -> List<Ref> {
   var refs = List<Ref>()
   for _ in 0..rng.between(1, 3) {
     size = draw_size(edit rng, largest)
-    var probe = copy heap
-    count = fill(edit probe, size) * rng.between(30, 99) / 100
+    count = room_for(heap, [size]) * rng.between(30, 99) / 100
     for _ in 0..count { refs.push(heap.allocate(size)) }
   }
 
@@ -146,7 +129,7 @@ test "a used heap spends half its room or half its spare references" (zones: Som
     before = heap.usage()
 
     size = draw_size(edit rng, 8 * bytes_per_zone)
-    blocks = fill(edit heap, size)
+    blocks = fill(edit heap, [size])
     spent_bytes = before.free_bytes - heap.usage().free_bytes
     expect 2 * (spent_bytes + size) > room or 2 * blocks >= 64 * before.spare_zones
   }
@@ -157,9 +140,9 @@ test "a used heap spends half its room or half its spare references" (zones: Som
 fn fill_around_buffer(capacity: Capacity, zones: ZoneCount, left: Size, size: Size) -> (Int, Int) {
   var heap = BigHeap.new(capacity, zones)
   buffer = heap.allocate(capacity - left)
-  early = fill(edit heap, size)
+  early = fill(edit heap, [size])
   heap.free(buffer)
-  (early, early + fill(edit heap, size))
+  (early, early + fill(edit heap, [size]))
 }
 
 test "a spell with a big buffer doesn't ruin the heap for records of 64 or 65 bytes" {
@@ -168,17 +151,12 @@ test "a spell with a big buffer doesn't ruin the heap for records of 64 or 65 by
   expect early >= least_early and in_all >= least_in_all
 }
 
-fn new_heap_holds(capacity: Capacity, zones: ZoneCount, size: Size) -> Int {
-  var heap = BigHeap.new(capacity, zones)
-  fill(edit heap, size)
-}
-
 test "records of 24 to 256 bytes use 70% of a spell's bytes, and half of the heap after it" {
   set_time_limit(120s)
 
   for size in 24..=256 {
     (early, in_all) = fill_around_buffer(4 << 20, 1023, 65_000, size)
-    expect early * size >= 45_500 and 2 * in_all >= new_heap_holds(4 << 20, 1023, size)
+    expect early * size >= 45_500 and 2 * in_all >= room_for(BigHeap.new(4 << 20), [size])
   }
 }
 
@@ -199,5 +177,5 @@ test "records survive spells of other sizes, in other heaps" (zones: ManyZones, 
 
   (early, in_all) = fill_around_buffer(capacity, zones, left, size)
   expect 10 * (early + 1) * size >= 7 * left
-  expect 2 * in_all >= new_heap_holds(capacity, zones, size)
+  expect 2 * in_all >= room_for(BigHeap.new(capacity, zones), [size])
 }
