@@ -296,15 +296,23 @@ fn Trial.restart_twin(edit self) {
   for block in @blocks { @twin.unpin(block.ref) }
 }
 
+fn room_below(spans: [Span], at: Size) -> Int {
+  spans[at].start - if at == 0 { 0 } else { spans[at - 1].start + spans[at - 1].size }
+}
+
+fn margins_below(spans: [Span], at: Size) -> Int {
+  (spans.get(at - 1)?.upper_margin else 0) + spans[at].lower_margin
+}
+
 // Where README.md's rule puts each span.
-fn Trial.packed_starts(edit self) -> List<Int> {
+fn Trial.packed_starts(self) -> List<Int> {
   spans = @spans()
   ends = [0] + spans.map(span => span.start + span.size)
   var starts = spans.map(span => span.start)
   for at, span in spans {
     if span.is_pinned { continue }
-    room = span.start - ends[at]
-    margins = (spans.get(at - 1)?.upper_margin else 0) + span.lower_margin
+    room = room_below(spans, at)
+    margins = margins_below(spans, at)
 
     // The room that would be gathered, if this stretch and the later ones all stayed as they are.
     low = if at == 0 { 0 } else { starts[at - 1] + spans[at - 1].size }
@@ -312,7 +320,6 @@ fn Trial.packed_starts(edit self) -> List<Int> {
     gathered = ends[at] - low + (spans.get(stop)?.start else @capacity) - ends[stop]
 
     starts[at] = low + if room <= margins { room } else { min(margins, gathered) }
-    if starts[at] > low { @margin_kinds.add(margin_kind(room, margins, gathered)) }
   }
 
   starts
@@ -320,15 +327,29 @@ fn Trial.packed_starts(edit self) -> List<Int> {
 
 pub type MarginKind = whole_stretch | margins_only | less_than_margins
 
-fn margin_kind(room: Int, margins: Int, gathered: Int) -> MarginKind {
-  if room <= margins { return :whole_stretch }
-  if margins <= gathered { :margins_only } else { :less_than_margins }
+// Records which parts of the rule have just been used, given the spans as they were before packing.
+fn Trial.record_margin_kinds(edit self, before: [Span]) {
+  after = @spans()
+  for at, span in before {
+    left = room_below(after, at)
+    if span.is_pinned or left == 0 { continue }
+    @margin_kinds.add(
+      if left == room_below(before, at) {
+        :whole_stretch
+      } else if left == margins_below(before, at) {
+        :margins_only
+      } else {
+        :less_than_margins
+      }
+    )
+  }
 }
 
 // Here the list does predict where every block goes. If nothing moves, the twin carries on as it
 // was, and so shows that nothing changed.
 pub fn Trial.pack(edit self) {
   starts = @packed_starts()
+  spans_before = @spans()
   usage_before = @heap.usage()
   longest_before = @longest_stretch()
   bytes = @heap.pack()
@@ -340,6 +361,7 @@ pub fn Trial.pack(edit self) {
   expect @heap.pack() == 0 and @heap.usage() == usage_after
   @expect_blocks_unchanged()
   @bytes_packed += bytes
+  @record_margin_kinds(spans_before)
 }
 
 pub fn Trial.free(edit self, pick: Size) {
