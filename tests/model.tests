@@ -97,18 +97,58 @@ test "small blocks among large buffers keep the rules" {
   expect exceptions > 0 and refusals.has(:references)
 }
 
-// Keeps the heap nearly full with requests of both kinds, while pins come and go.
-fn churn_with_moves(edit trial: Trial, seed: Int) {
+type Call = free | set_pin | allocate | allocate_moving | pack
+
+// What a run does while it keeps the heap nearly full.
+data Mix {
+  steps_per_wave: Size,
+
+  // Each kind of call, with its share of the steps.
+  shares: List<(Call, Size)>,
+
+  // In each wave, requests are for less than the capacity halved this many times.
+  fewest_halvings: Size,
+  most_halvings: Size,
+
+  // Whether one request in four may instead be for anything up to a byte more than is free.
+  has_large_requests: Bool,
+}
+
+const with_moves = Mix {
+  steps_per_wave: 50,
+  shares: [(:free, 4), (:set_pin, 1), (:allocate, 2), (:allocate_moving, 5)],
+  fewest_halvings: 1,
+  most_halvings: 6,
+  has_large_requests: true,
+}
+
+const with_packing = Mix {
+  steps_per_wave: 100,
+  shares: [(:free, 6), (:set_pin, 1), (:pack, 1), (:allocate, 8)],
+  fewest_halvings: 2,
+  most_halvings: 9,
+  has_large_requests: false,
+}
+
+// Keeps the heap nearly full, while pins come and go. After each packing it asks for just the
+// longest stretch, or a byte more.
+fn churn_with_pins(edit trial: Trial, seed: Int, mix: Mix) {
   var rng = random.new(seed)
+  calls = mix.shares.flat_map(((call, share)) => List.filled(share, call))
   for _ in 0..4 {
-    largest = max(trial.capacity >> rng.between(1, 6), 1)
-    for _ in 0..50 {
-      size = rng.below(if rng.below(4) == 0 { trial.free_bytes() + 2 } else { largest })
-      match rng.below(12) {
-        0..=3 => trial.free(rng.below(1 << 20))
-        4 => trial.set_pin(rng.below(1 << 20), rng.below(2) == 0)
-        5..=6 => trial.allocate(size)
-        else => trial.allocate_moving(size, extra: rng.below(2) * trial.capacity)
+    largest = max(trial.capacity >> rng.between(mix.fewest_halvings, mix.most_halvings), 1)
+    for _ in 0..mix.steps_per_wave {
+      is_large = mix.has_large_requests and rng.below(4) == 0
+      size = rng.below(if is_large { trial.free_bytes() + 2 } else { largest })
+      match calls[rng.below(calls.size)] {
+        :free => trial.free(rng.below(1 << 20))
+        :set_pin => trial.set_pin(rng.below(1 << 20), rng.below(2) == 0)
+        :allocate => trial.allocate(size)
+        :allocate_moving => trial.allocate_moving(size, extra: rng.below(2) * trial.capacity)
+        :pack => {
+          trial.pack()
+          trial.allocate(trial.longest_stretch() + rng.below(2))
+        }
       }
 
       trial.expect_blocks_unchanged()
@@ -122,7 +162,7 @@ test "moving requests move the fewest bytes that would do, and keep the rules" {
   var rng = random.new(1), cures = Set<Refusal>(), refusals = Set<Refusal>()
   for seed in 0..2000 {
     var trial = Trial(rng.between(1, 100 << rng.below(11)), rng.between(1, 8))
-    churn_with_moves(edit trial, seed)
+    churn_with_pins(edit trial, seed, with_moves)
     cures.add_all(trial.cures)
     refusals.add_all(trial.refusals)
   }
@@ -130,36 +170,12 @@ test "moving requests move the fewest bytes that would do, and keep the rules" {
   expect cures == Set.of([:contiguous_room, :references]) and refusals.size == 3
 }
 
-// Keeps the heap nearly full, and packs it now and then, while pins come and go. After each packing
-// it asks for just the longest stretch, or a byte more.
-fn churn_with_packing(edit trial: Trial, seed: Int) {
-  var rng = random.new(seed)
-  for _ in 0..4 {
-    largest = max(trial.capacity >> rng.between(2, 9), 1)
-    for _ in 0..100 {
-      match rng.below(16) {
-        0..=5 => trial.free(rng.below(1 << 20))
-        6 => trial.set_pin(rng.below(1 << 20), rng.below(2) == 0)
-        7 => {
-          trial.pack()
-          trial.allocate(trial.longest_stretch() + rng.below(2))
-        }
-        else => trial.allocate(rng.below(largest))
-      }
-
-      trial.expect_blocks_unchanged()
-    }
-  }
-
-  trial.expect_no_leak()
-}
-
 test "packing puts each span in its place, and later requests keep the rules" {
   var rng = random.new(1), bytes_packed = 0, refusals = Set<Refusal>()
   var margin_kinds = Set<MarginKind>()
   for seed in 0..500 {
     var trial = Trial(rng.between(1, 100 << rng.below(11)), rng.between(1, 1 << rng.below(8)))
-    churn_with_packing(edit trial, seed)
+    churn_with_pins(edit trial, seed, with_packing)
     bytes_packed += trial.bytes_packed
     margin_kinds.add_all(trial.margin_kinds)
     refusals.add_all(trial.refusals)
