@@ -16,13 +16,11 @@ None.
 10. Take a new heap of 1 to 16 MiB with 1,023 zones, and records of up to 100 bytes. If none is freed, it holds at least half as many however often it's packed. If it's filled with one size and any share is freed at random, packing leaves room for at least half as many more.
 
 ## Other rules
-- A zone retires at no other time than with its last block. New blocks pass over a zone whose granules have become too fine or too large, which lets it drain.
+- New blocks pass over a zone whose granules have become too fine or too large, which lets it drain.
+- A reference is worth the free bytes divided by the free references, and granules aim for that size. For a new zone, only the spare zones' references are counted.
+- A block that's worth 64 references gets a zone of exactly its size. A record of up to 256 bytes that's smaller than the heap's capacity divided by eight times its zones has to be worth 128. Otherwise it shares a zone, which can cost a quarter of the bytes.
 - If a block was placed by rule 6's exception and is freed, the smaller request that made it may be refused once no zone is spare.
-- A record of up to 256 bytes that's smaller than the heap's capacity divided by eight times its zones only gets a zone to itself if it's worth 128 references, and not 64. Otherwise it shares one, which can cost a quarter of the bytes.
-- A request for 0 bytes is treated as one for 1 byte.
-- Blocks have no alignment, and a link may be at any offset in one.
-- A block's last granule may be cut short by its zone's end, and that zone can't grow upward while the block lives.
-- Freeing blocks changes which granules later ones get, so it can leave room for fewer of them. That's usually slight, but in a heap of a few zones it can be more than half.
+- A block's last granule may be cut short by its zone's end.
 - A moving request pushes the spans that it moves right up against their neighbors, so it may gather more room than it needs.
 - A zone that a moving request moves gives up all its free granules outside its span. In packing, a zone gives up just those that there's no longer room for, even if it's pinned, and where two zones' granules would overlap, the lower one keeps its own.
 - `free_references` leaves out those that a zone has given up along with their bytes. They come back if it grows again or is retired.

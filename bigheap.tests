@@ -11,6 +11,14 @@ test "a block keeps what's written in it" {
   expect heap.block(tern) == "tern".bytes and not heap.has(gull)
 }
 
+test "one block can be copied into another a byte at a time" {
+  var heap = BigHeap.new(4 << 20)
+  (small, large) = (heap.allocate(4), heap.allocate(100))
+  heap.block(small).store_le32(0, 1234)
+  for at in 0..heap.block(small).size { heap.block(large)[at] = heap.block(small)[at] }
+  expect heap.block(large).load_le32(0) == 1234
+}
+
 test "a link takes two bytes, and none is zero" {
   var heap = BigHeap.new(1 << 20)
   first = heap.allocate(4)
